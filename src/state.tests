@@ -1,0 +1,24 @@
+// These tests break each rule in `State.rules` on purpose. The routes never do, so nothing else
+// would notice if a rule were weakened or removed.
+
+fn staffed() -> State {
+  var state = State {}
+  state.roles.put("officer", :officer)
+  state
+}
+
+// Returns whether the rules let `user_id` make this edit.
+fn is_allowed(before: State, user_id: Str, make_edit: fn(edit State)) -> Bool {
+  rank = if user_id == "admin" { admin_role } else { 0 }
+  var after = copy before, tx = saved_state.fake_tx(user_id, Moment.epoch(), rank)
+  make_edit(edit after)
+  saved_state.run_rules(before, after, edit tx)
+  tx.broken_rule is none
+}
+
+test "only an admin gives a role, or takes away someone else's" {
+  expect is_allowed(staffed(), "admin", state => state.roles.put("ann", :panel))
+  expect is_allowed(staffed(), "officer", state => state.roles.remove("officer"))
+  expect not is_allowed(staffed(), "officer", state => state.roles.put("officer", :panel))
+  expect not is_allowed(staffed(), "ann", state => state.roles.remove("officer"))
+}
