@@ -1,0 +1,54 @@
+// An agreed departure route.
+import json { Json }
+import ./grid { Height, Point, Segment }
+
+pub type Name = Text where it.size <= 100 and not it.is_blank(), "must be 1 to 100 bytes"
+
+// A gate across the route, which flights have to cross at or above a height.
+pub data Checkpoint { name: Name, left: Point, right: Point, min_height_ft: Height }
+  where left != right, "must have two different ends"
+
+pub Checkpoint is Json
+
+pub type Checkpoints = List<Checkpoint> where it.size <= 20
+pub type HalfWidth = Int where 1 <= it <= 100_000
+
+pub type CenterLine = List<Point>
+  where 2 <= it.size <= 100 and every i in 1..it.size { it[i - 1] != it[i] },
+    "must have 2 to 100 points, each different from the one before"
+
+pub data Corridor {
+  name: Name,
+  center_line: CenterLine,
+  half_width_m: HalfWidth,
+  release_height_ft: Height? = none,  // A flight that has reached this may leave the corridor.
+  checkpoints: Checkpoints = [],
+}
+
+pub Corridor is Json
+
+// Leg n ends at the center line's point n.
+fn Corridor.leg(self, number: Int) -> Segment {
+  Segment { start: @center_line[number - 1], end: @center_line[number] }
+}
+
+fn Corridor.is_near_legs(self, last_leg: Int, point: Point, squared_reach: Int) -> Bool {
+  any number in 1..last_leg + 1 { @leg(number).is_near(point, squared_reach) }
+}
+
+pub fn Corridor.contains(self, point: Point) -> Bool {
+  @is_near_legs(@center_line.size - 1, point, @half_width_m * @half_width_m)
+}
+
+// A route may turn back past the runway, so being beyond the last leg isn't enough. The end also
+// has to be the nearest part of the route.
+fn Corridor.ends_before(self, point: Point) -> Bool {
+  last = @center_line.size - 1
+  @leg(last).ends_before(point)
+    and not @is_near_legs(last - 1, point, grid.squared_distance(@center_line[last], point))
+}
+
+// Whether a flight that's seen here is free of the corridor from then on.
+pub fn Corridor.releases(self, point: Point, height_ft: Height) -> Bool {
+  (@release_height_ft is some(release) and height_ft >= release) or @ends_before(point)
+}

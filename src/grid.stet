@@ -1,0 +1,63 @@
+// Geometry on the airport's flat grid. It's all in integers, so rounding never decides which side
+// of a boundary a flight was on.
+import json { Json }
+
+// Meters. The range has room for any national grid or UTM zone.
+pub type Coordinate = Int where -10_000_000 <= it <= 10_000_000
+
+// Feet above the airfield.
+pub type Height = Int where -10_000 <= it <= 100_000
+
+pub data Point { east: Coordinate, north: Coordinate }
+pub Point is Json
+
+pub fn squared_distance(a: Point, b: Point) -> Int {
+  (b.east - a.east) * (b.east - a.east) + (b.north - a.north) * (b.north - a.north)
+}
+
+pub data Segment { start: Point, end: Point }
+
+fn Segment.squared_length(self) -> Int { squared_distance(@start, @end) }
+
+// How far along the segment the point lies, times the segment's length.
+fn Segment.along(self, point: Point) -> Int {
+  (@end.east - @start.east) * (point.east - @start.east)
+    + (@end.north - @start.north) * (point.north - @start.north)
+}
+
+// How far to the left of the segment's line the point lies, times the segment's length.
+fn Segment.across(self, point: Point) -> Int {
+  (@end.east - @start.east) * (point.north - @start.north)
+    - (@end.north - @start.north) * (point.east - @start.east)
+}
+
+pub fn Segment.ends_before(self, point: Point) -> Bool { @along(point) > @squared_length() }
+
+// Whether any part of the segment is within reach of the point. Exactly at that reach counts.
+pub fn Segment.is_near(self, point: Point, squared_reach: Int) -> Bool {
+  if @along(point) <= 0 { return squared_distance(@start, point) <= squared_reach }
+  if @ends_before(point) { return squared_distance(@end, point) <= squared_reach }
+
+  offset = i128(@across(point))
+  offset * offset <= i128(squared_reach) * @squared_length()
+}
+
+// Part of the way along a segment.
+pub data Fraction { part: Int, whole: Int } where 0 < part <= whole
+
+// The value that's this far from `first` to `last`, rounded up.
+pub fn Fraction.between(self, first: Int, last: Int) -> Int {
+  claim min(first, last) <= result <= max(first, last)
+
+  Int(i128(first) - ((i128(first) - last) * @part).floor_div(@whole))
+}
+
+// Returns how far along this segment it crosses the gate, in either direction. Ending on the gate
+// counts and starting on it doesn't, so a path through it crosses once.
+pub fn Segment.crossing(self, gate: Segment) -> Fraction? {
+  (before, after) = (gate.across(@start), gate.across(@end))
+  if before == 0 or before.sign() == after.sign() { return none }
+  if @across(gate.start).sign() == @across(gate.end).sign() { return none }
+
+  Fraction { part: before.abs(), whole: before.abs() + after.abs() }
+}
