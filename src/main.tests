@@ -1,8 +1,10 @@
 // These scenes run the real server on a simulated network, disk and clock.
+import json
 import server/access_test { Customer }
 import server/request_search
 import server/scenarios { anonymous }
-import ./scene { admin_settings, log_in, sign_up }
+import ./samples { eastbound }
+import ./scene { add_corridor, admin_settings, hire, log_in, sign_up }
 
 fn with_server(scene: fn()) { scenarios.run(main, settings: admin_settings, scene) }
 
@@ -21,23 +23,48 @@ test "only an admin gives a role" with scenarios {
   })
 }
 
+test "an officer records corridors, and residents read them a page at a time" with scenarios {
+  with_server(() => {
+    (officer, ann) = (hire("officer", :officer), sign_up("ann").client)
+    body = json.encode(eastbound())
+    expect ann.post("/corridors", body).status() == 403
+    expect officer.post("/corridors", body.replace("20000", "0")).status() == 400
+    expect officer.post("/corridors", body.replace("-3000", "3000")).status() == 400
+
+    (older, newer) = (add_corridor(officer), add_corridor(officer))
+    expect ann.get("/corridors/{older}").json_at("corridor") == body
+    first = ann.get("/corridors?limit=1")
+    expect first.text_at("items.0.id") == newer
+    expect ann.get("/corridors?from={first.text_at("next")}").text_at("items.0.id") == older
+  })
+}
+
+fn with_staff(scene: fn()) {
+  with_server(() => {
+    _ = hire("officer", :officer)
+    scene()
+  })
+}
+
 // A customer is one resident. The next tests find each route by themselves.
 fn set_up_customer(name: Str) -> Customer {
   (resident, spare, admin) = (sign_up(name), log_in(name), log_in("admin"))
   _ = admin.put("/roles/{resident.id}", `{"role":"resident"}`)
+  officer = log_in("officer")
+  _ = add_corridor(officer)
   Customer {
     people: [resident.client],
-    staff: [admin],
-    staff_only: ["/roles/*"],
+    staff: [admin, officer],
+    staff_only: ["/roles/*", "POST /corridors"],
     leavers: [(spare, spare.new_request("POST", "/logout", ""))],
   }
 }
 
 test "each route keeps residents apart" with scenarios {
   set_time_limit(5m)
-  access_test.run(with_server, set_up_customer)
+  access_test.run(with_staff, set_up_customer, [:shared("GET /corridors/*")])
 }
 
 test "no sequence of requests breaks a rule" (seed: request_search.Seed) with scenarios {
-  request_search.run(with_server, seed, set_up_customer)
+  request_search.run(with_staff, seed, set_up_customer)
 }

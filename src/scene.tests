@@ -1,5 +1,8 @@
 // What the scenes share: the server on a simulated network, disk and clock, and its people.
+import json
 import server/scenarios { TestClient, anonymous, as_user }
+import ./role { Role }
+import ./samples
 
 pub const admin_settings: List<Text> = ["ADMIN_NAME=admin", "ADMIN_PASSWORD=admin secret phrase"]
 
@@ -13,3 +16,14 @@ fn enter(path: Str, name: Str) -> Person {
 pub fn sign_up(name: Str) -> Person { enter("/join", name) }
 
 pub fn log_in(name: Str) -> TestClient { enter("/login", name).client }
+
+// Signs someone up, and has the admin give them a role.
+pub fn hire(name: Str, role: Role) -> TestClient {
+  person = sign_up(name)
+  expect log_in("admin").put("/roles/{person.id}", json.encode(role)).status() == 200
+  person.client
+}
+
+pub fn add_corridor(officer: TestClient) -> Text {
+  officer.post("/corridors", json.encode(samples.eastbound())).text_at("id")
+}

@@ -1,5 +1,6 @@
 // These tests break each rule in `State.rules` on purpose. The routes never do, so nothing else
 // would notice if a rule were weakened or removed.
+import ./samples { eastbound }
 
 fn staffed() -> State {
   var state = State {}
@@ -21,4 +22,12 @@ test "only an admin gives a role, or takes away someone else's" {
   expect is_allowed(staffed(), "officer", state => state.roles.remove("officer"))
   expect not is_allowed(staffed(), "officer", state => state.roles.put("officer", :panel))
   expect not is_allowed(staffed(), "ann", state => state.roles.remove("officer"))
+}
+
+test "only an officer records a corridor, and it never changes" {
+  var before = staffed()
+  before.corridors.put("east", eastbound())
+  expect is_allowed(before, "officer", state => state.corridors.put("new", eastbound()))
+  expect not is_allowed(before, "ann", state => state.corridors.put("new", eastbound()))
+  expect not is_allowed(before, "officer", state => state.corridors.remove("east"))
 }
