@@ -1,6 +1,8 @@
 // Values that several modules' tests start from.
 import ./corridor { Checkpoint, Corridor }
-import ./grid { Coordinate, Point }
+import ./deviation { Deviation, Kind, Second }
+import ./grid { Coordinate, Height, Point }
+import ./track { Fix }
 
 pub fn point(east: Coordinate, north: Coordinate) -> Point { Point { east, north } }
 
@@ -20,4 +22,15 @@ pub fn eastbound() -> Corridor {
       },
     ],
   }
+}
+
+// Counts from 08:00 on the day that scenes start, which is an hour before they do.
+pub fn second(count: Int) -> Second { Moment.from_seconds(1_803_888_000 + count) }
+
+pub fn fix(count: Int, east: Coordinate, north: Coordinate, height_ft: Height) -> Fix {
+  Fix { at: second(count), east, north, height_ft }
+}
+
+pub fn span(kind: Kind, from: Int, to: Int) -> Deviation {
+  Deviation { kind, from: second(from), to: second(to) }
 }

@@ -1,0 +1,135 @@
+// Tests a track against its corridor.
+import json { Json }
+import ./corridor { Checkpoint, Corridor }
+import ./deviation { Deviation }
+import ./grid { Segment }
+import ./track { Fix, Track, is_gap }
+
+// An apparent breach, and the fixes that show it.
+pub data Finding { deviation: Deviation, first_fix: Fix, last_fix: Fix, low_pass: LowPass? = none }
+pub Finding is Json
+
+pub data LowPass { checkpoint: Text, height_ft: Int, min_height_ft: Int }
+pub LowPass is Json
+
+// Whether no part of the deviation is inside a silence of over 15 seconds.
+spec fn avoids_gaps(fixes: [Fix], found: Deviation) -> Bool {
+  every i in 1..fixes.size {
+    if fixes[i].at - fixes[i - 1].at > 15s {
+      found.to <= fixes[i - 1].at or fixes[i].at <= found.from
+    }
+  }
+}
+
+// Returns the flight's apparent breaches, in the order that they began.
+pub fn assess(route: Corridor, fixes: Track) -> List<Finding> {
+  claim every finding in result { avoids_gaps(fixes, finding.deviation) }
+
+  (excursions(route, fixes) + low_passes(route.checkpoints, fixes)).sorted_by(
+    finding => finding.deviation.from
+  )
+}
+
+fn excursions(route: Corridor, fixes: Track) -> List<Finding> {
+  claim every finding in result { avoids_gaps(fixes, finding.deviation) }
+
+  proof track.is_in_order(fixes, fixes.size)
+  released = fixes.find_where(fix => route.releases(fix.point(), fix.height_ft)) else fixes.size
+  is_astray = List.filled_by(fixes.size, i => i < released and not route.contains(fixes[i].point()))
+  runs(fixes, is_astray).map(run => {
+    (first_fix, last_fix) = (fixes[run.first], fixes[run.last])
+    Finding {
+      deviation: Deviation { kind: :off_corridor, from: first_fix.at, to: last_fix.at },
+      first_fix,
+      last_fix,
+    }
+  })
+}
+
+// Consecutive fixes, by their positions in the track.
+data Run { first: Size, last: Size }
+
+// Groups the fixes that are astray. A gap ends a run, since the flight may have come back unseen.
+fn runs(fixes: [Fix], is_astray: [Bool]) -> List<Run> {
+  require is_astray.size == fixes.size
+  claim every run in result { is_unbroken(fixes, is_astray, run) }
+  claim every i in 0..fixes.size {
+    if is_astray[i] {
+      any run in result { run.first <= i <= run.last }
+    }
+  }
+
+  var found = List<Run>(), first: Size = 0
+  for i in 0..fixes.size {
+    invariant first == i
+      or (i < fixes.size and is_unbroken(fixes, is_astray, Run { first, last: i }))
+    invariant every run in found { is_unbroken(fixes, is_astray, run) }
+    invariant every done in 0..first {
+      if is_astray[done] {
+        any run in found { run.first <= done <= run.last }
+      }
+    }
+
+    if i + 1 < fixes.size
+        and is_astray[i]
+        and is_astray[i + 1]
+        and not is_gap(fixes[i], fixes[i + 1]) {
+      continue
+    }
+
+    if is_astray[i] { found.push(Run { first, last: i }) }
+    first = i + 1
+  }
+
+  found
+}
+
+spec fn is_unbroken(fixes: [Fix], is_astray: [Bool], run: Run) -> Bool {
+  run.first <= run.last < min(fixes.size, is_astray.size)
+    and (every i in run.first..run.last + 1 { is_astray[i] })
+    and every i in run.first + 1..run.last + 1 { fixes[i].at - fixes[i - 1].at <= 15s }
+}
+
+fn low_passes(checkpoints: [Checkpoint], fixes: Track) -> List<Finding> {
+  claim every finding in result { avoids_gaps(fixes, finding.deviation) }
+
+  proof track.is_in_order(fixes, fixes.size)
+  var found = List<Finding>()
+  for i in 1..fixes.size {
+    if is_gap(fixes[i - 1], fixes[i]) { continue }
+    for checkpoint in checkpoints {
+      if low_pass(checkpoint, fixes[i - 1], fixes[i]) is some(finding) { found.push(finding) }
+    }
+  }
+
+  found
+}
+
+// The time and height at the gate are interpolated, and the height is rounded in the airline's
+// favor.
+fn low_pass(checkpoint: Checkpoint, earlier: Fix, later: Fix) -> Finding? {
+  require earlier.at < later.at
+  claim if result is some(found) {
+    earlier.at <= found.deviation.from and found.deviation.to <= later.at
+  }
+
+  // A flight that was high enough on both sides is never accused.
+  claim if min(earlier.height_ft, later.height_ft) >= checkpoint.min_height_ft { result is none }
+
+  step = Segment { start: earlier.point(), end: later.point() }
+  crossing = try step.crossing(Segment { start: checkpoint.left, end: checkpoint.right })
+  height_ft = crossing.between(earlier.height_ft, later.height_ft)
+  if height_ft >= checkpoint.min_height_ft { return none }
+
+  at = Moment.from_seconds(crossing.between(earlier.at.seconds(), later.at.seconds()))
+  Finding {
+    deviation: Deviation { kind: :too_low, from: at, to: at },
+    first_fix: earlier,
+    last_fix: later,
+    low_pass: LowPass {
+      checkpoint: checkpoint.name,
+      height_ft,
+      min_height_ft: checkpoint.min_height_ft,
+    },
+  }
+}
