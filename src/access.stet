@@ -2,6 +2,7 @@
 import error
 import server/http
 import server/saved_state { Tx }
+import ./flight { Flight }
 import ./role { Role }
 import ./state { State }
 
@@ -14,15 +15,33 @@ pub fn viewer_for(state: State, caller: http.SignedIn<Text>) -> Viewer {
 
 pub fn writer_for(state: State, tx: Tx) -> Viewer { Viewer { role: state.role_of(tx.user_id) } }
 
-pub type Action = keep_records
+pub type Action = keep_records | list_flights | see_evidence
 
 table may(role: Role, action: Action) -> Bool {
-  :officer | :keep_records => true
-  _        | _             => false
+  :officer                           | :keep_records                  => true
+  :officer or :air_traffic or :panel | :list_flights or :see_evidence => true
+  :airline(_)                        | :see_evidence                  => true
+  _                                  | _                              => false
 }
 
 pub fn Viewer.permit(self, action: Action) {
   if not may(@role, action) {
     fail error.forbidden("your role can't do that", code: "not_allowed")
   }
+}
+
+fn Viewer.sees_airline(self, airline: Str) -> Bool {
+  match @role {
+    :resident => false
+    :airline(employer) => employer.airline == airline
+    :officer | :air_traffic | :panel => true
+  }
+}
+
+// Another airline's flight gets 404, as if it didn't exist.
+pub fn Viewer.flight(self, state: State, id: Str) -> Flight {
+  @permit(:see_evidence)
+  found = error.found(state.flights.get(id))
+  if not @sees_airline(found.airline) { fail error.not_found() }
+  found
 }

@@ -2,9 +2,9 @@
 import json
 import server/access_test { Customer }
 import server/request_search
-import server/scenarios { anonymous }
-import ./samples { eastbound }
-import ./scene { add_corridor, admin_settings, hire, log_in, sign_up }
+import server/scenarios { anonymous, kill, start }
+import ./samples { eastbound, fix, on_course, straying }
+import ./scene { add_corridor, add_flight, admin_settings, airline, hire, log_in, sign_up }
 
 fn with_server(scene: fn()) { scenarios.run(main, settings: admin_settings, scene) }
 
@@ -39,6 +39,59 @@ test "an officer records corridors, and residents read them a page at a time" wi
   })
 }
 
+test "a supplied track is tested, and outlasts a crash" with scenarios {
+  with_server(() => {
+    officer = hire("officer", :officer)
+    strayed = add_flight(officer, "ABC1", straying()).text_at("id")
+    kept = add_flight(officer, "ABC2", on_course()).text_at("id")
+    kill()
+    start([])
+
+    found = officer.get("/flights/{strayed}")
+    expect found.text_at("findings.0.low_pass.checkpoint") == "School"
+    expect found.int_at("findings.1.first_fix.east") == 7500
+    expect officer.get("/flights/{strayed}/track").json_at("track") == json.encode(straying())
+    expect officer.get("/flights").int_at("items.size") == 2
+    for (deviated, id) in [(true, strayed), (false, kept)] {
+      listed = officer.get("/flights?deviated={deviated}")
+      expect listed.int_at("items.size") == 1 and listed.text_at("items.0.id") == id
+    }
+  })
+}
+
+test "an empty, unordered or overlong track is refused" with scenarios {
+  with_server(() => {
+    officer = hire("officer", :officer)
+    expect add_flight(officer, "ABC1", []).status() == 400
+    for next in [-1, 0, 3601] {
+      expect add_flight(officer, "ABC1", [fix(0, 0, 0, 0), fix(next, 0, 0, 0)]).status() == 400
+    }
+  })
+}
+
+test "a departure can be supplied again only after it's withdrawn" with scenarios {
+  with_server(() => {
+    officer = hire("officer", :officer)
+    id = add_flight(officer, "ABC1", straying()).text_at("id")
+    expect add_flight(officer, "ABC1", straying()[3..]).status() == 409
+    expect officer.delete("/flights/{id}").status() == 204
+    expect add_flight(officer, "ABC1", straying()[3..]).status() == 201
+  })
+}
+
+test "an airline sees only its own flights" with scenarios {
+  with_server(() => {
+    id = add_flight(hire("officer", :officer), "ABC1", straying()).text_at("id")
+    (own, rival) = (hire("own", airline("ABC")), hire("rival", airline("XYZ")))
+    for path in ["/flights/{id}", "/flights/{id}/track"] {
+      expect own.get(path).status() == 200 and rival.get(path).status() == 404
+    }
+
+    expect rival.get("/flights").status() == 403
+    expect own.delete("/flights/{id}").status() == 403
+  })
+}
+
 fn with_staff(scene: fn()) {
   with_server(() => {
     _ = hire("officer", :officer)
@@ -51,11 +104,11 @@ fn set_up_customer(name: Str) -> Customer {
   (resident, spare, admin) = (sign_up(name), log_in(name), log_in("admin"))
   _ = admin.put("/roles/{resident.id}", `{"role":"resident"}`)
   officer = log_in("officer")
-  _ = add_corridor(officer)
+  _ = add_flight(officer, "ABC{name.first_bytes(5).upper_ascii()}", straying())
   Customer {
     people: [resident.client],
     staff: [admin, officer],
-    staff_only: ["/roles/*", "POST /corridors"],
+    staff_only: ["/roles/*", "POST /corridors", "/flights/*"],
     leavers: [(spare, spare.new_request("POST", "/logout", ""))],
   }
 }

@@ -2,7 +2,7 @@
 import ./corridor { Checkpoint, Corridor }
 import ./deviation { Deviation, Kind, Second }
 import ./grid { Coordinate, Height, Point }
-import ./track { Fix }
+import ./track { Fix, Track }
 
 pub fn point(east: Coordinate, north: Coordinate) -> Point { Point { east, north } }
 
@@ -33,4 +33,18 @@ pub fn fix(count: Int, east: Coordinate, north: Coordinate, height_ft: Height) -
 
 pub fn span(kind: Kind, from: Int, to: Int) -> Deviation {
   Deviation { kind, from: second(from), to: second(to) }
+}
+
+// A departure at `start` that's too low at the checkpoint after 55 seconds, and north of the
+// corridor from 80 to 120 seconds.
+pub fn straying(start: Int = 0) -> Track {
+  List.filled_by(
+    15,
+    i => fix(start + 10 * i, 1000 * i - 500, if 8 <= i <= 12 { 1500 } else { 0 }, 150 * i),
+  )
+}
+
+// One that keeps to the center line, and climbs fast enough.
+pub fn on_course(start: Int = 0) -> Track {
+  List.filled_by(15, i => fix(start + 10 * i, 1000 * i - 500, 0, 200 * i))
 }

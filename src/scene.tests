@@ -1,8 +1,9 @@
 // What the scenes share: the server on a simulated network, disk and clock, and its people.
 import json
-import server/scenarios { TestClient, anonymous, as_user }
-import ./role { Role }
+import server/scenarios { Reply, TestClient, anonymous, as_user }
+import ./role { AirlineCode, Employer, Role }
 import ./samples
+import ./track { Fix }
 
 pub const admin_settings: List<Text> = ["ADMIN_NAME=admin", "ADMIN_PASSWORD=admin secret phrase"]
 
@@ -27,3 +28,16 @@ pub fn hire(name: Str, role: Role) -> TestClient {
 pub fn add_corridor(officer: TestClient) -> Text {
   officer.post("/corridors", json.encode(samples.eastbound())).text_at("id")
 }
+
+// The airline is the callsign's first three letters.
+pub fn add_flight(officer: TestClient, callsign: Str, fixes: List<Fix>) -> Reply {
+  body = json.object()
+    .put("callsign", callsign)
+    .put("airline", callsign[..3])
+    .put("corridor_id", add_corridor(officer))
+    .put("track", fixes)
+    .finish()
+  officer.post("/flights", body)
+}
+
+pub fn airline(code: AirlineCode) -> Role { :airline(Employer { airline: code }) }

@@ -2,14 +2,27 @@
 import server/saved_state { Tx }
 import server/store
 import ./corridor { Corridor }
+import ./flight { Flight }
 import ./role { Role }
+import ./track { Track, longest_track }
 
 // The role in server/members of those who hand out this app's roles.
 pub const admin_role = 1
 
+pub data FlightIndexes { departure: store.Index<(Text, Moment)>, deviated: store.Index<Int> }
+
+pub FlightIndexes is store.Indexes<Text, Flight> {
+  fn add_keys(edit self, _id: Text, flight: Flight) {
+    @departure.add((flight.callsign, flight.first_seen))
+    @deviated.add(if flight.findings.is_empty() { 0 } else { 1 })
+  }
+}
+
 pub type State {
   pub roles: store.Table<Text, Role> = store.Table(),  // By member. Residents have no row.
   pub corridors: store.Table<Text, Corridor> = store.Table(),
+  pub flights: store.Table<Text, Flight, store.InMemory, FlightIndexes> = store.Table(),
+  pub tracks: store.Table<Text, Track, store.OnDisk> = store.Table(),  // By flight.
 }
 
 pub State is store.Tables
@@ -18,9 +31,24 @@ pub const database = saved_state.Database<State>.new()
 
 pub fn State.role_of(self, member_id: Str) -> Role { @roles.get(member_id) else :resident }
 
+pub fn State.track_of(self, flight_id: Str) -> Track {
+  @tracks.get(flight_id) else panic("each flight is saved with its track")
+}
+
+// Counts the recorded flights that are the same departure as this one. Their tracks needn't start
+// together, or one that was trimmed and supplied again could bring a second penalty.
+pub fn State.copies_of(self, flight: Flight) -> Int {
+  @flights
+    .all_by(it => it.departure)
+    .from((flight.callsign, flight.first_seen - longest_track))
+    .through((flight.callsign, flight.first_seen + longest_track))
+    .count()
+}
+
 // Deletes what's kept about a member who has left. The library calls it as that member.
 pub fn State.remove_member(edit self, edit tx: Tx, _member_id: Str) {
-  State { roles: _, corridors: _ } = self  // A new table won't compile until it's listed here.
+  // A new table won't compile until it's listed here.
+  State { roles: _, corridors: _, flights: _, tracks: _ } = self
   @roles.remove(tx.user_id)
 }
 
@@ -28,9 +56,11 @@ pub State is saved_state.Stored {
   keeps_members = true
 
   fn rules(before: State, after: State, edit tx: Tx) {
-    State { roles: _, corridors: _ } = after  // A new table won't compile until it's listed here.
+    // A new table won't compile until it's listed here.
+    State { roles: _, corridors: _, flights: _, tracks: _ } = after
     role_rules(before, after, edit tx)
     corridor_rules(before, after, edit tx)
+    flight_rules(before, after, edit tx)
   }
 }
 
@@ -51,4 +81,26 @@ fn corridor_rules(before: State, after: State, edit tx: Tx) {
 
   is_fixed = after.corridors.all_old_rows(before.corridors, _ => false)
   tx.guard_rule("a corridor never changes", is_fixed)
+}
+
+fn flight_rules(before: State, after: State, edit tx: Tx) {
+  is_officer = before.role_of(tx.user_id) is :officer
+  by_officer = after.flights.all_changes(before.flights, (_, _, _) => is_officer)
+  tx.guard_rule("only an officer records or withdraws a flight", by_officer)
+
+  is_recorded_once = after.flights.all_changes(before.flights, (_, _, new) => {
+    if new is some(flight) { after.copies_of(flight) == 1 } else { true }
+  })
+
+  tx.guard_rule("a departure is recorded once", is_recorded_once)
+
+  are_paired = after.flights.all_changes(
+    before.flights,
+    (id, _, _) => after.flights.has(id) == after.tracks.has(id),
+  )
+    and after.tracks.all_changes(
+      before.tracks,
+      (id, _, _) => after.flights.has(id) != before.flights.has(id),
+    )
+  tx.guard_rule("a track comes and goes with its flight", are_paired)
 }

@@ -1,6 +1,7 @@
 // These tests break each rule in `State.rules` on purpose. The routes never do, so nothing else
 // would notice if a rule were weakened or removed.
-import ./samples { eastbound }
+import ./findings
+import ./samples { eastbound, straying }
 
 fn staffed() -> State {
   var state = State {}
@@ -30,4 +31,36 @@ test "only an officer records a corridor, and it never changes" {
   expect is_allowed(before, "officer", state => state.corridors.put("new", eastbound()))
   expect not is_allowed(before, "ann", state => state.corridors.put("new", eastbound()))
   expect not is_allowed(before, "officer", state => state.corridors.remove("east"))
+}
+
+fn add_flight(edit state: State, id: Str, start: Int) {
+  fixes = straying(start)
+  state.tracks.put(id, fixes)
+  state.flights.put(id, Flight {
+    callsign: "ABC1",
+    airline: "ABC",
+    corridor_id: "east",
+    first_seen: fixes[0].at,
+    last_seen: fixes[fixes.size - 1].at,
+    findings: findings.assess(eastbound(), fixes),
+    gaps: [],
+  })
+}
+
+fn with_flight() -> State {
+  var state = staffed()
+  add_flight(edit state, "flight", 0)
+  state
+}
+
+test "only an officer records a departure, and only once" {
+  expect is_allowed(with_flight(), "officer", state => add_flight(edit state, "next", 3601))
+  expect not is_allowed(with_flight(), "ann", state => add_flight(edit state, "next", 3601))
+  expect not is_allowed(with_flight(), "officer", state => add_flight(edit state, "next", 3600))
+}
+
+test "a track comes and goes with its flight" {
+  expect not is_allowed(with_flight(), "officer", state => state.flights.remove("flight"))
+  expect not is_allowed(with_flight(), "officer", state => state.tracks.remove("flight"))
+  expect not is_allowed(with_flight(), "officer", state => state.tracks.put("flight", straying(1)))
 }
