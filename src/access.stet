@@ -1,27 +1,33 @@
 // Who may do what. Handlers ask here, and don't test the caller themselves.
 import error
 import server/http
+import server/private_rows { Private }
 import server/saved_state { Tx }
+import ./complaint { Complaint }
 import ./flight { Flight }
 import ./role { Role }
 import ./state { State }
 
 // Who is asking. Each read and each change makes its own, so a new role applies at once.
-pub check Viewer { role: Role }
+pub check Viewer { id: Text, role: Role }
 
 pub fn viewer_for(state: State, caller: http.SignedIn<Text>) -> Viewer {
-  Viewer { role: state.role_of(caller.id) }
+  claim result.id == caller.id and result.role == state.role_of(caller.id)
+
+  Viewer { id: caller.id, role: state.role_of(caller.id) }
 }
 
-pub fn writer_for(state: State, tx: Tx) -> Viewer { Viewer { role: state.role_of(tx.user_id) } }
+pub fn writer_for(state: State, tx: Tx) -> Viewer {
+  Viewer { id: tx.user_id, role: state.role_of(tx.user_id) }
+}
 
-pub type Action = keep_records | list_flights | see_evidence
+pub type Action = keep_records | list_complaints | list_flights | see_evidence
 
 table may(role: Role, action: Action) -> Bool {
-  :officer                           | :keep_records                  => true
-  :officer or :air_traffic or :panel | :list_flights or :see_evidence => true
-  :airline(_)                        | :see_evidence                  => true
-  _                                  | _                              => false
+  :officer                           | :keep_records or :list_complaints => true
+  :officer or :air_traffic or :panel | :list_flights or :see_evidence    => true
+  :airline(_)                        | :see_evidence                     => true
+  _                                  | _                                 => false
 }
 
 pub fn Viewer.permit(self, action: Action) {
@@ -44,4 +50,11 @@ pub fn Viewer.flight(self, state: State, id: Str) -> Flight {
   found = error.found(state.flights.get(id))
   if not @sees_airline(found.airline) { fail error.not_found() }
   found
+}
+
+// Returns none if the viewer may not see this complaint.
+pub fn Viewer.read_complaint(self, stored: Private<Complaint>) -> Complaint? {
+  claim (result is not none) == (stored.owner == @id or @role is :officer)
+
+  stored.read(private_rows.read_as(if @role is :officer { stored.owner } else { @id }))
 }

@@ -8,19 +8,26 @@ import server/auth
 import server/config
 import server/http
 import server/members
+import server/private_rows
 import server/saved_state
 import server/saved_state_disk
+import ./access
 import ./routes/accounts
+import ./routes/complaints
 import ./routes/corridors
 import ./routes/flights
 import ./routes/roles
 import ./state { admin_role, database }
+
+// A saved complaint can be opened only by the function that checks who is asking.
+claim never uses private_rows.read_as except [access.Viewer.read_complaint]
 
 fn add_routes(edit router: http.Router<Text>) {
   accounts.add_routes(edit router)
   roles.add_routes(edit router)
   corridors.add_routes(edit router)
   flights.add_routes(edit router)
+  complaints.add_routes(edit router)
   router.health("/healthz", () => true)
 }
 

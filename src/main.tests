@@ -3,8 +3,11 @@ import json
 import server/access_test { Customer }
 import server/request_search
 import server/scenarios { anonymous, kill, start }
-import ./samples { eastbound, fix, on_course, straying }
-import ./scene { add_corridor, add_flight, admin_settings, airline, hire, log_in, sign_up }
+import server/two_worlds
+import ./samples { eastbound, fix, on_course, point, second, straying }
+import ./scene {
+  add_corridor, add_flight, admin_settings, airline, complain, hire, log_in, sign_up,
+}
 
 fn with_server(scene: fn()) { scenarios.run(main, settings: admin_settings, scene) }
 
@@ -92,6 +95,39 @@ test "an airline sees only its own flights" with scenarios {
   })
 }
 
+test "a complaint is read only by its resident and by officers" with scenarios {
+  with_server(() => {
+    (ann, officer) = (sign_up("ann").client, hire("officer", :officer))
+    id = complain(ann, second(100), point(9500, 1500)).text_at("id")
+    expect ann.get("/me/complaints").text_at("items.0.id") == id
+    expect officer.get("/complaints").text_at("items.0.id") == id
+    for reader in [ann, officer] {
+      expect reader.get("/complaints/{id}").int_at("place.east") == 9500
+    }
+
+    others = [
+      sign_up("bo").client,
+      hire("pilot", airline("ABC")),
+      hire("tower", :air_traffic),
+      hire("panel", :panel),
+      log_in("admin"),
+    ]
+    for other in others {
+      expect other.get("/complaints/{id}").status() == 404
+      expect other.get("/complaints").status() == 403
+      expect other.get("/me/complaints").int_at("items.size") == 0
+    }
+  })
+}
+
+test "a complaint can't be about the future" with scenarios {
+  with_server(() => {
+    ann = sign_up("ann").client
+    expect complain(ann, Clock.now().round_down(1ms) + 2m, point(0, 0)).status() == 201
+    expect complain(ann, Clock.now() + 3m, point(0, 0)).status() == 400
+  })
+}
+
 fn with_staff(scene: fn()) {
   with_server(() => {
     _ = hire("officer", :officer)
@@ -105,10 +141,11 @@ fn set_up_customer(name: Str) -> Customer {
   _ = admin.put("/roles/{resident.id}", `{"role":"resident"}`)
   officer = log_in("officer")
   _ = add_flight(officer, "ABC{name.first_bytes(5).upper_ascii()}", straying())
+  _ = complain(resident.client, second(100), point(9500, 1500))
   Customer {
     people: [resident.client],
     staff: [admin, officer],
-    staff_only: ["/roles/*", "POST /corridors", "/flights/*"],
+    staff_only: ["/roles/*", "POST /corridors", "/flights/*", "GET /complaints"],
     leavers: [(spare, spare.new_request("POST", "/logout", ""))],
   }
 }
@@ -120,4 +157,15 @@ test "each route keeps residents apart" with scenarios {
 
 test "no sequence of requests breaks a rule" (seed: request_search.Seed) with scenarios {
   request_search.run(with_staff, seed, set_up_customer)
+}
+
+test "no other resident can tell that Ann has complained" with scenarios {
+  two_worlds.run(with_staff, worlds => {
+    (ann, bo) = (set_up_customer("ann").people[0], set_up_customer("bo").people[0])
+    _ = worlds.secretly(
+      owner: ann,
+      outsiders: [bo, anonymous()],
+      () => complain(ann, second(90), point(8500, 1500)),
+    )
+  })
 }

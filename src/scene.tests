@@ -1,6 +1,7 @@
 // What the scenes share: the server on a simulated network, disk and clock, and its people.
 import json
 import server/scenarios { Reply, TestClient, anonymous, as_user }
+import ./grid { Point }
 import ./role { AirlineCode, Employer, Role }
 import ./samples
 import ./track { Fix }
@@ -41,3 +42,7 @@ pub fn add_flight(officer: TestClient, callsign: Str, fixes: List<Fix>) -> Reply
 }
 
 pub fn airline(code: AirlineCode) -> Role { :airline(Employer { airline: code }) }
+
+pub fn complain(resident: TestClient, at: Moment, place: Point) -> Reply {
+  resident.post("/complaints", json.object().put("at", at).put("place", place).finish())
+}

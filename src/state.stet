@@ -1,6 +1,8 @@
 // The stored data, and the rules that every change to it follows.
+import server/private_rows { Private }
 import server/saved_state { Tx }
 import server/store
+import ./complaint { Complaint }
 import ./corridor { Corridor }
 import ./flight { Flight }
 import ./role { Role }
@@ -18,11 +20,22 @@ pub FlightIndexes is store.Indexes<Text, Flight> {
   }
 }
 
+pub data ComplaintIndexes { resident: store.Index<Text>, filing: store.Index<(Text, Moment)> }
+
+pub ComplaintIndexes is store.Indexes<Text, Private<Complaint>> {
+  fn add_keys(edit self, _id: Text, stored: Private<Complaint>) {
+    @resident.add(stored.owner)
+    @filing.add((stored.owner, stored.read_for_index(@filing).filed_at))
+  }
+}
+
 pub type State {
   pub roles: store.Table<Text, Role> = store.Table(),  // By member. Residents have no row.
   pub corridors: store.Table<Text, Corridor> = store.Table(),
   pub flights: store.Table<Text, Flight, store.InMemory, FlightIndexes> = store.Table(),
   pub tracks: store.Table<Text, Track, store.OnDisk> = store.Table(),  // By flight.
+  pub complaints: store.Table<Text, Private<Complaint>, store.InMemory, ComplaintIndexes> =
+    store.Table(),
 }
 
 pub State is store.Tables
@@ -48,8 +61,11 @@ pub fn State.copies_of(self, flight: Flight) -> Int {
 // Deletes what's kept about a member who has left. The library calls it as that member.
 pub fn State.remove_member(edit self, edit tx: Tx, _member_id: Str) {
   // A new table won't compile until it's listed here.
-  State { roles: _, corridors: _, flights: _, tracks: _ } = self
+  State { roles: _, corridors: _, flights: _, tracks: _, complaints: _ } = self
   @roles.remove(tx.user_id)
+  for id in @complaints.all_with_key(it => it.resident, tx.user_id).keys() {
+    @complaints.remove(id)
+  }
 }
 
 pub State is saved_state.Stored {
@@ -57,10 +73,11 @@ pub State is saved_state.Stored {
 
   fn rules(before: State, after: State, edit tx: Tx) {
     // A new table won't compile until it's listed here.
-    State { roles: _, corridors: _, flights: _, tracks: _ } = after
+    State { roles: _, corridors: _, flights: _, tracks: _, complaints: _ } = after
     role_rules(before, after, edit tx)
     corridor_rules(before, after, edit tx)
     flight_rules(before, after, edit tx)
+    complaint_rules(before, after, edit tx)
   }
 }
 
@@ -103,4 +120,18 @@ fn flight_rules(before: State, after: State, edit tx: Tx) {
       (id, _, _) => after.flights.has(id) != before.flights.has(id),
     )
   tx.guard_rule("a track comes and goes with its flight", are_paired)
+}
+
+fn complaint_rules(before: State, after: State, edit tx: Tx) {
+  only_own = after.complaints.all_old_rows(before.complaints, row => row.owner == tx.user_id)
+    and after.complaints.all_new_values(before.complaints, row => row.owner, id => id == tx.user_id)
+  tx.guard_rule("a complaint is filed or removed only by its resident", only_own)
+
+  filed_today =
+    after.complaints.all_by(it => it.filing).under(tx.user_id).after((tx.user_id, tx.now - 24h))
+  tx.guard_rule(
+    "a resident files at most 500 complaints a day",
+    after.complaints.size() <= before.complaints.size() or filed_today.count() <= 500,
+    message: "You have filed 500 complaints in the last 24 hours.",
+  )
 }

@@ -1,7 +1,7 @@
 // These tests break each rule in `State.rules` on purpose. The routes never do, so nothing else
 // would notice if a rule were weakened or removed.
 import ./findings
-import ./samples { eastbound, straying }
+import ./samples { eastbound, point, second, straying }
 
 fn staffed() -> State {
   var state = State {}
@@ -63,4 +63,37 @@ test "a track comes and goes with its flight" {
   expect not is_allowed(with_flight(), "officer", state => state.flights.remove("flight"))
   expect not is_allowed(with_flight(), "officer", state => state.tracks.remove("flight"))
   expect not is_allowed(with_flight(), "officer", state => state.tracks.put("flight", straying(1)))
+}
+
+fn add_complaint(edit state: State, resident: Str, number: Int, age: Duration = 0s) {
+  disturbance = complaint.Disturbance { at: second(0), place: point(0, 0) }
+  filed = Complaint { disturbance, description: "", filed_at: Moment.epoch() - age }
+  state.complaints.put("{number}", Private(resident, filed))
+}
+
+test "a complaint is filed or removed only by its resident" {
+  var before = staffed()
+  add_complaint(edit before, "ann", 0)
+  expect is_allowed(before, "ann", state => state.complaints.remove("0"))
+  expect not is_allowed(before, "officer", state => state.complaints.remove("0"))
+  expect not is_allowed(before, "bo", state => add_complaint(edit state, "bo", 0))
+  expect not is_allowed(before, "bo", state => add_complaint(edit state, "ann", 1))
+}
+
+test "a resident files at most 500 complaints a day" {
+  var before = State {}
+  add_complaint(edit before, "ann", 0, 24h)
+  for number in 1..500 { add_complaint(edit before, "ann", number, 23h) }
+  expect is_allowed(before, "ann", state => add_complaint(edit state, "ann", 500))
+
+  add_complaint(edit before, "ann", 500)
+  expect not is_allowed(before, "ann", state => add_complaint(edit state, "ann", 501))
+  expect is_allowed(before, "al", state => add_complaint(edit state, "al", 501))
+}
+
+test "someone who leaves loses their role and complaints, and nobody else does" {
+  var state = staffed(), tx = saved_state.fake_tx("officer", Moment.epoch())
+  for number, resident in ["officer", "ann"] { add_complaint(edit state, resident, number) }
+  state.remove_member(edit tx, "officer")
+  expect state.complaints.all().keys() == ["1"] and state.role_of("officer") is :resident
 }

@@ -1,0 +1,76 @@
+// Residents file complaints and read their own. Officers may read them all.
+import error
+import json { Json }
+import server/http { Created, Reply, Request, Response, SignedIn }
+import server/private_rows { Private }
+import server/verbs { Verbs }
+import /src/access
+import /src/complaint { Complaint, Description, Disturbance }
+import /src/grid { Point }
+import /src/state { database }
+import ./paging { Page, Wanted }
+
+pub fn add_routes(edit router: http.Router<Text>) {
+  router.read("GET /me/complaints", list_own)
+  router.read("GET /complaints", list_all)
+  router.read("GET /complaints/:id", show)
+
+  // allow(mass-assignment): the resident supplies the whole place.
+  router.write("POST /complaints", create)
+}
+
+data ComplaintView { id: Text, at: Moment, place: Point, description: Text, filed_at: Moment }
+ComplaintView is Json { writes_null = true }
+
+fn view(id: Str, complaint: Complaint) -> ComplaintView {
+  Complaint { disturbance, description, filed_at } = complaint
+  ComplaintView { id, at: disturbance.at, place: disturbance.place, description, filed_at }
+}
+
+fn list_own(caller: SignedIn<Text>, request: Request, wanted: Wanted) -> Page<ComplaintView> {
+  database.read(request, state => {
+    viewer = access.viewer_for(state, caller)
+    rows = state.complaints.all_with_key(it => it.resident, caller.id).reversed()
+    page = rows.page(wanted.from, wanted.limit, (id, stored) => {
+      view(id, try viewer.read_complaint(stored))
+    })
+
+    paging.reply(page)
+  })
+}
+
+fn list_all(caller: SignedIn<Text>, request: Request, wanted: Wanted) -> Page<ComplaintView> {
+  database.read(request, state => {
+    viewer = access.viewer_for(state, caller)
+    viewer.permit(:list_complaints)
+    page = state.complaints.all().reversed().page(wanted.from, wanted.limit, (id, stored) => {
+      view(id, try viewer.read_complaint(stored))
+    })
+
+    paging.reply(page)
+  })
+}
+
+// Someone else's complaint gets 404, as if it didn't exist.
+fn show(caller: SignedIn<Text>, request: Request, id: Str) -> ComplaintView {
+  database.read(request, state => {
+    stored = error.found(state.complaints.get(id))
+    view(id, error.found(access.viewer_for(state, caller).read_complaint(stored)))
+  })
+}
+
+data NewComplaint is Json { at: Moment, place: Point, description: Description = "" }
+
+// A resident's clock may be this far ahead of ours.
+const clock_slack = 2m
+
+fn create(caller: SignedIn<Text>, request: Request, new: NewComplaint) -> Response {
+  database.write(request, caller, (state, tx) => {
+    error.check(new.at <= tx.now + clock_slack, "that time is in the future", code: "in_the_future")
+    id = tx.new_id()
+    disturbance = Disturbance { at: new.at, place: new.place }
+    complaint = Complaint { disturbance, description: new.description, filed_at: tx.now }
+    state.complaints.insert(id, Private(tx.user_id, complaint))
+    Created(view(id, complaint)).respond()
+  })
+}
