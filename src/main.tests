@@ -128,6 +128,43 @@ test "a complaint can't be about the future" with scenarios {
   })
 }
 
+test "a complaint follows the nearest flight, as tracks are supplied and withdrawn" with scenarios {
+  with_server(() => {
+    (ann, officer) = (sign_up("ann").client, hire("officer", :officer))
+    filed = complain(ann, second(100), point(9500, 1500))
+    path = "/complaints/{filed.text_at("id")}"
+    expect filed.json_at("flight") == "null"
+
+    farther = add_flight(officer, "ABC1", on_course()).text_at("id")
+    expect ann.get(path).text_at("flight.id") == farther
+
+    nearer = add_flight(officer, "ABC2", straying()).text_at("id")
+    expect ann.get(path).text_at("flight.id") == nearer
+    expect officer.get("/flights/{nearer}/complaints").text_at("items.0.id") == filed.text_at("id")
+    expect officer.get("/flights/{farther}/complaints").int_at("items.size") == 0
+    expect hire("pilot", airline("ABC")).get("/flights/{nearer}/complaints").status() == 403
+
+    _ = officer.delete("/flights/{nearer}")
+    expect ann.get(path).text_at("flight.id") == farther
+  })
+}
+
+test "a complaint finds either end of the longest track" with scenarios {
+  with_server(() => {
+    (ann, officer) = (sign_up("ann").client, hire("officer", :officer))
+    id = add_flight(officer, "ABC1", [fix(-3600, 0, 0, 500), fix(0, 0, 0, 500)]).text_at("id")
+    for count in [-3720, 120] {
+      expect complain(ann, second(count), point(0, 0)).text_at("flight.id") == id
+    }
+
+    for count in [-3721, 121] {
+      expect complain(ann, second(count), point(0, 0)).json_at("flight") == "null"
+    }
+
+    expect officer.get("/flights/{id}/complaints").int_at("items.size") == 2
+  })
+}
+
 fn with_staff(scene: fn()) {
   with_server(() => {
     _ = hire("officer", :officer)

@@ -5,27 +5,38 @@ import server/store
 import ./complaint { Complaint }
 import ./corridor { Corridor }
 import ./flight { Flight }
+import ./matching { Candidate }
 import ./role { Role }
 import ./track { Track, longest_track }
 
 // The role in server/members of those who hand out this app's roles.
 pub const admin_role = 1
 
-pub data FlightIndexes { departure: store.Index<(Text, Moment)>, deviated: store.Index<Int> }
+pub data FlightIndexes {
+  departure: store.Index<(Text, Moment)>,
+  deviated: store.Index<Int>,
+  first_seen: store.Index<Moment>,
+}
 
 pub FlightIndexes is store.Indexes<Text, Flight> {
   fn add_keys(edit self, _id: Text, flight: Flight) {
     @departure.add((flight.callsign, flight.first_seen))
+    @first_seen.add(flight.first_seen)
     @deviated.add(if flight.findings.is_empty() { 0 } else { 1 })
   }
 }
 
-pub data ComplaintIndexes { resident: store.Index<Text>, filing: store.Index<(Text, Moment)> }
+pub data ComplaintIndexes {
+  resident: store.Index<Text>,
+  filing: store.Index<(Text, Moment)>,
+  disturbed_at: store.Index<Moment>,
+}
 
 pub ComplaintIndexes is store.Indexes<Text, Private<Complaint>> {
   fn add_keys(edit self, _id: Text, stored: Private<Complaint>) {
     @resident.add(stored.owner)
     @filing.add((stored.owner, stored.read_for_index(@filing).filed_at))
+    @disturbed_at.add(stored.read_for_index(@disturbed_at).disturbance.at)
   }
 }
 
@@ -46,6 +57,23 @@ pub fn State.role_of(self, member_id: Str) -> Role { @roles.get(member_id) else 
 
 pub fn State.track_of(self, flight_id: Str) -> Track {
   @tracks.get(flight_id) else panic("each flight is saved with its track")
+}
+
+// Returns every flight that could match a complaint about a time in this range.
+pub fn State.candidates(self, from: Moment, to: Moment) -> List<Candidate> {
+  (earliest, latest) = (from - matching.window, to + matching.window)
+  var found = List<Candidate>()
+  for (id, flight) in @flights
+      .all_by(it => it.first_seen)
+      .from(earliest - longest_track)
+      .through(latest)
+      .to_list() {
+    if flight.last_seen >= earliest {
+      found.push(Candidate { flight_id: id, callsign: flight.callsign, fixes: @track_of(id) })
+    }
+  }
+
+  found
 }
 
 // Counts the recorded flights that are the same departure as this one. Their tracks needn't start

@@ -7,7 +7,9 @@ import server/verbs { Verbs }
 import /src/access
 import /src/complaint { Complaint, Description, Disturbance }
 import /src/grid { Point }
-import /src/state { database }
+import /src/matching
+import /src/state { State, database }
+import /src/track { Fix }
 import ./paging { Page, Wanted }
 
 pub fn add_routes(edit router: http.Router<Text>) {
@@ -15,16 +17,36 @@ pub fn add_routes(edit router: http.Router<Text>) {
   router.read("GET /complaints", list_all)
   router.read("GET /complaints/:id", show)
 
+  router.read("GET /flights/:id/complaints", list_for_flight)
+
   // allow(mass-assignment): the resident supplies the whole place.
   router.write("POST /complaints", create)
 }
 
-data ComplaintView { id: Text, at: Moment, place: Point, description: Text, filed_at: Moment }
+data MatchView is Json { id: Text, callsign: Text, closest_fix: Fix }
+
+data ComplaintView {
+  id: Text,
+  at: Moment,
+  place: Point,
+  description: Text,
+  filed_at: Moment,
+  flight: MatchView?,
+}
+
 ComplaintView is Json { writes_null = true }
 
-fn view(id: Str, complaint: Complaint) -> ComplaintView {
+// The match isn't stored, so it can't go stale when a track is supplied or withdrawn.
+fn view(state: State, id: Str, complaint: Complaint) -> ComplaintView {
   Complaint { disturbance, description, filed_at } = complaint
-  ComplaintView { id, at: disturbance.at, place: disturbance.place, description, filed_at }
+  matched = matching.best_match(disturbance, state.candidates(disturbance.at, disturbance.at))
+  flight = matched.map(found => MatchView {
+    id: found.flight_id,
+    callsign: found.callsign,
+    closest_fix: found.fix,
+  })
+
+  ComplaintView { id, at: disturbance.at, place: disturbance.place, description, filed_at, flight }
 }
 
 fn list_own(caller: SignedIn<Text>, request: Request, wanted: Wanted) -> Page<ComplaintView> {
@@ -32,7 +54,7 @@ fn list_own(caller: SignedIn<Text>, request: Request, wanted: Wanted) -> Page<Co
     viewer = access.viewer_for(state, caller)
     rows = state.complaints.all_with_key(it => it.resident, caller.id).reversed()
     page = rows.page(wanted.from, wanted.limit, (id, stored) => {
-      view(id, try viewer.read_complaint(stored))
+      view(state, id, try viewer.read_complaint(stored))
     })
 
     paging.reply(page)
@@ -44,7 +66,30 @@ fn list_all(caller: SignedIn<Text>, request: Request, wanted: Wanted) -> Page<Co
     viewer = access.viewer_for(state, caller)
     viewer.permit(:list_complaints)
     page = state.complaints.all().reversed().page(wanted.from, wanted.limit, (id, stored) => {
-      view(id, try viewer.read_complaint(stored))
+      view(state, id, try viewer.read_complaint(stored))
+    })
+
+    paging.reply(page)
+  })
+}
+
+fn list_for_flight(
+  caller: SignedIn<Text>,
+  request: Request,
+  id: Str,
+  wanted: Wanted,
+) -> Page<ComplaintView> {
+  database.read(request, state => {
+    viewer = access.viewer_for(state, caller)
+    viewer.permit(:list_complaints)
+    flight = viewer.flight(state, id)
+    (from, to) = (flight.first_seen - matching.window, flight.last_seen + matching.window)
+    candidates = state.candidates(from, to)
+    rows = state.complaints.all_by(it => it.disturbed_at).from(from).through(to).reversed()
+    page = rows.page(wanted.from, wanted.limit, (complaint_id, stored) => {
+      complaint = try viewer.read_complaint(stored)
+      found = try matching.best_match(complaint.disturbance, candidates)
+      if found.flight_id == id { view(state, complaint_id, complaint) } else { none }
     })
 
     paging.reply(page)
@@ -55,7 +100,7 @@ fn list_all(caller: SignedIn<Text>, request: Request, wanted: Wanted) -> Page<Co
 fn show(caller: SignedIn<Text>, request: Request, id: Str) -> ComplaintView {
   database.read(request, state => {
     stored = error.found(state.complaints.get(id))
-    view(id, error.found(access.viewer_for(state, caller).read_complaint(stored)))
+    view(state, id, error.found(access.viewer_for(state, caller).read_complaint(stored)))
   })
 }
 
@@ -71,6 +116,6 @@ fn create(caller: SignedIn<Text>, request: Request, new: NewComplaint) -> Respon
     disturbance = Disturbance { at: new.at, place: new.place }
     complaint = Complaint { disturbance, description: new.description, filed_at: tx.now }
     state.complaints.insert(id, Private(tx.user_id, complaint))
-    Created(view(id, complaint)).respond()
+    Created(view(state, id, complaint)).respond()
   })
 }

@@ -1,0 +1,46 @@
+import ./samples { fix, on_course, point, second, straying }
+
+fn flight(callsign: Str, fixes: [Fix]) -> Candidate {
+  Candidate { flight_id: callsign, callsign, fixes: copy fixes }
+}
+
+fn matched(count: Int, place: grid.Point, flights: [Candidate]) -> Text {
+  best_match(Disturbance { at: second(count), place }, flights)?.flight_id else "nothing"
+}
+
+test "a flight matches up to 2 minutes and 5 km away" {
+  flights = [flight("A", [fix(0, 0, 0, 500)])]
+  side = each(-1, 1)
+  expect matched(120 * side, point(3000, 4000), flights) == "A"
+  expect matched(121 * side, point(0, 0), flights) == "nothing"
+  expect matched(0, point(3000, 4001), flights) == "nothing"
+  expect matched(0, point(0, 0), []) == "nothing"
+}
+
+test "of two flights at the same time, the nearer one matches" {
+  flights = [flight("A", on_course()), flight("B", straying())]
+  expect matched(100, point(9500, 1400), flights) == "B"
+  expect matched(100, point(9500, 100), flights) == "A"
+}
+
+test "of two flights along one line, the one at the reported time matches" {
+  flights = [flight("A", on_course()), flight("B", on_course(90))]
+  expect matched(110, point(9500, 0), flights) == "A"
+  expect matched(180, point(9500, 0), flights) == "B"
+}
+
+test "a low flight nearby beats a high one overhead" {
+  flights = [flight("A", [fix(0, 0, 0, 9000)]), flight("B", [fix(0, 1000, 0, 500)])]
+  expect matched(0, point(0, 0), flights) == "B"
+}
+
+test "a tie doesn't depend on the order of the flights" {
+  (first, other) = (flight("A", on_course()), flight("B", on_course()))
+  expect matched(0, point(0, 0), [first, other]) == "A"
+  expect matched(0, point(0, 0), [other, first]) == "A"
+}
+
+test "a flight isn't placed overhead during a gap" {
+  flights = [flight("A", [fix(0, -6000, 0, 500), fix(100, 6000, 0, 500)])]
+  expect matched(50, point(0, 0), flights) == "nothing"
+}
