@@ -11,3 +11,59 @@ pub data Deviation { kind: Kind, from: Second, to: Second }
   where from <= to, "can't end before it begins"
 
 pub Deviation is Json
+
+pub spec fn Deviation.includes(self, kind: Kind, at: Second) -> Bool {
+  @kind == kind and @from <= at <= @to
+}
+
+pub spec fn covers(spans: [Deviation], kind: Kind, at: Second) -> Bool {
+  any span in spans { span.includes(kind, at) }
+}
+
+// Returns what's left of the deviations once the excused seconds of each kind are taken out.
+pub fn unexcused(deviations: [Deviation], excused: [Deviation]) -> List<Deviation> {
+  claim every kind: Kind {
+    every at: Second {
+      covers(result, kind, at) == (covers(deviations, kind, at) and not covers(excused, kind, at))
+    }
+  }
+
+  var left: List<Deviation> = copy deviations
+  for done, excuse in excused {
+    invariant every kind: Kind {
+      every at: Second {
+        covers(left, kind, at)
+          == (covers(deviations, kind, at) and not covers(excused[..done], kind, at))
+      }
+    }
+
+    left = all_without(left, excuse)
+  }
+
+  left
+}
+
+fn all_without(spans: [Deviation], excuse: Deviation) -> List<Deviation> {
+  claim every kind: Kind {
+    every at: Second {
+      covers(result, kind, at) == (covers(spans, kind, at) and not excuse.includes(kind, at))
+    }
+  }
+
+  spans.flat_map(span => span.without(excuse))
+}
+
+fn Deviation.without(self, excuse: Deviation) -> List<Deviation> {
+  claim every kind: Kind {
+    every at: Second {
+      covers(result, kind, at) == (@includes(kind, at) and not excuse.includes(kind, at))
+    }
+  }
+
+  if excuse.kind != @kind or excuse.to < @from or @to < excuse.from { return [self] }
+
+  var left = List<Deviation>()
+  if @from < excuse.from { left.push(Deviation { ..self, to: excuse.from - 1s }) }
+  if excuse.to < @to { left.push(Deviation { ..self, from: excuse.to + 1s }) }
+  left
+}
