@@ -1,4 +1,5 @@
 // Values that several modules' tests start from.
+import ./case { Excuse, Signature, Statement }
 import ./corridor { Checkpoint, Corridor }
 import ./deviation { Deviation, Kind, Second }
 import ./grid { Coordinate, Height, Point }
@@ -47,4 +48,13 @@ pub fn straying(start: Int = 0) -> Track {
 // One that keeps to the center line, and climbs fast enough.
 pub fn on_course(start: Int = 0) -> Track {
   List.filled_by(15, i => fix(start + 10 * i, 1000 * i - 500, 0, 200 * i))
+}
+
+pub fn signed(after: Duration = 0s) -> Signature {
+  Signature { member_id: "someone", at: second(0) + after }
+}
+
+pub fn statement(excused: [Deviation], after: Duration = 0s) -> Statement {
+  excuses = excused.map(covers => Excuse { cause: :instruction, covers })
+  Statement { signed: signed(after), text: "See the log.", excuses }
 }

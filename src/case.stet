@@ -1,0 +1,143 @@
+// A flight's case: the airline replies, air traffic confirms what was excused, and the panel rules
+// on the rest. Only this module can make or change a Case.
+import json { Json }
+import server/store
+import ./deviation { Deviation, Kind, Second, covers }
+import ./role { AirlineCode }
+
+pub type Cause = instruction | weather
+pub Cause is Json
+
+pub data Excuse { cause: Cause, covers: Deviation }
+pub Excuse is Json
+
+pub type Excuses = List<Excuse> where it.size <= 50
+pub type Prose = Text where it.size <= 8000 and not it.is_blank(), "must be 1 to 8000 bytes"
+
+pub data Signature { member_id: Text, at: Moment }
+
+// An airline's excuses are only claimed. Those in air traffic's statement are confirmed.
+pub data Statement { signed: Signature, text: Prose, excuses: Excuses }
+
+pub type Money = Decimal(2)
+pub type Penalty = Money where it > 0
+
+// The unexcused portions that it doesn't uphold are dismissed.
+pub data Ruling { signed: Signature, reasons: Prose, upheld: List<Deviation>, penalty: Penalty? }
+
+pub type Stage =
+  | awaiting_reply
+  | awaiting_confirmation
+  | awaiting_ruling
+  | excused
+  | dismissed
+  | upheld
+
+pub Stage is Json
+
+pub type Refusal = no_deviation | wrong_stage(Stage) | no_such_portion | penalty_without_breach
+
+const reply_period = 336h  // 14 days
+
+pub type Case {
+  pub readonly airline: AirlineCode,
+  pub readonly opened: Signature,
+  pub readonly deviations: List<Deviation>,
+  pub readonly unexcused: List<Deviation>,
+  pub readonly reply: Statement? = none,
+  pub readonly confirmation: Statement? = none,
+  pub readonly ruling: Ruling? = none,
+}
+  // Nothing is excused until air traffic confirms it.
+  claim if @confirmation is none { @unexcused == @deviations }
+  // The airline has its chance to reply before the case goes on.
+  claim if @confirmation is some(confirmed) {
+    @reply is not none or confirmed.signed.at >= @opened.at + 336h
+  }
+  claim if @ruling is not none { @confirmation is not none }
+  claim if @ruling is some(ruled) and ruled.penalty is not none { not ruled.upheld.is_empty() }
+
+pub Case is store.Row
+
+pub fn open(airline: AirlineCode, deviations: [Deviation], opened: Signature) -> Case {
+  claim succeeds == not deviations.is_empty()
+  claim if succeeds {
+    result.deviations == deviations and result.confirmation is none
+  }
+
+  if deviations.is_empty() { fail Refusal.no_deviation }
+  Case { airline, opened, deviations, unexcused: deviations }
+}
+
+pub fn Case.reply_due(self) -> Moment { @opened.at + reply_period }
+
+pub fn Case.stage(self, now: Moment) -> Stage {
+  if @ruling is some(ruled) {
+    return if ruled.upheld.is_empty() { :dismissed } else { :upheld }
+  }
+
+  if @confirmation is not none {
+    return if @unexcused.is_empty() { :excused } else { :awaiting_ruling }
+  }
+
+  if @reply is none and now < @reply_due() { :awaiting_reply } else { :awaiting_confirmation }
+}
+
+// A late reply is still taken, as long as the case hasn't gone on without it.
+pub fn Case.add_reply(edit self, take statement: Statement) {
+  claim succeeds == ((old @reply) is none and @confirmation is none)
+  claim @unexcused == old @unexcused
+
+  if @reply is not none or @confirmation is not none {
+    fail Refusal.wrong_stage(@stage(statement.signed.at))
+  }
+
+  @reply = statement
+}
+
+pub fn Case.confirm(edit self, statement: Statement) {
+  claim succeeds == ((old self).stage(statement.signed.at) is :awaiting_confirmation)
+  claim if succeeds {
+    every kind: Kind {
+      every at: Second {
+        covers(@unexcused, kind, at)
+          == (covers(@deviations, kind, at)
+            and not any excuse in statement.excuses { excuse.covers.includes(kind, at) })
+      }
+    }
+  }
+
+  @check_stage(:awaiting_confirmation, statement.signed.at)
+  @unexcused = deviation.unexcused(@deviations, statement.excuses.map(excuse => excuse.covers))
+  @confirmation = statement
+}
+
+// The panel names the portions that it upholds by their positions in `unexcused`.
+pub fn Case.rule(
+  edit self,
+  signed: Signature,
+  reasons: Prose,
+  positions: [Int],
+  penalty: Penalty?,
+) {
+  claim if (old @ruling) is not none { fails }
+  claim @unexcused == old @unexcused
+  claim if succeeds {
+    @ruling is some(ruled)
+      and ruled.penalty == penalty
+      and every portion in ruled.upheld { @unexcused.has(portion) }
+  }
+
+  @check_stage(:awaiting_ruling, signed.at)
+  var upheld = List<Deviation>()
+  for position in Set.of(positions).keys().sorted() {
+    upheld.push(@unexcused.get(position) else fail Refusal.no_such_portion)
+  }
+
+  if penalty is not none and upheld.is_empty() { fail Refusal.penalty_without_breach }
+  @ruling = Ruling { signed, reasons, upheld, penalty }
+}
+
+fn Case.check_stage(self, needed: Stage, now: Moment) {
+  if @stage(now) != needed { fail Refusal.wrong_stage(@stage(now)) }
+}
