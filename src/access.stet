@@ -3,6 +3,7 @@ import error
 import server/http
 import server/private_rows { Private }
 import server/saved_state { Tx }
+import ./case { Case }
 import ./complaint { Complaint }
 import ./flight { Flight }
 import ./role { Role }
@@ -21,13 +22,13 @@ pub fn writer_for(state: State, tx: Tx) -> Viewer {
   Viewer { id: tx.user_id, role: state.role_of(tx.user_id) }
 }
 
-pub type Action = keep_records | list_complaints | list_flights | see_evidence
+pub type Action = keep_records | list_complaints | list_flights | see_evidence | open_case
 
 table may(role: Role, action: Action) -> Bool {
-  :officer                           | :keep_records or :list_complaints => true
-  :officer or :air_traffic or :panel | :list_flights or :see_evidence    => true
-  :airline(_)                        | :see_evidence                     => true
-  _                                  | _                                 => false
+  :officer                           | :keep_records or :list_complaints or :open_case => true
+  :officer or :air_traffic or :panel | :list_flights or :see_evidence => true
+  :airline(_)                        | :see_evidence                  => true
+  _                                  | _                              => false
 }
 
 pub fn Viewer.permit(self, action: Action) {
@@ -36,7 +37,7 @@ pub fn Viewer.permit(self, action: Action) {
   }
 }
 
-fn Viewer.sees_airline(self, airline: Str) -> Bool {
+pub fn Viewer.sees_airline(self, airline: Str) -> Bool {
   match @role {
     :resident => false
     :airline(employer) => employer.airline == airline
@@ -57,4 +58,11 @@ pub fn Viewer.read_complaint(self, stored: Private<Complaint>) -> Complaint? {
   claim (result is not none) == (stored.owner == @id or @role is :officer)
 
   stored.read(private_rows.read_as(if @role is :officer { stored.owner } else { @id }))
+}
+
+pub fn Viewer.case(self, state: State, flight_id: Str) -> Case {
+  @permit(:see_evidence)
+  found = error.found(state.cases.get(flight_id))
+  if not @sees_airline(found.airline) { fail error.not_found() }
+  found
 }

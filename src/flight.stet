@@ -1,4 +1,5 @@
 // A departure, and what its track showed. The track itself is large, so it's stored apart.
+import ./deviation { Deviation }
 import ./findings { Finding }
 import ./role { AirlineCode }
 import ./track { Gap }
@@ -15,3 +16,5 @@ pub data Flight {
   findings: List<Finding>,
   gaps: List<Gap>,
 }
+
+pub fn Flight.deviations(self) -> List<Deviation> { @findings.map(finding => finding.deviation) }

@@ -13,6 +13,7 @@ import server/saved_state
 import server/saved_state_disk
 import ./access
 import ./routes/accounts
+import ./routes/cases
 import ./routes/complaints
 import ./routes/corridors
 import ./routes/flights
@@ -28,6 +29,7 @@ fn add_routes(edit router: http.Router<Text>) {
   corridors.add_routes(edit router)
   flights.add_routes(edit router)
   complaints.add_routes(edit router)
+  cases.add_routes(edit router)
   router.health("/healthz", () => true)
 }
 

@@ -165,6 +165,35 @@ test "a complaint finds either end of the longest track" with scenarios {
   })
 }
 
+test "an officer opens one case for a flight that deviated, which only its airline is shown"
+    with scenarios {
+  with_server(() => {
+    officer = hire("officer", :officer)
+    (own, rival) = (hire("own", airline("ABC")), hire("rival", airline("XYZ")))
+    id = add_flight(officer, "ABC1", straying()).text_at("id")
+    path = "/flights/{id}/case"
+    expect own.post(path, "").status() == 403
+    expect officer.post(path, "").int_at("deviations.size") == 2
+    expect officer.post(path, "").text_at("error") == "has_case"
+    expect officer.delete("/flights/{id}").text_at("error") == "has_case"
+
+    expect own.get("/cases?stage=awaiting_reply").text_at("items.0.flight_id") == id
+    expect own.get("/cases?stage=upheld").int_at("items.size") == 0
+    expect rival.get("/cases").int_at("items.size") == 0
+    expect own.get(path).status() == 200 and rival.get(path).status() == 404
+  })
+}
+
+test "no case can be opened over what a gap hides" with scenarios {
+  with_server(() => {
+    officer = hire("officer", :officer)
+    flight = add_flight(officer, "ABC1", straying()[..5] + straying()[13..])
+    expect flight.int_at("gaps.size") == 1
+    expect officer.post("/flights/{flight.text_at("id")}/case", "").text_at("error")
+      == "no_deviation"
+  })
+}
+
 fn with_staff(scene: fn()) {
   with_server(() => {
     _ = hire("officer", :officer)
@@ -177,12 +206,14 @@ fn set_up_customer(name: Str) -> Customer {
   (resident, spare, admin) = (sign_up(name), log_in(name), log_in("admin"))
   _ = admin.put("/roles/{resident.id}", `{"role":"resident"}`)
   officer = log_in("officer")
-  _ = add_flight(officer, "ABC{name.first_bytes(5).upper_ascii()}", straying())
+  flight = add_flight(officer, "ABC{name.first_bytes(5).upper_ascii()}", straying())
+  path = "/flights/{flight.text_at("id")}/case"
+  _ = officer.post(path, "")
   _ = complain(resident.client, second(100), point(9500, 1500))
   Customer {
     people: [resident.client],
     staff: [admin, officer],
-    staff_only: ["/roles/*", "POST /corridors", "/flights/*", "GET /complaints"],
+    staff_only: ["/roles/*", "POST /corridors", "/flights/*", "GET /complaints", "/cases"],
     leavers: [(spare, spare.new_request("POST", "/logout", ""))],
   }
 }

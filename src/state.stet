@@ -2,6 +2,7 @@
 import server/private_rows { Private }
 import server/saved_state { Tx }
 import server/store
+import ./case as cases { Case }
 import ./complaint { Complaint }
 import ./corridor { Corridor }
 import ./flight { Flight }
@@ -45,6 +46,7 @@ pub type State {
   pub corridors: store.Table<Text, Corridor> = store.Table(),
   pub flights: store.Table<Text, Flight, store.InMemory, FlightIndexes> = store.Table(),
   pub tracks: store.Table<Text, Track, store.OnDisk> = store.Table(),  // By flight.
+  pub cases: store.Table<Text, Case> = store.Table(),                  // By flight.
   pub complaints: store.Table<Text, Private<Complaint>, store.InMemory, ComplaintIndexes> =
     store.Table(),
 }
@@ -89,7 +91,7 @@ pub fn State.copies_of(self, flight: Flight) -> Int {
 // Deletes what's kept about a member who has left. The library calls it as that member.
 pub fn State.remove_member(edit self, edit tx: Tx, _member_id: Str) {
   // A new table won't compile until it's listed here.
-  State { roles: _, corridors: _, flights: _, tracks: _, complaints: _ } = self
+  State { roles: _, corridors: _, flights: _, tracks: _, cases: _, complaints: _ } = self
   @roles.remove(tx.user_id)
   for id in @complaints.all_with_key(it => it.resident, tx.user_id).keys() {
     @complaints.remove(id)
@@ -101,11 +103,12 @@ pub State is saved_state.Stored {
 
   fn rules(before: State, after: State, edit tx: Tx) {
     // A new table won't compile until it's listed here.
-    State { roles: _, corridors: _, flights: _, tracks: _, complaints: _ } = after
+    State { roles: _, corridors: _, flights: _, tracks: _, cases: _, complaints: _ } = after
     role_rules(before, after, edit tx)
     corridor_rules(before, after, edit tx)
     flight_rules(before, after, edit tx)
     complaint_rules(before, after, edit tx)
+    case_rules(before, after, edit tx)
   }
 }
 
@@ -162,4 +165,24 @@ fn complaint_rules(before: State, after: State, edit tx: Tx) {
     after.complaints.size() <= before.complaints.size() or filed_today.count() <= 500,
     message: "You have filed 500 complaints in the last 24 hours.",
   )
+}
+
+fn case_rules(before: State, after: State, edit tx: Tx) {
+  none_removed = after.cases.all_changes(before.cases, (_, _, new) => new is not none)
+  kept_cases = tx.keeps_rule("a case is never removed", none_removed)
+  proved require kept_cases
+
+  evidence_is_fixed =
+    after.flights.all_changes(before.flights, (id, _, _) => not after.cases.has(id))
+  kept_evidence = tx.keeps_rule("a flight that has a case never changes", evidence_is_fixed)
+  proved require kept_evidence
+
+  fits_flight = after.cases.all_changes(before.cases, (id, _, new) => {
+    case = new else return true
+    after.flights.get(id) is some(flight)
+      and case.airline == flight.airline
+      and case.deviations == flight.deviations()
+  })
+
+  tx.guard_rule("a case is about just what its flight's track showed", fits_flight)
 }

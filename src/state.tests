@@ -1,7 +1,7 @@
 // These tests break each rule in `State.rules` on purpose. The routes never do, so nothing else
 // would notice if a rule were weakened or removed.
 import ./findings
-import ./samples { eastbound, point, second, straying }
+import ./samples { eastbound, point, second, signed, straying }
 
 fn staffed() -> State {
   var state = State {}
@@ -96,4 +96,38 @@ test "someone who leaves loses their role and complaints, and nobody else does" 
   for number, resident in ["officer", "ann"] { add_complaint(edit state, resident, number) }
   state.remove_member(edit tx, "officer")
   expect state.complaints.all().keys() == ["1"] and state.role_of("officer") is :resident
+}
+
+fn new_case() -> Case {
+  flight = with_flight().flights.get("flight") else panic("it was just added")
+  cases.open("ABC", flight.deviations(), signed())
+}
+
+fn with_case(case: Case) -> State {
+  var state = with_flight()
+  state.cases.put("flight", case)
+  state
+}
+
+fn may_save(before: State, user_id: Str, case: Case) -> Bool {
+  is_allowed(before, user_id, state => state.cases.put("flight", case))
+}
+
+test "a case is about just what its flight's track showed" {
+  expect may_save(with_flight(), "officer", new_case())
+  expect not may_save(staffed(), "officer", new_case())
+  expect not may_save(with_flight(), "officer", cases.open("XYZ", new_case().deviations, signed()))
+  expect not may_save(
+    with_flight(),
+    "officer",
+    cases.open("ABC", new_case().deviations[1..], signed()),
+  )
+}
+
+test "neither a case nor its flight can be removed" {
+  expect not is_allowed(with_case(new_case()), "officer", state => state.cases.remove("flight"))
+  expect not is_allowed(with_case(new_case()), "officer", state => {
+    state.flights.remove("flight")
+    state.tracks.remove("flight")
+  })
 }

@@ -109,6 +109,10 @@ fn withdraw(caller: SignedIn<Text>, request: Request, id: Str) -> Response {
     viewer = access.writer_for(state, tx)
     viewer.permit(:keep_records)
     _ = viewer.flight(state, id)
+    if state.cases.has(id) {
+      fail error.conflict("that flight has a case", code: "has_case")
+    }
+
     state.flights.remove(id)
     state.tracks.remove(id)
     http.empty(204)

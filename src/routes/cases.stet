@@ -1,0 +1,73 @@
+// A case is found by its flight, so a flight can have only one.
+import error
+import server/http { Created, Reply, Request, Response, SignedIn }
+import server/saved_state { Tx }
+import server/verbs { Verbs }
+import /src/access
+import /src/case as cases { Refusal, Signature, Stage }
+import /src/state { database }
+import ./case_views { CaseView, view }
+import ./paging { Page, Wanted }
+
+pub fn add_routes(edit router: http.Router<Text>) {
+  router.read("GET /cases", list)
+  router.read("GET /flights/:id/case", show)
+  router.write("POST /flights/:id/case", open)
+}
+
+data Filter is http.Query { stage: Stage? }
+
+fn list(
+  caller: SignedIn<Text>,
+  request: Request,
+  wanted: Wanted,
+  filter: Filter,
+) -> Page<CaseView> {
+  now = Clock.now()
+  database.read(request, state => {
+    viewer = access.viewer_for(state, caller)
+    viewer.permit(:see_evidence)
+    page = state.cases.all().reversed().page(wanted.from, wanted.limit, (id, case) => {
+      is_wanted = filter.stage is none or filter.stage == case.stage(now)
+      if is_wanted and viewer.sees_airline(case.airline) { view(id, case, now) } else { none }
+    })
+
+    paging.reply(page)
+  })
+}
+
+fn show(caller: SignedIn<Text>, request: Request, id: Str) -> CaseView {
+  now = Clock.now()
+  database.read(request, state => view(id, access.viewer_for(state, caller).case(state, id), now))
+}
+
+fn open(caller: SignedIn<Text>, request: Request, id: Str) -> Response {
+  database.write(request, caller, (state, tx) => {
+    viewer = access.writer_for(state, tx)
+    viewer.permit(:open_case)
+    flight = viewer.flight(state, id)
+    if state.cases.has(id) {
+      fail error.conflict("that flight already has a case", code: "has_case")
+    }
+
+    case = cases.open(flight.airline, flight.deviations(), signature(tx)) catch refusal {
+      fail error_for(refusal)
+    }
+
+    state.cases.insert(id, case)
+    Created(view(id, case, tx.now)).respond()
+  })
+}
+
+fn signature(tx: Tx) -> Signature { Signature { member_id: tx.user_id, at: tx.now } }
+
+fn error_for(refusal: Refusal) -> error.Error {
+  match refusal {
+    :no_deviation => error.conflict("that flight's track shows no deviation", code: "no_deviation")
+    :wrong_stage(stage) => error.conflict("the case is {stage}", code: "wrong_stage")
+    :no_such_portion =>
+      error.bad_request("only an unexcused portion can be upheld", code: "no_such_portion")
+    :penalty_without_breach =>
+      error.bad_request("a penalty needs an upheld portion", code: "penalty_without_breach")
+  }
+}
