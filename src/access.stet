@@ -22,12 +22,22 @@ pub fn writer_for(state: State, tx: Tx) -> Viewer {
   Viewer { id: tx.user_id, role: state.role_of(tx.user_id) }
 }
 
-pub type Action = keep_records | list_complaints | list_flights | see_evidence | open_case
+pub type Action =
+  | keep_records
+  | list_complaints
+  | list_flights
+  | see_evidence
+  | open_case
+  | reply
+  | confirm
+  | rule
 
 table may(role: Role, action: Action) -> Bool {
   :officer                           | :keep_records or :list_complaints or :open_case => true
   :officer or :air_traffic or :panel | :list_flights or :see_evidence => true
-  :airline(_)                        | :see_evidence                  => true
+  :airline(_)                        | :see_evidence or :reply        => true
+  :air_traffic                       | :confirm                       => true
+  :panel                             | :rule                          => true
   _                                  | _                              => false
 }
 

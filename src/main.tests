@@ -1,12 +1,14 @@
 // These scenes run the real server on a simulated network, disk and clock.
 import json
+import tasks
 import server/access_test { Customer }
 import server/request_search
-import server/scenarios { anonymous, kill, start }
+import server/scenarios { anonymous, day, kill, start, wait }
 import server/two_worlds
-import ./samples { eastbound, fix, on_course, point, second, straying }
+import ./samples { eastbound, fix, on_course, point, second, span, straying }
 import ./scene {
-  add_corridor, add_flight, admin_settings, airline, complain, hire, log_in, sign_up,
+  Parties, add_corridor, add_flight, admin_settings, airline, complain, excusing, fine, hire,
+  hire_parties, log_in, open_case, sign_up,
 }
 
 fn with_server(scene: fn()) { scenarios.run(main, settings: admin_settings, scene) }
@@ -194,9 +196,76 @@ test "no case can be opened over what a gap hides" with scenarios {
   })
 }
 
+test "a case goes from the airline to air traffic to the panel" with scenarios {
+  with_server(() => {
+    Parties { officer, pilot, tower, panel } = hire_parties()
+    path = open_case(officer)
+    claimed = excusing([span(:off_corridor, 0, 200), span(:too_low, 0, 200)])
+    expect hire("rival", airline("XYZ")).post("{path}/reply", claimed).status() == 404
+    expect officer.post("{path}/reply", claimed).status() == 403
+    expect pilot.post("{path}/reply", claimed.replace("00.000Z", "00.500Z")).status() == 400
+    expect pilot.post("{path}/reply", claimed).int_at("unexcused.size") == 2
+
+    expect pilot.post("{path}/confirmation", claimed).status() == 403
+    expect panel.post("{path}/ruling", fine).status() == 409
+    confirmed = tower.post("{path}/confirmation", excusing([span(:off_corridor, 0, 100)]))
+    left = [span(:too_low, 55, 55), span(:off_corridor, 101, 120)]
+    expect confirmed.json_at("unexcused") == json.encode(left)
+
+    expect tower.post("{path}/ruling", fine).status() == 403
+    expect panel.post("{path}/ruling", fine.replace("1500.50", "0")).status() == 400
+    expect panel.post("{path}/ruling", fine).json_at("ruling.upheld") == json.encode([left[0]])
+    expect pilot.get(path).json_at("ruling.penalty") == "1500.50"
+  })
+}
+
+test "a case goes on after 14 days without a reply" with scenarios {
+  with_server(() => {
+    Parties { officer, tower, .. } = hire_parties()
+    path = open_case(officer)
+    wait(day * 13)
+    expect tower.post("{path}/confirmation", excusing([])).status() == 409
+    wait(day)
+    expect tower.get("/cases?stage=awaiting_confirmation").int_at("items.size") == 1
+    expect tower.post("{path}/confirmation", excusing([])).text_at("stage") == "awaiting_ruling"
+  })
+}
+
+fn case_for_panel(parties: Parties) -> Text {
+  path = open_case(parties.officer)
+  _ = parties.pilot.post("{path}/reply", excusing([]))
+  _ = parties.tower.post("{path}/confirmation", excusing([]))
+  path
+}
+
+test "when two panel members rule at once, there's one penalty" with scenarios {
+  with_server(() => {
+    parties = hire_parties()
+    (path, judges) = (case_for_panel(parties), [parties.panel, hire("chair", :panel)])
+    replies =
+      simulate(only: [], () => tasks.map_index(2, i => judges[i].post("{path}/ruling", fine)))
+    expect replies.map(reply => reply.status()).sorted() == [200, 409]
+    expect replies.any(reply => reply.body == parties.officer.get(path).body)
+  })
+}
+
+test "whatever fails, an acknowledged ruling is kept, and a retry gets the same one"
+    with scenarios {
+  set_time_limit(5m)
+  with_server(() => {
+    parties = hire_parties()
+    (path, panel) = (case_for_panel(parties), parties.panel.with_header("idempotency-key", "k"))
+    first = simulate(() => panel.post("{path}/ruling", fine))
+    if first.end is :status(200) { expect parties.officer.get(path).body == first.body }
+
+    retry = panel.post("{path}/ruling", fine)
+    expect retry.status() == 200 and parties.officer.get(path).body == retry.body
+  })
+}
+
 fn with_staff(scene: fn()) {
   with_server(() => {
-    _ = hire("officer", :officer)
+    _ = hire_parties()
     scene()
   })
 }
@@ -206,13 +275,25 @@ fn set_up_customer(name: Str) -> Customer {
   (resident, spare, admin) = (sign_up(name), log_in(name), log_in("admin"))
   _ = admin.put("/roles/{resident.id}", `{"role":"resident"}`)
   officer = log_in("officer")
-  flight = add_flight(officer, "ABC{name.first_bytes(5).upper_ascii()}", straying())
-  path = "/flights/{flight.text_at("id")}/case"
-  _ = officer.post(path, "")
+  (pilot, tower, panel) = (log_in("pilot"), log_in("tower"), log_in("panel"))
+  steps: List<(scenarios.TestClient, Text, Text)> = [
+    (officer, "case", ""),
+    (pilot, "case/reply", excusing([])),
+    (tower, "case/confirmation", excusing([span(:off_corridor, 0, 100)])),
+    (panel, "case/ruling", fine),
+  ]
+
+  // This leaves a flight at each stage, so that the search has every step open to it.
+  for taken in 0..=steps.size {
+    id = add_flight(officer, "ABC{name.first_bytes(4).upper_ascii()}{taken}", straying())
+      .text_at("id")
+    for (party, path, body) in steps[..taken] { _ = party.post("/flights/{id}/{path}", body) }
+  }
+
   _ = complain(resident.client, second(100), point(9500, 1500))
   Customer {
     people: [resident.client],
-    staff: [admin, officer],
+    staff: [admin, officer, pilot, tower, panel],
     staff_only: ["/roles/*", "POST /corridors", "/flights/*", "GET /complaints", "/cases"],
     leavers: [(spare, spare.new_request("POST", "/logout", ""))],
   }
@@ -224,10 +305,12 @@ test "each route keeps residents apart" with scenarios {
 }
 
 test "no sequence of requests breaks a rule" (seed: request_search.Seed) with scenarios {
+  set_time_limit(5m)
   request_search.run(with_staff, seed, set_up_customer)
 }
 
 test "no other resident can tell that Ann has complained" with scenarios {
+  set_time_limit(5m)
   two_worlds.run(with_staff, worlds => {
     (ann, bo) = (set_up_customer("ann").people[0], set_up_customer("bo").people[0])
     _ = worlds.secretly(

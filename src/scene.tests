@@ -1,6 +1,7 @@
 // What the scenes share: the server on a simulated network, disk and clock, and its people.
 import json
 import server/scenarios { Reply, TestClient, anonymous, as_user }
+import ./deviation { Deviation }
 import ./grid { Point }
 import ./role { AirlineCode, Employer, Role }
 import ./samples
@@ -46,3 +47,29 @@ pub fn airline(code: AirlineCode) -> Role { :airline(Employer { airline: code })
 pub fn complain(resident: TestClient, at: Moment, place: Point) -> Reply {
   resident.post("/complaints", json.object().put("at", at).put("place", place).finish())
 }
+
+pub data Parties { officer: TestClient, pilot: TestClient, tower: TestClient, panel: TestClient }
+
+pub fn hire_parties() -> Parties {
+  Parties {
+    officer: hire("officer", :officer),
+    pilot: hire("pilot", airline("ABC")),
+    tower: hire("tower", :air_traffic),
+    panel: hire("panel", :panel),
+  }
+}
+
+// Records a straying flight, opens its case, and returns the case's path.
+pub fn open_case(officer: TestClient) -> Text {
+  id = add_flight(officer, "ABC1", samples.straying()).text_at("id")
+  expect officer.post("/flights/{id}/case", "").status() == 201
+  "/flights/{id}/case"
+}
+
+// The body of a reply or a confirmation.
+pub fn excusing(excused: [Deviation]) -> Text {
+  statement = samples.statement(excused)
+  json.object().put("text", statement.text).put("excuses", statement.excuses).finish()
+}
+
+pub const fine = `{"reasons":"Too low over the school.","upheld":[0],"penalty":1500.50}`

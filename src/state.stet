@@ -109,6 +109,22 @@ pub State is saved_state.Stored {
     flight_rules(before, after, edit tx)
     complaint_rules(before, after, edit tx)
     case_rules(before, after, edit tx)
+
+    // A case is keyed by its flight, so these three leave no way to a second penalty.
+    none_removed = after.cases.all_changes(before.cases, (_, _, new) => new is not none)
+    kept_cases = tx.keeps_rule("a case is never removed", none_removed)
+    proved require kept_cases
+
+    is_final = after.cases.all_old_rows(before.cases, case => case.ruling is none)
+    kept_final = tx.keeps_rule("a case never changes once it's ruled on", is_final)
+    proved require kept_final
+
+    evidence_is_fixed = after.flights.all_changes(
+      before.flights,
+      (id, earlier, _) => earlier is none or not after.cases.has(id),
+    )
+    kept_evidence = tx.keeps_rule("a flight that has a case never changes", evidence_is_fixed)
+    proved require kept_evidence
   }
 }
 
@@ -168,14 +184,11 @@ fn complaint_rules(before: State, after: State, edit tx: Tx) {
 }
 
 fn case_rules(before: State, after: State, edit tx: Tx) {
-  none_removed = after.cases.all_changes(before.cases, (_, _, new) => new is not none)
-  kept_cases = tx.keeps_rule("a case is never removed", none_removed)
-  proved require kept_cases
+  by_right_party = after.cases.all_changes(before.cases, (_, earlier, new) => {
+    is_own_step(before.role_of(tx.user_id), earlier, new else return true)
+  })
 
-  evidence_is_fixed =
-    after.flights.all_changes(before.flights, (id, _, _) => not after.cases.has(id))
-  kept_evidence = tx.keeps_rule("a flight that has a case never changes", evidence_is_fixed)
-  proved require kept_evidence
+  tx.guard_rule("each step of a case is taken once, by those whose job it is", by_right_party)
 
   fits_flight = after.cases.all_changes(before.cases, (id, _, new) => {
     case = new else return true
@@ -185,4 +198,15 @@ fn case_rules(before: State, after: State, edit tx: Tx) {
   })
 
   tx.guard_rule("a case is about just what its flight's track showed", fits_flight)
+}
+
+// Whether someone in this role may have made `new` from `earlier`, which is none for a new case.
+fn is_own_step(role: Role, earlier: Case?, new: Case) -> Bool {
+  was = earlier else return role is :officer and new.reply is none and new.confirmation is none
+  is_its_airline = role is :airline(employer) and employer.airline == was.airline
+  new.opened == was.opened
+    and (new.reply == was.reply or (was.reply is none and is_its_airline))
+    and (new.confirmation == was.confirmation
+      or (was.confirmation is none and role is :air_traffic))
+    and (new.ruling == was.ruling or role is :panel)
 }

@@ -1,11 +1,15 @@
 // These tests break each rule in `State.rules` on purpose. The routes never do, so nothing else
 // would notice if a rule were weakened or removed.
 import ./findings
-import ./samples { eastbound, point, second, signed, straying }
+import ./samples { eastbound, point, second, signed, statement, straying }
 
 fn staffed() -> State {
   var state = State {}
   state.roles.put("officer", :officer)
+  state.roles.put("pilot", :airline(role.Employer { airline: "ABC" }))
+  state.roles.put("rival", :airline(role.Employer { airline: "XYZ" }))
+  state.roles.put("tower", :air_traffic)
+  state.roles.put("panel", :panel)
   state
 }
 
@@ -130,4 +134,31 @@ test "neither a case nor its flight can be removed" {
     state.flights.remove("flight")
     state.tracks.remove("flight")
   })
+}
+
+// One case, as it is after each of its four steps.
+fn history() -> List<Case> {
+  var case = new_case(), steps: List<Case> = [case]
+  case.add_reply(statement([]))
+  steps.push(case)
+  case.confirm(statement([]))
+  steps.push(case)
+  case.rule(signed(), "Too low.", [0], 100.00)
+  steps + [case]
+}
+
+test "each step of a case is taken only by those whose job it is, and is never undone" {
+  (steps, takers) = (history(), ["officer", "pilot", "tower", "panel"])
+  (at, user) = (each(0..4), each("officer", "pilot", "rival", "tower", "panel", "admin", "ann"))
+  before = if at == 0 { with_flight() } else { with_case(steps[at - 1]) }
+  expect may_save(before, user, steps[at]) == (user == takers[at])
+  if at > 0 {
+    expect not may_save(with_case(steps[at]), user, steps[at - 1])
+  }
+}
+
+test "a ruling can't be replaced" {
+  var other = copy history()[2]
+  other.rule(signed(), "Too low.", [0], 200.00)
+  expect not may_save(with_case(history()[3]), "panel", other)
 }

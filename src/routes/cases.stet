@@ -1,10 +1,11 @@
 // A case is found by its flight, so a flight can have only one.
 import error
+import json { Json }
 import server/http { Created, Reply, Request, Response, SignedIn }
 import server/saved_state { Tx }
 import server/verbs { Verbs }
 import /src/access
-import /src/case as cases { Refusal, Signature, Stage }
+import /src/case as cases { Case, Excuses, Penalty, Prose, Refusal, Signature, Stage, Statement }
 import /src/state { database }
 import ./case_views { CaseView, view }
 import ./paging { Page, Wanted }
@@ -13,6 +14,17 @@ pub fn add_routes(edit router: http.Router<Text>) {
   router.read("GET /cases", list)
   router.read("GET /flights/:id/case", show)
   router.write("POST /flights/:id/case", open)
+
+  // allow(mass-assignment): the airline supplies the whole of each excuse that it claims.
+  router.write("POST /flights/:id/case/reply", reply)
+
+  // allow(mass-assignment): air traffic supplies the whole of each excuse that it confirms.
+  router.write("POST /flights/:id/case/confirmation", confirm)
+
+  // This has room to uphold every portion of the most erratic track.
+  router.with(http.Options { max_body: 1 << 20 }, group => {
+    group.write("POST /flights/:id/case/ruling", rule)
+  })
 }
 
 data Filter is http.Query { stage: Stage? }
@@ -56,6 +68,45 @@ fn open(caller: SignedIn<Text>, request: Request, id: Str) -> Response {
 
     state.cases.insert(id, case)
     Created(view(id, case, tx.now)).respond()
+  })
+}
+
+data NewStatement is Json { text: Prose, excuses: Excuses }
+
+fn reply(caller: SignedIn<Text>, request: Request, id: Str, new: NewStatement) -> Response {
+  take_step(caller, request, id, :reply, (case, signed) => {
+    case.add_reply(Statement { signed, text: new.text, excuses: new.excuses })
+  })
+}
+
+fn confirm(caller: SignedIn<Text>, request: Request, id: Str, new: NewStatement) -> Response {
+  take_step(caller, request, id, :confirm, (case, signed) => {
+    case.confirm(Statement { signed, text: new.text, excuses: new.excuses })
+  })
+}
+
+data NewRuling is Json { reasons: Prose, upheld: List<Int>, penalty: Penalty? }
+
+fn rule(caller: SignedIn<Text>, request: Request, id: Str, new: NewRuling) -> Response {
+  take_step(caller, request, id, :rule, (case, signed) => {
+    case.rule(signed, new.reasons, new.upheld, new.penalty)
+  })
+}
+
+inline fn take_step(
+  caller: SignedIn<Text>,
+  request: Request,
+  id: Str,
+  action: access.Action,
+  step: pure fn(edit Case, Signature) fails Refusal,
+) -> Response {
+  database.write(request, caller, (state, tx) => {
+    viewer = access.writer_for(state, tx)
+    viewer.permit(action)
+    var case = viewer.case(state, id)
+    step(edit case, signature(tx)) catch refusal { fail error_for(refusal) }
+    state.cases.put(id, case)
+    http.json_of(200, view(id, case, tx.now))
   })
 }
 
