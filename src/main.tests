@@ -8,7 +8,7 @@ import server/two_worlds
 import ./samples { eastbound, fix, on_course, point, second, span, straying }
 import ./scene {
   Parties, add_corridor, add_flight, admin_settings, airline, complain, excusing, fine, hire,
-  hire_parties, log_in, open_case, sign_up,
+  hire_parties, latest_status, log_in, open_case, sign_up,
 }
 
 fn with_server(scene: fn()) { scenarios.run(main, settings: admin_settings, scene) }
@@ -260,6 +260,33 @@ test "whatever fails, an acknowledged ruling is kept, and a retry gets the same 
 
     retry = panel.post("{path}/ruling", fine)
     expect retry.status() == 200 and parties.officer.get(path).body == retry.body
+  })
+}
+
+test "every resident who complained follows the case, and reads the same one penalty"
+    with scenarios {
+  with_server(() => {
+    Parties { officer, pilot, tower, panel } = hire_parties()
+    (ann, bo) = (sign_up("ann").client, sign_up("bo").client)
+    _ = complain(ann, second(100), point(9500, 1500))
+    expect latest_status(ann) == "no_matching_flight"
+    path = "/flights/{add_flight(officer, "ABC1", straying()).text_at("id")}/case"
+    expect latest_status(ann) == "apparent_breach"
+    _ = officer.post(path, "")
+    expect latest_status(ann) == "awaiting_reply"
+    _ = pilot.post("{path}/reply", excusing([]))
+    _ = tower.post("{path}/confirmation", excusing([]))
+    _ = panel.post("{path}/ruling", fine)
+
+    outcome = `{"status":"upheld","upheld":["too_low"],"reasons":"Too low over the school.","penalty":1500.50}`
+    expect ann.get("/me/complaints").json_at("items.0.outcome") == outcome
+    expect complain(bo, second(50), point(5000, 0)).json_at("outcome") == outcome
+    expect officer.post(path, "").status() == 409
+    expect panel.post("{path}/ruling", fine).status() == 409
+
+    _ = add_flight(officer, "ABC2", on_course(600))
+    _ = complain(bo, second(650), point(5000, 0))
+    expect latest_status(bo) == "no_deviation_found"
   })
 }
 

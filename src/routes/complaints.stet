@@ -10,6 +10,7 @@ import /src/grid { Point }
 import /src/matching
 import /src/state { State, database }
 import /src/track { Fix }
+import ./outcome { Outcome }
 import ./paging { Page, Wanted }
 
 pub fn add_routes(edit router: http.Router<Text>) {
@@ -32,12 +33,13 @@ data ComplaintView {
   description: Text,
   filed_at: Moment,
   flight: MatchView?,
+  outcome: Outcome,
 }
 
 ComplaintView is Json { writes_null = true }
 
 // The match isn't stored, so it can't go stale when a track is supplied or withdrawn.
-fn view(state: State, id: Str, complaint: Complaint) -> ComplaintView {
+fn view(state: State, now: Moment, id: Str, complaint: Complaint) -> ComplaintView {
   Complaint { disturbance, description, filed_at } = complaint
   matched = matching.best_match(disturbance, state.candidates(disturbance.at, disturbance.at))
   flight = matched.map(found => MatchView {
@@ -46,15 +48,24 @@ fn view(state: State, id: Str, complaint: Complaint) -> ComplaintView {
     closest_fix: found.fix,
   })
 
-  ComplaintView { id, at: disturbance.at, place: disturbance.place, description, filed_at, flight }
+  ComplaintView {
+    id,
+    at: disturbance.at,
+    place: disturbance.place,
+    description,
+    filed_at,
+    flight,
+    outcome: outcome.for_flight(state, matched?.flight_id, now),
+  }
 }
 
 fn list_own(caller: SignedIn<Text>, request: Request, wanted: Wanted) -> Page<ComplaintView> {
+  now = Clock.now()
   database.read(request, state => {
     viewer = access.viewer_for(state, caller)
     rows = state.complaints.all_with_key(it => it.resident, caller.id).reversed()
     page = rows.page(wanted.from, wanted.limit, (id, stored) => {
-      view(state, id, try viewer.read_complaint(stored))
+      view(state, now, id, try viewer.read_complaint(stored))
     })
 
     paging.reply(page)
@@ -62,11 +73,12 @@ fn list_own(caller: SignedIn<Text>, request: Request, wanted: Wanted) -> Page<Co
 }
 
 fn list_all(caller: SignedIn<Text>, request: Request, wanted: Wanted) -> Page<ComplaintView> {
+  now = Clock.now()
   database.read(request, state => {
     viewer = access.viewer_for(state, caller)
     viewer.permit(:list_complaints)
     page = state.complaints.all().reversed().page(wanted.from, wanted.limit, (id, stored) => {
-      view(state, id, try viewer.read_complaint(stored))
+      view(state, now, id, try viewer.read_complaint(stored))
     })
 
     paging.reply(page)
@@ -79,6 +91,7 @@ fn list_for_flight(
   id: Str,
   wanted: Wanted,
 ) -> Page<ComplaintView> {
+  now = Clock.now()
   database.read(request, state => {
     viewer = access.viewer_for(state, caller)
     viewer.permit(:list_complaints)
@@ -89,7 +102,7 @@ fn list_for_flight(
     page = rows.page(wanted.from, wanted.limit, (complaint_id, stored) => {
       complaint = try viewer.read_complaint(stored)
       found = try matching.best_match(complaint.disturbance, candidates)
-      if found.flight_id == id { view(state, complaint_id, complaint) } else { none }
+      if found.flight_id == id { view(state, now, complaint_id, complaint) } else { none }
     })
 
     paging.reply(page)
@@ -98,9 +111,10 @@ fn list_for_flight(
 
 // Someone else's complaint gets 404, as if it didn't exist.
 fn show(caller: SignedIn<Text>, request: Request, id: Str) -> ComplaintView {
+  now = Clock.now()
   database.read(request, state => {
     stored = error.found(state.complaints.get(id))
-    view(state, id, error.found(access.viewer_for(state, caller).read_complaint(stored)))
+    view(state, now, id, error.found(access.viewer_for(state, caller).read_complaint(stored)))
   })
 }
 
@@ -116,6 +130,6 @@ fn create(caller: SignedIn<Text>, request: Request, new: NewComplaint) -> Respon
     disturbance = Disturbance { at: new.at, place: new.place }
     complaint = Complaint { disturbance, description: new.description, filed_at: tx.now }
     state.complaints.insert(id, Private(tx.user_id, complaint))
-    Created(view(state, id, complaint)).respond()
+    Created(view(state, tx.now, id, complaint)).respond()
   })
 }
