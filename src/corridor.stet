@@ -52,3 +52,10 @@ fn Corridor.ends_before(self, point: Point) -> Bool {
 pub fn Corridor.releases(self, point: Point, height_ft: Height) -> Bool {
   (@release_height_ft is some(release) and height_ft >= release) or @ends_before(point)
 }
+
+// No path between these points that touches the corridor's end, at any part of its width, is
+// shorter.
+pub fn Corridor.least_distance_via_end(self, from: Point, to: Point) -> Int {
+  end = @center_line[@center_line.size - 1]
+  [from, to].sum(point => grid.squared_distance(point, end).isqrt() - @half_width_m)
+}

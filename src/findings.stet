@@ -34,7 +34,7 @@ fn excursions(route: Corridor, fixes: Track) -> List<Finding> {
   claim every finding in result { avoids_gaps(fixes, finding.deviation) }
 
   proof track.is_in_order(fixes, fixes.size)
-  released = fixes.find_where(fix => route.releases(fix.point(), fix.height_ft)) else fixes.size
+  released = count_bound_fixes(route, fixes)
   is_astray = List.filled_by(fixes.size, i => i < released and not route.contains(fixes[i].point()))
   runs(fixes, is_astray).map(run => {
     (first_fix, last_fix) = (fixes[run.first], fixes[run.last])
@@ -44,6 +44,25 @@ fn excursions(route: Corridor, fixes: Track) -> List<Finding> {
       last_fix,
     }
   })
+}
+
+// Counts the fixes from before the flight was released, or may have been released unseen.
+fn count_bound_fixes(route: Corridor, fixes: [Fix]) -> Int {
+  for i, fix in fixes {
+    if route.releases(fix.point(), fix.height_ft) { return i }
+    if i > 0 and may_have_finished_unseen(route, fixes[i - 1], fix) { return i }
+  }
+
+  fixes.size
+}
+
+// Meters a second over the ground, which is generous for a departure.
+const top_speed = 200
+
+fn may_have_finished_unseen(route: Corridor, earlier: Fix, later: Fix) -> Bool {
+  is_gap(earlier, later)
+    and route.least_distance_via_end(earlier.point(), later.point())
+      <= top_speed * (later.at - earlier.at).seconds()
 }
 
 // Consecutive fixes, by their positions in the track.

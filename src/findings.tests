@@ -25,6 +25,16 @@ test "a released flight stays released" {
   expect deviations([release, fix(60, 15_000, 5000, 3000)]).is_empty()
 }
 
+test "losing sight of a flight as it passes the end doesn't turn its way home into a breach" {
+  (leaving, returning) = (fix(0, 19_500, 0, 3000), fix(30, 19_000, 2000, 3000))
+  expect deviations([leaving, fix(10, 20_300, 500, 3000), returning]).is_empty()
+  expect deviations([leaving, returning]).is_empty()
+
+  // This one had no time to reach the end.
+  expect deviations([fix(0, 9500, 0, 3000), fix(30, 9000, 2000, 3000)])
+    == [span(:off_corridor, 30, 30)]
+}
+
 test "a checkpoint is judged by the height at its gate" {
   expect deviations([fix(0, 4500, 0, 900), fix(10, 5500, 0, 1100)]).is_empty()
 
