@@ -65,11 +65,10 @@ pub fn State.track_of(self, flight_id: Str) -> Track {
 pub fn State.candidates(self, from: Moment, to: Moment) -> List<Candidate> {
   (earliest, latest) = (from - matching.window, to + matching.window)
   var found = List<Candidate>()
-  for (id, flight) in @flights
-      .all_by(it => it.first_seen)
-      .from(earliest - longest_track)
-      .through(latest)
-      .to_list() {
+  rows = @flights.all_by(it => it.first_seen).from(earliest - longest_track).through(latest)
+  for row in rows {
+    id = row.key()
+    flight = row.value()
     if flight.last_seen >= earliest {
       found.push(Candidate { flight_id: id, callsign: flight.callsign, fixes: @track_of(id) })
     }

@@ -1,0 +1,167 @@
+// Sends the built server its largest inputs, takes the case to a ruling, and checks that the
+// resident can read it after a kill.
+import error
+import exec
+import json { Json }
+import settings
+import web
+
+data Login is Json { name: Text, password: Text }
+data Session is Json { id: Text, token: Text }
+data Saved is Json { id: Text }
+data Point is Json { east: Int, north: Int }
+data Fix is Json { at: Moment, east: Int, north: Int, height_ft: Int }
+data Checkpoint is Json { name: Text, left: Point, right: Point, min_height_ft: Int }
+data Deviation is Json { kind: Text, from: Moment, to: Moment }
+data Excuse is Json { cause: Text, covers: Deviation }
+data Case is Json { unexcused: List<Deviation> }
+data Outcome is Json { status: Text }
+data Complaint is Json { outcome: Outcome }
+data Complaints is Json { items: List<Complaint>, next: Text? }
+
+const password = "a long password"
+const max_body = 64 << 20  // The worst flight has 73,800 findings.
+
+fn second(count: Int) -> Moment { Moment.from_seconds(1_700_000_000 + count) }
+
+// Starts the server, and waits until it says that it's ready.
+fn start() -> exec.Child {
+  program = settings.program("PROGRAM") else panic("PROGRAM isn't set")
+  options = exec.Start {
+    output: :pipe,
+    error: :inherit,
+    env: [
+      exec.Variable { name: "ADMIN_NAME", value: "admin" },
+      exec.Variable { name: "ADMIN_PASSWORD", value: password },
+    ],
+    overrides: exec.any_environment(),
+  }
+
+  :started(server) = exec.start(program, options) else panic("the server didn't start")
+  if Exec.stream(server, :output)?.next() is none { panic("the server didn't start") }
+  server
+}
+
+fn client(session: Session?) -> web.Client {
+  url = settings.url("URL") else panic("URL isn't set")
+  var api = web.Client { site: web.site(url) }
+  if session is some(known) { api.auth = web.bearer_from_secret(copy known.token, url) }
+  api
+}
+
+fn hire(admin: web.Client, name: Str, role: Str) -> web.Client {
+  session = client(none).post_json<Session>("/join", json.encode(Login { name, password }))
+  _ = admin.request("/roles/{session.id}", web.Request {
+    method: "PUT",
+    body: :bytes("application/json", role.bytes),
+  })
+
+  client(session)
+}
+
+fn large_post(body: Str) -> web.Request {
+  web.Request { method: "POST", body: :bytes("application/json", body.bytes), max_body }
+}
+
+// The track zigzags for an hour, low through all 20 checkpoints at every second.
+fn add_worst_flight(officer: web.Client) -> Text {
+  checkpoints = List.filled_by(20, i => Checkpoint {
+    name: "{i}".pad_end(100, 'x'),
+    left: Point { east: 100 + i, north: 9000 },
+    right: Point { east: 100 + i, north: -9000 },
+    min_height_ft: 1000,
+  })
+
+  corridor = json.object()
+    .put("name", "East")
+    .put("half_width_m", 1000)
+    .put("center_line", List.filled_by(100, i => Point { east: 200 * i, north: 0 }))
+    .put("checkpoints", checkpoints)
+    .finish()
+  track = List.filled_by(3601, i => Fix {
+    at: second(i),
+    east: i % 2 * 300,
+    north: i % 2 * 2000,
+    height_ft: 500,
+  })
+
+  flight = json.object()
+    .put("callsign", "ABC1")
+    .put("airline", "ABC")
+    .put("corridor_id", officer.post_json<Saved>("/corridors", corridor).id)
+    .put("track", track)
+    .finish()
+  officer.request("/flights", large_post(flight)).parse_json<Saved>().id
+}
+
+fn decide_case(admin: web.Client, id: Str) {
+  pilot = hire(admin, "pilot", `{"role":"airline","airline":"ABC"}`)
+  tower = hire(admin, "tower", `{"role":"air_traffic"}`)
+  panel = hire(admin, "panel", `{"role":"panel"}`)
+  excuses = List.filled_by(50, i => Excuse {
+    cause: "weather",
+    covers: Deviation { kind: "too_low", from: second(i + 1), to: second(i + 1) },
+  })
+
+  statement = json.object().put("text", "a".repeat(8000)).put("excuses", excuses).finish()
+  _ = pilot.post_json<Case>("/flights/{id}/case/reply", statement)
+  left = tower.post_json<Case>("/flights/{id}/case/confirmation", statement).unexcused
+  if left.size != 1800 + (3600 - 50) * 20 { panic("the wrong portions are left") }
+
+  ruling = json.object()
+    .put("reasons", "a".repeat(8000))
+    .put("upheld", List.filled_by(left.size, i => i))
+    .put("penalty", 500)
+    .finish()
+  _ = panel.request("/flights/{id}/case/ruling", large_post(ruling))
+}
+
+// Items this large end a page before its limit, so this reads every page.
+fn check_upheld(get_page: fn(Str) -> Complaints fails error.Error) {
+  var upheld = 0, from = ""
+  loop {
+    page = get_page(from)
+    upheld += page.items.count(item => item.outcome.status == "upheld")
+    from = page.next else break
+  }
+
+  if upheld != 500 { panic("an outcome is lost") }
+}
+
+fn main() {
+  var server = start()
+  admin = client(client(none).post_json<Session>("/login", json.encode(Login {
+    name: "admin",
+    password,
+  })))
+
+  officer = hire(admin, "officer", `{"role":"officer"}`)
+  resident = hire(admin, "ann", `{"role":"resident"}`)
+  id = add_worst_flight(officer)
+  complaint = json.object()
+    .put("at", second(100))
+    .put("place", Point { east: 0, north: 0 })
+    .put("description", "a".repeat(4000))
+    .finish()
+  for _ in 0..500 { _ = resident.post_json<Saved>("/complaints", complaint) }
+  _ = officer.request("/flights/{id}/case", web.Request { method: "POST" })
+  decide_case(admin, id)
+
+  _ = exec.stop(server, :kill, 0s)
+  server = start()
+  check_upheld(from => resident.get_json<Complaints>("/me/complaints?limit=200&from={from}"))
+  check_upheld(from => officer.get_json<Complaints>("/complaints?limit=200&from={from}"))
+  check_upheld(
+    from => officer.get_json<Complaints>("/flights/{id}/complaints?limit=200&from={from}")
+  )
+  for list in ["corridors", "flights", "cases"] {
+    _ = officer.request("/{list}", web.Request { max_body })
+  }
+
+  _ = officer.request("/flights/{id}", web.Request { max_body })
+  for part in ["track", "case"] {
+    _ = officer.request("/flights/{id}/{part}", web.Request { max_body })
+  }
+
+  if exec.stop(server, :term, 10s) is not :exited(0) { panic("the server didn't stop cleanly") }
+}
