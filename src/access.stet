@@ -19,6 +19,8 @@ pub fn viewer_for(state: State, caller: http.SignedIn<Text>) -> Viewer {
 }
 
 pub fn writer_for(state: State, tx: Tx) -> Viewer {
+  claim result.id == tx.user_id and result.role == state.role_of(tx.user_id)
+
   Viewer { id: tx.user_id, role: state.role_of(tx.user_id) }
 }
 
