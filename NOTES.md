@@ -27,3 +27,25 @@ SPEC.md is a short brief. These are the choices that its owner should confirm.
 7. The outcome that I read is for a flight that was really near me when I was disturbed.
 
 ## Other rules
+- One server is one airport. A member has one role, and the admin has none unless they're given one.
+- A corridor never changes. A revised one is recorded as a new corridor, and each flight names its own.
+- A corridor is everything within its half width of the center line, including the edge. It binds a
+  flight until a fix shows it at the release height, or past the end and nearest to the end.
+- A gap also releases a flight that had time, at 200 m/s, to pass the end unseen. One that reappears
+  below the release height is taken not to have reached it.
+- Every fix is judged, so a track should begin with the takeoff roll and leave out taxiing.
+- An excursion runs from its first fix outside to its last, and a gap ends it. One fix is enough.
+- A checkpoint is a gate, and applies to each crossing in either direction, even after release. The
+  height and time there are interpolated and rounded up. A flight that goes around it isn't too low.
+- Tracks with one callsign that begin within an hour of each other are the same departure.
+- In choosing a complaint's nearest fix, height counts as distance, and so does time, at 25 m a
+  second. A tie goes to the first callsign in alphabetical order.
+- A complaint may be about any past time, or up to 2 minutes ahead of the server's clock.
+- Leaving deletes a member's complaints and role. Steps that they took in a case stay.
+- A late reply is taken until air traffic has answered.
+- Air traffic answers every case, with no deadline, and may confirm what the airline didn't claim.
+- A case that's wholly excused ends without the panel. Otherwise any one panel member records its
+  ruling, and the portions that it doesn't uphold are dismissed.
+- A resident is shown the panel's reasons and penalty, but not the other parties' statements.
+- Limits: a track lasts an hour; a corridor has 100 points and 20 checkpoints; a statement has 50
+  excuses and 8,000 bytes; a complaint has 4,000 bytes; a resident files 500 in 24 hours.

@@ -3,3 +3,107 @@
 An HTTP service for an airport's noise office. It links residents' complaints to departures, tests
 their tracks against agreed corridors, and takes apparent breaches through airline reply, air
 traffic confirmation and panel review.
+
+## Running it
+
+    stet build
+    ADMIN_NAME=admin ADMIN_PASSWORD='a long password' tmp/main
+
+It listens on `HOST` and `PORT` (127.0.0.1:8080), and keeps its data in the folder `DATA` (data/).
+Anyone may join as a resident, and the admin gives out the other roles. This takes one flight from a
+complaint to a ruling:
+
+```sh
+api=127.0.0.1:8080
+field() { python3 -c "import json, sys; print(json.load(sys.stdin)['$1'])"; }
+call() { curl -s -H "Authorization: Bearer $1" -X "$2" "$api$3" ${4:+--json "$4"}; echo; }
+enter() { curl -s "$api/$1" --json '{"name": "'$2'", "password": "a long password"}'; }
+hire() {
+  member=$(enter join "$1")
+  call "$admin" PUT "/roles/$(echo "$member" | field id)" "$2" >/dev/null
+  echo "$member" | field token
+}
+
+admin=$(enter login admin | field token)
+ann=$(enter join ann | field token)
+officer=$(hire olga '{"role": "officer"}')
+airline=$(hire abe '{"role": "airline", "airline": "ABC"}')
+tower=$(hire tom '{"role": "air_traffic"}')
+panel=$(hire pam '{"role": "panel"}')
+
+call $ann POST /complaints '{"at": "2026-06-01T06:00:15Z", "place": {"east": 5000, "north": 1600},
+  "description": "It woke the children."}'
+corridor=$(call $officer POST /corridors '{"name": "East 1", "half_width_m": 1000,
+  "center_line": [{"east": 0, "north": 0}, {"east": 20000, "north": 0}], "release_height_ft": 4000,
+  "checkpoints": [{"name": "School", "min_height_ft": 1000,
+    "left": {"east": 5000, "north": 3000}, "right": {"east": 5000, "north": -3000}}]}' | field id)
+flight=$(call $officer POST /flights '{"callsign": "ABC12", "airline": "ABC",
+  "corridor_id": "'$corridor'", "track": [
+    {"at": "2026-06-01T06:00:00Z", "east": 3500, "north": 900, "height_ft": 700},
+    {"at": "2026-06-01T06:00:10Z", "east": 4500, "north": 1200, "height_ft": 800},
+    {"at": "2026-06-01T06:00:20Z", "east": 5500, "north": 1500, "height_ft": 900}]}' | field id)
+
+excuses='[{"cause": "weather", "covers":
+  {"kind": "off_corridor", "from": "2026-06-01T06:00:00Z", "to": "2026-06-01T06:01:00Z"}}]'
+call $officer POST /flights/$flight/case
+call $airline POST /flights/$flight/case/reply '{"text": "A storm.", "excuses": '"$excuses"'}'
+call $tower POST /flights/$flight/case/confirmation '{"text": "Agreed.", "excuses": '"$excuses"'}'
+call $panel POST /flights/$flight/case/ruling '{"upheld": [0], "penalty": 500,
+  "reasons": "The storm explains the turn, but not the height."}'
+call $ann GET /me/complaints
+```
+
+## Routes
+
+| Route | Who | What it does |
+|-|-|-|
+| `POST /join`, `POST /login`, `GET /healthz` | anyone | Signs up, logs in, or checks readiness |
+| `POST /logout`, `DELETE /me`, `GET /me/role` | any member | Logs out, leaves, or shows their role |
+| `PUT /roles/:id` | admin | Sets a member's role. `resident` takes it away |
+| `POST /corridors` | officer | Records a corridor |
+| `GET /corridors`, `/corridors/:id` | any member | Shows corridors |
+| `POST /flights`, `DELETE /flights/:id` | officer | Supplies a track, or withdraws one that has no case |
+| `GET /flights` | officer, air traffic, panel | Lists flights, optionally by `?deviated=true` |
+| `GET /flights/:id`, `…/track`, `…/case` | those, and its airline | Shows its findings and gaps, track, or case |
+| `GET /cases` | the same | Lists cases, optionally by `?stage=` |
+| `POST /complaints`, `GET /me/complaints` | any member | Files a complaint, or lists their own |
+| `GET /complaints/:id` | its resident, officer | Shows it, with its flight and outcome |
+| `GET /complaints`, `/flights/:id/complaints` | officer | Lists all complaints, or a flight's |
+| `POST /flights/:id/case` | officer | Opens the case |
+| `POST /flights/:id/case/reply` | its airline | Replies, and claims any excuses |
+| `POST /flights/:id/case/confirmation` | air traffic | Lists the excuses that it confirms, which may be none |
+| `POST /flights/:id/case/ruling` | panel | Upholds portions by their positions in `unexcused`, from 0 |
+
+- Places are whole meters on a flat grid, heights are feet above the airfield, and times are RFC
+  3339. Those in a track or an excuse are whole seconds.
+- An excuse's `cause` is `instruction` or `weather`. It covers one `kind`, `off_corridor` or
+  `too_low`, and includes both `from` and `to`.
+- A case's `stage` is `awaiting_reply`, `awaiting_confirmation` or `awaiting_ruling`, and ends as
+  `excused`, `dismissed` or `upheld`. A complaint's `outcome.status` is that stage, or without a case
+  `no_matching_flight`, `no_deviation_found` or `apparent_breach`.
+- A list has `items`, newest first, and `next`, to pass as `?from=`. `?limit=` is at most 200,
+  and large items end a page sooner.
+
+## What's proved, and what isn't
+
+Proved, trusting the library's store and sign-in:
+- No deviation that's found in a track includes any time inside a gap.
+- Once air traffic has answered, a second is unexcused exactly when the flight deviated then and no
+  confirmed excuse of that kind covers it. Until then nothing is excused, whatever the airline says.
+- A penalty needs an upheld portion, and only an unexcused portion can be upheld.
+- No ruling comes before air traffic's answer, and that waits for the airline's reply or 14 days.
+- A recorded flight gets at most one penalty: no route removes a case, changes one that has a
+  ruling, or changes or removes a flight that has a case.
+- Of the flights that were looked up for a complaint, one is matched exactly when one was seen within
+  5 km and 2 minutes, and it's one of those. Looking them up and choosing the nearest are only tested.
+- A stored complaint is opened only for its resident or an officer. That doesn't cover its owner and
+  times, which are indexed.
+
+Checked on every change: that only the right role gives a role, records a corridor or a flight, or
+takes a step in a case; that a reply or a confirmation is never rewritten; that the same departure
+isn't recorded twice; that a case is about what its track showed; and that a complaint is filed or
+removed only by its resident.
+
+Only tested: the geometry of corridors and checkpoints, and that every deviation is found; who may
+read flights and cases; what each response shows, including a resident's outcome; races and crashes;
+and the largest inputs.
