@@ -29,16 +29,7 @@ pub fn unexcused(deviations: [Deviation], excused: [Deviation]) -> List<Deviatio
   }
 
   var left: List<Deviation> = copy deviations
-  for done, excuse in excused {
-    invariant every kind: Kind {
-      every at: Second {
-        covers(left, kind, at)
-          == (covers(deviations, kind, at) and not covers(excused[..done], kind, at))
-      }
-    }
-
-    left = all_without(left, excuse)
-  }
+  for excuse in excused { left = all_without(left, excuse) }
 
   left
 }

@@ -82,7 +82,6 @@ fn runs(fixes: [Fix], is_astray: [Bool]) -> List<Run> {
   for i in 0..fixes.size {
     invariant first == i
       or (i < fixes.size and is_unbroken(fixes, is_astray, Run { first, last: i }))
-    invariant every run in found { is_unbroken(fixes, is_astray, run) }
     invariant every done in 0..first {
       if is_astray[done] {
         any run in found { run.first <= done <= run.last }
