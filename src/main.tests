@@ -8,7 +8,7 @@ import server/two_worlds
 import ./samples { eastbound, fix, on_course, point, second, span, straying }
 import ./scene {
   Parties, add_corridor, add_flight, admin_settings, airline, complain, excusing, fine, hire,
-  hire_parties, latest_status, log_in, open_case, sign_up,
+  hire_parties, latest_outcome, latest_status, log_in, open_case, sign_up,
 }
 
 fn with_server(scene: fn()) { scenarios.run(main, settings: admin_settings, scene) }
@@ -287,6 +287,41 @@ test "every resident who complained follows the case, and reads the same one pen
     _ = add_flight(officer, "ABC2", on_course(600))
     _ = complain(bo, second(650), point(5000, 0))
     expect latest_status(bo) == "no_deviation_found"
+  })
+}
+
+test "a resident reads that a case was excused, and not that it was upheld" with scenarios {
+  with_server(() => {
+    Parties { officer, pilot, tower, .. } = hire_parties()
+    (ann, path) = (sign_up("ann").client, open_case(officer))
+    _ = complain(ann, second(100), point(9500, 1500))
+    everything = excusing([span(:off_corridor, 0, 200), span(:too_low, 0, 200)])
+    _ = pilot.post("{path}/reply", everything)
+    expect latest_status(ann) == "awaiting_confirmation"
+    _ = tower.post("{path}/confirmation", everything)
+    expect latest_outcome(ann) == `{"status":"excused","upheld":[],"reasons":null,"penalty":null}`
+  })
+}
+
+test "a resident reads what the panel decided, with or without a breach" with scenarios {
+  (ruling, outcome) = each(
+    (
+      `{"reasons":"Bad radar.","upheld":[]}`,
+      `{"status":"dismissed","upheld":[],"reasons":"Bad radar.","penalty":null}`,
+    ),
+    (
+      `{"reasons":"A warning.","upheld":[1]}`,
+      `{"status":"upheld","upheld":["off_corridor"],"reasons":"A warning.","penalty":null}`,
+    ),
+  )
+
+  with_server(() => {
+    parties = hire_parties()
+    (ann, path) = (sign_up("ann").client, case_for_panel(parties))
+    _ = complain(ann, second(100), point(9500, 1500))
+    expect latest_status(ann) == "awaiting_ruling"
+    _ = parties.panel.post("{path}/ruling", ruling)
+    expect latest_outcome(ann) == outcome
   })
 }
 

@@ -74,6 +74,10 @@ pub fn excusing(excused: [Deviation]) -> Text {
 
 pub const fine = `{"reasons":"Too low over the school.","upheld":[0],"penalty":1500.50}`
 
+pub fn latest_outcome(resident: TestClient) -> Text {
+  resident.get("/me/complaints").json_at("items.0.outcome")
+}
+
 pub fn latest_status(resident: TestClient) -> Text {
   resident.get("/me/complaints").text_at("items.0.outcome.status")
 }
