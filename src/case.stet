@@ -56,8 +56,36 @@ pub type Case {
   }
   claim if @ruling is not none { @confirmation is not none }
   claim if @ruling is some(ruled) and ruled.penalty is not none { not ruled.upheld.is_empty() }
+  // Only what's left after the confirmed excuses can be upheld. These two are also tested when a
+  // saved case is read, so they have to stay quick.
+  claim if @confirmation is some(confirmed) {
+    @unexcused == deviation.unexcused(@deviations, confirmed.excuses.map(excuse => excuse.covers))
+  }
+  claim if @ruling is some(ruled) { deviation.are_among(ruled.upheld, @unexcused) }
+  // An excuse takes out just the seconds and the kind that it covers.
+  claim every kind: Kind {
+    every at: Second {
+      covers(@unexcused, kind, at)
+        == (covers(@deviations, kind, at) and not is_excused(@confirmation, kind, at))
+    }
+  }
+  // No airline is held to a second when it didn't deviate, or was excused.
+  claim if @ruling is some(ruled) {
+    every kind: Kind {
+      every at: Second {
+        if covers(ruled.upheld, kind, at) {
+          covers(@deviations, kind, at) and not is_excused(@confirmation, kind, at)
+        }
+      }
+    }
+  }
 
 pub Case is store.Row
+
+pub spec fn is_excused(confirmation: Statement?, kind: Kind, at: Second) -> Bool {
+  confirmation is some(confirmed)
+    and any excuse in confirmed.excuses { excuse.covers.includes(kind, at) }
+}
 
 pub fn open(airline: AirlineCode, deviations: [Deviation], opened: Signature) -> Case {
   claim succeeds == not deviations.is_empty()
@@ -87,6 +115,7 @@ pub fn Case.stage(self, now: Moment) -> Stage {
 pub fn Case.add_reply(edit self, take statement: Statement) {
   claim succeeds == ((old @reply) is none and @confirmation is none)
   claim @unexcused == old @unexcused
+  claim if succeeds { @reply == old statement }
 
   if @reply is not none or @confirmation is not none {
     fail Refusal.wrong_stage(@stage(statement.signed.at))
@@ -97,6 +126,7 @@ pub fn Case.add_reply(edit self, take statement: Statement) {
 
 pub fn Case.confirm(edit self, statement: Statement) {
   claim succeeds == ((old self).stage(statement.signed.at) is :awaiting_confirmation)
+  claim if succeeds { @confirmation == statement }
   claim if succeeds {
     every kind: Kind {
       every at: Second {
@@ -120,17 +150,29 @@ pub fn Case.rule(
   positions: [Int],
   penalty: Penalty?,
 ) {
-  claim if (old @ruling) is not none { fails }
+  claim succeeds
+    == ((old @ruling) is none
+      and @confirmation is not none
+      and not @unexcused.is_empty()
+      and (every position in positions { 0 <= position < @unexcused.size })
+      and (penalty is none or not positions.is_empty()))
   claim @unexcused == old @unexcused
   claim if succeeds {
     @ruling is some(ruled)
       and ruled.penalty == penalty
-      and every portion in ruled.upheld { @unexcused.has(portion) }
+      and ruled.signed == signed
+      and (every position in positions { ruled.upheld.has(@unexcused[position]) })
+      and every portion in ruled.upheld {
+        any position in positions { @unexcused[position] == portion }
+      }
   }
 
   @check_stage(:awaiting_ruling, signed.at)
   var upheld = List<Deviation>()
-  for position in Set.of(positions).keys().sorted() {
+  named = Set.of(positions).keys().sorted()
+  for done, position in named {
+    invariant upheld.size == done and every i in 0..done { @unexcused.get(named[i]) == upheld[i] }
+
     upheld.push(@unexcused.get(position) else fail Refusal.no_such_portion)
   }
 

@@ -53,3 +53,9 @@ test "a ruling that upholds nothing dismisses the case" {
   case.rule(signed(), "The radar was wrong.", [], none)
   expect case.stage(second(0)) is :dismissed
 }
+
+test "the panel upholds just the portions that it names, in any order" {
+  var case = confirmed([span(:off_corridor, 90, 100)])
+  case.rule(signed(), "Loud.", [2, 0], none)
+  expect case.ruling is some(ruled) and ruled.upheld == [low(), span(:off_corridor, 101, 120)]
+}

@@ -58,3 +58,23 @@ fn Deviation.without(self, excuse: Deviation) -> List<Deviation> {
   if excuse.to < @to { left.push(Deviation { ..self, from: excuse.to + 1s }) }
   left
 }
+
+// This sorts, since searching a list for each of 73,800 portions would take too long.
+pub fn are_among(portions: [Deviation], spans: [Deviation]) -> Bool {
+  claim result == every portion in portions { spans.has(portion) }
+
+  sorted = spans.sorted_by(span => span.sort_key())
+  portions.all(portion => is_listed(sorted, portion))
+}
+
+fn Deviation.sort_key(self) -> (Moment, Moment, Int) { (@from, @to, Int(@kind)) }
+
+fn is_listed(sorted: [Deviation], wanted: Deviation) -> Bool {
+  proved require every j in 0..sorted.size {
+    every i in 0..j { sorted[i].sort_key() <= sorted[j].sort_key() }
+  }
+
+  claim result == sorted.has(wanted)
+
+  sorted.get(sorted.partition_point(span => span.sort_key() < wanted.sort_key())) == wanted
+}
