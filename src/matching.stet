@@ -14,9 +14,21 @@ pub data Candidate { flight_id: Text, callsign: Text, fixes: List<Fix> }
 pub data Match { flight_id: Text, callsign: Text, fix: Fix }
 
 spec fn was_near(disturbance: Disturbance, fix: Fix) -> Bool {
+  (east, north) = (fix.east - disturbance.place.east, fix.north - disturbance.place.north)
   fix.at - disturbance.at <= 120s
     and disturbance.at - fix.at <= 120s
-    and grid.squared_distance(fix.point(), disturbance.place) <= 25_000_000
+    and east * east + north * north <= 25_000_000
+}
+
+// How far off a fix is, as NOTES.md gives it: a foot is 0.3048 m, and a second is 25 m.
+spec fn squared_miss(disturbance: Disturbance, fix: Fix) -> Int {
+  (east, north) = (fix.east - disturbance.place.east, fix.north - disturbance.place.north)
+  (up, late) = (fix.height_ft * 3048 / 10_000, time_between(fix.at, disturbance.at).ms() / 40)
+  east * east + north * north + up * up + late * late
+}
+
+spec fn time_between(a: Moment, b: Moment) -> Duration {
+  if a < b { b - a } else { a - b }
 }
 
 // Only fixes count, so a flight is never matched by where it may have been during a gap. A tie goes
@@ -24,7 +36,22 @@ spec fn was_near(disturbance: Disturbance, fix: Fix) -> Bool {
 pub fn best_match(disturbance: Disturbance, candidates: [Candidate]) -> Match? {
   claim if result is some(found) {
     was_near(disturbance, found.fix) and any flight in candidates {
-      flight.flight_id == found.flight_id and flight.fixes.has(found.fix)
+      flight.flight_id == found.flight_id
+        and flight.callsign == found.callsign
+        and flight.fixes.has(found.fix)
+    }
+  }
+
+  // No flight was nearer, or as near with an earlier callsign.
+  claim if result is some(found) {
+    every flight in candidates {
+      every fix in flight.fixes {
+        if was_near(disturbance, fix) {
+          squared_miss(disturbance, found.fix) < squared_miss(disturbance, fix)
+            or (squared_miss(disturbance, found.fix) == squared_miss(disturbance, fix)
+              and found.callsign <= flight.callsign)
+        }
+      }
     }
   }
 
@@ -41,7 +68,15 @@ pub fn best_match(disturbance: Disturbance, candidates: [Candidate]) -> Match? {
 
 fn Candidate.closest_approach(self, disturbance: Disturbance) -> Match? {
   claim if result is some(found) {
-    found.flight_id == @flight_id and @fixes.has(found.fix) and was_near(disturbance, found.fix)
+    found.flight_id == @flight_id
+      and found.callsign == @callsign
+      and @fixes.has(found.fix)
+      and was_near(disturbance, found.fix)
+      and every fix in @fixes {
+        if was_near(disturbance, fix) {
+          squared_miss(disturbance, found.fix) <= squared_miss(disturbance, fix)
+        }
+      }
   } else {
     every fix in @fixes { not was_near(disturbance, fix) }
   }
@@ -62,6 +97,8 @@ fn is_in_earshot(disturbance: Disturbance, fix: Fix) -> Bool {
 
 // The square of the distance over the ground, in height and in time together.
 fn remoteness(disturbance: Disturbance, fix: Fix) -> i128 {
+  claim result == squared_miss(disturbance, fix)
+
   height_m = fix.height_ft * 3048 / 10_000
   time_m = i128(time_off(disturbance, fix).ms()) * meters_per_second_off / 1000
   time_m * time_m + grid.squared_distance(fix.point(), disturbance.place) + height_m * height_m

@@ -34,6 +34,19 @@ test "a low flight nearby beats a high one overhead" {
   expect matched(0, point(0, 0), flights) == "B"
 }
 
+// In these two, B is just that many meters away over the ground, and A wins a tie.
+test "40 seconds count as 1,000 meters, early or late" {
+  mistimed = flight("A", [fix(each(-40, 40), 0, 0, 0)])
+  expect matched(0, point(0, 0), [mistimed, flight("B", [fix(0, 1000, 0, 0)])]) == "A"
+  expect matched(0, point(0, 0), [mistimed, flight("B", [fix(0, 999, 0, 0)])]) == "B"
+}
+
+test "10,000 feet count as 3,048 meters" {
+  high = flight("A", [fix(0, 0, 0, 10_000)])
+  expect matched(0, point(0, 0), [high, flight("B", [fix(0, 0, 3048, 0)])]) == "A"
+  expect matched(0, point(0, 0), [high, flight("B", [fix(0, 0, 3047, 0)])]) == "B"
+}
+
 test "a tie doesn't depend on the order of the flights" {
   (first, other) = (flight("A", on_course()), flight("B", on_course()))
   expect matched(0, point(0, 0), [first, other]) == "A"
