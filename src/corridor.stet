@@ -32,11 +32,29 @@ fn Corridor.leg(self, number: Int) -> Segment {
   Segment { start: @center_line[number - 1], end: @center_line[number] }
 }
 
+// Whether the center line, up to its point number `last`, comes within reach of the point.
+spec fn Corridor.comes_within(self, last: Int, point: Point, squared_reach: Int) -> Bool {
+  any i in 1..min(last + 1, @center_line.size) {
+    Segment { start: @center_line[i - 1], end: @center_line[i] }.comes_within(point, squared_reach)
+  }
+}
+
 fn Corridor.is_near_legs(self, last_leg: Int, point: Point, squared_reach: Int) -> Bool {
+  require last_leg < @center_line.size
+  claim result == @comes_within(last_leg, point, squared_reach)
+
   any number in 1..last_leg + 1 { @leg(number).is_near(point, squared_reach) }
 }
 
+// The corridor is everything within its half width of the center line, including the edge.
+pub spec fn Corridor.is_inside(self, point: Point) -> Bool {
+  opaque
+  @comes_within(@center_line.size - 1, point, @half_width_m * @half_width_m)
+}
+
 pub fn Corridor.contains(self, point: Point) -> Bool {
+  claim result == @is_inside(point)
+
   @is_near_legs(@center_line.size - 1, point, @half_width_m * @half_width_m)
 }
 

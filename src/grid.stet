@@ -1,5 +1,7 @@
 // Geometry on the airport's flat grid. It's all in integers, so rounding never decides which side
 // of a boundary a flight was on.
+part proofs/grid
+
 import json { Json }
 
 // Meters. The range has room for any national grid or UTM zone.
@@ -12,6 +14,8 @@ pub data Point { east: Coordinate, north: Coordinate }
 pub Point is Json
 
 pub fn squared_distance(a: Point, b: Point) -> Int {
+  claim result == (a.east - b.east).power(2) + (a.north - b.north).power(2)
+
   (b.east - a.east) * (b.east - a.east) + (b.north - a.north) * (b.north - a.north)
 }
 
@@ -33,8 +37,27 @@ fn Segment.across(self, point: Point) -> Int {
 
 pub fn Segment.ends_before(self, point: Point) -> Bool { @along(point) > @squared_length() }
 
+// Names a spot on a segment, from its start (0) to its end (`whole`).
+pub spec data Share { part: Int, whole: Int }
+
+spec fn Segment.spot_is_near(self, share: Share, point: Point, squared_reach: Int) -> Bool {
+  opaque
+  Share { part, whole } = share
+  east = whole * (@start.east - point.east) + part * (@end.east - @start.east)
+  north = whole * (@start.north - point.north) + part * (@end.north - @start.north)
+  0 <= part <= whole and whole > 0 and east * east + north * north <= squared_reach * whole * whole
+}
+
+pub spec fn Segment.comes_within(self, point: Point, squared_reach: Int) -> Bool {
+  opaque
+  any share: Share { @spot_is_near(share, point, squared_reach) }
+}
+
 // Whether any part of the segment is within reach of the point. Exactly at that reach counts.
 pub fn Segment.is_near(self, point: Point, squared_reach: Int) -> Bool {
+  claim result == @comes_within(point, squared_reach)
+
+  proof nearness_by_cases(self, point, squared_reach)
   if @along(point) <= 0 { return squared_distance(@start, point) <= squared_reach }
   if @ends_before(point) { return squared_distance(@end, point) <= squared_reach }
 
@@ -48,6 +71,7 @@ pub data Fraction { part: Int, whole: Int } where 0 < part <= whole
 // The value that's this far from `first` to `last`, rounded up.
 pub fn Fraction.between(self, first: Int, last: Int) -> Int {
   claim min(first, last) <= result <= max(first, last)
+  claim (result - 1 - first) * @whole < (last - first) * @part <= (result - first) * @whole
 
   Int(i128(first) - ((i128(first) - last) * @part).floor_div(@whole))
 }

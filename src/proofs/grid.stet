@@ -1,0 +1,138 @@
+// The algebra behind grid.stet's claims.
+part of grid
+
+// Says which test decides nearness, by where the point lies along the segment.
+proof fn nearness_by_cases(leg: Segment, point: Point, squared_reach: Int) {
+  claim leg.comes_within(point, squared_reach) == passes_nearness_test(leg, point, squared_reach)
+
+  (along, length) = (leg.along(point), leg.squared_length())
+  (from_start, across) = (squared_distance(leg.start, point), leg.across(point))
+  prove from_start * length == along * along + across * across
+  prove squared_distance(leg.end, point) == from_start - 2 * along + length
+  prove length >= 0
+  prove if length == 0 { along == 0 }
+  if passes_nearness_test(leg, point, squared_reach) {
+    nearest = if along <= 0 {
+      Share { part: 0, whole: 1 }
+    } else if along > length {
+      Share { part: 1, whole: 1 }
+    } else {
+      Share { part: along, whole: length }
+    }
+
+    spot_expands(leg, nearest, point, squared_reach)
+    if 0 < along <= length {
+      foot_is_near(from_start, along, across, length, squared_reach)
+    }
+
+    prove leg.spot_is_near(nearest, point, squared_reach)
+  } else {
+    prove every share: Share { not leg.spot_is_near(share, point, squared_reach) } by {
+      spot_expands(leg, share, point, squared_reach)
+      if 0 <= share.part <= share.whole and share.whole > 0 {
+        if along <= 0 {
+          start_is_nearest(from_start, along, length, squared_reach, share.part, share.whole)
+        } else if along > length {
+          end_is_nearest(from_start, along, length, squared_reach, share.part, share.whole)
+        } else {
+          foot_is_nearest(from_start, along, across, length, squared_reach, share.part, share.whole)
+        }
+      }
+    }
+  }
+}
+
+spec fn passes_nearness_test(leg: Segment, point: Point, squared_reach: Int) -> Bool {
+  if leg.along(point) <= 0 { return squared_distance(leg.start, point) <= squared_reach }
+  if leg.ends_before(point) { return squared_distance(leg.end, point) <= squared_reach }
+  leg.across(point) * leg.across(point) <= squared_reach * leg.squared_length()
+}
+
+// The squared distance from a point to a spot on a segment, times `whole` squared.
+spec fn spread(from_start: Int, along: Int, length: Int, part: Int, whole: Int) -> Int {
+  whole * whole * from_start - 2 * whole * part * along + part * part * length
+}
+
+proof fn spot_expands(leg: Segment, share: Share, point: Point, squared_reach: Int) {
+  claim leg.spot_is_near(share, point, squared_reach)
+    == (0 <= share.part <= share.whole
+      and share.whole > 0
+      and spread(
+        squared_distance(leg.start, point),
+        leg.along(point),
+        leg.squared_length(),
+        share.part,
+        share.whole,
+      ) <= squared_reach * share.whole * share.whole)
+}
+
+proof fn start_is_nearest(
+  from_start: Int,
+  along: Int,
+  length: Int,
+  reach: Int,
+  part: Int,
+  whole: Int,
+) {
+  require 0 <= part, 0 < whole, along <= 0, 0 <= length, from_start > reach
+  claim spread(from_start, along, length, part, whole) > reach * whole * whole
+
+  mul_nonnegative(whole * part, -along)
+  mul_nonnegative(part * part, length)
+  mul_monotonic(reach + 1, from_start, whole * whole)
+}
+
+proof fn end_is_nearest(
+  from_start: Int,
+  along: Int,
+  length: Int,
+  reach: Int,
+  part: Int,
+  whole: Int,
+) {
+  require part <= whole, 0 < whole, 0 <= length < along, from_start - 2 * along + length > reach
+  claim spread(from_start, along, length, part, whole) > reach * whole * whole
+
+  start_is_nearest(
+    from_start - 2 * along + length,
+    length - along,
+    length,
+    reach,
+    whole - part,
+    whole,
+  )
+}
+
+// The foot is where the perpendicular from the point meets the segment.
+proof fn foot_is_nearest(
+  from_start: Int,
+  along: Int,
+  across: Int,
+  length: Int,
+  reach: Int,
+  part: Int,
+  whole: Int,
+) {
+  require 0 < whole, 0 < length, from_start * length == along * along + across * across
+  require across * across > reach * length
+  claim spread(from_start, along, length, part, whole) > reach * whole * whole
+
+  off = whole * along - part * length
+  multiply_both_sides(from_start * length, along * along + across * across, whole * whole)
+  prove spread(from_start, along, length, part, whole) * length
+    == off * off + across * across * whole * whole
+  mul_monotonic(reach * length + 1, across * across, whole * whole)
+  prove off * off >= 0
+  if spread(from_start, along, length, part, whole) <= reach * whole * whole {
+    mul_monotonic(spread(from_start, along, length, part, whole), reach * whole * whole, length)
+  }
+}
+
+proof fn foot_is_near(from_start: Int, along: Int, across: Int, length: Int, reach: Int) {
+  require 0 < length, from_start * length == along * along + across * across
+  require across * across <= reach * length
+  claim spread(from_start, along, length, along, length) <= reach * length * length
+
+  multiply_both_sides(from_start * length, along * along + across * across, length)
+  mul_monotonic(across * across, reach * length, length)
+}
