@@ -76,9 +76,34 @@ pub fn Fraction.between(self, first: Int, last: Int) -> Int {
   Int(i128(first) - ((i128(first) - last) * @part).floor_div(@whole))
 }
 
+// Names a spot on a step and one on a gate, as shares of the same whole.
+pub spec data Meeting { on_step: Int, on_gate: Int, whole: Int }
+
+// Whether those are the same place, past the step's start, and the step isn't parallel to the gate.
+pub spec fn Segment.meets(self, gate: Segment, meeting: Meeting) -> Bool {
+  opaque
+  Meeting { on_step, on_gate, whole } = meeting
+  (east, north) = (@end.east - @start.east, @end.north - @start.north)
+  (gate_east, gate_north) = (gate.end.east - gate.start.east, gate.end.north - gate.start.north)
+  0 < on_step <= whole
+    and 0 <= on_gate <= whole
+    and east * gate_north != north * gate_east
+    and whole * @start.east + on_step * east == whole * gate.start.east + on_gate * gate_east
+    and whole * @start.north + on_step * north == whole * gate.start.north + on_gate * gate_north
+}
+
 // Returns how far along this segment it crosses the gate, in either direction. Ending on the gate
 // counts and starting on it doesn't, so a path through it crosses once.
 pub fn Segment.crossing(self, gate: Segment) -> Fraction? {
+  claim if result is some(found) {
+    any meeting: Meeting {
+      @meets(gate, meeting) and meeting.on_step == found.part and meeting.whole == found.whole
+    }
+  } else {
+    every meeting: Meeting { not @meets(gate, meeting) }
+  }
+
+  proof sides_decide_crossing(self, gate)
   (before, after) = (gate.across(@start), gate.across(@end))
   if before == 0 or before.sign() == after.sign() { return none }
   if @across(gate.start).sign() == @across(gate.end).sign() { return none }

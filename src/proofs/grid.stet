@@ -136,3 +136,72 @@ proof fn foot_is_near(from_start: Int, along: Int, across: Int, length: Int, rea
   multiply_both_sides(from_start * length, along * along + across * across, length)
   mul_monotonic(across * across, reach * length, length)
 }
+
+// Two segments meet just when each has its ends on different sides of the other.
+proof fn sides_decide_crossing(step: Segment, gate: Segment) {
+  claim if straddle(step, gate) {
+    step.meets(gate, meeting_of(step, gate))
+  } else {
+    every meeting: Meeting { not step.meets(gate, meeting) }
+  }
+
+  (before, after) = (gate.across(step.start), gate.across(step.end))
+  (left, right) = (step.across(gate.start), step.across(gate.end))
+  (east, north) = (step.end.east - step.start.east, step.end.north - step.start.north)
+  (gate_east, gate_north) = (gate.end.east - gate.start.east, gate.end.north - gate.start.north)
+  prove before - after == east * gate_north - north * gate_east
+  prove right - left == before - after
+  if straddle(step, gate) {
+    prove (before - after) * step.start.east + before * east
+      == (before - after) * gate.start.east - left * gate_east
+    prove (before - after) * step.start.north + before * north
+      == (before - after) * gate.start.north - left * gate_north
+    prove meeting_of(step, gate)
+      == if before > 0 {
+        Meeting { on_step: before, on_gate: -left, whole: before - after }
+      } else {
+        Meeting { on_step: -before, on_gate: left, whole: after - before }
+      }
+  } else {
+    prove every meeting: Meeting { not step.meets(gate, meeting) } by {
+      if step.meets(gate, meeting) { meeting_straddles(step, gate, meeting) }
+    }
+  }
+}
+
+spec fn straddle(step: Segment, gate: Segment) -> Bool {
+  gate.across(step.start) != 0
+    and gate.across(step.start).sign() != gate.across(step.end).sign()
+    and step.across(gate.start).sign() != step.across(gate.end).sign()
+}
+
+spec fn meeting_of(step: Segment, gate: Segment) -> Meeting {
+  (before, after) = (gate.across(step.start).abs(), gate.across(step.end).abs())
+  Meeting { on_step: before, on_gate: step.across(gate.start).abs(), whole: before + after }
+}
+
+proof fn meeting_straddles(step: Segment, gate: Segment, meeting: Meeting) {
+  require step.meets(gate, meeting)
+  claim straddle(step, gate)
+
+  Meeting { on_step, on_gate, whole } = meeting
+  (before, after) = (gate.across(step.start), gate.across(step.end))
+  (left, right) = (step.across(gate.start), step.across(gate.end))
+  (east, north) = (step.end.east - step.start.east, step.end.north - step.start.north)
+  (gate_east, gate_north) = (gate.end.east - gate.start.east, gate.end.north - gate.start.north)
+  (at_east, at_north) =
+    (whole * step.start.east + on_step * east, whole * step.start.north + on_step * north)
+  multiply_both_sides(at_east, whole * gate.start.east + on_gate * gate_east, gate_north)
+  multiply_both_sides(at_north, whole * gate.start.north + on_gate * gate_north, gate_east)
+  multiply_both_sides(at_east, whole * gate.start.east + on_gate * gate_east, north)
+  multiply_both_sides(at_north, whole * gate.start.north + on_gate * gate_north, east)
+  prove before != after and left != right
+  zero_lies_between(before, after, on_step, whole)
+  zero_lies_between(left, right, on_gate, whole)
+}
+
+proof fn zero_lies_between(first: Int, last: Int, part: Int, whole: Int) {
+  require 0 <= part <= whole, 0 < whole, first != last, (whole - part) * first + part * last == 0
+  claim not (first > 0 and last > 0) and not (first < 0 and last < 0)
+  claim if part > 0 { first != 0 }
+}
