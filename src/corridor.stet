@@ -66,14 +66,52 @@ fn Corridor.ends_before(self, point: Point) -> Bool {
     and not @is_near_legs(last - 1, point, grid.squared_distance(@center_line[last], point))
 }
 
+// At the release height, or past the end and nearer to it than to any earlier leg.
+pub spec fn Corridor.is_clear_of(self, point: Point, height_ft: Height) -> Bool {
+  opaque
+  (turn, end) = (@center_line[@center_line.size - 2], @center_line[@center_line.size - 1])
+  (east, north) = (point.east - end.east, point.north - end.north)
+  is_past = east * (end.east - turn.east) + north * (end.north - turn.north) > 0
+  is_high = @release_height_ft is some(release) and height_ft >= release
+  is_high
+    or (is_past and not @comes_within(@center_line.size - 2, point, east * east + north * north))
+}
+
 // Whether a flight that's seen here is free of the corridor from then on.
 pub fn Corridor.releases(self, point: Point, height_ft: Height) -> Bool {
+  claim result == @is_clear_of(point, height_ft)
+
   (@release_height_ft is some(release) and height_ft >= release) or @ends_before(point)
+}
+
+// In a straight line to the center line's last point, rounded down.
+pub spec fn Corridor.meters_to_end(self, point: Point) -> Int {
+  grid.squared_distance(point, @center_line[@center_line.size - 1]).isqrt()
 }
 
 // No path between these points that touches the corridor's end, at any part of its width, is
 // shorter.
 pub fn Corridor.least_distance_via_end(self, from: Point, to: Point) -> Int {
+  claim result == @meters_to_end(from) + @meters_to_end(to) - 2 * @half_width_m
+
   end = @center_line[@center_line.size - 1]
   [from, to].sum(point => grid.squared_distance(point, end).isqrt() - @half_width_m)
+}
+
+// So a flight that could have flown to the end and on during a gap is given the benefit of it.
+pub proof fn no_path_via_end_is_shorter(
+  route: Corridor,
+  from: Point,
+  via: Point,
+  to: Point,
+  out_m: Int,
+  on_m: Int,
+) {
+  require grid.are_within(via, route.center_line[route.center_line.size - 1], route.half_width_m)
+  require grid.are_within(from, via, out_m), grid.are_within(to, via, on_m)
+  claim route.least_distance_via_end(from, to) <= out_m + on_m
+
+  end = route.center_line[route.center_line.size - 1]
+  grid.no_detour_is_shorter(from, via, end, out_m, route.half_width_m)
+  grid.no_detour_is_shorter(to, via, end, on_m, route.half_width_m)
 }

@@ -21,6 +21,20 @@ spec fn avoids_gaps(fixes: [Fix], found: Deviation) -> Bool {
   }
 }
 
+// Whether this fix frees the flight from its corridor, by what it shows, or by ending a gap that
+// was long enough to pass the end at 200 m/s.
+spec fn is_release(route: Corridor, fixes: [Fix], i: Int) -> Bool {
+  opaque
+  later = fixes.get(i) else return false
+  if route.is_clear_of(later.point(), later.height_ft) { return true }
+
+  earlier = fixes.get(i - 1) else return false
+  detour = route.meters_to_end(earlier.point())
+    + route.meters_to_end(later.point())
+    - 2 * route.half_width_m
+  later.at - earlier.at > 15s and detour <= 200 * (later.at - earlier.at).seconds()
+}
+
 // Returns the flight's apparent breaches, in the order that they began.
 pub fn assess(route: Corridor, fixes: Track) -> List<Finding> {
   claim every finding in result { avoids_gaps(fixes, finding.deviation) }
@@ -48,6 +62,10 @@ fn excursions(route: Corridor, fixes: Track) -> List<Finding> {
 
 // Counts the fixes from before the flight was released, or may have been released unseen.
 fn count_bound_fixes(route: Corridor, fixes: [Fix]) -> Int {
+  claim 0 <= result <= fixes.size
+  claim result == fixes.size or is_release(route, fixes, result)
+  claim every i in 0..result { not is_release(route, fixes, i) }
+
   for i, fix in fixes {
     if route.releases(fix.point(), fix.height_ft) { return i }
     if i > 0 and may_have_finished_unseen(route, fixes[i - 1], fix) { return i }

@@ -35,6 +35,20 @@ test "losing sight of a flight as it passes the end doesn't turn its way home in
     == [span(:off_corridor, 30, 30)]
 }
 
+// The end is 20 km out and 1 km to each side, so from 15 km out, there and back is 8 km.
+test "a gap releases a flight only if it had time to pass the end at 200 m/s" {
+  back = fix(40, 16_000, 3000, 3000)
+  expect deviations([fix(0, 15_000, 0, 3000), back]).is_empty()
+  expect deviations([fix(0, 14_999, 0, 3000), back]) == [span(:off_corridor, 40, 40)]
+  expect deviations([fix(1, 15_000, 0, 3000), back]) == [span(:off_corridor, 40, 40)]
+}
+
+test "a silence that's too short to be a gap releases nothing" {
+  leaving = fix(0, 19_500, 0, 3000)
+  expect deviations([leaving, fix(15, 19_000, 2000, 3000)]) == [span(:off_corridor, 15, 15)]
+  expect deviations([leaving, fix(16, 19_000, 2000, 3000)]).is_empty()
+}
+
 test "a checkpoint is judged by the height at its gate" {
   expect deviations([fix(0, 4500, 0, 900), fix(10, 5500, 0, 1100)]).is_empty()
 

@@ -19,6 +19,10 @@ pub fn squared_distance(a: Point, b: Point) -> Int {
   (b.east - a.east) * (b.east - a.east) + (b.north - a.north) * (b.north - a.north)
 }
 
+pub spec fn are_within(a: Point, b: Point, meters: Int) -> Bool {
+  meters >= 0 and squared_distance(a, b) <= meters * meters
+}
+
 pub data Segment { start: Point, end: Point }
 
 fn Segment.squared_length(self) -> Int { squared_distance(@start, @end) }

@@ -205,3 +205,44 @@ proof fn zero_lies_between(first: Int, last: Int, part: Int, whole: Int) {
   claim not (first > 0 and last > 0) and not (first < 0 and last < 0)
   claim if part > 0 { first != 0 }
 }
+
+// The triangle inequality.
+pub proof fn no_detour_is_shorter(from: Point, via: Point, to: Point, first_m: Int, second_m: Int) {
+  require are_within(from, via, first_m), are_within(via, to, second_m)
+  claim squared_distance(from, to).isqrt() <= first_m + second_m
+
+  (first, second) = (squared_distance(from, via), squared_distance(via, to))
+  leg = Segment { start: via, end: to }
+  (along, across) = (leg.along(from), leg.across(from))
+  prove first * second == along * along + across * across
+  prove squared_distance(from, to) == first - 2 * along + second
+  prove 0 <= first and 0 <= second
+  dot_product_is_at_most(-along, across, first, second, first_m, second_m)
+  root_is_at_most(squared_distance(from, to).isqrt(), first_m + second_m)
+}
+
+proof fn dot_product_is_at_most(
+  along: Int,
+  across: Int,
+  first: Int,
+  second: Int,
+  first_m: Int,
+  second_m: Int,
+) {
+  require 0 <= first <= first_m * first_m,
+    0 <= second <= second_m * second_m,
+    0 <= first_m,
+    0 <= second_m
+  require first * second == along * along + across * across
+  claim along <= first_m * second_m
+
+  mul_monotonic(first, first_m * first_m, second)
+  mul_monotonic(second, second_m * second_m, first_m * first_m)
+  prove across * across >= 0
+  root_is_at_most(along, first_m * second_m)
+}
+
+proof fn root_is_at_most(root: Int, limit: Int) {
+  require 0 <= limit, root * root <= limit * limit
+  claim root <= limit
+}
