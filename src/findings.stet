@@ -2,7 +2,7 @@
 import json { Json }
 import ./corridor { Checkpoint, Corridor }
 import ./deviation { Deviation }
-import ./grid { Segment }
+import ./grid { Fraction, Segment }
 import ./track { Fix, Track, is_gap }
 
 // An apparent breach, and the fixes that show it.
@@ -35,9 +35,107 @@ spec fn is_release(route: Corridor, fixes: [Fix], i: Int) -> Bool {
   later.at - earlier.at > 15s and detour <= 200 * (later.at - earlier.at).seconds()
 }
 
+// Whether this fix is outside a corridor that still binds the flight.
+spec fn strays(route: Corridor, fixes: [Fix], i: Int) -> Bool {
+  opaque
+  fixes.get(i) is some(fix)
+    and not route.is_inside(fix.point())
+    and every earlier in 0..i + 1 { not is_release(route, fixes, earlier) }
+}
+
+// Whether the finding runs from one fix to another, which both stray, as do all between them.
+spec fn is_excursion(route: Corridor, fixes: [Fix], finding: Finding) -> Bool {
+  Finding { deviation: found, first_fix, last_fix, low_pass: height } = finding
+  found.kind is :off_corridor
+    and height is none
+    and found.from == first_fix.at
+    and found.to == last_fix.at
+    and fixes.has(first_fix)
+    and fixes.has(last_fix)
+    and every i in 0..fixes.size {
+      if found.from <= fixes[i].at <= found.to { strays(route, fixes, i) }
+    }
+}
+
+// Whether an excursion includes this fix, and the next one too if that strays with no gap between.
+spec fn takes_in(route: Corridor, fixes: [Fix], i: Int, found: Deviation) -> Bool {
+  fix = fixes.get(i) else return false
+  found.includes(:off_corridor, fix.at)
+    and if fixes.get(i + 1) is some(next)
+        and next.at - fix.at <= 15s
+        and strays(route, fixes, i + 1) {
+          next.at <= found.to
+        }
+}
+
+// Where the flight crossed the gate, if that was too low and wasn't in a gap.
+spec fn low_crossing(checkpoint: Checkpoint, earlier: Fix, later: Fix) -> Fraction? {
+  step = Segment { start: earlier.point(), end: later.point() }
+  crossing = try step.crossing(Segment { start: checkpoint.left, end: checkpoint.right })
+  is_low = crossing.between(earlier.height_ft, later.height_ft) < checkpoint.min_height_ft
+  if is_low and later.at - earlier.at <= 15s { crossing } else { none }
+}
+
+spec fn is_low_pass(checkpoint: Checkpoint, earlier: Fix, later: Fix, finding: Finding) -> Bool {
+  opaque
+  crossing = low_crossing(checkpoint, earlier, later) else return false
+  Finding { deviation: found, first_fix, last_fix, low_pass: height } = finding
+  found.kind is :too_low
+    and found.from == found.to
+    and found.from.seconds() == crossing.between(earlier.at.seconds(), later.at.seconds())
+    and first_fix == earlier
+    and last_fix == later
+    and height is some(low)
+    and low.checkpoint == checkpoint.name
+    and low.min_height_ft == checkpoint.min_height_ft
+    and low.height_ft == crossing.between(earlier.height_ft, later.height_ft)
+}
+
+spec fn is_any_low_pass(checkpoints: [Checkpoint], fixes: [Fix], finding: Finding) -> Bool {
+  any i in 1..fixes.size {
+    any checkpoint in checkpoints { is_low_pass(checkpoint, fixes[i - 1], fixes[i], finding) }
+  }
+}
+
+spec fn has_every_excursion(route: Corridor, fixes: [Fix], found: [Finding]) -> Bool {
+  every i in 0..fixes.size {
+    if strays(route, fixes, i) {
+      any finding in found { takes_in(route, fixes, i, finding.deviation) }
+    }
+  }
+}
+
+spec fn has_low_passes(
+  checkpoints: [Checkpoint],
+  earlier: Fix,
+  later: Fix,
+  found: [Finding],
+) -> Bool {
+  every checkpoint in checkpoints {
+    if low_crossing(checkpoint, earlier, later) is not none {
+      any finding in found { is_low_pass(checkpoint, earlier, later, finding) }
+    }
+  }
+}
+
 // Returns the flight's apparent breaches, in the order that they began.
 pub fn assess(route: Corridor, fixes: Track) -> List<Finding> {
   claim every finding in result { avoids_gaps(fixes, finding.deviation) }
+
+  // The track shows each finding, and nothing that it shows is missed.
+  claim every finding in result {
+    is_excursion(route, fixes, finding) or is_any_low_pass(route.checkpoints, fixes, finding)
+  }
+
+  claim has_every_excursion(route, fixes, result)
+  claim every i in 1..fixes.size {
+    has_low_passes(route.checkpoints, fixes[i - 1], fixes[i], result)
+  }
+
+  // A flight that was only ever seen inside its corridor isn't accused of leaving it.
+  claim if every fix in fixes { route.is_inside(fix.point()) } {
+    every finding in result { finding.deviation.kind is not :off_corridor }
+  }
 
   (excursions(route, fixes) + low_passes(route.checkpoints, fixes)).sorted_by(
     finding => finding.deviation.from
@@ -46,10 +144,13 @@ pub fn assess(route: Corridor, fixes: Track) -> List<Finding> {
 
 fn excursions(route: Corridor, fixes: Track) -> List<Finding> {
   claim every finding in result { avoids_gaps(fixes, finding.deviation) }
+  claim every finding in result { is_excursion(route, fixes, finding) }
+  claim has_every_excursion(route, fixes, result)
 
   proof track.is_in_order(fixes, fixes.size)
   released = count_bound_fixes(route, fixes)
   is_astray = List.filled_by(fixes.size, i => i < released and not route.contains(fixes[i].point()))
+  prove every i in 0..fixes.size { is_astray[i] == strays(route, fixes, i) }
   runs(fixes, is_astray).map(run => {
     (first_fix, last_fix) = (fixes[run.first], fixes[run.last])
     Finding {
@@ -90,6 +191,10 @@ data Run { first: Size, last: Size }
 fn runs(fixes: [Fix], is_astray: [Bool]) -> List<Run> {
   require is_astray.size == fixes.size
   claim every run in result { is_unbroken(fixes, is_astray, run) }
+  claim every run in result {
+    not is_unbroken(fixes, is_astray, Run { first: run.last, last: run.last + 1 })
+  }
+
   claim every i in 0..fixes.size {
     if is_astray[i] {
       any run in result { run.first <= i <= run.last }
@@ -128,6 +233,8 @@ spec fn is_unbroken(fixes: [Fix], is_astray: [Bool], run: Run) -> Bool {
 
 fn low_passes(checkpoints: [Checkpoint], fixes: Track) -> List<Finding> {
   claim every finding in result { avoids_gaps(fixes, finding.deviation) }
+  claim every finding in result { is_any_low_pass(checkpoints, fixes, finding) }
+  claim every i in 1..fixes.size { has_low_passes(checkpoints, fixes[i - 1], fixes[i], result) }
 
   proof track.is_in_order(fixes, fixes.size)
   var found = List<Finding>()
@@ -147,6 +254,14 @@ fn low_pass(checkpoint: Checkpoint, earlier: Fix, later: Fix) -> Finding? {
   require earlier.at < later.at
   claim if result is some(found) {
     earlier.at <= found.deviation.from and found.deviation.to <= later.at
+  }
+
+  claim if later.at - earlier.at <= 15s {
+    if result is some(found) {
+      is_low_pass(checkpoint, earlier, later, found)
+    } else {
+      low_crossing(checkpoint, earlier, later) is none
+    }
   }
 
   // A flight that was high enough on both sides is never accused.
