@@ -56,12 +56,9 @@ pub type Case {
   }
   claim if @ruling is not none { @confirmation is not none }
   claim if @ruling is some(ruled) and ruled.penalty is not none { not ruled.upheld.is_empty() }
-  // Only what's left after the confirmed excuses can be upheld. These two are also tested when a
-  // saved case is read, so they have to stay quick.
-  claim if @confirmation is some(confirmed) {
-    @unexcused == deviation.unexcused(@deviations, confirmed.excuses.map(excuse => excuse.covers))
+  claim if @ruling is some(ruled) {
+    every portion in ruled.upheld { @unexcused.has(portion) }
   }
-  claim if @ruling is some(ruled) { deviation.are_among(ruled.upheld, @unexcused) }
   // An excuse takes out just the seconds and the kind that it covers.
   claim every kind: Kind {
     every at: Second {
@@ -138,8 +135,12 @@ pub fn Case.confirm(edit self, statement: Statement) {
   }
 
   @check_stage(:awaiting_confirmation, statement.signed.at)
-  @unexcused = deviation.unexcused(@deviations, statement.excuses.map(excuse => excuse.covers))
+  @unexcused = left_by(statement, @deviations)
   @confirmation = statement
+}
+
+fn left_by(confirmed: Statement, deviations: [Deviation]) -> List<Deviation> {
+  deviation.unexcused(deviations, confirmed.excuses.map(excuse => excuse.covers))
 }
 
 // The panel names the portions that it upholds by their positions in `unexcused`.
@@ -182,4 +183,42 @@ pub fn Case.rule(
 
 fn Case.check_stage(self, needed: Stage, now: Moment) {
   if @stage(now) != needed { fail Refusal.wrong_stage(@stage(now)) }
+}
+
+// A Case as it's saved. Its claims are about every second, so they can't be tested as they're
+// written.
+data SavedCase {
+  airline: AirlineCode,
+  opened: Signature,
+  deviations: List<Deviation>,
+  unexcused: List<Deviation>,
+  reply: Statement? = none,
+  confirmation: Statement? = none,
+  ruling: Ruling? = none,
+}
+
+pub Case is StandIn {
+  fn stand_in(self) -> SavedCase {
+    Case { airline, opened, deviations, unexcused, reply, confirmation, ruling } = self
+    SavedCase { airline, opened, deviations, unexcused, reply, confirmation, ruling }
+  }
+
+  rejection = "must follow from its steps"
+
+  fn from_stand_in(take saved: SavedCase) -> Case? {
+    SavedCase { airline, opened, deviations, unexcused, reply, confirmation, ruling } = take saved
+    if confirmation is some(confirmed) {
+      if reply is none and confirmed.signed.at < opened.at + reply_period { return none }
+      if unexcused != left_by(confirmed, deviations) { return none }
+    } else if unexcused != deviations or ruling is not none {
+      return none
+    }
+
+    if ruling is some(ruled) {
+      if ruled.penalty is not none and ruled.upheld.is_empty() { return none }
+      if not deviation.are_among(ruled.upheld, unexcused) { return none }
+    }
+
+    Case { airline, opened, deviations, unexcused, reply, confirmation, ruling }
+  }
 }

@@ -59,3 +59,42 @@ test "the panel upholds just the portions that it names, in any order" {
   case.rule(signed(), "Loud.", [2, 0], none)
   expect case.ruling is some(ruled) and ruled.upheld == [low(), span(:off_corridor, 101, 120)]
 }
+
+type Count = Int where 0 <= it <= 130
+type Step = reply | confirm(Kind, Count, Count) | rule(List<Position>, Bool) | wait_14_days
+type Position = Int where 0 <= it <= 2
+
+test "a case reads back as it was saved, whatever steps were tried" (steps: List<Step>) {
+  var case = opened(), after = 0s
+  for step in steps {
+    match step {
+      :reply => case.add_reply(statement([], after))
+      :confirm(kind, a, b) => case.confirm(statement([span(kind, min(a, b), max(a, b))], after))
+      :rule(positions, is_fined) => case.rule(
+        signed(after),
+        "Loud.",
+        positions.map(at => Int(at)),
+        if is_fined { 1.00 } else { none },
+      )
+      :wait_14_days => after += 336h
+    } catch _ {}
+
+    expect Case.from_stand_in(case.stand_in()) == case
+  }
+}
+
+test "a saved case that doesn't follow from its steps isn't read" {
+  var case = confirmed([low()])
+  case.rule(signed(), "Loud.", [0], 100.00)
+  (saved, ruled) = (case.stand_in(), case.ruling else panic("it was just ruled on"))
+  expect Case.from_stand_in(saved) == case
+  expect Case.from_stand_in(
+    each(
+      SavedCase { ..saved, unexcused: [low(), wide()] },
+      SavedCase { ..saved, ruling: Ruling { ..ruled, upheld: [low()] } },
+      SavedCase { ..saved, ruling: Ruling { ..ruled, upheld: [] } },
+      SavedCase { ..saved, reply: none },
+      SavedCase { ..saved, confirmation: none, unexcused: saved.deviations },
+    )
+  ) is none
+}

@@ -30,6 +30,7 @@ spec fn Outcome.shows_no_ruling(self) -> Bool {
 }
 
 spec fn Outcome.reports(self, opened: Case, now: Moment) -> Bool {
+  opaque
   @status == status_of(opened, now)
     and if opened.ruling is some(ruled) {
       @penalty == ruled.penalty
@@ -43,16 +44,19 @@ spec fn Outcome.reports(self, opened: Case, now: Moment) -> Bool {
     }
 }
 
+spec fn Outcome.shows_no_case(self, state: State, flight_id: Str) -> Bool {
+  flight = state.flights.row(flight_id) else return false
+  @shows_no_ruling()
+    and @status == if flight.findings.size > 0 { "apparent_breach" } else { "no_deviation_found" }
+}
+
 pub fn for_flight(state: State, flight_id: Str?, now: Moment) -> Outcome {
   claim match flight_id {
     none => result.status == "no_matching_flight" and result.shows_no_ruling()
     some(id) => if state.cases.row(id) is some(opened) {
       result.reports(opened, now)
     } else {
-      result.shows_no_ruling()
-        and state.flights.row(id) is some(flight)
-        and result.status
-          == if flight.findings.size > 0 { "apparent_breach" } else { "no_deviation_found" }
+      result.shows_no_case(state, id)
     }
   }
 
@@ -75,6 +79,8 @@ fn for_case(opened: Case, now: Moment) -> Outcome {
 }
 
 fn without_case(state: State, flight_id: Str) -> Outcome {
+  claim result.shows_no_case(state, flight_id)
+
   is_clear = state.flights.read(flight_id, flight => flight.findings.is_empty())
     else panic("a complaint only matches a recorded flight")
   Outcome { status: if is_clear { "no_deviation_found" } else { "apparent_breach" } }
