@@ -118,19 +118,22 @@ spec fn has_low_passes(
   }
 }
 
+// The track shows each finding outside its gaps, and nothing that it shows is missed.
+pub spec fn are_true_to(route: Corridor, fixes: [Fix], found: [Finding]) -> Bool {
+  opaque
+  (every finding in found { avoids_gaps(fixes, finding.deviation) })
+    and (every finding in found {
+      is_excursion(route, fixes, finding) or is_any_low_pass(route.checkpoints, fixes, finding)
+    })
+    and has_every_excursion(route, fixes, found)
+    and every i in 1..fixes.size {
+      has_low_passes(route.checkpoints, fixes[i - 1], fixes[i], found)
+    }
+}
+
 // Returns the flight's apparent breaches, in the order that they began.
 pub fn assess(route: Corridor, fixes: Track) -> List<Finding> {
-  claim every finding in result { avoids_gaps(fixes, finding.deviation) }
-
-  // The track shows each finding, and nothing that it shows is missed.
-  claim every finding in result {
-    is_excursion(route, fixes, finding) or is_any_low_pass(route.checkpoints, fixes, finding)
-  }
-
-  claim has_every_excursion(route, fixes, result)
-  claim every i in 1..fixes.size {
-    has_low_passes(route.checkpoints, fixes[i - 1], fixes[i], result)
-  }
+  claim are_true_to(route, fixes, result)
 
   // A flight that was only ever seen inside its corridor isn't accused of leaving it.
   claim if every fix in fixes { route.is_inside(fix.point()) } {

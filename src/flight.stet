@@ -1,8 +1,9 @@
 // A departure, and what its track showed. The track itself is large, so it's stored apart.
+import ./corridor { Corridor }
 import ./deviation { Deviation }
 import ./findings { Finding }
 import ./role { AirlineCode }
-import ./track { Gap }
+import ./track { Gap, Track }
 
 pub type Callsign = Text
   where 2 <= it.size <= 8 and role.is_code(it), "must be 2 to 8 capital letters or digits"
@@ -18,3 +19,18 @@ pub data Flight {
 }
 
 pub fn Flight.deviations(self) -> List<Deviation> { @findings.map(finding => finding.deviation) }
+
+// Whether all that's recorded of the flight's path comes from this track and this corridor.
+pub fn Flight.agrees_with(self, route: Corridor, fixes: Track) -> Bool {
+  @first_seen == fixes[0].at
+    and @last_seen == fixes[fixes.size - 1].at
+    and @gaps == track.gaps(fixes)
+    and @findings == findings.assess(route, fixes)
+}
+
+// What follows from `agrees_with`, in terms that don't depend on the code.
+pub spec fn Flight.is_true_to(self, route: Corridor, fixes: Track) -> Bool {
+  @first_seen == fixes[0].at
+    and @last_seen == fixes[fixes.size - 1].at
+    and findings.are_true_to(route, fixes, @findings)
+}

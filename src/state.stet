@@ -3,8 +3,10 @@ import server/private_rows { Private }
 import server/saved_state { Tx }
 import server/store
 import ./case as cases { Case }
+import ./deviation { Kind, Second }
 import ./complaint { Complaint }
 import ./corridor { Corridor }
+import ./findings
 import ./flight { Flight }
 import ./matching { Candidate }
 import ./role { Role }
@@ -124,6 +126,31 @@ pub State is saved_state.Stored {
     )
     kept_evidence = tx.keeps_rule("a flight that has a case never changes", evidence_is_fixed)
     proved require kept_evidence
+
+    // These four tie a case to its flight's stored track, for as long as the case is kept.
+    kept_corridors = tx.keeps_rule(
+      "a corridor never changes",
+      after.corridors.all_old_rows(before.corridors, _ => false),
+    )
+    proved require kept_corridors
+
+    kept_tracks =
+      tx.keeps_rule("a track comes and goes with its flight", tracks_are_paired(before, after))
+    proved require kept_tracks
+
+    kept_findings = tx.keeps_rule(
+      "a flight's findings are just what its track shows",
+      flights_fit_tracks(before, after),
+    )
+    proved require kept_findings
+
+    tx.guard_rule(
+      "a case is about just what its flight's track showed",
+      cases_fit_flights(before, after),
+    )
+    if not tx.skips_proof {
+      proved require if before.rests_on_tracks() { after.rests_on_tracks() }
+    }
   }
 }
 
@@ -141,9 +168,6 @@ fn corridor_rules(before: State, after: State, edit tx: Tx) {
     (_, _, _) => before.role_of(tx.user_id) is :officer,
   )
   tx.guard_rule("only an officer records a corridor", by_officer)
-
-  is_fixed = after.corridors.all_old_rows(before.corridors, _ => false)
-  tx.guard_rule("a corridor never changes", is_fixed)
 }
 
 fn flight_rules(before: State, after: State, edit tx: Tx) {
@@ -156,8 +180,10 @@ fn flight_rules(before: State, after: State, edit tx: Tx) {
   })
 
   tx.guard_rule("a departure is recorded once", is_recorded_once)
+}
 
-  are_paired = after.flights.all_changes(
+fn tracks_are_paired(before: State, after: State) -> Bool {
+  after.flights.all_changes(
     before.flights,
     (id, _, _) => after.flights.has(id) == after.tracks.has(id),
   )
@@ -165,7 +191,15 @@ fn flight_rules(before: State, after: State, edit tx: Tx) {
       before.tracks,
       (id, _, _) => after.flights.has(id) != before.flights.has(id),
     )
-  tx.guard_rule("a track comes and goes with its flight", are_paired)
+}
+
+fn flights_fit_tracks(before: State, after: State) -> Bool {
+  after.flights.all_changes(before.flights, (id, _, new) => {
+    flight = new else return true
+    after.tracks.get(id) is some(fixes)
+      and after.corridors.get(flight.corridor_id) is some(route)
+      and flight.agrees_with(route, fixes)
+  })
 }
 
 fn complaint_rules(before: State, after: State, edit tx: Tx) {
@@ -188,15 +222,15 @@ fn case_rules(before: State, after: State, edit tx: Tx) {
   })
 
   tx.guard_rule("each step of a case is taken once, by those whose job it is", by_right_party)
+}
 
-  fits_flight = after.cases.all_changes(before.cases, (id, _, new) => {
+fn cases_fit_flights(before: State, after: State) -> Bool {
+  after.cases.all_changes(before.cases, (id, _, new) => {
     case = new else return true
     after.flights.get(id) is some(flight)
       and case.airline == flight.airline
       and case.deviations == flight.deviations()
   })
-
-  tx.guard_rule("a case is about just what its flight's track showed", fits_flight)
 }
 
 // Whether someone in this role may have made `new` from `earlier`, which is none for a new case.
@@ -208,4 +242,38 @@ fn is_own_step(role: Role, earlier: Case?, new: Case) -> Bool {
     and (new.confirmation == was.confirmation
       or (was.confirmation is none and role is :air_traffic))
     and (new.ruling == was.ruling or role is :panel)
+}
+
+// Each flight's findings are true to its stored track, and each case is about its flight's
+// findings.
+pub spec fn State.rests_on_tracks(self) -> Bool {
+  every id: Text {
+    (if @flights.row(id) is some(flight) {
+      @tracks.row(id) is some(fixes)
+        and @corridors.row(flight.corridor_id) is some(route)
+        and flight.is_true_to(route, fixes)
+    })
+      and if @cases.row(id) is some(case) {
+        @flights.row(id) is some(flight) and is_about(case, flight)
+      }
+  }
+}
+
+spec fn is_about(case: Case, flight: Flight) -> Bool {
+  case.airline == flight.airline
+    and case.deviations == flight.findings.map(finding => finding.deviation)
+}
+
+pub proof fn new_state_rests_on_tracks() { claim State {}.rests_on_tracks() }
+
+// No ruling holds an airline to a second inside a gap in its flight's stored track.
+pub proof fn no_gap_is_upheld(state: State, id: Text, kind: Kind, at: Second) {
+  require state.rests_on_tracks()
+  claim if state.cases.row(id) is some(case)
+      and case.ruling is some(ruled)
+      and deviation.covers(ruled.upheld, kind, at) {
+    state.tracks.row(id) is some(fixes) and every i in 1..fixes.size {
+      if fixes[i - 1].at < at < fixes[i].at { fixes[i].at - fixes[i - 1].at <= 15s }
+    }
+  }
 }

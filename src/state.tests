@@ -10,6 +10,7 @@ fn staffed() -> State {
   state.roles.put("rival", :airline(role.Employer { airline: "XYZ" }))
   state.roles.put("tower", :air_traffic)
   state.roles.put("panel", :panel)
+  state.corridors.put("east", eastbound())
   state
 }
 
@@ -30,8 +31,7 @@ test "only an admin gives a role, or takes away someone else's" {
 }
 
 test "only an officer records a corridor, and it never changes" {
-  var before = staffed()
-  before.corridors.put("east", eastbound())
+  before = staffed()
   expect is_allowed(before, "officer", state => state.corridors.put("new", eastbound()))
   expect not is_allowed(before, "ann", state => state.corridors.put("new", eastbound()))
   expect not is_allowed(before, "officer", state => state.corridors.remove("east"))
@@ -67,6 +67,31 @@ test "a track comes and goes with its flight" {
   expect not is_allowed(with_flight(), "officer", state => state.flights.remove("flight"))
   expect not is_allowed(with_flight(), "officer", state => state.tracks.remove("flight"))
   expect not is_allowed(with_flight(), "officer", state => state.tracks.put("flight", straying(1)))
+}
+
+test "a flight's findings are just what its track shows" {
+  honest = with_flight().flights.get("flight") else panic("it was just added")
+  flight = each(
+    honest,
+    Flight { ..honest, findings: [] },
+    Flight { ..honest, findings: honest.findings + honest.findings },
+    Flight { ..honest, gaps: [track.Gap { last_seen: second(0), next_seen: second(20) }] },
+    Flight { ..honest, first_seen: second(1) },
+    Flight { ..honest, last_seen: second(1) },
+    Flight { ..honest, corridor_id: "nowhere" },
+  )
+
+  expect is_allowed(with_flight(), "officer", state => state.flights.put("flight", flight))
+    == (flight == honest)
+}
+
+test "a flight can't be accused of what a gap in its stored track hides" {
+  expect not is_allowed(staffed(), "officer", state => {
+    add_flight(edit state, "flight", 0)
+    fixes = straying()[..5] + straying()[13..]
+    state.tracks.put("flight", fixes)
+    _ = state.flights.update("flight", flight => { flight.gaps = track.gaps(fixes) })
+  })
 }
 
 fn add_complaint(edit state: State, resident: Str, number: Int, age: Duration = 0s) {
