@@ -2,7 +2,7 @@
 import server/private_rows { Private }
 import server/saved_state { Tx }
 import server/store
-import ./case as cases { Case }
+import ./case as cases { Case, Signature }
 import ./deviation { Kind, Second }
 import ./complaint { Complaint }
 import ./corridor { Corridor }
@@ -222,6 +222,17 @@ fn case_rules(before: State, after: State, edit tx: Tx) {
   })
 
   tx.guard_rule("each step of a case is taken once, by those whose job it is", by_right_party)
+
+  // The 14 days to reply are counted between two signatures, so neither may be misdated.
+  is_signed = after.cases.all_changes(before.cases, (_, earlier, new) => {
+    are_new_steps_signed(
+      Signature { member_id: tx.user_id, at: tx.now },
+      earlier,
+      new else return true,
+    )
+  })
+
+  tx.guard_rule("each step of a case says who took it, and when", is_signed)
 }
 
 fn cases_fit_flights(before: State, after: State) -> Bool {
@@ -242,6 +253,13 @@ fn is_own_step(role: Role, earlier: Case?, new: Case) -> Bool {
     and (new.confirmation == was.confirmation
       or (was.confirmation is none and role is :air_traffic))
     and (new.ruling == was.ruling or role is :panel)
+}
+
+fn are_new_steps_signed(signed: Signature, earlier: Case?, new: Case) -> Bool {
+  was = earlier else return new.opened == signed
+  (new.reply == was.reply or new.reply?.signed == signed)
+    and (new.confirmation == was.confirmation or new.confirmation?.signed == signed)
+    and (new.ruling == was.ruling or new.ruling?.signed == signed)
 }
 
 // Each flight's findings are true to its stored track, and each case is about its flight's

@@ -1,7 +1,7 @@
 // These tests break each rule in `State.rules` on purpose. The routes never do, so nothing else
 // would notice if a rule were weakened or removed.
-import ./findings
-import ./samples { eastbound, point, second, signed, statement, straying }
+import ./case { Statement }
+import ./samples { eastbound, point, second, straying }
 
 fn staffed() -> State {
   var state = State {}
@@ -127,9 +127,18 @@ test "someone who leaves loses their role and complaints, and nobody else does" 
   expect state.complaints.all().keys() == ["1"] and state.role_of("officer") is :resident
 }
 
+// `is_allowed` makes its change at the epoch.
+fn signed(member_id: Str, after: Duration = 0s) -> Signature {
+  Signature { member_id, at: Moment.epoch() + after }
+}
+
+fn statement(signed_as: Signature) -> Statement {
+  Statement { ..samples.statement([]), signed: signed_as }
+}
+
 fn new_case() -> Case {
   flight = with_flight().flights.get("flight") else panic("it was just added")
-  cases.open("ABC", flight.deviations(), signed())
+  cases.open("ABC", flight.deviations(), signed("officer"))
 }
 
 fn with_case(case: Case) -> State {
@@ -145,11 +154,15 @@ fn may_save(before: State, user_id: Str, case: Case) -> Bool {
 test "a case is about just what its flight's track showed" {
   expect may_save(with_flight(), "officer", new_case())
   expect not may_save(staffed(), "officer", new_case())
-  expect not may_save(with_flight(), "officer", cases.open("XYZ", new_case().deviations, signed()))
   expect not may_save(
     with_flight(),
     "officer",
-    cases.open("ABC", new_case().deviations[1..], signed()),
+    cases.open("XYZ", new_case().deviations, signed("officer")),
+  )
+  expect not may_save(
+    with_flight(),
+    "officer",
+    cases.open("ABC", new_case().deviations[1..], signed("officer")),
   )
 }
 
@@ -161,29 +174,50 @@ test "neither a case nor its flight can be removed" {
   })
 }
 
-// One case, as it is after each of its four steps.
-fn history() -> List<Case> {
-  var case = new_case(), steps: List<Case> = [case]
-  case.add_reply(statement([]))
+const takers: List<Text> = ["officer", "pilot", "tower", "panel"]
+
+// One case, as it is after each of its four steps. Step number `odd` is signed as `signed_as`.
+fn history(odd: Int = 0, signed_as: Signature = signed("officer")) -> List<Case> {
+  signatures = List.filled_by(4, at => if at == odd { signed_as } else { signed(takers[at]) })
+  var case = cases.open("ABC", new_case().deviations, signatures[0]), steps: List<Case> = [case]
+  case.add_reply(statement(signatures[1]))
   steps.push(case)
-  case.confirm(statement([]))
+  case.confirm(statement(signatures[2]))
   steps.push(case)
-  case.rule(signed(), "Too low.", [0], 100.00)
+  case.rule(signatures[3], "Too low.", [0], 100.00)
   steps + [case]
 }
 
+fn before_step(steps: [Case], at: Int) -> State {
+  if at == 0 { with_flight() } else { with_case(steps[at - 1]) }
+}
+
 test "each step of a case is taken only by those whose job it is, and is never undone" {
-  (steps, takers) = (history(), ["officer", "pilot", "tower", "panel"])
   (at, user) = (each(0..4), each("officer", "pilot", "rival", "tower", "panel", "admin", "ann"))
-  before = if at == 0 { with_flight() } else { with_case(steps[at - 1]) }
-  expect may_save(before, user, steps[at]) == (user == takers[at])
+  steps = history(at, signed(user))
+  expect may_save(before_step(steps, at), user, steps[at]) == (user == takers[at])
   if at > 0 {
     expect not may_save(with_case(steps[at]), user, steps[at - 1])
   }
 }
 
+test "a step can't be misdated, or signed in another's name" {
+  at = each(0..4)
+  steps = history(at, each(signed("ann"), signed(takers[at], -336h), signed(takers[at], 336h)))
+  expect not may_save(before_step(steps, at), takers[at], steps[at])
+}
+
+test "a reply or a confirmation can't be rewritten, even by its author" {
+  (at, steps) = (each(1, 2), history())
+  var other = copy steps[at - 1]
+  changed = Statement { ..statement(signed(takers[at])), text: "On second thought." }
+  if at == 1 { other.add_reply(changed) } else { other.confirm(changed) }
+  expect may_save(with_case(steps[at - 1]), takers[at], other)
+  expect not may_save(with_case(steps[at]), takers[at], other)
+}
+
 test "a ruling can't be replaced" {
   var other = copy history()[2]
-  other.rule(signed(), "Too low.", [0], 200.00)
+  other.rule(signed("panel"), "Too low.", [0], 200.00)
   expect not may_save(with_case(history()[3]), "panel", other)
 }
