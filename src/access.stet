@@ -44,12 +44,27 @@ table may(role: Role, action: Action) -> Bool {
 }
 
 pub fn Viewer.permit(self, action: Action) {
+  claim succeeds == match action {
+    :keep_records | :list_complaints | :open_case => @role is :officer
+    :list_flights => @role is :officer | :air_traffic | :panel
+    :see_evidence => @role is not :resident
+    :reply => @role is :airline(_)
+    :confirm => @role is :air_traffic
+    :rule => @role is :panel
+  }
+
   if not may(@role, action) {
     fail error.forbidden("your role can't do that", code: "not_allowed")
   }
 }
 
+spec fn Viewer.is_party(self, airline: Str) -> Bool {
+  if @role is :airline(employer) { employer.airline == airline } else { @role is not :resident }
+}
+
 pub fn Viewer.sees_airline(self, airline: Str) -> Bool {
+  claim result == @is_party(airline)
+
   match @role {
     :resident => false
     :airline(employer) => employer.airline == airline
@@ -59,6 +74,11 @@ pub fn Viewer.sees_airline(self, airline: Str) -> Bool {
 
 // Another airline's flight gets 404, as if it didn't exist.
 pub fn Viewer.flight(self, state: State, id: Str) -> Flight {
+  claim succeeds == (state.flights.row(id) is some(stored) and @is_party(stored.airline))
+  claim if succeeds {
+    state.flights.row(id) is some(stored) and identical(stored, result)
+  }
+
   @permit(:see_evidence)
   found = error.found(state.flights.get(id))
   if not @sees_airline(found.airline) { fail error.not_found() }
@@ -73,6 +93,11 @@ pub fn Viewer.read_complaint(self, stored: Private<Complaint>) -> Complaint? {
 }
 
 pub fn Viewer.case(self, state: State, flight_id: Str) -> Case {
+  claim succeeds == (state.cases.row(flight_id) is some(stored) and @is_party(stored.airline))
+  claim if succeeds {
+    state.cases.row(flight_id) is some(stored) and identical(stored, result)
+  }
+
   @permit(:see_evidence)
   found = error.found(state.cases.get(flight_id))
   if not @sees_airline(found.airline) { fail error.not_found() }

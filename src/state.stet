@@ -79,14 +79,21 @@ pub fn State.candidates(self, from: Moment, to: Moment) -> List<Candidate> {
   found
 }
 
-// Counts the recorded flights that are the same departure as this one. Their tracks needn't start
+// Lists the recorded flights that are the same departure as this one. Their tracks needn't start
 // together, or one that was trimmed and supplied again could bring a second penalty.
-pub fn State.copies_of(self, flight: Flight) -> Int {
+pub fn State.copies_of(self, flight: Flight) -> List<Text> {
+  claim every id: Text {
+    result.has(id)
+      == (@flights.row(id) is some(other)
+        and other.callsign == flight.callsign
+        and flight.first_seen - 1h <= other.first_seen <= flight.first_seen + 1h)
+  }
+
   @flights
     .all_by(it => it.departure)
     .from((flight.callsign, flight.first_seen - longest_track))
     .through((flight.callsign, flight.first_seen + longest_track))
-    .count()
+    .keys()
 }
 
 // Deletes what's kept about a member who has left. The library calls it as that member.
@@ -127,63 +134,49 @@ pub State is saved_state.Stored {
     kept_evidence = tx.keeps_rule("a flight that has a case never changes", evidence_is_fixed)
     proved require kept_evidence
 
-    // These four tie a case to its flight's stored track, for as long as the case is kept.
-    kept_corridors = tx.keeps_rule(
-      "a corridor never changes",
-      after.corridors.all_old_rows(before.corridors, _ => false),
-    )
-    proved require kept_corridors
-
-    kept_tracks =
-      tx.keeps_rule("a track comes and goes with its flight", tracks_are_paired(before, after))
-    proved require kept_tracks
-
-    kept_findings = tx.keeps_rule(
-      "a flight's findings are just what its track shows",
-      flights_fit_tracks(before, after),
-    )
-    proved require kept_findings
-
-    tx.guard_rule(
-      "a case is about just what its flight's track showed",
-      cases_fit_flights(before, after),
-    )
     if not tx.skips_proof {
       proved require if before.rests_on_tracks() { after.rests_on_tracks() }
     }
   }
 }
 
-fn role_rules(before: State, after: State, edit tx: Tx) {
+// These are inline so that each `proved require` is proved where a change is made.
+inline fn role_rules(before: State, after: State, edit tx: Tx) {
   by_admin = after.roles.all_changes(before.roles, (member_id, _, new_role) => {
     tx.role >= admin_role or (new_role is none and member_id == tx.user_id)
   })
 
-  tx.guard_rule("only an admin gives a role, or takes away someone else's", by_admin)
+  kept_roles = tx.keeps_rule("only an admin gives a role, or takes away someone else's", by_admin)
+  proved require kept_roles
 }
 
-fn corridor_rules(before: State, after: State, edit tx: Tx) {
+inline fn corridor_rules(before: State, after: State, edit tx: Tx) {
   by_officer = after.corridors.all_changes(
     before.corridors,
     (_, _, _) => before.role_of(tx.user_id) is :officer,
   )
-  tx.guard_rule("only an officer records a corridor", by_officer)
+  kept_officer = tx.keeps_rule("only an officer records a corridor", by_officer)
+  proved require kept_officer
+
+  is_fixed = after.corridors.all_old_rows(before.corridors, _ => false)
+  kept_fixed = tx.keeps_rule("a corridor never changes", is_fixed)
+  proved require kept_fixed
 }
 
-fn flight_rules(before: State, after: State, edit tx: Tx) {
+inline fn flight_rules(before: State, after: State, edit tx: Tx) {
   is_officer = before.role_of(tx.user_id) is :officer
   by_officer = after.flights.all_changes(before.flights, (_, _, _) => is_officer)
-  tx.guard_rule("only an officer records or withdraws a flight", by_officer)
+  kept_officer = tx.keeps_rule("only an officer records or withdraws a flight", by_officer)
+  proved require kept_officer
 
-  is_recorded_once = after.flights.all_changes(before.flights, (_, _, new) => {
-    if new is some(flight) { after.copies_of(flight) == 1 } else { true }
+  is_recorded_once = after.flights.all_changes(before.flights, (id, _, new) => {
+    if new is some(flight) { after.copies_of(flight).all(other => other == id) } else { true }
   })
 
-  tx.guard_rule("a departure is recorded once", is_recorded_once)
-}
+  kept_once = tx.keeps_rule("a departure is recorded once", is_recorded_once)
+  proved require kept_once
 
-fn tracks_are_paired(before: State, after: State) -> Bool {
-  after.flights.all_changes(
+  are_paired = after.flights.all_changes(
     before.flights,
     (id, _, _) => after.flights.has(id) == after.tracks.has(id),
   )
@@ -191,21 +184,25 @@ fn tracks_are_paired(before: State, after: State) -> Bool {
       before.tracks,
       (id, _, _) => after.flights.has(id) != before.flights.has(id),
     )
-}
+  kept_pairs = tx.keeps_rule("a track comes and goes with its flight", are_paired)
+  proved require kept_pairs
 
-fn flights_fit_tracks(before: State, after: State) -> Bool {
-  after.flights.all_changes(before.flights, (id, _, new) => {
+  fits_track = after.flights.all_changes(before.flights, (id, _, new) => {
     flight = new else return true
     after.tracks.get(id) is some(fixes)
       and after.corridors.get(flight.corridor_id) is some(route)
       and flight.agrees_with(route, fixes)
   })
+
+  kept_findings = tx.keeps_rule("a flight's findings are just what its track shows", fits_track)
+  proved require kept_findings
 }
 
-fn complaint_rules(before: State, after: State, edit tx: Tx) {
+inline fn complaint_rules(before: State, after: State, edit tx: Tx) {
   only_own = after.complaints.all_old_rows(before.complaints, row => row.owner == tx.user_id)
     and after.complaints.all_new_values(before.complaints, row => row.owner, id => id == tx.user_id)
-  tx.guard_rule("a complaint is filed or removed only by its resident", only_own)
+  kept_owners = tx.keeps_rule("a complaint is filed or removed only by its resident", only_own)
+  proved require kept_owners
 
   filed_today =
     after.complaints.all_by(it => it.filing).under(tx.user_id).after((tx.user_id, tx.now - 24h))
@@ -216,12 +213,14 @@ fn complaint_rules(before: State, after: State, edit tx: Tx) {
   )
 }
 
-fn case_rules(before: State, after: State, edit tx: Tx) {
+inline fn case_rules(before: State, after: State, edit tx: Tx) {
   by_right_party = after.cases.all_changes(before.cases, (_, earlier, new) => {
     is_own_step(before.role_of(tx.user_id), earlier, new else return true)
   })
 
-  tx.guard_rule("each step of a case is taken once, by those whose job it is", by_right_party)
+  kept_parties =
+    tx.keeps_rule("each step of a case is taken once, by those whose job it is", by_right_party)
+  proved require kept_parties
 
   // The 14 days to reply are counted between two signatures, so neither may be misdated.
   is_signed = after.cases.all_changes(before.cases, (_, earlier, new) => {
@@ -232,16 +231,18 @@ fn case_rules(before: State, after: State, edit tx: Tx) {
     )
   })
 
-  tx.guard_rule("each step of a case says who took it, and when", is_signed)
-}
+  kept_signatures = tx.keeps_rule("each step of a case says who took it, and when", is_signed)
+  proved require kept_signatures
 
-fn cases_fit_flights(before: State, after: State) -> Bool {
-  after.cases.all_changes(before.cases, (id, _, new) => {
+  // This holds only if the case fitted before, so it's proved through `rests_on_tracks`.
+  fits_flight = after.cases.all_changes(before.cases, (id, _, new) => {
     case = new else return true
     after.flights.get(id) is some(flight)
       and case.airline == flight.airline
       and case.deviations == flight.deviations()
   })
+
+  tx.guard_rule("a case is about just what its flight's track showed", fits_flight)
 }
 
 // Whether someone in this role may have made `new` from `earlier`, which is none for a new case.

@@ -72,39 +72,45 @@ fn open(caller: SignedIn<Text>, request: Request, id: Str) -> Response {
 }
 
 data NewStatement is Json { text: Prose, excuses: Excuses }
+data NewRuling is Json { reasons: Prose, upheld: List<Int>, penalty: Penalty? }
+
+// A step names its own action, so it can't be taken under the permission for another.
+type Step = reply(NewStatement) | confirm(NewStatement) | rule(NewRuling)
+
+fn Step.action(self) -> access.Action {
+  match self {
+    :reply(_) => :reply
+    :confirm(_) => :confirm
+    :rule(_) => :rule
+  }
+}
+
+fn Step.apply(self, edit case: Case, signed: Signature) {
+  match self {
+    :reply(new) => case.add_reply(Statement { signed, text: new.text, excuses: new.excuses })
+    :confirm(new) => case.confirm(Statement { signed, text: new.text, excuses: new.excuses })
+    :rule(new) => case.rule(signed, new.reasons, new.upheld, new.penalty)
+  }
+}
 
 fn reply(caller: SignedIn<Text>, request: Request, id: Str, new: NewStatement) -> Response {
-  take_step(caller, request, id, :reply, (case, signed) => {
-    case.add_reply(Statement { signed, text: new.text, excuses: new.excuses })
-  })
+  take_step(caller, request, id, :reply(new))
 }
 
 fn confirm(caller: SignedIn<Text>, request: Request, id: Str, new: NewStatement) -> Response {
-  take_step(caller, request, id, :confirm, (case, signed) => {
-    case.confirm(Statement { signed, text: new.text, excuses: new.excuses })
-  })
+  take_step(caller, request, id, :confirm(new))
 }
-
-data NewRuling is Json { reasons: Prose, upheld: List<Int>, penalty: Penalty? }
 
 fn rule(caller: SignedIn<Text>, request: Request, id: Str, new: NewRuling) -> Response {
-  take_step(caller, request, id, :rule, (case, signed) => {
-    case.rule(signed, new.reasons, new.upheld, new.penalty)
-  })
+  take_step(caller, request, id, :rule(new))
 }
 
-inline fn take_step(
-  caller: SignedIn<Text>,
-  request: Request,
-  id: Str,
-  action: access.Action,
-  step: pure fn(edit Case, Signature) fails Refusal,
-) -> Response {
+fn take_step(caller: SignedIn<Text>, request: Request, id: Str, step: Step) -> Response {
   database.write(request, caller, (state, tx) => {
     viewer = access.writer_for(state, tx)
-    viewer.permit(action)
+    viewer.permit(step.action())
     var case = viewer.case(state, id)
-    step(edit case, signature(tx)) catch refusal { fail error_for(refusal) }
+    step.apply(edit case, signature(tx)) catch refusal { fail error_for(refusal) }
     state.cases.put(id, case)
     http.json_of(200, view(id, case, tx.now))
   })

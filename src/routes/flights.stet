@@ -93,7 +93,7 @@ fn create(caller: SignedIn<Text>, request: Request, new: NewFlight) -> Response 
       gaps: track.gaps(new.track),
     }
 
-    if state.copies_of(flight) > 0 {
+    if not state.copies_of(flight).is_empty() {
       fail error.conflict("that departure is already recorded", code: "duplicate_flight")
     }
 
