@@ -13,7 +13,7 @@ const meters_per_second_off = 25
 pub data Candidate { flight_id: Text, callsign: Text, fixes: List<Fix> }
 pub data Match { flight_id: Text, callsign: Text, fix: Fix }
 
-spec fn was_near(disturbance: Disturbance, fix: Fix) -> Bool {
+pub spec fn was_near(disturbance: Disturbance, fix: Fix) -> Bool {
   (east, north) = (fix.east - disturbance.place.east, fix.north - disturbance.place.north)
   fix.at - disturbance.at <= 120s
     and disturbance.at - fix.at <= 120s
@@ -21,7 +21,7 @@ spec fn was_near(disturbance: Disturbance, fix: Fix) -> Bool {
 }
 
 // How far off a fix is, as NOTES.md gives it: a foot is 0.3048 m, and a second is 25 m.
-spec fn squared_miss(disturbance: Disturbance, fix: Fix) -> Int {
+pub spec fn squared_miss(disturbance: Disturbance, fix: Fix) -> Int {
   (east, north) = (fix.east - disturbance.place.east, fix.north - disturbance.place.north)
   (up, late) = (fix.height_ft * 3048 / 10_000, time_between(fix.at, disturbance.at).ms() / 40)
   east * east + north * north + up * up + late * late

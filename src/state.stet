@@ -63,12 +63,40 @@ pub fn State.track_of(self, flight_id: Str) -> Track {
   @tracks.get(flight_id) else panic("each flight is saved with its track")
 }
 
+pub spec fn State.has_stored(self, candidate: Candidate) -> Bool {
+  @flights.row(candidate.flight_id) is some(flight)
+    and flight.callsign == candidate.callsign
+    and @tracks.row(candidate.flight_id) is some(fixes)
+    and fixes == candidate.fixes
+}
+
+pub spec fn State.was_in_the_air(self, flight_id: Str, from: Moment, to: Moment) -> Bool {
+  @flights.row(flight_id) is some(flight)
+    and flight.last_seen - flight.first_seen <= 1h
+    and flight.first_seen <= to
+    and from <= flight.last_seen
+}
+
 // Returns every flight that could match a complaint about a time in this range.
 pub fn State.candidates(self, from: Moment, to: Moment) -> List<Candidate> {
+  claim every candidate in result { @has_stored(candidate) }
+  claim every id: Text {
+    if @was_in_the_air(id, from - 2m, to + 2m) {
+      any candidate in result { candidate.flight_id == id }
+    }
+  }
+
   (earliest, latest) = (from - matching.window, to + matching.window)
   var found = List<Candidate>()
   rows = @flights.all_by(it => it.first_seen).from(earliest - longest_track).through(latest)
   for row in rows {
+    invariant every candidate in found { @has_stored(candidate) }
+    invariant every wanted: Text {
+      if @was_in_the_air(wanted, from - 2m, to + 2m) {
+        (any candidate in found { candidate.flight_id == wanted }) or _rest.rows_left().has(wanted)
+      }
+    }
+
     id = row.key()
     flight = row.value()
     if flight.last_seen >= earliest {

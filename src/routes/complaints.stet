@@ -7,7 +7,7 @@ import server/verbs { Verbs }
 import /src/access
 import /src/complaint { Complaint, Description, Disturbance }
 import /src/grid { Point }
-import /src/matching
+import /src/matching { Match, squared_miss, was_near }
 import /src/state { State, database }
 import /src/track { Fix }
 import ./outcome { Outcome }
@@ -38,10 +38,74 @@ data ComplaintView {
 
 ComplaintView is Json { writes_null = true }
 
+// Whether this fix of this flight's stored track was near the resident, and no stored fix was
+// nearer.
+spec fn is_nearest(state: State, disturbance: Disturbance, flight_id: Str, closest: Fix) -> Bool {
+  opaque
+  state.tracks.row(flight_id) is some(own)
+    and own.has(closest)
+    and was_near(disturbance, closest)
+    and every id: Text {
+      if state.flights.row(id) is not none and state.tracks.row(id) is some(fixes) {
+        every fix in fixes {
+          if was_near(disturbance, fix) {
+            squared_miss(disturbance, closest) <= squared_miss(disturbance, fix)
+          }
+        }
+      }
+    }
+}
+
+spec fn none_was_near(state: State, disturbance: Disturbance) -> Bool {
+  opaque
+  every id: Text {
+    if state.flights.row(id) is not none and state.tracks.row(id) is some(fixes) {
+      every fix in fixes { not was_near(disturbance, fix) }
+    }
+  }
+}
+
+fn nearest_flight(state: State, disturbance: Disturbance) -> Match? {
+  claim if state.rests_on_tracks() {
+    if result is some(found) {
+      is_nearest(state, disturbance, found.flight_id, found.fix)
+    } else {
+      none_was_near(state, disturbance)
+    }
+  }
+
+  candidates = state.candidates(disturbance.at, disturbance.at)
+  prove every id: Text {
+    if state.rests_on_tracks()
+        and state.flights.row(id) is not none
+        and state.tracks.row(id) is some(fixes)
+        and any fix in fixes { was_near(disturbance, fix) } {
+      any candidate in candidates { candidate.flight_id == id and candidate.fixes == fixes }
+    }
+  } by {
+    if state.tracks.row(id) is some(fixes) {
+      track.is_in_order(fixes, fixes.size)
+      prove state.was_in_the_air(id, disturbance.at - 2m, disturbance.at + 2m)
+    }
+  }
+
+  matching.best_match(disturbance, candidates)
+}
+
 // The match isn't stored, so it can't go stale when a track is supplied or withdrawn.
 fn view(state: State, now: Moment, id: Str, complaint: Complaint) -> ComplaintView {
+  claim if state.rests_on_tracks() {
+    if result.flight is some(shown) {
+      is_nearest(state, complaint.disturbance, shown.id, shown.closest_fix)
+    } else {
+      none_was_near(state, complaint.disturbance)
+    }
+  }
+
+  claim result.outcome.is_for(state, result.flight?.id, now)
+
   Complaint { disturbance, description, filed_at } = complaint
-  matched = matching.best_match(disturbance, state.candidates(disturbance.at, disturbance.at))
+  matched = nearest_flight(state, disturbance)
   flight = matched.map(found => MatchView {
     id: found.flight_id,
     callsign: found.callsign,

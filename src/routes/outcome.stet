@@ -50,15 +50,18 @@ spec fn Outcome.shows_no_case(self, state: State, flight_id: Str) -> Bool {
     and @status == if flight.findings.size > 0 { "apparent_breach" } else { "no_deviation_found" }
 }
 
-pub fn for_flight(state: State, flight_id: Str?, now: Moment) -> Outcome {
-  claim match flight_id {
-    none => result.status == "no_matching_flight" and result.shows_no_ruling()
-    some(id) => if state.cases.row(id) is some(opened) {
-      result.reports(opened, now)
-    } else {
-      result.shows_no_case(state, id)
-    }
+pub spec fn Outcome.is_for(self, state: State, flight_id: Str?, now: Moment) -> Bool {
+  opaque
+  id = flight_id else return @status == "no_matching_flight" and @shows_no_ruling()
+  if state.cases.row(id) is some(opened) {
+    @reports(opened, now)
+  } else {
+    @shows_no_case(state, id)
   }
+}
+
+pub fn for_flight(state: State, flight_id: Str?, now: Moment) -> Outcome {
+  claim result.is_for(state, flight_id, now)
 
   id = flight_id else return Outcome { status: "no_matching_flight" }
   state.cases.read(id, opened => for_case(opened, now)) else without_case(state, id)
