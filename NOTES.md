@@ -13,6 +13,7 @@ SPEC.md is a short brief. These are the choices that its owner should confirm.
 - **Does a case need a complaint?** No. An apparent breach is enough.
 - **What if the airline never replies?** After 14 days the case may go on without it.
 - **Can a step be corrected or appealed?** No. A reply, a confirmation and a ruling are each final.
+- **May the admin give themselves a role?** Yes, so they can become an officer and read complaints.
 - **How large is a penalty?** The panel chooses, and may uphold a breach without one. The service
   records the amount and doesn't collect it.
 

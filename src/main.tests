@@ -382,3 +382,34 @@ test "no other resident can tell that Ann has complained" with scenarios {
     )
   })
 }
+
+test "no airline, air traffic, panel or admin can tell that Ann has complained" with scenarios {
+  set_time_limit(5m)
+
+  // An admin who makes themselves an officer is then part of the noise office.
+  two_worlds.run(with_server, except: ["PUT /roles/:id"], worlds => {
+    (parties, ann) = (hire_parties(), sign_up("ann").client)
+    _ = case_for_panel(parties)
+    _ = worlds.secretly(
+      owner: ann,
+      outsiders: [parties.pilot, parties.tower, parties.panel, log_in("admin")],
+      () => complain(ann, second(100), point(9500, 1500)),
+    )
+  })
+}
+
+test "neither a resident nor another airline can tell what an airline replied" with scenarios {
+  set_time_limit(5m)
+  two_worlds.run(with_server, worlds => {
+    Parties { officer, pilot, .. } = hire_parties()
+    (ann, rival) = (sign_up("ann").client, hire("rival", airline("XYZ")))
+    path = "{open_case(officer)}/reply"
+    _ = complain(ann, second(100), point(9500, 1500))
+    _ = worlds.secretly_either(
+      owner: pilot,
+      outsiders: [ann, rival],
+      () => pilot.post(path, excusing([span(:too_low, 0, 200)])),
+      () => pilot.post(path, `{"text":"Our pilot made a mistake.","excuses":[]}`),
+    )
+  })
+}
