@@ -1,14 +1,15 @@
 // These scenes run the real server on a simulated network, disk and clock.
 import json
 import tasks
+import time
 import server/access_test { Customer }
 import server/request_search
-import server/scenarios { anonymous, day, kill, start, wait }
+import server/scenarios { anonymous, becomes_true, day, kill, start, wait }
 import server/two_worlds
 import ./samples { eastbound, fix, on_course, point, second, span, straying }
 import ./scene {
   Parties, add_corridor, add_flight, admin_settings, airline, complain, excusing, fine, hire,
-  hire_parties, latest_outcome, latest_status, log_in, open_case, sign_up,
+  hire_parties, latest_outcome, latest_status, log_in, member_id, open_case, sign_up,
 }
 
 fn with_server(scene: fn()) { scenarios.run(main, settings: admin_settings, scene) }
@@ -119,6 +120,36 @@ test "a complaint is read only by its resident and by officers" with scenarios {
       expect other.get("/complaints").status() == 403
       expect other.get("/me/complaints").int_at("items.size") == 0
     }
+  })
+}
+
+test "a complaint is shown as it was filed, with the fix that matched it" with scenarios {
+  with_server(() => {
+    (ann, officer) = (sign_up("ann").client, hire("officer", :officer))
+    _ = add_flight(officer, "ABC1", straying())
+    body = json.object()
+      .put("at", second(101))
+      .put("place", point(9400, 1600))
+      .put("description", "Loud.")
+      .finish()
+    shown = officer.get("/complaints/{ann.post("/complaints", body).text_at("id")}")
+    expect shown.json_at("at") == json.encode(second(101))
+    expect shown.json_at("place") == json.encode(point(9400, 1600))
+    expect shown.text_at("description") == "Loud." and shown.text_at("flight.callsign") == "ABC1"
+    expect shown.json_at("flight.closest_fix") == json.encode(straying()[10])
+  })
+}
+
+test "a resident who leaves takes their complaints with them" with scenarios {
+  with_server(() => {
+    (ann, bo, officer) = (sign_up("ann").client, sign_up("bo").client, hire("officer", :officer))
+    _ = complain(ann, second(100), point(0, 0))
+    kept = complain(bo, second(100), point(0, 0)).text_at("id")
+    expect ann.delete("/me").status() == 204
+
+    // A background task deletes them, just after the reply.
+    expect becomes_true(2s, () => officer.get("/complaints").int_at("items.size") == 1)
+    expect officer.get("/complaints").text_at("items.0.id") == kept
   })
 }
 
@@ -236,6 +267,66 @@ fn case_for_panel(parties: Parties) -> Text {
   _ = parties.pilot.post("{path}/reply", excusing([]))
   _ = parties.tower.post("{path}/confirmation", excusing([]))
   path
+}
+
+test "a case shows each party's own words, and who took each step" with scenarios {
+  with_server(() => {
+    Parties { officer, pilot, tower, panel } = hire_parties()
+    path = open_case(officer)
+    (claimed, confirmed) =
+      (excusing([span(:too_low, 0, 200)]), excusing([span(:off_corridor, 0, 200)]))
+    _ = pilot.post("{path}/reply", claimed.replace("instruction", "weather"))
+    _ = tower.post("{path}/confirmation", confirmed.replace("See the log.", "Only the turn."))
+    _ = panel.post("{path}/ruling", fine)
+    kill()
+    start([])
+
+    shown = panel.get(path)
+    expect shown.json_at("deviations")
+      == json.encode([span(:too_low, 55, 55), span(:off_corridor, 80, 120)])
+    expect time.parse(shown.text_at("reply_due"))
+      == time.parse(shown.text_at("opened_at")).map(at => at + day * 14)
+    for (field, text) in [
+      ("airline", "ABC"),
+      ("stage", "upheld"),
+      ("opened_by", member_id("officer")),
+      ("reply.member_id", member_id("pilot")),
+      ("reply.text", "See the log."),
+      ("reply.excuses.0.cause", "weather"),
+      ("reply.excuses.0.covers.kind", "too_low"),
+      ("confirmation.member_id", member_id("tower")),
+      ("confirmation.text", "Only the turn."),
+      ("confirmation.excuses.0.cause", "instruction"),
+      ("confirmation.excuses.0.covers.kind", "off_corridor"),
+      ("ruling.member_id", member_id("panel")),
+      ("ruling.reasons", "Too low over the school."),
+    ] {
+      expect shown.text_at(field) == text
+    }
+  })
+}
+
+test "someone who loses their role can't see a case by repeating an old request" with scenarios {
+  with_server(() => {
+    parties = hire_parties()
+    (path, panel) = (case_for_panel(parties), parties.panel.with_header("idempotency-key", "k"))
+    expect panel.post("{path}/ruling", fine).contains("See the log.")
+    _ = log_in("admin").put("/roles/{member_id("panel")}", `{"role":"resident"}`)
+    expect not panel.post("{path}/ruling", fine).contains("See the log.")
+    expect panel.get(path).status() == 403
+  })
+}
+
+test "when two officers supply one departure at once, it's recorded once" with scenarios {
+  with_server(() => {
+    officers = [hire("officer", :officer), hire("deputy", :officer)]
+    replies = simulate(
+      only: [],
+      () => tasks.map_index(2, i => add_flight(officers[i], "ABC1", straying(i))),
+    )
+    expect replies.map(reply => reply.status()).sorted() == [201, 409]
+    expect officers[0].get("/flights").int_at("items.size") == 1
+  })
 }
 
 test "when two panel members rule at once, there's one penalty" with scenarios {

@@ -20,6 +20,8 @@ pub fn sign_up(name: Str) -> Person { enter("/join", name) }
 
 pub fn log_in(name: Str) -> TestClient { enter("/login", name).client }
 
+pub fn member_id(name: Str) -> Text { enter("/login", name).id }
+
 // Signs someone up, and has the admin give them a role.
 pub fn hire(name: Str, role: Role) -> TestClient {
   person = sign_up(name)
