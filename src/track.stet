@@ -33,7 +33,23 @@ pub fn is_gap(earlier: Fix, later: Fix) -> Bool { later.at - earlier.at > longes
 pub data Gap { last_seen: Moment, next_seen: Moment }
 pub Gap is Json
 
+spec fn is_gap_before(fixes: [Fix], i: Int, gap: Gap) -> Bool {
+  fixes.get(i - 1)?.at == gap.last_seen
+    and fixes.get(i)?.at == gap.next_seen
+    and gap.next_seen - gap.last_seen > 15s
+}
+
 pub fn gaps(fixes: [Fix]) -> List<Gap> {
+  claim every gap in result {
+    any i in 1..fixes.size { is_gap_before(fixes, i, gap) }
+  }
+
+  claim every i in 1..fixes.size {
+    if fixes[i].at - fixes[i - 1].at > 15s {
+      any gap in result { is_gap_before(fixes, i, gap) }
+    }
+  }
+
   var found = List<Gap>()
   for i in 1..fixes.size {
     if is_gap(fixes[i - 1], fixes[i]) {
