@@ -113,5 +113,7 @@ pub proof fn no_path_via_end_is_shorter(
 
   end = route.center_line[route.center_line.size - 1]
   grid.no_detour_is_shorter(from, via, end, out_m, route.half_width_m)
+
+  // The way on from the end is bounded in the same way.
   grid.no_detour_is_shorter(to, via, end, on_m, route.half_width_m)
 }

@@ -7,10 +7,11 @@ proof fn nearness_by_cases(leg: Segment, point: Point, squared_reach: Int) {
 
   (along, length) = (leg.along(point), leg.squared_length())
   (from_start, across) = (squared_distance(leg.start, point), leg.across(point))
+
+  // Pythagoras, times the squared length.
   prove from_start * length == along * along + across * across
   prove squared_distance(leg.end, point) == from_start - 2 * along + length
   prove length >= 0
-  prove if length == 0 { along == 0 }
   if passes_nearness_test(leg, point, squared_reach) {
     nearest = if along <= 0 {
       Share { part: 0, whole: 1 }
@@ -24,13 +25,12 @@ proof fn nearness_by_cases(leg: Segment, point: Point, squared_reach: Int) {
     if 0 < along <= length {
       foot_is_near(from_start, along, across, length, squared_reach)
     }
-
-    prove leg.spot_is_near(nearest, point, squared_reach)
   } else {
     prove every share: Share { not leg.spot_is_near(share, point, squared_reach) } by {
       spot_expands(leg, share, point, squared_reach)
       if 0 <= share.part <= share.whole and share.whole > 0 {
         if along <= 0 {
+          // The point lies before the start, as in the next case it lies past the end.
           start_is_nearest(from_start, along, length, squared_reach, share.part, share.whole)
         } else if along > length {
           end_is_nearest(from_start, along, length, squared_reach, share.part, share.whole)
@@ -76,10 +76,6 @@ proof fn start_is_nearest(
 ) {
   require 0 <= part, 0 < whole, along <= 0, 0 <= length, from_start > reach
   claim spread(from_start, along, length, part, whole) > reach * whole * whole
-
-  mul_nonnegative(whole * part, -along)
-  mul_nonnegative(part * part, length)
-  mul_monotonic(reach + 1, from_start, whole * whole)
 }
 
 proof fn end_is_nearest(
@@ -122,19 +118,12 @@ proof fn foot_is_nearest(
   prove spread(from_start, along, length, part, whole) * length
     == off * off + across * across * whole * whole
   mul_monotonic(reach * length + 1, across * across, whole * whole)
-  prove off * off >= 0
-  if spread(from_start, along, length, part, whole) <= reach * whole * whole {
-    mul_monotonic(spread(from_start, along, length, part, whole), reach * whole * whole, length)
-  }
 }
 
 proof fn foot_is_near(from_start: Int, along: Int, across: Int, length: Int, reach: Int) {
   require 0 < length, from_start * length == along * along + across * across
   require across * across <= reach * length
   claim spread(from_start, along, length, along, length) <= reach * length * length
-
-  multiply_both_sides(from_start * length, along * along + across * across, length)
-  mul_monotonic(across * across, reach * length, length)
 }
 
 // Two segments meet just when each has its ends on different sides of the other.
@@ -147,15 +136,7 @@ proof fn sides_decide_crossing(step: Segment, gate: Segment) {
 
   (before, after) = (gate.across(step.start), gate.across(step.end))
   (left, right) = (step.across(gate.start), step.across(gate.end))
-  (east, north) = (step.end.east - step.start.east, step.end.north - step.start.north)
-  (gate_east, gate_north) = (gate.end.east - gate.start.east, gate.end.north - gate.start.north)
-  prove before - after == east * gate_north - north * gate_east
-  prove right - left == before - after
   if straddle(step, gate) {
-    prove (before - after) * step.start.east + before * east
-      == (before - after) * gate.start.east - left * gate_east
-    prove (before - after) * step.start.north + before * north
-      == (before - after) * gate.start.north - left * gate_north
     prove meeting_of(step, gate)
       == if before > 0 {
         Meeting { on_step: before, on_gate: -left, whole: before - after }
@@ -187,15 +168,6 @@ proof fn meeting_straddles(step: Segment, gate: Segment, meeting: Meeting) {
   Meeting { on_step, on_gate, whole } = meeting
   (before, after) = (gate.across(step.start), gate.across(step.end))
   (left, right) = (step.across(gate.start), step.across(gate.end))
-  (east, north) = (step.end.east - step.start.east, step.end.north - step.start.north)
-  (gate_east, gate_north) = (gate.end.east - gate.start.east, gate.end.north - gate.start.north)
-  (at_east, at_north) =
-    (whole * step.start.east + on_step * east, whole * step.start.north + on_step * north)
-  multiply_both_sides(at_east, whole * gate.start.east + on_gate * gate_east, gate_north)
-  multiply_both_sides(at_north, whole * gate.start.north + on_gate * gate_north, gate_east)
-  multiply_both_sides(at_east, whole * gate.start.east + on_gate * gate_east, north)
-  multiply_both_sides(at_north, whole * gate.start.north + on_gate * gate_north, east)
-  prove before != after and left != right
   zero_lies_between(before, after, on_step, whole)
   zero_lies_between(left, right, on_gate, whole)
 }
@@ -218,7 +190,6 @@ pub proof fn no_detour_is_shorter(from: Point, via: Point, to: Point, first_m: I
   prove squared_distance(from, to) == first - 2 * along + second
   prove 0 <= first and 0 <= second
   dot_product_is_at_most(-along, across, first, second, first_m, second_m)
-  root_is_at_most(squared_distance(from, to).isqrt(), first_m + second_m)
 }
 
 proof fn dot_product_is_at_most(
@@ -236,13 +207,5 @@ proof fn dot_product_is_at_most(
   require first * second == along * along + across * across
   claim along <= first_m * second_m
 
-  mul_monotonic(first, first_m * first_m, second)
   mul_monotonic(second, second_m * second_m, first_m * first_m)
-  prove across * across >= 0
-  root_is_at_most(along, first_m * second_m)
-}
-
-proof fn root_is_at_most(root: Int, limit: Int) {
-  require 0 <= limit, root * root <= limit * limit
-  claim root <= limit
 }

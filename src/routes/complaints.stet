@@ -83,10 +83,7 @@ fn nearest_flight(state: State, disturbance: Disturbance) -> Match? {
       any candidate in candidates { candidate.flight_id == id and candidate.fixes == fixes }
     }
   } by {
-    if state.tracks.row(id) is some(fixes) {
-      track.is_in_order(fixes, fixes.size)
-      prove state.was_in_the_air(id, disturbance.at - 2m, disturbance.at + 2m)
-    }
+    if state.tracks.row(id) is some(fixes) { track.is_in_order(fixes, fixes.size) }
   }
 
   matching.best_match(disturbance, candidates)
