@@ -19,13 +19,16 @@ SPEC.md is a short brief. These are the choices that its owner should confirm.
 
 ## Rules that must always hold
 1. A flight gets at most one penalty, however many people complain.
-2. A gap in a track is never evidence of a breach.
+2. A gap in a track is never evidence of a breach, and a case is about just what its flight's stored
+   track shows.
 3. A confirmed instruction excuses only the time and kind of deviation that it covers, and an
    airline's own word excuses nothing.
 4. No airline is penalized for what was excused, or before it has had its chance to reply.
-5. Each step of a case is taken only by those whose job it is, and is never rewritten.
+5. Each step of a case is taken only by those whose job it is, in their own name and at the true
+   time, and is never rewritten.
 6. Only I and the noise office can read my complaint.
-7. The outcome that I read is for a flight that was really near me when I was disturbed.
+7. The outcome that I read is for a flight that was really near me when I was disturbed, and says
+   what was really decided.
 
 ## Other rules
 - One server is one airport. A member has one role, and the admin has none unless they're given one.
@@ -42,7 +45,8 @@ SPEC.md is a short brief. These are the choices that its owner should confirm.
 - In choosing a complaint's nearest fix, height counts as distance, and so does time, at 25 m a
   second. A tie goes to the first callsign in alphabetical order.
 - A complaint may be about any past time, or up to 2 minutes ahead of the server's clock.
-- Leaving deletes a member's complaints and role. Steps that they took in a case stay.
+- Leaving deletes a member's complaints and role, just after the reply. Steps that they took in a
+  case stay.
 - A late reply is taken until air traffic has answered.
 - Air traffic answers every case, with no deadline, and may confirm what the airline didn't claim.
 - A case that's wholly excused ends without the panel. Otherwise any one panel member records its

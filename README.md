@@ -86,24 +86,61 @@ call $ann GET /me/complaints
 
 ## What's proved, and what isn't
 
-Proved, trusting the library's store and sign-in:
-- No deviation that's found in a track includes any time inside a gap.
-- Once air traffic has answered, a second is unexcused exactly when the flight deviated then and no
-  confirmed excuse of that kind covers it. Until then nothing is excused, whatever the airline says.
+The proofs trust the library's store and sign-in. Those about stored data cover every route,
+starting from an empty store. Flights that were saved before the rules about tracks were added
+aren't tested against them again.
+
+**Findings.** Proved:
+- A fix is off course exactly when it's more than the half width from every spot on the center line,
+  and the flight hasn't been released as NOTES.md describes. Each such fix is in an excursion, and
+  an excursion has no other fixes.
+- A flight is found too low exactly when it crossed a gate outside a gap, at an interpolated height
+  that's under the minimum even when it's rounded up.
+- No finding includes any time inside a gap, and the gaps that are listed are just the track's.
+- A gap releases a flight that could have flown, at 200 m/s, to within the half width of the
+  corridor's end and on to its next fix, counting whole meters. No allowance is made for a climb to
+  the release height that a gap hides.
+- A stored flight's findings are those of its stored track and corridor, and its case is about just
+  those. So no ruling upholds a second inside a gap of the stored track.
+
+The order of findings, and that none is listed twice, are only tested.
+
+**Cases.** Proved of every case, whatever step made it:
+- A second is unexcused exactly when the flight deviated then and no excuse of that kind in air
+  traffic's answer covers it. Until that answer nothing is excused, whatever the airline says.
 - A penalty needs an upheld portion, and only an unexcused portion can be upheld.
 - No ruling comes before air traffic's answer, and that waits for the airline's reply or 14 days.
+  Each step bears the name of the member who took it, and the time by the server's clock.
 - A recorded flight gets at most one penalty: no route removes a case, changes one that has a
-  ruling, or changes or removes a flight that has a case.
-- Of the flights that were looked up for a complaint, one is matched exactly when one was seen within
-  5 km and 2 minutes, and it's one of those. Looking them up and choosing the nearest are only tested.
+  ruling, or changes or removes a flight that has a case. Nor does any record two flights with one
+  callsign that begin within an hour of each other. One under another callsign is another flight.
+
+It's also proved that a ruling upholds just the portions that it's given. That each route passes on
+what its request said is only tested.
+
+**Outcomes.** Proved of a complaint's view, before it's written as JSON:
+- It has a flight exactly when some stored track has a fix within 5 km and 2 minutes. No such fix is
+  nearer than the one that's shown, counting height, and time at 25 m a second.
+- Its status, upheld kinds, reasons and penalty are that flight's, so a case is never shown as
+  upheld unless the panel upheld something.
+
+That a tie goes by callsign is proved of the flights that were looked up. Which complaints each list
+has is only tested.
+
+**Who may do what.** Proved:
+- Only the right role gives a role, records a corridor or a flight, or takes a step in a case, and
+  no step is rewritten. A complaint is filed or removed only by its resident.
 - A stored complaint is opened only for its resident or an officer. That doesn't cover its owner and
   times, which are indexed.
+- src/access.stet gives a flight or a case to officers, air traffic, the panel and its own airline,
+  and to nobody else. That each route asks there is only tested.
 
-Checked on every change: that only the right role gives a role, records a corridor or a flight, or
-takes a step in a case; that a reply or a confirmation is never rewritten; that the same departure
-isn't recorded twice; that a case is about what its track showed; and that a complaint is filed or
-removed only by its resident.
+It's only tested that no reply lets anyone else tell that a resident has complained, or lets a
+resident or another airline tell what an airline said.
 
-Only tested: the geometry of corridors and checkpoints, and that every deviation is found; who may
-read flights and cases; what each response shows, including a resident's outcome; races and crashes;
-and the largest inputs.
+**Checked at run time:** each rule in `State.rules`, again, on every change; that a saved case
+follows from its steps, when it's read; and the limit of 500 complaints a day, which isn't proved.
+
+**Also only tested:** that each route accepts a valid request; the rest of what each response shows;
+that a saved case reads back; that leaving deletes a member's rows; races and crashes; and the
+largest inputs.
