@@ -135,8 +135,8 @@ has is only tested.
 - src/access.stet gives a flight or a case to officers, air traffic, the panel and its own airline,
   and to nobody else. That each route asks there is only tested.
 
-It's only tested that no reply lets anyone else tell that a resident has complained, or lets a
-resident or another airline tell what an airline said.
+It's only tested that no response lets anyone but an officer tell that someone else has complained,
+or lets a resident or another airline tell what an airline said. An admin can become an officer.
 
 **Checked at run time:** each rule in `State.rules`, again, on every change; that a saved case
 follows from its steps, when it's read; and the limit of 500 complaints a day, which isn't proved.
