@@ -49,6 +49,20 @@ test "a silence that's too short to be a gap releases nothing" {
   expect deviations([leaving, fix(16, 19_000, 2000, 3000)]).is_empty()
 }
 
+test "losing sight of a flight as it reaches the release height doesn't make its turn a breach" {
+  (climbing, turning) = (fix(0, 8000, 0, 3900), fix(30, 10_400, 1400, 3975))
+  expect deviations([climbing, fix(10, 9000, 0, 4000), fix(20, 9800, 600, 4000), turning])
+    .is_empty()
+  expect deviations([climbing, turning]).is_empty()
+}
+
+test "losing sight of a flight as it passes wide of the end doesn't add to its deviation" {
+  (diverted, returning) = (fix(0, 19_000, 7000, 2000), fix(20, 19_900, 8500, 2000))
+  expect deviations([diverted, fix(10, 20_100, 7500, 2000), returning])
+    == [span(:off_corridor, 0, 0)]
+  expect deviations([diverted, returning]) == [span(:off_corridor, 0, 0)]
+}
+
 test "a checkpoint is judged by the height at its gate" {
   expect deviations([fix(0, 4500, 0, 900), fix(10, 5500, 0, 1100)]).is_empty()
 
