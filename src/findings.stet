@@ -145,6 +145,35 @@ pub fn assess(route: Corridor, fixes: Track) -> List<Finding> {
   )
 }
 
+// Whether a departure could get from one fix to the other, at up to 200 m/s over the ground, and
+// 100 ft/s up or 50 ft/s down.
+spec fn can_fly(from: Fix, to: Fix) -> Bool {
+  seconds = to.at.seconds() - from.at.seconds()
+  grid.are_within(from.point(), to.point(), 200 * seconds)
+    and -50 * seconds <= to.height_ft - from.height_ft <= 100 * seconds
+}
+
+// If a gap could hide a fix that would have released the flight, it isn't off course after that
+// gap.
+pub proof fn no_gap_hides_a_release(
+  route: Corridor,
+  fixes: Track,
+  found: [Finding],
+  i: Int,
+  unseen: Fix,
+) {
+  require are_true_to(route, fixes, found)
+  require 1 <= i < fixes.size and fixes[i].at - fixes[i - 1].at > 15s
+  require can_fly(fixes[i - 1], unseen), can_fly(unseen, fixes[i])
+  require route.is_clear_of(unseen.point(), unseen.height_ft)
+  claim every finding in found {
+    if finding.deviation.kind is :off_corridor { finding.deviation.to < fixes[i].at }
+  }
+
+  track.is_in_order(fixes, fixes.size)
+  prove is_release(route, fixes, i)
+}
+
 fn excursions(route: Corridor, fixes: Track) -> List<Finding> {
   claim every finding in result { avoids_gaps(fixes, finding.deviation) }
   claim every finding in result { is_excursion(route, fixes, finding) }

@@ -1,4 +1,4 @@
-import ./samples { eastbound, fix, span }
+import ./samples { eastbound, fix, point, span }
 
 fn deviations(fixes: Track) -> List<Deviation> {
   assess(eastbound(), fixes).map(finding => finding.deviation)
@@ -96,5 +96,30 @@ test "a second is off course just when the fixes around it show that" (steps: St
   for count, is_out in expected {
     expect found.count(one => one.from <= samples.second(count) <= one.to)
       == if is_out { 1 } else { 0 }
+  }
+}
+
+// Eight seconds of flight at the top rates, so that losing any one fix leaves a gap.
+type Sign = Int where -1 <= it <= 1
+data Move { east: Sign, north: Sign, climbs: Bool }
+type Moves = List<Move> where it.size <= 8
+
+test "losing fixes never adds to what a flight is accused of" (moves: Moves) {
+  turning_back = [point(0, 0), point(23_000, 0), point(23_000, 4000), point(20_000, 4000)]
+  route = each(eastbound(), Corridor { ..eastbound(), center_line: turning_back })
+  var last = each(fix(0, 9000, 1500, 3200), fix(0, 19_500, 7000, 0), fix(0, 19_000, 1500, 0))
+  var flown: List<Fix> = [last]
+  for move in moves {
+    (east, north) = (last.east + 1130 * move.east, last.north + 1130 * move.north)
+    last = fix(8 * flown.size, east, north, last.height_ft + if move.climbs { 800 } else { -400 })
+    flown.push(last)
+  }
+
+  whole = assess(route, flown).map(finding => finding.deviation)
+  for back in 2..flown.size {
+    for lost in 1..back {
+      seen = assess(route, flown[..lost] + flown[back..]).map(finding => finding.deviation)
+      expect deviation.unexcused(seen, whole).is_empty()
+    }
   }
 }
