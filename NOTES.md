@@ -35,8 +35,8 @@ SPEC.md is a short brief. These are the choices that its owner should confirm.
 - A corridor never changes. A revised one is recorded as a new corridor, and each flight names its own.
 - A corridor is everything within its half width of the center line, including the edge. It binds a
   flight until a fix shows it at the release height, or past the end and nearest to the end.
-- A gap also releases a flight that had time, at 200 m/s, to pass the end unseen. One that reappears
-  below the release height is taken not to have reached it.
+- A gap also releases a flight that had time, at 200 m/s, to pass the end unseen. So does one that
+  had time to climb to the release height at 100 ft/s, and come down to its next fix at 50 ft/s.
 - Every fix is judged, so a track should begin with the takeoff roll and leave out taxiing.
 - An excursion runs from its first fix outside to its last, and a gap ends it. One fix is enough.
 - A checkpoint is a gate, and applies to each crossing in either direction, even after release. The

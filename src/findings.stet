@@ -22,7 +22,8 @@ spec fn avoids_gaps(fixes: [Fix], found: Deviation) -> Bool {
 }
 
 // Whether this fix frees the flight from its corridor, by what it shows, or by ending a gap that
-// was long enough to pass the end at 200 m/s.
+// was long enough to pass the end at 200 m/s, or to climb to the release height at 100 ft/s and
+// come down again at 50.
 spec fn is_release(route: Corridor, fixes: [Fix], i: Int) -> Bool {
   opaque
   later = fixes.get(i) else return false
@@ -32,7 +33,10 @@ spec fn is_release(route: Corridor, fixes: [Fix], i: Int) -> Bool {
   detour = route.meters_to_end(earlier.point())
     + route.meters_to_end(later.point())
     - 2 * route.half_width_m
-  later.at - earlier.at > 15s and detour <= 200 * (later.at - earlier.at).seconds()
+  seconds = (later.at - earlier.at).seconds()
+  may_have_climbed = route.release_height_ft is some(release)
+    and 50 * (release - earlier.height_ft) + 100 * (release - later.height_ft) <= 5000 * seconds
+  later.at - earlier.at > 15s and (detour <= 200 * seconds or may_have_climbed)
 }
 
 // Whether this fix is outside a corridor that still binds the flight.
@@ -201,19 +205,29 @@ fn count_bound_fixes(route: Corridor, fixes: [Fix]) -> Int {
 
   for i, fix in fixes {
     if route.releases(fix.point(), fix.height_ft) { return i }
-    if i > 0 and may_have_finished_unseen(route, fixes[i - 1], fix) { return i }
+    if i > 0 and may_hide_release(route, fixes[i - 1], fix) { return i }
   }
 
   fixes.size
 }
 
-// Meters a second over the ground, which is generous for a departure.
-const top_speed = 200
+// These are generous for a departure.
+const top_speed = 200   // Meters a second, over the ground.
+const top_climb = 100   // Feet a second.
+const top_descent = 50  // Feet a second.
 
-fn may_have_finished_unseen(route: Corridor, earlier: Fix, later: Fix) -> Bool {
-  is_gap(earlier, later)
-    and route.least_distance_via_end(earlier.point(), later.point())
-      <= top_speed * (later.at - earlier.at).seconds()
+fn may_hide_release(route: Corridor, earlier: Fix, later: Fix) -> Bool {
+  if not is_gap(earlier, later) { return false }
+
+  seconds = (later.at - earlier.at).seconds()
+  if route.least_distance_via_end(earlier.point(), later.point()) <= top_speed * seconds {
+    return true
+  }
+
+  // The time to climb and the time to descend are both multiplied out, so nothing is rounded.
+  release = route.release_height_ft else return false
+  (up, down) = (release - earlier.height_ft, release - later.height_ft)
+  up * top_descent + down * top_climb <= seconds * top_climb * top_descent
 }
 
 // Consecutive fixes, by their positions in the track.

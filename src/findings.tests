@@ -22,31 +22,47 @@ test "a silence of 16 seconds splits a deviation, and one of 15 doesn't" {
 
 test "a released flight stays released" {
   release = each(fix(0, 9000, 0, 4000), fix(0, 20_001, 0, 3000))
+  expect deviations([release, fix(15, 15_000, 5000, 3000)]).is_empty()
   expect deviations([release, fix(60, 15_000, 5000, 3000)]).is_empty()
 }
 
 test "losing sight of a flight as it passes the end doesn't turn its way home into a breach" {
-  (leaving, returning) = (fix(0, 19_500, 0, 3000), fix(30, 19_000, 2000, 3000))
-  expect deviations([leaving, fix(10, 20_300, 500, 3000), returning]).is_empty()
+  (leaving, returning) = (fix(0, 19_500, 0, 2000), fix(30, 19_000, 2000, 2000))
+  expect deviations([leaving, fix(10, 20_300, 500, 2000), returning]).is_empty()
   expect deviations([leaving, returning]).is_empty()
 
   // This one had no time to reach the end.
-  expect deviations([fix(0, 9500, 0, 3000), fix(30, 9000, 2000, 3000)])
+  expect deviations([fix(0, 9500, 0, 2000), fix(30, 9000, 2000, 2000)])
     == [span(:off_corridor, 30, 30)]
 }
 
 // The end is 20 km out and 1 km to each side, so from 15 km out, there and back is 8 km.
 test "a gap releases a flight only if it had time to pass the end at 200 m/s" {
-  back = fix(40, 16_000, 3000, 3000)
-  expect deviations([fix(0, 15_000, 0, 3000), back]).is_empty()
-  expect deviations([fix(0, 14_999, 0, 3000), back]) == [span(:off_corridor, 40, 40)]
-  expect deviations([fix(1, 15_000, 0, 3000), back]) == [span(:off_corridor, 40, 40)]
+  back = fix(40, 16_000, 3000, 2000)
+  expect deviations([fix(0, 15_000, 0, 2000), back]).is_empty()
+  expect deviations([fix(0, 14_999, 0, 2000), back]) == [span(:off_corridor, 40, 40)]
+  expect deviations([fix(1, 15_000, 0, 2000), back]) == [span(:off_corridor, 40, 40)]
+}
+
+// From 3,000 ft it takes 10 seconds to reach the release height, and 20 to come down again.
+test "a gap releases a flight only if it had time to reach the release height and descend" {
+  back = fix(30, 9000, 2000, 3000)
+  expect deviations([fix(0, 7000, 0, 3000), back]).is_empty()
+  for too_late in [fix(0, 7000, 0, 2999), fix(1, 7000, 0, 3000)] {
+    expect deviations([too_late, back]) == [span(:off_corridor, 30, 30)]
+  }
+
+  expect assess(Corridor { ..eastbound(), release_height_ft: none }, [
+    fix(0, 7000, 0, 3000),
+    back,
+  ]).size == 1
 }
 
 test "a silence that's too short to be a gap releases nothing" {
   leaving = fix(0, 19_500, 0, 3000)
   expect deviations([leaving, fix(15, 19_000, 2000, 3000)]) == [span(:off_corridor, 15, 15)]
   expect deviations([leaving, fix(16, 19_000, 2000, 3000)]).is_empty()
+  expect deviations([fix(0, 7000, 0, 3999), fix(15, 8000, 2000, 3999)]).size == 1
 }
 
 test "losing sight of a flight as it reaches the release height doesn't make its turn a breach" {
