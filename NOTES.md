@@ -7,6 +7,9 @@ SPEC.md is a short brief. These are the choices that its owner should confirm.
   national grid or a UTM zone, with heights in feet above the airfield. Clients convert latitude and
   longitude.
 - **How long a silence is a gap?** More than 15 seconds between two fixes.
+- **Are 200 m/s, 100 ft/s up and 50 ft/s down the most that a departure can do?** A gap gets the
+  benefit of those rates, so one of 30 seconds at 1,000 ft under the release height frees a flight
+  from its corridor. Lower rates would catch more breaches, and risk penalizing a released flight.
 - **Which flight does a complaint mean?** The one seen nearest in place and time, within 5 km and 2
   minutes. A track that's supplied later takes the complaint over if it's nearer, even when the
   earlier flight's case has been decided.
@@ -35,8 +38,9 @@ SPEC.md is a short brief. These are the choices that its owner should confirm.
 - A corridor never changes. A revised one is recorded as a new corridor, and each flight names its own.
 - A corridor is everything within its half width of the center line, including the edge. It binds a
   flight until a fix shows it at the release height, or past the end and nearest to the end.
-- A gap also releases a flight that had time, at 200 m/s, to pass the end unseen. So does one that
-  had time to climb to the release height at 100 ft/s, and come down to its next fix at 50 ft/s.
+- A gap also releases a flight that had time, at 200 m/s, to come within the half width of the end,
+  or to pass the end however wide of it. So does one in which it had time to climb to the release
+  height at 100 ft/s, and come down to its next fix at 50 ft/s.
 - Every fix is judged, so a track should begin with the takeoff roll and leave out taxiing.
 - An excursion runs from its first fix outside to its last, and a gap ends it. One fix is enough.
 - A checkpoint is a gate, and applies to each crossing in either direction, even after release. The

@@ -97,9 +97,9 @@ aren't tested against them again.
 - A flight is found too low exactly when it crossed a gate outside a gap, at an interpolated height
   that's under the minimum even when it's rounded up.
 - No finding includes any time inside a gap, and the gaps that are listed are just the track's.
-- A gap releases a flight that could have flown, at 200 m/s, to within the half width of the
-  corridor's end and on to its next fix, counting whole meters. No allowance is made for a climb to
-  the release height that a gap hides.
+- A flight isn't off course after a gap that could hide a fix that would have released it, by its
+  height or by passing the end anywhere. That's for a flight that keeps to 200 m/s, and to 100 ft/s
+  up and 50 ft/s down. That a gap near the end doesn't release too many is only tested.
 - A stored flight's findings are those of its stored track and corridor, and its case is about just
   those. So no ruling upholds a second inside a gap of the stored track.
 

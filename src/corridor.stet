@@ -66,15 +66,18 @@ fn Corridor.ends_before(self, point: Point) -> Bool {
     and not @is_near_legs(last - 1, point, grid.squared_distance(@center_line[last], point))
 }
 
-// At the release height, or past the end and nearer to it than to any earlier leg.
-pub spec fn Corridor.is_clear_of(self, point: Point, height_ft: Height) -> Bool {
+// Past the end, and nearer to it than to any earlier leg.
+pub spec fn Corridor.is_beyond(self, point: Point) -> Bool {
   opaque
   (turn, end) = (@center_line[@center_line.size - 2], @center_line[@center_line.size - 1])
   (east, north) = (point.east - end.east, point.north - end.north)
   is_past = east * (end.east - turn.east) + north * (end.north - turn.north) > 0
-  is_high = @release_height_ft is some(release) and height_ft >= release
-  is_high
-    or (is_past and not @comes_within(@center_line.size - 2, point, east * east + north * north))
+  is_past and not @comes_within(@center_line.size - 2, point, east * east + north * north)
+}
+
+pub spec fn Corridor.is_clear_of(self, point: Point, height_ft: Height) -> Bool {
+  opaque
+  (@release_height_ft is some(release) and height_ft >= release) or @is_beyond(point)
 }
 
 // Whether a flight that's seen here is free of the corridor from then on.
@@ -116,4 +119,65 @@ pub proof fn no_path_via_end_is_shorter(
 
   // The way on from the end is bounded in the same way.
   grid.no_detour_is_shorter(to, via, end, on_m, route.half_width_m)
+}
+
+spec fn Corridor.takes_at_least(self, point: Point, least_m: Int) -> Bool {
+  every via: Point {
+    every meters: Int {
+      if @is_beyond(via) and grid.are_within(point, via, meters) { least_m <= meters }
+    }
+  }
+}
+
+// A flight can't get from here to beyond the end, however wide of it, in fewer meters than this.
+pub fn Corridor.least_meters_to_pass_end(self, point: Point) -> Int {
+  claim @takes_at_least(point, result)
+
+  var least = @meters_to_draw_level(point)
+  for number in 1..@center_line.size - 1 {
+    invariant @takes_at_least(point, least)
+
+    least = max(least, @meters_to_leave_leg(number, point))
+  }
+
+  least
+}
+
+fn Corridor.meters_to_draw_level(self, point: Point) -> Int {
+  claim @takes_at_least(point, result)
+
+  last_leg = @leg(@center_line.size - 1)
+  prove every via: Point {
+    every meters: Int {
+      if @is_beyond(via) and grid.are_within(point, via, meters) {
+        last_leg.meters_short_of_end(point) <= meters
+      }
+    }
+  } by {
+    if @is_beyond(via) and grid.are_within(point, via, meters) {
+      grid.no_path_past_end_is_shorter(last_leg, point, via, meters)
+    }
+  }
+
+  last_leg.meters_short_of_end(point)
+}
+
+// The end has to become nearer than this earlier leg, and each meter flown gains at most two.
+fn Corridor.meters_to_leave_leg(self, number: Int, point: Point) -> Int {
+  require 1 <= number < @center_line.size - 1
+  claim @takes_at_least(point, result)
+
+  end = @center_line[@center_line.size - 1]
+  (to_end, to_leg) = (grid.squared_distance(point, end).isqrt(), @leg(number).meters_from(point))
+  prove every via: Point {
+    every meters: Int {
+      if @is_beyond(via) and grid.are_within(point, via, meters) { to_end <= to_leg + 2 * meters }
+    }
+  } by {
+    if @is_beyond(via) and grid.are_within(point, via, meters) {
+      grid.no_path_nearer_end_is_shorter(@leg(number), end, point, via, to_leg, meters)
+    }
+  }
+
+  (to_end - to_leg) / 2
 }

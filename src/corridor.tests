@@ -23,3 +23,9 @@ test "a flight is released by its height, or by passing the end" {
 test "a route that turns back doesn't release a flight near the runway" {
   expect not hairpin().releases(each(at(0, 0), at(1000, 2000)), 0)
 }
+
+test "on a route that turns back, being level with the end isn't enough to pass it" {
+  expect hairpin().least_meters_to_pass_end(at(5000, 0)) == 2999
+  expect hairpin().least_meters_to_pass_end(at(8000, 6000)) == 3000
+  expect hairpin().least_meters_to_pass_end(at(4000, 6000)) == 0
+}

@@ -33,10 +33,12 @@ spec fn is_release(route: Corridor, fixes: [Fix], i: Int) -> Bool {
   detour = route.meters_to_end(earlier.point())
     + route.meters_to_end(later.point())
     - 2 * route.half_width_m
+  wide_detour =
+    route.least_meters_to_pass_end(earlier.point()) + route.least_meters_to_pass_end(later.point())
   seconds = (later.at - earlier.at).seconds()
   may_have_climbed = route.release_height_ft is some(release)
     and 50 * (release - earlier.height_ft) + 100 * (release - later.height_ft) <= 5000 * seconds
-  later.at - earlier.at > 15s and (detour <= 200 * seconds or may_have_climbed)
+  later.at - earlier.at > 15s and (min(detour, wide_detour) <= 200 * seconds or may_have_climbed)
 }
 
 // Whether this fix is outside a corridor that still binds the flight.
@@ -175,6 +177,16 @@ pub proof fn no_gap_hides_a_release(
   }
 
   track.is_in_order(fixes, fixes.size)
+  (earlier, later) = (fixes[i - 1], fixes[i])
+  (out_s, on_s) =
+    (unseen.at.seconds() - earlier.at.seconds(), later.at.seconds() - unseen.at.seconds())
+  prove (later.at - earlier.at).seconds() == out_s + on_s
+  prove grid.are_within(later.point(), unseen.point(), 200 * on_s)
+  prove if route.is_beyond(unseen.point()) {
+    route.least_meters_to_pass_end(earlier.point()) <= 200 * out_s
+      and route.least_meters_to_pass_end(later.point()) <= 200 * on_s
+  }
+
   prove is_release(route, fixes, i)
 }
 
@@ -220,9 +232,9 @@ fn may_hide_release(route: Corridor, earlier: Fix, later: Fix) -> Bool {
   if not is_gap(earlier, later) { return false }
 
   seconds = (later.at - earlier.at).seconds()
-  if route.least_distance_via_end(earlier.point(), later.point()) <= top_speed * seconds {
-    return true
-  }
+  (from, to) = (earlier.point(), later.point())
+  wide_detour = route.least_meters_to_pass_end(from) + route.least_meters_to_pass_end(to)
+  if min(route.least_distance_via_end(from, to), wide_detour) <= top_speed * seconds { return true }
 
   // The time to climb and the time to descend are both multiplied out, so nothing is rounded.
   release = route.release_height_ft else return false

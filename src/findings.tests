@@ -44,6 +44,12 @@ test "a gap releases a flight only if it had time to pass the end at 200 m/s" {
   expect deviations([fix(1, 15_000, 0, 2000), back]) == [span(:off_corridor, 40, 40)]
 }
 
+test "a gap releases a flight that's wide of the end only if it had time to draw level with it" {
+  back = fix(20, 18_000, 9000, 2000)
+  expect deviations([fix(0, 18_000, 8000, 2000), back]) == [span(:off_corridor, 0, 0)]
+  expect deviations([fix(0, 17_999, 8000, 2000), back]).size == 2
+}
+
 // From 3,000 ft it takes 10 seconds to reach the release height, and 20 to come down again.
 test "a gap releases a flight only if it had time to reach the release height and descend" {
   back = fix(30, 9000, 2000, 3000)

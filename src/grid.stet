@@ -69,6 +69,32 @@ pub fn Segment.is_near(self, point: Point, squared_reach: Int) -> Bool {
   offset * offset <= i128(squared_reach) * @squared_length()
 }
 
+// From the point to the nearest part of the segment. Rounding only ever makes it longer.
+pub fn Segment.meters_from(self, point: Point) -> Int {
+  claim result > 0 and @comes_within(point, result * result)
+
+  meters = 1
+    + if @along(point) <= 0 {
+      squared_distance(@start, point).isqrt()
+    } else if @ends_before(point) {
+      squared_distance(@end, point).isqrt()
+    } else {
+      proof offset_is_at_most(@across(point).abs(), @squared_length())
+      @across(point).abs() / @squared_length().isqrt()
+    }
+
+  proof nearness_by_cases(self, point, meters * meters)
+  meters
+}
+
+// How far the point is from being level with the segment's end. Rounding only ever makes it
+// shorter.
+pub fn Segment.meters_short_of_end(self, point: Point) -> Int {
+  require @start != @end
+
+  max(@squared_length() - @along(point), 0) / ((@squared_length() - 1).isqrt() + 1)
+}
+
 // Part of the way along a segment.
 pub data Fraction { part: Int, whole: Int } where 0 < part <= whole
 

@@ -209,3 +209,106 @@ proof fn dot_product_is_at_most(
 
   mul_monotonic(second, second_m * second_m, first_m * first_m)
 }
+
+// Each meter flown brings a point at most a meter nearer to being level with a segment's end.
+pub proof fn no_path_past_end_is_shorter(leg: Segment, point: Point, via: Point, meters: Int) {
+  require leg.start != leg.end, leg.ends_before(via), are_within(point, via, meters)
+  claim leg.meters_short_of_end(point) <= meters
+
+  (gain, drift) = (leg.along(via) - leg.along(point), leg.across(via) - leg.across(point))
+  (length, flown) = (leg.squared_length(), squared_distance(point, via))
+  prove flown * length == gain * gain + drift * drift
+  prove length > 0
+  gain_is_at_most(max(length - leg.along(point), 0), gain, drift, flown, length, meters)
+}
+
+proof fn gain_is_at_most(short: Int, gain: Int, drift: Int, flown: Int, length: Int, meters: Int) {
+  require 0 < length, 0 <= short, short == 0 or short <= gain, flown <= meters * meters
+  require flown * length == gain * gain + drift * drift, 0 <= flown, 0 <= meters
+  require length <= Int.max_value()
+  claim short / ((length - 1).isqrt() + 1) <= meters
+
+  dot_product_is_at_most(gain, drift, flown, length, meters, (length - 1).isqrt() + 1)
+}
+
+proof fn offset_is_at_most(across: Int, length: Int) {
+  require 0 <= across, 0 < length <= Int.max_value()
+  claim across * across <= (1 + across / length.isqrt()) * (1 + across / length.isqrt()) * length
+
+  (root, meters) = (length.isqrt(), 1 + across / length.isqrt())
+  prove across <= meters * root
+  mul_monotonic(root * root, length, meters * meters)
+}
+
+// To get nearer to `end` than to a segment, a point has to fly half the difference.
+pub proof fn no_path_nearer_end_is_shorter(
+  leg: Segment,
+  end: Point,
+  point: Point,
+  via: Point,
+  reach_m: Int,
+  meters: Int,
+) {
+  require reach_m >= 0, leg.comes_within(point, reach_m * reach_m), are_within(point, via, meters)
+  require not leg.comes_within(via, squared_distance(via, end))
+  claim squared_distance(point, end).isqrt() <= reach_m + 2 * meters
+
+  prove every share: Share {
+    if leg.spot_is_near(share, point, reach_m * reach_m) { are_within(via, end, reach_m + meters) }
+  } by {
+    if leg.spot_is_near(share, point, reach_m * reach_m)
+        and not are_within(via, end, reach_m + meters) {
+      spot_stays_near(leg, share, point, via, reach_m, meters, squared_distance(via, end))
+    }
+  }
+
+  no_detour_is_shorter(point, via, end, meters, reach_m + meters)
+}
+
+proof fn spot_stays_near(
+  leg: Segment,
+  share: Share,
+  point: Point,
+  via: Point,
+  reach_m: Int,
+  meters: Int,
+  squared_reach: Int,
+) {
+  require reach_m >= 0, leg.spot_is_near(share, point, reach_m * reach_m)
+  require are_within(point, via, meters), (reach_m + meters) * (reach_m + meters) <= squared_reach
+  claim leg.spot_is_near(share, via, squared_reach)
+
+  Share { part, whole } = share
+  east = whole * (leg.start.east - point.east) + part * (leg.end.east - leg.start.east)
+  north = whole * (leg.start.north - point.north) + part * (leg.end.north - leg.start.north)
+  (moved_east, moved_north) = (point.east - via.east, point.north - via.north)
+  scaled_sum_is_near(east, north, moved_east, moved_north, whole, reach_m, meters, squared_reach)
+}
+
+// The triangle inequality, where the first offset has been multiplied by `whole`.
+proof fn scaled_sum_is_near(
+  east: Int,
+  north: Int,
+  moved_east: Int,
+  moved_north: Int,
+  whole: Int,
+  reach_m: Int,
+  meters: Int,
+  squared_reach: Int,
+) {
+  require 0 < whole, 0 <= reach_m, 0 <= meters
+  require east * east + north * north <= reach_m * reach_m * whole * whole
+  require moved_east * moved_east + moved_north * moved_north <= meters * meters
+  require (reach_m + meters) * (reach_m + meters) <= squared_reach
+  claim (east + whole * moved_east).power(2) + (north + whole * moved_north).power(2)
+    <= squared_reach * whole * whole
+
+  (first, second) =
+    (east * east + north * north, moved_east * moved_east + moved_north * moved_north)
+  (along, across) =
+    (east * moved_east + north * moved_north, east * moved_north - north * moved_east)
+  dot_product_is_at_most(along, across, first, second, reach_m * whole, meters)
+  mul_monotonic(along, reach_m * whole * meters, whole)
+  mul_monotonic(second, meters * meters, whole * whole)
+  mul_monotonic((reach_m + meters) * (reach_m + meters), squared_reach, whole * whole)
+}
