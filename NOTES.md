@@ -51,6 +51,8 @@ SPEC.md is a short brief. These are the choices that its owner should confirm.
 - A complaint may be about any past time, or up to 2 minutes ahead of the server's clock.
 - Leaving deletes a member's complaints and role, just after the reply. Steps that they took in a
   case stay.
+- A flight that an earlier release judged differently keeps its findings, and any case that it has.
+  To open a new case on it, an officer has to withdraw it and supply its track again.
 - A late reply is taken until air traffic has answered.
 - Air traffic answers every case, with no deadline, and may confirm what the airline didn't claim.
 - A case that's wholly excused ends without the panel. Otherwise any one panel member records its

@@ -87,8 +87,8 @@ call $ann GET /me/complaints
 ## What's proved, and what isn't
 
 The proofs trust the library's store and sign-in. Those about stored data cover every route,
-starting from an empty store. Flights that were saved before the rules about tracks were added
-aren't tested against them again.
+starting from an empty store. A flight that an earlier release saved is tested against today's
+rules only when its case is opened, and a case that's already open isn't.
 
 **Findings.** Proved:
 - A fix is off course exactly when it's more than the half width from every spot on the center line,

@@ -271,6 +271,24 @@ inline fn case_rules(before: State, after: State, edit tx: Tx) {
   })
 
   tx.guard_rule("a case is about just what its flight's track showed", fits_flight)
+
+  // An earlier release may have recorded the flight, and judged its track differently.
+  is_current = after.cases.all_changes(
+    before.cases,
+    (id, earlier, _) => earlier is not none or after.would_record(id),
+  )
+  tx.guard_rule(
+    "a case opens only on a flight that would be recorded the same way now",
+    is_current,
+    message: "That flight was recorded under older rules. Withdraw it, and supply its track again.",
+  )
+}
+
+fn State.would_record(self, flight_id: Str) -> Bool {
+  @flights.get(flight_id) is some(flight)
+    and @tracks.get(flight_id) is some(fixes)
+    and @corridors.get(flight.corridor_id) is some(route)
+    and flight.agrees_with(route, fixes)
 }
 
 // Whether someone in this role may have made `new` from `earlier`, which is none for a new case.

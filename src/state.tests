@@ -166,6 +166,12 @@ test "a case is about just what its flight's track showed" {
   )
 }
 
+test "no case opens on findings that its track doesn't give now" {
+  var before = with_flight()
+  before.tracks.put("flight", straying()[..5] + straying()[13..])
+  expect not may_save(before, "officer", new_case())
+}
+
 test "neither a case nor its flight can be removed" {
   expect not is_allowed(with_case(new_case()), "officer", state => state.cases.remove("flight"))
   expect not is_allowed(with_case(new_case()), "officer", state => {
