@@ -85,6 +85,19 @@ test "a departure can be supplied again only after it's withdrawn" with scenario
   })
 }
 
+test "a departure can't be recorded again under another callsign" with scenarios {
+  with_server(() => {
+    officer = hire("officer", :officer)
+    _ = add_flight(officer, "ABC12", straying())
+    for fixes in [straying(), straying()[3..]] {
+      again = add_flight(officer, "ABC012", fixes)
+      expect again.status() == 409 and again.text_at("error") == "duplicate_flight"
+    }
+
+    expect add_flight(officer, "ABC13", straying(1)).status() == 201
+  })
+}
+
 test "an airline sees only its own flights" with scenarios {
   with_server(() => {
     id = add_flight(hire("officer", :officer), "ABC1", straying()).text_at("id")
