@@ -10,7 +10,7 @@ import ./findings
 import ./flight { Flight }
 import ./matching { Candidate }
 import ./role { Role }
-import ./track { Track, longest_track }
+import ./track { Fix, Track, longest_track }
 
 // The role in server/members of those who hand out this app's roles.
 pub const admin_role = 1
@@ -124,6 +124,52 @@ pub fn State.copies_of(self, flight: Flight) -> List<Text> {
     .keys()
 }
 
+pub spec fn State.was_seen_with(self, flight_id: Str, fixes: [Fix]) -> Bool {
+  @tracks.row(flight_id) is some(own) and any fix in own { fixes.has(fix) }
+}
+
+// Lists the recorded flights that share a fix with this track. Two aircraft can't be in one place
+// at one time, so those are the same departure too, whatever they're called.
+pub fn State.twins_of(self, fixes: Track) -> List<Text> {
+  claim every id: Text {
+    result.has(id)
+      == (@flights.row(id) is some(other)
+        and fixes[0].at - 1h <= other.first_seen <= fixes[fixes.size - 1].at
+        and @was_seen_with(id, fixes))
+  }
+
+  // None is missed for having begun too early or too late.
+  claim every id: Text {
+    if @rests_on_tracks() and @flights.row(id) is not none and @was_seen_with(id, fixes) {
+      result.has(id)
+    }
+  } by {
+    track.is_in_order(fixes, fixes.size)
+    if @tracks.row(id) is some(own) { track.is_in_order(own, own.size) }
+  }
+
+  seen = Set.of(fixes)
+  var found = List<Text>()
+  ids = @first_seen_between(fixes[0].at - longest_track, fixes[fixes.size - 1].at)
+  for done, id in ids {
+    invariant every other: Text {
+      found.has(other) == (ids[..done].has(other) and @was_seen_with(other, fixes))
+    }
+
+    if @track_of(id).any(fix => seen.has(fix)) { found.push(id) }
+  }
+
+  found
+}
+
+fn State.first_seen_between(self, from: Moment, to: Moment) -> List<Text> {
+  claim every id: Text {
+    result.has(id) == (@flights.row(id) is some(flight) and from <= flight.first_seen <= to)
+  }
+
+  @flights.all_by(it => it.first_seen).from(from).through(to).keys()
+}
+
 // Deletes what's kept about a member who has left. The library calls it as that member.
 pub fn State.remove_member(edit self, edit tx: Tx, _member_id: Str) {
   // A new table won't compile until it's listed here.
@@ -203,6 +249,13 @@ inline fn flight_rules(before: State, after: State, edit tx: Tx) {
 
   kept_once = tx.keeps_rule("a departure is recorded once", is_recorded_once)
   proved require kept_once
+
+  is_unshared = after.tracks.all_changes(before.tracks, (id, _, new) => {
+    if new is some(fixes) { after.twins_of(fixes).all(other => other == id) } else { true }
+  })
+
+  kept_apart = tx.keeps_rule("no two flights are in one place at one time", is_unshared)
+  proved require kept_apart
 
   are_paired = after.flights.all_changes(
     before.flights,
@@ -289,6 +342,7 @@ fn State.would_record(self, flight_id: Str) -> Bool {
     and @tracks.get(flight_id) is some(fixes)
     and @corridors.get(flight.corridor_id) is some(route)
     and flight.agrees_with(route, fixes)
+    and @twins_of(fixes).all(other => other == flight_id)
 }
 
 // Whether someone in this role may have made `new` from `earlier`, which is none for a new case.

@@ -1,7 +1,7 @@
 // These tests break each rule in `State.rules` on purpose. The routes never do, so nothing else
 // would notice if a rule were weakened or removed.
 import ./case { Statement }
-import ./samples { eastbound, point, second, straying }
+import ./samples { eastbound, fix, point, second, straying }
 
 fn staffed() -> State {
   var state = State {}
@@ -37,30 +37,50 @@ test "only an officer records a corridor, and it never changes" {
   expect not is_allowed(before, "officer", state => state.corridors.remove("east"))
 }
 
-fn add_flight(edit state: State, id: Str, start: Int) {
-  fixes = straying(start)
+fn add_flight(edit state: State, id: Str, fixes: Track, callsign: flight.Callsign = "ABC1") {
   state.tracks.put(id, fixes)
   state.flights.put(id, Flight {
-    callsign: "ABC1",
+    callsign,
     airline: "ABC",
     corridor_id: "east",
     first_seen: fixes[0].at,
     last_seen: fixes[fixes.size - 1].at,
     findings: findings.assess(eastbound(), fixes),
-    gaps: [],
+    gaps: track.gaps(fixes),
   })
 }
 
 fn with_flight() -> State {
   var state = staffed()
-  add_flight(edit state, "flight", 0)
+  add_flight(edit state, "flight", straying())
   state
 }
 
 test "only an officer records a departure, and only once" {
-  expect is_allowed(with_flight(), "officer", state => add_flight(edit state, "next", 3601))
-  expect not is_allowed(with_flight(), "ann", state => add_flight(edit state, "next", 3601))
-  expect not is_allowed(with_flight(), "officer", state => add_flight(edit state, "next", 3600))
+  expect is_allowed(
+    with_flight(),
+    "officer",
+    state => add_flight(edit state, "next", straying(3601)),
+  )
+  expect not is_allowed(
+    with_flight(),
+    "ann",
+    state => add_flight(edit state, "next", straying(3601)),
+  )
+  expect not is_allowed(
+    with_flight(),
+    "officer",
+    state => add_flight(edit state, "next", straying(3600)),
+  )
+}
+
+test "no two flights share a fix, even at the far ends of the longest tracks" {
+  var before = staffed()
+  add_flight(edit before, "flight", [fix(0, 0, 0, 0), fix(3600, 0, 0, 0)])
+  (start, height_ft) = (each(-3600, 3600), each(0, 1))
+  fixes: Track = [fix(start, 0, 0, height_ft), fix(start + 3600, 0, 0, height_ft)]
+  expect is_allowed(before, "officer", state => add_flight(edit state, "next", fixes, "ABC2"))
+    == (height_ft != 0)
 }
 
 test "a track comes and goes with its flight" {
@@ -87,7 +107,7 @@ test "a flight's findings are just what its track shows" {
 
 test "a flight can't be accused of what a gap in its stored track hides" {
   expect not is_allowed(staffed(), "officer", state => {
-    add_flight(edit state, "flight", 0)
+    add_flight(edit state, "flight", straying())
     fixes = straying()[..5] + straying()[13..]
     state.tracks.put("flight", fixes)
     _ = state.flights.update("flight", flight => { flight.gaps = track.gaps(fixes) })
@@ -169,6 +189,12 @@ test "a case is about just what its flight's track showed" {
 test "no case opens on findings that its track doesn't give now" {
   var before = with_flight()
   before.tracks.put("flight", straying()[..5] + straying()[13..])
+  expect not may_save(before, "officer", new_case())
+}
+
+test "no case opens on a flight that's recorded twice" {
+  var before = with_flight()
+  add_flight(edit before, "twin", straying(), "ABC2")
   expect not may_save(before, "officer", new_case())
 }
 
