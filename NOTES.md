@@ -45,14 +45,15 @@ SPEC.md is a short brief. These are the choices that its owner should confirm.
 - An excursion runs from its first fix outside to its last, and a gap ends it. One fix is enough.
 - A checkpoint is a gate, and applies to each crossing in either direction, even after release. The
   height and time there are interpolated and rounded up. A flight that goes around it isn't too low.
-- Tracks with one callsign that begin within an hour of each other are the same departure.
+- Tracks with one callsign that begin within an hour of each other are the same departure. So are
+  tracks that share a fix, with the same second, place and height, whatever their callsigns.
 - In choosing a complaint's nearest fix, height counts as distance, and so does time, at 25 m a
   second. A tie goes to the first callsign in alphabetical order.
 - A complaint may be about any past time, or up to 2 minutes ahead of the server's clock.
 - Leaving deletes a member's complaints and role, just after the reply. Steps that they took in a
   case stay.
-- A flight that an earlier release judged differently keeps its findings, and any case that it has.
-  To open a new case on it, an officer has to withdraw it and supply its track again.
+- A flight that an earlier release judged differently, or recorded twice, keeps its findings and any
+  case that it has. Before a case is opened, an officer has to withdraw it and supply it afresh.
 - A late reply is taken until air traffic has answered.
 - Air traffic answers every case, with no deadline, and may confirm what the airline didn't claim.
 - A case that's wholly excused ends without the panel. Otherwise any one panel member records its

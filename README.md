@@ -113,7 +113,8 @@ The order of findings, and that none is listed twice, are only tested.
   Each step bears the name of the member who took it, and the time by the server's clock.
 - A recorded flight gets at most one penalty: no route removes a case, changes one that has a
   ruling, or changes or removes a flight that has a case. Nor does any record two flights with one
-  callsign that begin within an hour of each other. One under another callsign is another flight.
+  callsign that begin within an hour of each other, or two that share a fix. A track that differs at
+  every fix, under another callsign, is another flight.
 
 It's also proved that a ruling upholds just the portions that it's given. That each route passes on
 what its request said is only tested.

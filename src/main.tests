@@ -49,7 +49,7 @@ test "a supplied track is tested, and outlasts a crash" with scenarios {
   with_server(() => {
     officer = hire("officer", :officer)
     strayed = add_flight(officer, "ABC1", straying()).text_at("id")
-    kept = add_flight(officer, "ABC2", on_course()).text_at("id")
+    kept = add_flight(officer, "ABC2", on_course(600)).text_at("id")
     kill()
     start([])
 
@@ -181,7 +181,7 @@ test "a complaint follows the nearest flight, as tracks are supplied and withdra
     path = "/complaints/{filed.text_at("id")}"
     expect filed.json_at("flight") == "null"
 
-    farther = add_flight(officer, "ABC1", on_course()).text_at("id")
+    farther = add_flight(officer, "ABC1", on_course(1)).text_at("id")
     expect ann.get(path).text_at("flight.id") == farther
 
     nearer = add_flight(officer, "ABC2", straying()).text_at("id")
@@ -331,11 +331,12 @@ test "someone who loses their role can't see a case by repeating an old request"
 }
 
 test "when two officers supply one departure at once, it's recorded once" with scenarios {
+  (callsigns, starts) = each((["ABC1", "ABC1"], [0, 1]), (["ABC1", "ABC01"], [0, 0]))
   with_server(() => {
     officers = [hire("officer", :officer), hire("deputy", :officer)]
     replies = simulate(
       only: [],
-      () => tasks.map_index(2, i => add_flight(officers[i], "ABC1", straying(i))),
+      () => tasks.map_index(2, i => add_flight(officers[i], callsigns[i], straying(starts[i]))),
     )
     expect replies.map(reply => reply.status()).sorted() == [201, 409]
     expect officers[0].get("/flights").int_at("items.size") == 1
@@ -451,8 +452,8 @@ fn set_up_customer(name: Str) -> Customer {
 
   // This leaves a flight at each stage, so that the search has every step open to it.
   for taken in 0..=steps.size {
-    id = add_flight(officer, "ABC{name.first_bytes(4).upper_ascii()}{taken}", straying())
-      .text_at("id")
+    count = officer.get("/flights").int_at("items.size")
+    id = add_flight(officer, "ABC{count}", straying(count)).text_at("id")
     for (party, path, body) in steps[..taken] { _ = party.post("/flights/{id}/{path}", body) }
   }
 
