@@ -1,5 +1,5 @@
 // Sends the built server its largest inputs, takes the case to a ruling, and checks that the
-// resident can read it after a kill.
+// resident can read it after a kill. Then it tries a busy airport on a noisy day.
 import error
 import exec
 import json { Json }
@@ -85,10 +85,14 @@ fn add_worst_flight(officer: web.Client) -> Text {
     height_ft: 500,
   })
 
+  add_flight(officer, "ABC1", officer.post_json<Saved>("/corridors", corridor).id, track)
+}
+
+fn add_flight(officer: web.Client, callsign: Str, corridor_id: Str, track: List<Fix>) -> Text {
   flight = json.object()
-    .put("callsign", "ABC1")
+    .put("callsign", callsign)
     .put("airline", "ABC")
-    .put("corridor_id", officer.post_json<Saved>("/corridors", corridor).id)
+    .put("corridor_id", corridor_id)
     .put("track", track)
     .finish()
   officer.request("/flights", large_post(flight)).parse_json<Saved>().id
@@ -128,6 +132,45 @@ fn check_upheld(get_page: fn(Str) -> Complaints fails error.Error) {
   if upheld != 500 { panic("an outcome is lost") }
 }
 
+// A flight leaves every minute and is tracked for an hour. There are 10,000 complaints about one of
+// them, which mustn't hold up the list for an earlier flight that was still in the air.
+fn check_busy_airport(admin: web.Client, officer: web.Client) {
+  noon = 100_000
+  complaint = json.object()
+    .put("at", second(noon + 90 * 60 + 30))
+    .put("place", Point { east: 3000, north: 0 })
+    .finish()
+  for number in 0..20 {
+    resident = hire(admin, "resident{number}", `{"role":"resident"}`)
+    for _ in 0..500 { _ = resident.post_json<Saved>("/complaints", complaint) }
+  }
+
+  corridor = json.object()
+    .put("name", "Busy")
+    .put("half_width_m", 1000)
+    .put("center_line", List.filled_by(2, i => Point { east: 20_000 * i, north: 0 }))
+    .finish()
+  corridor_id = officer.post_json<Saved>("/corridors", corridor).id
+  var ids = List<Text>()
+  for minute in 0..120 {
+    track = List.filled_by(3601, i => Fix {
+      at: second(noon + 60 * minute + i),
+      east: 100 * i,
+      north: 0,
+      height_ft: 10 * i,
+    })
+
+    ids.push(add_flight(officer, "BUSY{minute}", corridor_id, track))
+  }
+
+  for (minute, count) in [(60, 0), (89, 0), (90, 50)] {
+    page = officer.request("/flights/{ids[minute]}/complaints", web.Request { timeout: 4s })
+    if page.parse_json<Complaints>().items.size != count {
+      panic("the wrong complaints are listed")
+    }
+  }
+}
+
 fn main() {
   var server = start()
   admin = client(client(none).post_json<Session>("/login", json.encode(Login {
@@ -163,5 +206,6 @@ fn main() {
     _ = officer.request("/flights/{id}/{part}", web.Request { max_body })
   }
 
+  check_busy_airport(admin, officer)
   if exec.stop(server, :term, 10s) is not :exited(0) { panic("the server didn't stop cleanly") }
 }
