@@ -1,4 +1,5 @@
 // Decides which flight a complaint is about.
+import cost
 import ./complaint { Disturbance }
 import ./grid
 import ./track { Fix }
@@ -80,6 +81,9 @@ fn Candidate.closest_approach(self, disturbance: Disturbance) -> Match? {
   } else {
     every fix in @fixes { not was_near(disturbance, fix) }
   }
+
+  // The work doesn't grow with the track, since a list does this for each complaint and flight.
+  claim cost.steps() <= 2000 + @flight_id.size + @callsign.size
 
   heard = @fixes.filter(fix => is_in_earshot(disturbance, fix))
   closest = try heard.min_by(fix => remoteness(disturbance, fix))
