@@ -2,7 +2,7 @@
 import cost
 import ./complaint { Disturbance }
 import ./grid
-import ./track { Fix }
+import ./track { Fix, Track }
 
 pub const window = 2m
 const earshot_m = 5000
@@ -11,7 +11,7 @@ const earshot_m = 5000
 // second between a fix and the reported time counts as this much distance.
 const meters_per_second_off = 25
 
-pub data Candidate { flight_id: Text, callsign: Text, fixes: List<Fix> }
+pub data Candidate { flight_id: Text, callsign: Text, fixes: Track }
 pub data Match { flight_id: Text, callsign: Text, fix: Fix }
 
 pub spec fn was_near(disturbance: Disturbance, fix: Fix) -> Bool {
@@ -85,7 +85,15 @@ fn Candidate.closest_approach(self, disturbance: Disturbance) -> Match? {
   // The work doesn't grow with the track, since a list does this for each complaint and flight.
   claim cost.steps() <= 2000 + @flight_id.size + @callsign.size
 
-  heard = @fixes.filter(fix => is_in_earshot(disturbance, fix))
+  proof track.is_in_order(@fixes, @fixes.size)
+  first = @fixes.partition_point(fix => fix.at < disturbance.at - window)
+  end = @fixes.partition_point(fix => fix.at <= disturbance.at + window)
+  if first < end {
+    proof track.is_a_second_apart(@fixes, first, end - 1)
+  }
+
+  prove end - first <= 241
+  heard = @fixes[first..end].filter(fix => is_in_earshot(disturbance, fix))
   closest = try heard.min_by(fix => remoteness(disturbance, fix))
   Match { flight_id: @flight_id, callsign: @callsign, fix: closest }
 }

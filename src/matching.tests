@@ -1,7 +1,7 @@
 import ./samples { fix, on_course, point, second, straying }
 
-fn flight(callsign: Str, fixes: [Fix]) -> Candidate {
-  Candidate { flight_id: callsign, callsign, fixes: copy fixes }
+fn flight(callsign: Str, fixes: Track) -> Candidate {
+  Candidate { flight_id: callsign, callsign, fixes }
 }
 
 fn matched(count: Int, place: grid.Point, flights: [Candidate]) -> Text {

@@ -25,6 +25,13 @@ pub proof fn is_in_order(fixes: Track, count: Size) {
   if count > 0 { is_in_order(fixes, count - 1) }
 }
 
+pub proof fn is_a_second_apart(fixes: Track, first: Size, last: Size) {
+  require first <= last < fixes.size
+  claim fixes[last].at.micros() - fixes[first].at.micros() >= (last - first) * 1_000_000
+
+  if first < last { is_a_second_apart(fixes, first, last - 1) }
+}
+
 // Nothing is known of a flight between two fixes that are further apart than this.
 const longest_step = 15s
 
