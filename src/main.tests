@@ -174,6 +174,13 @@ test "a complaint can't be about the future" with scenarios {
   })
 }
 
+test "a complaint can't be about a year that RFC 3339 can't write" with scenarios {
+  with_server(() => {
+    body = `{"at":"0000-01-01T00:00:00+23:59","place":{"east":0,"north":0}}`
+    expect sign_up("ann").client.post("/complaints", body).status() == 400
+  })
+}
+
 test "a complaint follows the nearest flight, as tracks are supplied and withdrawn" with scenarios {
   with_server(() => {
     (ann, officer) = (sign_up("ann").client, hire("officer", :officer))
