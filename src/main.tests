@@ -177,7 +177,34 @@ test "a complaint can't be about the future" with scenarios {
 test "a complaint can't be about a year that RFC 3339 can't write" with scenarios {
   with_server(() => {
     body = `{"at":"0000-01-01T00:00:00+23:59","place":{"east":0,"north":0}}`
-    expect sign_up("ann").client.post("/complaints", body).status() == 400
+    ann = sign_up("ann").client
+    expect ann.post("/complaints", body).status() == 400
+    expect ann.post("/complaints", body.replace("+23:59", "Z")).status() == 201
+  })
+}
+
+test "a track's or an excuse's time is taken just if it can be sent back as RFC 3339"
+    with scenarios {
+  (first, last) = ("0000-01-01T00:00:00", "9999-12-31T23:59:59")
+  (from, to) = (each("{first}Z", "{first}+00:01"), each("{last}Z", "{last}-00:01"))
+  with_server(() => {
+    Parties { officer, pilot, tower, .. } = hire_parties()
+    for (callsign, at) in [("ABC2", from), ("ABC3", to)] {
+      body = json.object()
+        .put("callsign", callsign)
+        .put("airline", "ABC")
+        .put("corridor_id", add_corridor(officer))
+        .put("track", [fix(0, 0, 0, 0)][..])
+        .finish()
+      reply = officer.post("/flights", body.replace("{second(0)}", at))
+      expect reply.status() == if at.ends_with("Z") { 201 } else { 400 }
+    }
+
+    path = open_case(officer)
+    body = excusing([span(:too_low, 0, 1)]).replace("{second(0)}", from).replace("{second(1)}", to)
+    status = if from.ends_with("Z") and to.ends_with("Z") { 200 } else { 400 }
+    expect pilot.post("{path}/reply", body).status() == status
+    expect tower.post("{path}/confirmation", body).status() == status
   })
 }
 
