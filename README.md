@@ -75,7 +75,7 @@ call $ann GET /me/complaints
 | `POST /flights/:id/case/ruling` | panel | Upholds portions by their positions in `unexcused`, from 0 |
 
 - Places are whole meters on a flat grid, heights are feet above the airfield, and times are RFC
-  3339. Those in a track or an excuse are whole seconds.
+  3339, in the years 0 to 9999 in UTC. Those in a track or an excuse are whole seconds.
 - An excuse's `cause` is `instruction` or `weather`. It covers one `kind`, `off_corridor` or
   `too_low`, and includes both `from` and `to`.
 - A case's `stage` is `awaiting_reply`, `awaiting_confirmation` or `awaiting_ruling`, and ends as

@@ -9,6 +9,7 @@ import /src/case as cases { Case, Excuses, Penalty, Prose, Refusal, Signature, S
 import /src/state { database }
 import ./case_views { CaseView, view }
 import ./paging { Page, Wanted }
+import ./times { is_sendable }
 
 pub fn add_routes(edit router: http.Router<Text>) {
   router.read("GET /cases", list)
@@ -72,6 +73,9 @@ fn open(caller: SignedIn<Text>, request: Request, id: Str) -> Response {
 }
 
 data NewStatement is Json { text: Prose, excuses: Excuses }
+  where excuses.all(excuse => is_sendable(excuse.covers.from) and is_sendable(excuse.covers.to)),
+    "must be in the years 0 to 9999"
+
 data NewRuling is Json { reasons: Prose, upheld: List<Int>, penalty: Penalty? }
 
 // A step names its own action, so it can't be taken under the permission for another.

@@ -12,6 +12,7 @@ import /src/state { State, database }
 import /src/track { Fix }
 import ./outcome { Outcome }
 import ./paging { Page, Wanted }
+import ./times { is_sendable }
 
 pub fn add_routes(edit router: http.Router<Text>) {
   router.read("GET /me/complaints", list_own)
@@ -179,7 +180,9 @@ fn show(caller: SignedIn<Text>, request: Request, id: Str) -> ComplaintView {
   })
 }
 
-data NewComplaint is Json { at: Moment, place: Point, description: Description = "" }
+type ReportedTime = Moment where is_sendable(it), "must be in the years 0 to 9999"
+
+data NewComplaint is Json { at: ReportedTime, place: Point, description: Description = "" }
 
 // A resident's clock may be this far ahead of ours.
 const clock_slack = 2m

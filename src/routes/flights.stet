@@ -10,6 +10,7 @@ import /src/role { AirlineCode }
 import /src/state { database }
 import /src/track { Fix, Gap, Track }
 import ./paging { Page, Wanted }
+import ./times { is_sendable }
 
 pub fn add_routes(edit router: http.Router<Text>) {
   router.read("GET /flights", list)
@@ -77,6 +78,7 @@ fn show_track(caller: SignedIn<Text>, request: Request, id: Str) -> TrackView {
 }
 
 data NewFlight is Json { callsign: Callsign, airline: AirlineCode, corridor_id: Text, track: Track }
+  where track.all(fix => is_sendable(fix.at)), "must be in the years 0 to 9999"
 
 fn create(caller: SignedIn<Text>, request: Request, new: NewFlight) -> Response {
   database.write(request, caller, (state, tx) => {
