@@ -147,6 +147,13 @@ test "someone who leaves loses their role and complaints, and nobody else does" 
   expect state.complaints.all().keys() == ["1"] and state.role_of("officer") is :resident
 }
 
+test "one change removes at most 1,000 of a leaver's complaints, since other writers wait for it" {
+  var state = State {}, tx = saved_state.fake_tx("ann", Moment.epoch())
+  for number in 0..1001 { add_complaint(edit state, "ann", number) }
+  state.remove_member(edit tx, "ann")
+  expect state.complaints.size() == 1
+}
+
 // `is_allowed` makes its change at the epoch.
 fn signed(member_id: Str, after: Duration = 0s) -> Signature {
   Signature { member_id, at: Moment.epoch() + after }
