@@ -166,6 +166,26 @@ test "a resident who leaves takes their complaints with them" with scenarios {
   })
 }
 
+test "a resident who leaves takes more than one batch with them, even after a crash"
+    with scenarios {
+  set_time_limit(5m)
+  with_server(() => {
+    (ann, officer) = (sign_up("ann").client, hire("officer", :officer))
+    for count in [500, 500, 1] {
+      for _ in 0..count {
+        expect complain(ann, second(100), point(0, 0)).status() == 201
+      }
+
+      wait(25h)
+    }
+
+    expect ann.call("DELETE", "/me", `{"password":"ann secret phrase"}`).status() == 204
+    kill()
+    start([])
+    expect becomes_true(1m, () => officer.get("/complaints").int_at("items.size") == 0)
+  })
+}
+
 test "a complaint can't be about the future" with scenarios {
   with_server(() => {
     ann = sign_up("ann").client

@@ -170,14 +170,19 @@ fn State.first_seen_between(self, from: Moment, to: Moment) -> List<Text> {
   @flights.all_by(it => it.first_seen).from(from).through(to).keys()
 }
 
-// Deletes what's kept about a member who has left. The library calls it as that member.
-pub fn State.remove_member(edit self, edit tx: Tx, _member_id: Str) {
+// Other writers wait for a change, so one removes no more complaints than this.
+const removal_batch = 1000
+
+// Deletes some of what's kept about a member who has left, and returns whether there may be more.
+// The library calls it as that member.
+pub fn State.remove_member(edit self, edit tx: Tx, _member_id: Str) -> Bool {
   // A new table won't compile until it's listed here.
   State { roles: _, corridors: _, flights: _, tracks: _, cases: _, complaints: _ } = self
   @roles.remove(tx.user_id)
-  for id in @complaints.all_with_key(it => it.resident, tx.user_id).keys() {
-    @complaints.remove(id)
-  }
+  ids = @complaints.all_with_key(it => it.resident, tx.user_id).limit(removal_batch).keys()
+  for id in ids { @complaints.remove(id) }
+
+  ids.size == removal_batch
 }
 
 pub State is saved_state.Stored {

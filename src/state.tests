@@ -143,15 +143,15 @@ test "a resident files at most 500 complaints a day" {
 test "someone who leaves loses their role and complaints, and nobody else does" {
   var state = staffed(), tx = saved_state.fake_tx("officer", Moment.epoch())
   for number, resident in ["officer", "ann"] { add_complaint(edit state, resident, number) }
-  state.remove_member(edit tx, "officer")
+  expect not state.remove_member(edit tx, "officer")
   expect state.complaints.all().keys() == ["1"] and state.role_of("officer") is :resident
 }
 
 test "one change removes at most 1,000 of a leaver's complaints, since other writers wait for it" {
   var state = State {}, tx = saved_state.fake_tx("ann", Moment.epoch())
   for number in 0..1001 { add_complaint(edit state, "ann", number) }
-  state.remove_member(edit tx, "ann")
-  expect state.complaints.size() == 1
+  expect state.remove_member(edit tx, "ann") and state.complaints.size() == 1
+  expect not state.remove_member(edit tx, "ann") and state.complaints.size() == 0
 }
 
 // `is_allowed` makes its change at the epoch.
