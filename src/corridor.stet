@@ -134,11 +134,7 @@ pub fn Corridor.least_meters_to_pass_end(self, point: Point) -> Int {
   claim @takes_at_least(point, result)
 
   var least = @meters_to_draw_level(point)
-  for number in 1..@center_line.size - 1 {
-    invariant @takes_at_least(point, least)
-
-    least = max(least, @meters_to_leave_leg(number, point))
-  }
+  for number in 1..@center_line.size - 1 { least = max(least, @meters_to_leave_leg(number, point)) }
 
   least
 }

@@ -92,7 +92,7 @@ fn Candidate.closest_approach(self, disturbance: Disturbance) -> Match? {
     proof track.is_a_second_apart(@fixes, first, end - 1)
   }
 
-  prove end - first <= 241
+  prove end - first <= 241  // Four minutes have room for no more fixes.
   heard = @fixes[first..end].filter(fix => is_in_earshot(disturbance, fix))
   closest = try heard.min_by(fix => remoteness(disturbance, fix))
   Match { flight_id: @flight_id, callsign: @callsign, fix: closest }

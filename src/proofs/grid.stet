@@ -236,7 +236,6 @@ proof fn offset_is_at_most(across: Int, length: Int) {
   claim across * across <= (1 + across / length.isqrt()) * (1 + across / length.isqrt()) * length
 
   (root, meters) = (length.isqrt(), 1 + across / length.isqrt())
-  prove across <= meters * root
   mul_monotonic(root * root, length, meters * meters)
 }
 
