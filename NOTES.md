@@ -3,6 +3,13 @@
 ## Open questions
 SPEC.md is a short brief. These are the choices that its owner should confirm.
 
+- **May anyone sign up and complain, with no overall limit?** Yes. One address may make 600 accounts
+  an hour, and each may store 2 MB a day, which nobody else can remove. So a stranger can fill the
+  server's memory, and new flights and complaints then get 507. The alternatives are to confirm
+  residents, to cap what they store, or to let the office remove an account.
+- **Is a track that begins late judged?** Yes, as if the flight hadn't been released before its
+  first fix. One that's first seen on its way back from past the end is off course, and only the
+  panel can put that right. The alternative is to refuse a track that begins far from the runway.
 - **Which coordinates do tracks come in?** Whole meters east and north on one flat grid, such as a
   national grid or a UTM zone, with heights in feet above the airfield. Clients convert latitude and
   longitude.
@@ -16,14 +23,20 @@ SPEC.md is a short brief. These are the choices that its owner should confirm.
 - **Does a case need a complaint?** No. An apparent breach is enough.
 - **What if the airline never replies?** After 14 days the case may go on without it.
 - **Can a step be corrected or appealed?** No. A reply, a confirmation and a ruling are each final.
+  Nor can a flight with the wrong airline or corridor be replaced once it has a case.
+- **What makes two tracks one flight?** The same callsign within an hour, or a shared fix. So a copy
+  from another radar under another callsign, or one with the wrong date, can bring a second penalty.
+  A track may be dated in the future. A departure id from the airport would settle it.
 - **May the admin give themselves a role?** Yes, so they can become an officer and read complaints.
+  One member who's given each role in turn can take every step of a case. Refusing that wouldn't
+  stop an admin, who can sign up again, so it would take a second person's approval of each role.
 - **How large is a penalty?** The panel chooses, and may uphold a breach without one. The service
   records the amount and doesn't collect it.
 
 ## Rules that must always hold
 1. A flight gets at most one penalty, however many people complain.
-2. A gap in a track is never evidence of a breach, and a case is about just what its flight's stored
-   track shows.
+2. A gap in a track is never evidence of a breach, even by hiding that the flight was released, and a
+   case is about just what its flight's stored track shows.
 3. A confirmed instruction excuses only the time and kind of deviation that it covers, and an
    airline's own word excuses nothing.
 4. No airline is penalized for what was excused, or before it has had its chance to reply.
@@ -46,7 +59,7 @@ SPEC.md is a short brief. These are the choices that its owner should confirm.
 - A checkpoint is a gate, and applies to each crossing in either direction, even after release. The
   height and time there are interpolated and rounded up. A flight that goes around it isn't too low.
 - Tracks with one callsign that begin within an hour of each other are the same departure. So are
-  tracks that share a fix, with the same second, place and height, whatever their callsigns.
+  tracks that share a fix, with the same second, place and height. The second is refused.
 - In choosing a complaint's nearest fix, height counts as distance, and so does time, at 25 m a
   second. A tie goes to the first callsign in alphabetical order.
 - A complaint may be about any past time, or up to 2 minutes ahead of the server's clock.

@@ -99,7 +99,8 @@ rules only when its case is opened, and a case that's already open isn't.
 - No finding includes any time inside a gap, and the gaps that are listed are just the track's.
 - A flight isn't off course after a gap that could hide a fix that would have released it, by its
   height or by passing the end anywhere. That's for a flight that keeps to 200 m/s, and to 100 ft/s
-  up and 50 ft/s down. That a gap near the end doesn't release too many is only tested.
+  up and 50 ft/s down. That the allowance for passing wide of the end isn't too generous is only
+  tested, and the first point above takes it as given.
 - A stored flight's findings are those of its stored track and corridor, and its case is about just
   those. So no ruling upholds a second inside a gap of the stored track.
 
@@ -141,8 +142,9 @@ It's only tested that no response lets anyone but an officer tell that someone e
 or lets a resident or another airline tell what an airline said. An admin can become an officer.
 
 **Checked at run time:** each rule in `State.rules`, again, on every change; that a saved case
-follows from its steps, when it's read; and the limit of 500 complaints a day, which isn't proved.
+follows from its steps, when it's read; and two rules that aren't proved, which are the limit of 500
+complaints a day, and that a flight still passes today's rules when its case is opened.
 
 **Also only tested:** that each route accepts a valid request; the rest of what each response shows;
-that a saved case reads back; that leaving deletes a member's rows; races and crashes; and the
-largest inputs.
+that a saved case reads back; that leaving deletes a member's rows; the range of years; races
+and crashes; and the largest inputs.
