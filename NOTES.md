@@ -35,8 +35,8 @@ SPEC.md is a short brief. These are the choices that its owner should confirm.
 
 ## Rules that must always hold
 1. A flight gets at most one penalty, however many people complain.
-2. A gap in a track is never evidence of a breach, even by hiding that the flight was released, and a
-   case is about just what its flight's stored track shows.
+2. A gap in a track is never evidence of a breach, even by hiding that the flight was released, and
+   a case is about just what its flight's stored track shows.
 3. A confirmed instruction excuses only the time and kind of deviation that it covers, and an
    airline's own word excuses nothing.
 4. No airline is penalized for what was excused, or before it has had its chance to reply.

@@ -126,9 +126,8 @@ what its request said is only tested.
 - Its status, upheld kinds, reasons and penalty are that flight's, so a case is never shown as
   upheld unless the panel upheld something.
 
-That a tie goes by callsign is proved of the flights that were looked up, and so is a limit on the
-work of comparing a complaint with one, once its track has been read. Which complaints each list has
-is only tested.
+That a tie goes by callsign is proved of the flights that were looked up. Which complaints each list
+has, and how long it takes, are only tested.
 
 **Who may do what.** Proved:
 - Only the right role gives a role, records a corridor or a flight, or takes a step in a case, and

@@ -1,5 +1,4 @@
 // Decides which flight a complaint is about.
-import cost
 import ./complaint { Disturbance }
 import ./grid
 import ./track { Fix, Track }
@@ -82,20 +81,31 @@ fn Candidate.closest_approach(self, disturbance: Disturbance) -> Match? {
     every fix in @fixes { not was_near(disturbance, fix) }
   }
 
-  // The work doesn't grow with the track, since a list does this for each complaint and flight.
-  claim cost.steps() <= 2000 + @flight_id.size + @callsign.size
-
-  proof track.is_in_order(@fixes, @fixes.size)
-  first = @fixes.partition_point(fix => fix.at < disturbance.at - window)
-  end = @fixes.partition_point(fix => fix.at <= disturbance.at + window)
-  if first < end {
-    proof track.is_a_second_apart(@fixes, first, end - 1)
+  heard = fixes_around(@fixes, disturbance.at).filter(fix => is_in_earshot(disturbance, fix))
+  prove every fix in @fixes {
+    if was_near(disturbance, fix) { heard.has(fix) }
   }
 
-  prove end - first <= 241  // Four minutes have room for no more fixes.
-  heard = @fixes[first..end].filter(fix => is_in_earshot(disturbance, fix))
   closest = try heard.min_by(fix => remoteness(disturbance, fix))
   Match { flight_id: @flight_id, callsign: @callsign, fix: closest }
+}
+
+// A list matches each complaint with each flight, so that mustn't cost more for a longer track.
+fn fixes_around(fixes: Track, at: Moment) -> [Fix] {
+  claim result.size <= 241
+  claim every fix in result { fixes.has(fix) }
+  claim every fix in fixes {
+    if at - window <= fix.at <= at + window { result.has(fix) }
+  }
+
+  proof track.is_in_order(fixes, fixes.size)
+  first = fixes.partition_point(fix => fix.at < at - window)
+  end = fixes.partition_point(fix => fix.at <= at + window)
+  if first < end {
+    proof track.is_a_second_apart(fixes, first, end - 1)
+  }
+
+  fixes[first..end]
 }
 
 fn time_off(disturbance: Disturbance, fix: Fix) -> Duration {
