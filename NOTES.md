@@ -10,28 +10,7 @@ SPEC.md is a short brief. These are the choices that its owner should confirm.
 - **Is a track that begins late judged?** Yes, as if the flight hadn't been released before its
   first fix. One that's first seen on its way back from past the end is off course, and only the
   panel can put that right. The alternative is to refuse a track that begins far from the runway.
-- **Which coordinates do tracks come in?** Whole meters east and north on one flat grid, such as a
-  national grid or a UTM zone, with heights in feet above the airfield. Clients convert latitude and
-  longitude.
-- **How long a silence is a gap?** More than 15 seconds between two fixes.
-- **Are 200 m/s, 100 ft/s up and 50 ft/s down the most that a departure can do?** A gap gets the
-  benefit of those rates, so one of 30 seconds at 1,000 ft under the release height frees a flight
-  from its corridor. Lower rates would catch more breaches, and risk penalizing a released flight.
-- **Which flight does a complaint mean?** The one seen nearest in place and time, within 5 km and 2
-  minutes. A track that's supplied later takes the complaint over if it's nearer, even when the
-  earlier flight's case has been decided.
-- **Does a case need a complaint?** No. An apparent breach is enough.
-- **What if the airline never replies?** After 14 days the case may go on without it.
-- **Can a step be corrected or appealed?** No. A reply, a confirmation and a ruling are each final.
-  Nor can a flight with the wrong airline or corridor be replaced once it has a case.
-- **What makes two tracks one flight?** The same callsign within an hour, or a shared fix. So a copy
-  from another radar under another callsign, or one with the wrong date, can bring a second penalty.
-  A track may be dated in the future. A departure id from the airport would settle it.
-- **May the admin give themselves a role?** Yes, so they can become an officer and read complaints.
-  One member who's given each role in turn can take every step of a case. Refusing that wouldn't
-  stop an admin, who can sign up again, so it would take a second person's approval of each role.
-- **How large is a penalty?** The panel chooses, and may uphold a breach without one. The service
-  records the amount and doesn't collect it.
+- **May a track be dated in the future?** Yes, so a copy with a mistyped year is another flight.
 
 ## Rules that must always hold
 1. A flight gets at most one penalty, however many people complain.
@@ -48,9 +27,14 @@ SPEC.md is a short brief. These are the choices that its owner should confirm.
 
 ## Other rules
 - One server is one airport. A member has one role, and the admin has none unless they're given one.
+- The admin may give themselves a role, so they can become an officer and read complaints. One
+  member who's given each role in turn can take every step of a case.
+- Places are whole meters east and north on one flat grid, such as a national grid or a UTM zone,
+  with heights in feet above the airfield. Clients convert latitude and longitude.
 - A corridor never changes. A revised one is recorded as a new corridor, and each flight names its own.
 - A corridor is everything within its half width of the center line, including the edge. It binds a
   flight until a fix shows it at the release height, or past the end and nearest to the end.
+- A gap is more than 15 seconds between two fixes.
 - A gap also releases a flight that had time, at 200 m/s, to come within the half width of the end,
   or to pass the end however wide of it. So does one in which it had time to climb to the release
   height at 100 ft/s, and come down to its next fix at 50 ft/s.
@@ -59,7 +43,11 @@ SPEC.md is a short brief. These are the choices that its owner should confirm.
 - A checkpoint is a gate, and applies to each crossing in either direction, even after release. The
   height and time there are interpolated and rounded up. A flight that goes around it isn't too low.
 - Tracks with one callsign that begin within an hour of each other are the same departure. So are
-  tracks that share a fix, with the same second, place and height. The second is refused.
+  tracks that share a fix, with the same second, place and height. The second is refused. A copy
+  with no shared fix, under another callsign or a past date, counts as another flight.
+- A complaint means the flight that was seen nearest in place and time, within 5 km and 2 minutes. A
+  track that's supplied later takes it over if it's nearer, even once the earlier flight's case has
+  been decided.
 - In choosing a complaint's nearest fix, height counts as distance, and so does time, at 25 m a
   second. A tie goes to the first callsign in alphabetical order.
 - A complaint may be about any past time, or up to 2 minutes ahead of the server's clock.
@@ -67,10 +55,16 @@ SPEC.md is a short brief. These are the choices that its owner should confirm.
   case stay.
 - A flight that an earlier release judged differently, or recorded twice, keeps its findings and any
   case that it has. Before a case is opened, an officer has to withdraw it and supply it afresh.
-- A late reply is taken until air traffic has answered.
+- A case needs no complaint. An apparent breach is enough.
+- After 14 days a case may go on without the airline's reply. A late one is taken until air traffic
+  has answered.
 - Air traffic answers every case, with no deadline, and may confirm what the airline didn't claim.
 - A case that's wholly excused ends without the panel. Otherwise any one panel member records its
   ruling, and the portions that it doesn't uphold are dismissed.
+- The panel chooses the penalty, and may uphold a breach without one. The service records the amount
+  and doesn't collect it.
+- A reply, a confirmation and a ruling are each final, with no correction or appeal. Nor can a flight
+  with the wrong airline or corridor be replaced once it has a case.
 - A resident is shown the panel's reasons and penalty, but not the other parties' statements.
 - Limits: a track lasts an hour; a corridor has 100 points and 20 checkpoints; a statement has 50
   excuses and 8,000 bytes; a complaint has 4,000 bytes; a resident files 500 in 24 hours.
