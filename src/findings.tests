@@ -4,6 +4,9 @@ fn deviations(fixes: Track) -> List<Deviation> {
   assess(eastbound(), fixes).map(finding => finding.deviation)
 }
 
+// A first fix that's in the corridor, past the checkpoint, and too near second 0 to leave a gap.
+const on_route = fix(-10, 9000, 0, 2000)
+
 test "each time that a flight leaves the corridor is one deviation" {
   expect deviations([
     fix(0, 0, 1000, 500),
@@ -46,8 +49,8 @@ test "a gap releases a flight only if it had time to pass the end at 200 m/s" {
 
 test "a gap releases a flight that's wide of the end only if it had time to draw level with it" {
   back = fix(20, 18_000, 9000, 2000)
-  expect deviations([fix(0, 18_000, 8000, 2000), back]) == [span(:off_corridor, 0, 0)]
-  expect deviations([fix(0, 17_999, 8000, 2000), back]).size == 2
+  expect deviations([on_route, fix(0, 18_000, 8000, 2000), back]) == [span(:off_corridor, 0, 0)]
+  expect deviations([on_route, fix(0, 17_999, 8000, 2000), back]).size == 2
 }
 
 // From 3,000 ft it takes 10 seconds to reach the release height, and 20 to come down again.
@@ -80,9 +83,9 @@ test "losing sight of a flight as it reaches the release height doesn't make its
 
 test "losing sight of a flight as it passes wide of the end doesn't add to its deviation" {
   (diverted, returning) = (fix(0, 19_000, 7000, 2000), fix(20, 19_900, 8500, 2000))
-  expect deviations([diverted, fix(10, 20_100, 7500, 2000), returning])
+  expect deviations([on_route, diverted, fix(10, 20_100, 7500, 2000), returning])
     == [span(:off_corridor, 0, 0)]
-  expect deviations([diverted, returning]) == [span(:off_corridor, 0, 0)]
+  expect deviations([on_route, diverted, returning]) == [span(:off_corridor, 0, 0)]
 }
 
 test "a checkpoint is judged by the height at its gate" {
@@ -137,10 +140,11 @@ test "losing fixes never adds to what a flight is accused of" (moves: Moves) {
     flown.push(last)
   }
 
-  whole = assess(route, flown).map(finding => finding.deviation)
+  whole = assess(route, [on_route] + flown).map(finding => finding.deviation)
   for back in 2..flown.size {
     for lost in 1..back {
-      seen = assess(route, flown[..lost] + flown[back..]).map(finding => finding.deviation)
+      seen =
+        assess(route, [on_route] + flown[..lost] + flown[back..]).map(finding => finding.deviation)
       expect deviation.unexcused(seen, whole).is_empty()
     }
   }
