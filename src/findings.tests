@@ -88,6 +88,13 @@ test "losing sight of a flight as it passes wide of the end doesn't add to its d
   expect deviations([on_route, diverted, returning]) == [span(:off_corridor, 0, 0)]
 }
 
+test "missing the start of a flight doesn't turn its way home into a breach" {
+  homeward: Track = [fix(0, 19_800, 3000, 3000), fix(10, 18_800, 3000, 3000)]
+  outward = [fix(-30, 19_500, 0, 3000), fix(-20, 20_500, 500, 3000), fix(-10, 20_600, 2000, 3000)]
+  expect deviations(outward + homeward).is_empty()
+  expect deviations(homeward).is_empty()
+}
+
 test "a checkpoint is judged by the height at its gate" {
   expect deviations([fix(0, 4500, 0, 900), fix(10, 5500, 0, 1100)]).is_empty()
 
