@@ -190,6 +190,14 @@ pub proof fn no_gap_hides_a_release(
   prove is_release(route, fixes, i)
 }
 
+// A flight that's first seen outside its corridor, over 5 km from its start, is never off course.
+pub proof fn no_late_start_is_off_course(route: Corridor, fixes: Track, found: [Finding]) {
+  require are_true_to(route, fixes, found)
+  require not route.is_inside(fixes[0].point())
+  require not grid.are_within(fixes[0].point(), route.center_line[0], 5000)
+  claim every finding in found { finding.deviation.kind is not :off_corridor }
+}
+
 fn excursions(route: Corridor, fixes: Track) -> List<Finding> {
   claim every finding in result { avoids_gaps(fixes, finding.deviation) }
   claim every finding in result { is_excursion(route, fixes, finding) }
