@@ -7,9 +7,6 @@ SPEC.md is a short brief. These are the choices that its owner should confirm.
   an hour, and each may store 2 MB a day, which nobody else can remove. So a stranger can fill the
   server's memory, and new flights and complaints then get 507. The alternatives are to confirm
   residents, to cap what they store, or to let the office remove an account.
-- **Is a track that begins late judged?** Yes, as if the flight hadn't been released before its
-  first fix. One that's first seen on its way back from past the end is off course, and only the
-  panel can put that right. The alternative is to refuse a track that begins far from the runway.
 - **May a track be dated in the future?** Yes, so a copy with a mistyped year is another flight.
 
 ## Rules that must always hold
@@ -24,6 +21,7 @@ SPEC.md is a short brief. These are the choices that its owner should confirm.
 6. Only I and the noise office can read my complaint.
 7. The outcome that I read is for a flight that was really near me when I was disturbed, and says
    what was really decided.
+8. A flight first seen outside its corridor, over 5 km from its start, is never found off course.
 
 ## Other rules
 - One server is one airport. A member has one role, and the admin has none unless they're given one.

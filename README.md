@@ -84,6 +84,17 @@ call $ann GET /me/complaints
 - A list has `items`, newest first, and `next`, to pass as `?from=`. `?limit=` is at most 200,
   and large items end a page sooner.
 
+## A flight that's first seen late
+
+A track can't show what came before it. So if its first fix is outside its corridor, and more than
+5,000 m from the center line's first point, it has no `off_corridor` finding at all. It's still
+recorded, matched to complaints and judged at checkpoints.
+
+The rule looks only at that fix, so it can err either way. A flight that really did stray isn't found
+off course if it's first seen there, even if it then joins its corridor and leaves again. And one
+that was released before its track begins can still be found off course, if it's first seen inside
+its corridor or within 5,000 m of the start. Only the panel can put that right.
+
 ## What's proved, and what isn't
 
 The proofs trust the library's store and sign-in. Those about stored data cover every route,
@@ -92,8 +103,9 @@ rules only when its case is opened, and a case that's already open isn't.
 
 **Findings.** Proved:
 - A fix is off course exactly when it's more than the half width from every spot on the center line,
-  and the flight hasn't been released as NOTES.md describes. Each such fix is in an excursion, and
-  an excursion has no other fixes.
+  the flight hasn't been released as NOTES.md describes, and it wasn't first seen late. Each such
+  fix is in an excursion, and an excursion has no other fixes.
+- A flight first seen outside its corridor, over 5 km from its start, is never found off course.
 - A flight is found too low exactly when it crossed a gate outside a gap, at an interpolated height
   that's under the minimum even when it's rounded up.
 - No finding includes any time inside a gap, and the gaps that are listed are just the track's.

@@ -41,11 +41,19 @@ spec fn is_release(route: Corridor, fixes: [Fix], i: Int) -> Bool {
   later.at - earlier.at > 15s and (min(detour, wide_detour) <= 200 * seconds or may_have_climbed)
 }
 
+// Whether the track begins in the corridor, or within 5 km of its start.
+spec fn shows_start(route: Corridor, fixes: [Fix]) -> Bool {
+  fixes.first() is some(first)
+    and (route.is_inside(first.point())
+      or grid.are_within(first.point(), route.center_line[0], 5000))
+}
+
 // Whether this fix is outside a corridor that still binds the flight.
 spec fn strays(route: Corridor, fixes: [Fix], i: Int) -> Bool {
   opaque
   fixes.get(i) is some(fix)
     and not route.is_inside(fix.point())
+    and shows_start(route, fixes)
     and every earlier in 0..i + 1 { not is_release(route, fixes, earlier) }
 }
 
@@ -204,7 +212,7 @@ fn excursions(route: Corridor, fixes: Track) -> List<Finding> {
   claim has_every_excursion(route, fixes, result)
 
   proof track.is_in_order(fixes, fixes.size)
-  released = count_bound_fixes(route, fixes)
+  released = if is_seen_late(route, fixes[0]) { 0 } else { count_bound_fixes(route, fixes) }
   is_astray = List.filled_by(fixes.size, i => i < released and not route.contains(fixes[i].point()))
   prove every i in 0..fixes.size { is_astray[i] == strays(route, fixes, i) }
   runs(fixes, is_astray).map(run => {
@@ -215,6 +223,14 @@ fn excursions(route: Corridor, fixes: Track) -> List<Finding> {
       last_fix,
     }
   })
+}
+
+const start_radius = 5000  // Meters, from the center line's first point.
+
+// A flight that's first seen here may have been released before its track begins.
+fn is_seen_late(route: Corridor, first: Fix) -> Bool {
+  not route.contains(first.point())
+    and grid.squared_distance(first.point(), route.center_line[0]) > start_radius * start_radius
 }
 
 // Counts the fixes from before the flight was released, or may have been released unseen.

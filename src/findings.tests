@@ -95,6 +95,26 @@ test "missing the start of a flight doesn't turn its way home into a breach" {
   expect deviations(homeward).is_empty()
 }
 
+test "a flight is first seen late only if it's outside its corridor, and over 5 km from the start" {
+  expect deviations([fix(0, 3000, 4000, 500)]) == [span(:off_corridor, 0, 0)]
+  expect deviations([fix(0, 3001, 4000, 500)]).is_empty()
+  expect deviations([fix(0, 8000, 1000, 1500), fix(10, 9000, 1500, 1600)])
+    == [span(:off_corridor, 10, 10)]
+}
+
+test "a flight that's first seen late isn't off course even if it joins its corridor and leaves" {
+  expect deviations([fix(0, 8000, 1001, 1500), fix(10, 9000, 0, 1500), fix(20, 9500, 1500, 1500)])
+    .is_empty()
+}
+
+test "a flight that's first seen late is still judged at checkpoints" {
+  (left, right) = (point(8000, 3000), point(8000, -3000))
+  gate = Checkpoint { name: "Farm", left, right, min_height_ft: 1000 }
+  route = Corridor { ..eastbound(), checkpoints: [gate] }
+  found = assess(route, [fix(0, 7500, 2000, 800), fix(10, 8500, 2000, 800)])
+  expect found.map(finding => finding.deviation) == [span(:too_low, 5, 5)]
+}
+
 test "a checkpoint is judged by the height at its gate" {
   expect deviations([fix(0, 4500, 0, 900), fix(10, 5500, 0, 1100)]).is_empty()
 

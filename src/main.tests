@@ -294,6 +294,19 @@ test "no case can be opened over what a gap hides" with scenarios {
   })
 }
 
+test "a flight that's first seen late is recorded and matched, but has no case" with scenarios {
+  with_server(() => {
+    (ann, officer) = (sign_up("ann").client, hire("officer", :officer))
+    flight = add_flight(officer, "ABC1", [fix(0, 19_800, 3000, 3000), fix(10, 18_800, 3000, 3000)])
+    expect flight.status() == 201 and flight.int_at("findings.size") == 0
+
+    opened = officer.post("/flights/{flight.text_at("id")}/case", "")
+    expect opened.status() == 409 and opened.text_at("error") == "no_deviation"
+    expect complain(ann, second(0), point(19_800, 3000)).text_at("flight.id")
+      == flight.text_at("id")
+  })
+}
+
 test "a case goes from the airline to air traffic to the panel" with scenarios {
   with_server(() => {
     Parties { officer, pilot, tower, panel } = hire_parties()
