@@ -75,6 +75,15 @@ test "an empty, unordered or overlong track is refused" with scenarios {
   })
 }
 
+test "a copy of a flight with a mistyped year isn't recorded" with scenarios {
+  with_server(() => {
+    officer = hire("officer", :officer)
+    _ = add_flight(officer, "ABC1", straying())
+    mistyped = add_flight(officer, "ABC1", straying((day * 11_323).seconds()))  // In 2058.
+    expect mistyped.status() == 400 and mistyped.text_at("error") == "in_the_future"
+  })
+}
+
 test "a departure can be supplied again only after it's withdrawn" with scenarios {
   with_server(() => {
     officer = hire("officer", :officer)
