@@ -248,6 +248,13 @@ inline fn flight_rules(before: State, after: State, edit tx: Tx) {
   kept_officer = tx.keeps_rule("only an officer records or withdraws a flight", by_officer)
   proved require kept_officer
 
+  has_flown = after.flights.all_changes(before.flights, (_, _, new) => {
+    if new is some(flight) { flight.last_seen <= tx.now + 2m } else { true }
+  })
+
+  kept_flown = tx.keeps_rule("a flight is recorded only once it has flown", has_flown)
+  proved require kept_flown
+
   is_recorded_once = after.flights.all_changes(before.flights, (id, _, new) => {
     if new is some(flight) { after.copies_of(flight).all(other => other == id) } else { true }
   })

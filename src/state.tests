@@ -14,10 +14,13 @@ fn staffed() -> State {
   state
 }
 
+// The time of each change, which is after these tests' flights.
+const now = second(10_000)
+
 // Returns whether the rules let `user_id` make this edit.
 fn is_allowed(before: State, user_id: Str, make_edit: fn(edit State)) -> Bool {
   rank = if user_id == "admin" { admin_role } else { 0 }
-  var after = copy before, tx = saved_state.fake_tx(user_id, Moment.epoch(), rank)
+  var after = copy before, tx = saved_state.fake_tx(user_id, now, rank)
   make_edit(edit after)
   saved_state.run_rules(before, after, edit tx)
   tx.broken_rule is none
@@ -74,6 +77,13 @@ test "only an officer records a departure, and only once" {
   )
 }
 
+test "a flight is recorded only once it has flown, give or take 2 minutes" {
+  ahead = each(120, 121)
+  fixes: Track = [fix(9000, 0, 0, 0), fix(10_000 + ahead, 0, 0, 0)]
+  expect is_allowed(staffed(), "officer", state => add_flight(edit state, "flight", fixes))
+    == (ahead == 120)
+}
+
 test "no two flights share a fix, even at the far ends of the longest tracks" {
   var before = staffed()
   add_flight(edit before, "flight", [fix(0, 0, 0, 0), fix(3600, 0, 0, 0)])
@@ -116,7 +126,7 @@ test "a flight can't be accused of what a gap in its stored track hides" {
 
 fn add_complaint(edit state: State, resident: Str, number: Int, age: Duration = 0s) {
   disturbance = complaint.Disturbance { at: second(0), place: point(0, 0) }
-  filed = Complaint { disturbance, description: "", filed_at: Moment.epoch() - age }
+  filed = Complaint { disturbance, description: "", filed_at: now - age }
   state.complaints.put("{number}", Private(resident, filed))
 }
 
@@ -141,22 +151,21 @@ test "a resident files at most 500 complaints a day" {
 }
 
 test "someone who leaves loses their role and complaints, and nobody else does" {
-  var state = staffed(), tx = saved_state.fake_tx("officer", Moment.epoch())
+  var state = staffed(), tx = saved_state.fake_tx("officer", now)
   for number, resident in ["officer", "ann"] { add_complaint(edit state, resident, number) }
   expect not state.remove_member(edit tx, "officer")
   expect state.complaints.all().keys() == ["1"] and state.role_of("officer") is :resident
 }
 
 test "one change removes at most 1,000 of a leaver's complaints, since other writers wait for it" {
-  var state = State {}, tx = saved_state.fake_tx("ann", Moment.epoch())
+  var state = State {}, tx = saved_state.fake_tx("ann", now)
   for number in 0..1001 { add_complaint(edit state, "ann", number) }
   expect state.remove_member(edit tx, "ann") and state.complaints.size() == 1
   expect not state.remove_member(edit tx, "ann") and state.complaints.size() == 0
 }
 
-// `is_allowed` makes its change at the epoch.
 fn signed(member_id: Str, after: Duration = 0s) -> Signature {
-  Signature { member_id, at: Moment.epoch() + after }
+  Signature { member_id, at: now + after }
 }
 
 fn statement(signed_as: Signature) -> Statement {
