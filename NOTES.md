@@ -7,7 +7,6 @@ SPEC.md is a short brief. These are the choices that its owner should confirm.
   an hour, and each may store 2 MB a day, which nobody else can remove. So a stranger can fill the
   server's memory, and new flights and complaints then get 507. The alternatives are to confirm
   residents, to cap what they store, or to let the office remove an account.
-- **May a track be dated in the future?** Yes, so a copy with a mistyped year is another flight.
 
 ## Rules that must always hold
 1. A flight gets at most one penalty, however many people complain.
@@ -48,11 +47,13 @@ SPEC.md is a short brief. These are the choices that its owner should confirm.
   been decided.
 - In choosing a complaint's nearest fix, height counts as distance, and so does time, at 25 m a
   second. A tie goes to the first callsign in alphabetical order.
-- A complaint may be about any past time, or up to 2 minutes ahead of the server's clock.
+- A complaint may be about any past time, or up to 2 minutes ahead of the server's clock. The same
+  goes for a track's last fix.
 - Leaving deletes a member's complaints and role, just after the reply. Steps that they took in a
   case stay.
-- A flight that an earlier release judged differently, or recorded twice, keeps its findings and any
-  case that it has. Before a case is opened, an officer has to withdraw it and supply it afresh.
+- A flight that an earlier release judged differently, or recorded twice, or whose date is still in
+  the future, keeps its findings and any case that it has. Before a case is opened, an officer has
+  to withdraw it and supply it afresh.
 - A case needs no complaint. An apparent breach is enough.
 - After 14 days a case may go on without the airline's reply. A late one is taken until air traffic
   has answered.

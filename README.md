@@ -76,6 +76,8 @@ call $ann GET /me/complaints
 
 - Places are whole meters on a flat grid, heights are feet above the airfield, and times are RFC
   3339, in the years 0 to 9999 in UTC. Those in a track or an excuse are whole seconds.
+- A complaint, or a track's last fix, that's more than 2 minutes ahead of the server's clock gets
+  400 `in_the_future`.
 - An excuse's `cause` is `instruction` or `weather`. It covers one `kind`, `off_corridor` or
   `too_low`, and includes both `from` and `to`.
 - A case's `stage` is `awaiting_reply`, `awaiting_confirmation` or `awaiting_ruling`, and ends as
@@ -127,7 +129,8 @@ The order of findings, and that none is listed twice, are only tested.
 - A recorded flight gets at most one penalty: no route removes a case, changes one that has a
   ruling, or changes or removes a flight that has a case. Nor does any record two flights with one
   callsign that begin within an hour of each other, or two that share a fix. A track that differs at
-  every fix, under another callsign, is another flight.
+  every fix, under another callsign or a past date, is another flight.
+- No flight is recorded whose last fix is more than 2 minutes ahead of the server's clock.
 
 It's also proved that a ruling upholds just the portions that it's given. That each route passes on
 what its request said is only tested.

@@ -84,6 +84,20 @@ test "a copy of a flight with a mistyped year isn't recorded" with scenarios {
   })
 }
 
+test "a track may end 2 minutes ahead of the server's clock, and no more" with scenarios {
+  with_server(() => {
+    officer = hire("officer", :officer)
+
+    // The rest of the scene has to fall within one second.
+    wait(Clock.now().round_up(1s) + 100ms - Clock.now())
+    now = (Clock.now() - second(0)).seconds()
+    early = add_flight(officer, "ABC1", [fix(now - 60, 0, 0, 0), fix(now + 121, 0, 0, 0)])
+    expect early.status() == 400 and early.text_at("error") == "in_the_future"
+    expect officer.get("/flights").int_at("items.size") == 0
+    expect add_flight(officer, "ABC1", [fix(now + 120, 0, 0, 0)]).status() == 201
+  })
+}
+
 test "a departure can be supplied again only after it's withdrawn" with scenarios {
   with_server(() => {
     officer = hire("officer", :officer)
@@ -212,7 +226,7 @@ test "a complaint can't be about a year that RFC 3339 can't write" with scenario
   })
 }
 
-test "a track's or an excuse's time is taken just if it can be sent back as RFC 3339"
+test "a track's or an excuse's year is refused just if it can't be sent back as RFC 3339"
     with scenarios {
   (first, last) = ("0000-01-01T00:00:00", "9999-12-31T23:59:59")
   (from, to) = (each("{first}Z", "{first}+00:01"), each("{last}Z", "{last}-00:01"))
@@ -226,7 +240,9 @@ test "a track's or an excuse's time is taken just if it can be sent back as RFC 
         .put("track", [fix(0, 0, 0, 0)][..])
         .finish()
       reply = officer.post("/flights", body.replace("{second(0)}", at))
-      expect reply.status() == if at.ends_with("Z") { 201 } else { 400 }
+      expect reply.status() == if at == "{first}Z" { 201 } else { 400 }
+      expect reply.contains("years 0 to 9999") == not at.ends_with("Z")
+      expect reply.contains("in_the_future") == (at == "{last}Z")
     }
 
     path = open_case(officer)

@@ -248,11 +248,11 @@ inline fn flight_rules(before: State, after: State, edit tx: Tx) {
   kept_officer = tx.keeps_rule("only an officer records or withdraws a flight", by_officer)
   proved require kept_officer
 
-  has_flown = after.flights.all_changes(before.flights, (_, _, new) => {
-    if new is some(flight) { flight.last_seen <= tx.now + 2m } else { true }
+  is_past = after.flights.all_changes(before.flights, (_, _, new) => {
+    has_flown(new else return true, tx.now)
   })
 
-  kept_flown = tx.keeps_rule("a flight is recorded only once it has flown", has_flown)
+  kept_flown = tx.keeps_rule("a flight is recorded only once it has flown", is_past)
   proved require kept_flown
 
   is_recorded_once = after.flights.all_changes(before.flights, (id, _, new) => {
@@ -290,6 +290,8 @@ inline fn flight_rules(before: State, after: State, edit tx: Tx) {
   kept_findings = tx.keeps_rule("a flight's findings are just what its track shows", fits_track)
   proved require kept_findings
 }
+
+fn has_flown(flight: Flight, now: Moment) -> Bool { flight.last_seen <= now + 2m }
 
 inline fn complaint_rules(before: State, after: State, edit tx: Tx) {
   only_own = after.complaints.all_old_rows(before.complaints, row => row.owner == tx.user_id)
@@ -340,7 +342,7 @@ inline fn case_rules(before: State, after: State, edit tx: Tx) {
   // An earlier release may have recorded the flight, and judged its track differently.
   is_current = after.cases.all_changes(
     before.cases,
-    (id, earlier, _) => earlier is not none or after.would_record(id),
+    (id, earlier, _) => earlier is not none or after.would_record(id, tx.now),
   )
   tx.guard_rule(
     "a case opens only on a flight that would be recorded the same way now",
@@ -349,8 +351,9 @@ inline fn case_rules(before: State, after: State, edit tx: Tx) {
   )
 }
 
-fn State.would_record(self, flight_id: Str) -> Bool {
+fn State.would_record(self, flight_id: Str, now: Moment) -> Bool {
   @flights.get(flight_id) is some(flight)
+    and has_flown(flight, now)
     and @tracks.get(flight_id) is some(fixes)
     and @corridors.get(flight.corridor_id) is some(route)
     and flight.agrees_with(route, fixes)

@@ -214,6 +214,15 @@ test "no case opens on a flight that's recorded twice" {
   expect not may_save(before, "officer", new_case())
 }
 
+test "no case opens on a flight that an earlier release recorded before it had flown" {
+  start = each(9980, 9981)
+  var before = staffed()
+  add_flight(edit before, "flight", straying(start))
+  flight = before.flights.get("flight") else panic("it was just added")
+  case = cases.open("ABC", flight.deviations(), signed("officer"))
+  expect may_save(before, "officer", case) == (start == 9980)
+}
+
 test "neither a case nor its flight can be removed" {
   expect not is_allowed(with_case(new_case()), "officer", state => state.cases.remove("flight"))
   expect not is_allowed(with_case(new_case()), "officer", state => {

@@ -184,12 +184,9 @@ type ReportedTime = Moment where is_sendable(it), "must be in the years 0 to 999
 
 data NewComplaint is Json { at: ReportedTime, place: Point, description: Description = "" }
 
-// A resident's clock may be this far ahead of ours.
-const clock_slack = 2m
-
 fn create(caller: SignedIn<Text>, request: Request, new: NewComplaint) -> Response {
   database.write(request, caller, (state, tx) => {
-    error.check(new.at <= tx.now + clock_slack, "that time is in the future", code: "in_the_future")
+    times.refuse_if_future(new.at, tx.now)
     id = tx.new_id()
     disturbance = Disturbance { at: new.at, place: new.place }
     complaint = Complaint { disturbance, description: new.description, filed_at: tx.now }

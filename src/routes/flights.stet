@@ -95,6 +95,7 @@ fn create(caller: SignedIn<Text>, request: Request, new: NewFlight) -> Response 
       gaps: track.gaps(new.track),
     }
 
+    times.refuse_if_future(flight.last_seen, tx.now)
     if not state.copies_of(flight).is_empty() or not state.twins_of(new.track).is_empty() {
       fail error.conflict("that departure is already recorded", code: "duplicate_flight")
     }
