@@ -53,6 +53,13 @@ test "a gap releases a flight that's wide of the end only if it had time to draw
   expect deviations([on_route, fix(0, 17_999, 8000, 2000), back]).size == 2
 }
 
+test "a gap doesn't release a flight that's level with the end, but on an earlier leg" {
+  center_line = [point(0, 0), point(1000, 0), point(9000, 0), point(9000, 6000), point(5000, 6000)]
+  route = Corridor { name: "Hairpin", center_line, half_width_m: 500 }
+  found = assess(route, [fix(0, 5000, 0, 1000), fix(16, 6000, 0, 1000), fix(26, 6500, -800, 1000)])
+  expect found.map(finding => finding.deviation) == [span(:off_corridor, 26, 26)]
+}
+
 // From 3,000 ft it takes 10 seconds to reach the release height, and 20 to come down again.
 test "a gap releases a flight only if it had time to reach the release height and descend" {
   back = fix(30, 9000, 2000, 3000)
