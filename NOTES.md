@@ -35,6 +35,8 @@ SPEC.md is a short brief. These are the choices that its owner should confirm.
 - A gap also releases a flight that had time, at 200 m/s, to come within the half width of the end,
   or to pass the end however wide of it. So does one in which it had time to climb to the release
   height at 100 ft/s, and come down to its next fix at 50 ft/s.
+- The allowance for passing the end can err in the airline's favor. On a route that turns back, it
+  has released a flight that would have needed about 256 m/s.
 - Every fix is judged, so a track should begin with the takeoff roll and leave out taxiing.
 - An excursion runs from its first fix outside to its last, and a gap ends it. One fix is enough.
 - A checkpoint is a gate, and applies to each crossing in either direction, even after release. The

@@ -113,8 +113,10 @@ rules only when its case is opened, and a case that's already open isn't.
 - No finding includes any time inside a gap, and the gaps that are listed are just the track's.
 - A flight isn't off course after a gap that could hide a fix that would have released it, by its
   height or by passing the end anywhere. That's for a flight that keeps to 200 m/s, and to 100 ft/s
-  up and 50 ft/s down. That the allowance for passing wide of the end isn't too generous is only
-  tested, and the first point above takes it as given.
+  up and 50 ft/s down.
+- The distance that a gap has to allow for passing wide of the end leaves out no leg. From each fix,
+  it's at least the way to being level with the end, and at least half the way to the end less the
+  way to any earlier leg, but for rounding. It can still be less than the shortest real path.
 - A stored flight's findings are those of its stored track and corridor, and its case is about just
   those. So no ruling upholds a second inside a gap of the stored track.
 

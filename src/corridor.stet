@@ -129,9 +129,31 @@ spec fn Corridor.takes_at_least(self, point: Point, least_m: Int) -> Bool {
   }
 }
 
+// The distance isn't made too short by leaving out a leg. For a point within reach of any earlier
+// leg, it's at least half the way to the end, less that reach and a meter for rounding.
+spec fn Corridor.counts_earlier_legs(self, point: Point, least_m: Int) -> Bool {
+  every reach_m: Int {
+    if reach_m >= 0 and @comes_within(@center_line.size - 2, point, reach_m * reach_m) {
+      @meters_to_end(point) <= 2 * (least_m + reach_m + 1)
+    }
+  }
+}
+
+// Nor is it less than the way to being level with the end, along the last leg, but for rounding.
+spec fn Corridor.counts_last_leg(self, point: Point, least_m: Int) -> Bool {
+  (turn, end) = (@center_line[@center_line.size - 2], @center_line[@center_line.size - 1])
+  (east, north) = (end.east - point.east, end.north - point.north)
+  every leg_m: Int {
+    if grid.are_within(turn, end, leg_m) {
+      east * (end.east - turn.east) + north * (end.north - turn.north) < (least_m + 1) * leg_m
+    }
+  }
+}
+
 // A flight can't get from here to beyond the end, however wide of it, in fewer meters than this.
 pub fn Corridor.least_meters_to_pass_end(self, point: Point) -> Int {
   claim @takes_at_least(point, result)
+  claim @counts_earlier_legs(point, result) and @counts_last_leg(point, result)
 
   var least = @meters_to_draw_level(point)
   for number in 1..@center_line.size - 1 { least = max(least, @meters_to_leave_leg(number, point)) }
@@ -141,6 +163,7 @@ pub fn Corridor.least_meters_to_pass_end(self, point: Point) -> Int {
 
 fn Corridor.meters_to_draw_level(self, point: Point) -> Int {
   claim @takes_at_least(point, result)
+  claim @counts_last_leg(point, result)
 
   last_leg = @leg(@center_line.size - 1)
   prove every via: Point {

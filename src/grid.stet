@@ -69,9 +69,16 @@ pub fn Segment.is_near(self, point: Point, squared_reach: Int) -> Bool {
   offset * offset <= i128(squared_reach) * @squared_length()
 }
 
-// From the point to the nearest part of the segment. Rounding only ever makes it longer.
+// From the point to the nearest part of the segment. Rounding only ever makes it longer, and
+// by most for a very short segment.
 pub fn Segment.meters_from(self, point: Point) -> Int {
   claim result > 0 and @comes_within(point, result * result)
+  claim every reach_m: Int {
+    if reach_m >= 0 and @comes_within(point, reach_m * reach_m) { result <= 2 * reach_m + 1 }
+  } by {
+    nearness_by_cases(self, point, reach_m * reach_m)
+    offset_is_at_least(@across(point).abs(), @squared_length(), reach_m)
+  }
 
   meters = 1
     + if @along(point) <= 0 {

@@ -239,6 +239,20 @@ proof fn offset_is_at_most(across: Int, length: Int) {
   mul_monotonic(root * root, length, meters * meters)
 }
 
+proof fn offset_is_at_least(across: Int, length: Int, reach_m: Int) {
+  claim if 0 <= across
+      and 0 < length <= Int.max_value()
+      and 0 <= reach_m
+      and across * across <= reach_m * reach_m * length {
+    across / length.isqrt() <= 2 * reach_m
+  }
+
+  if 0 < length <= Int.max_value() {
+    root = length.isqrt()
+    mul_monotonic(length, 4 * root * root, reach_m * reach_m)
+  }
+}
+
 // To get nearer to `end` than to a segment, a point has to fly half the difference.
 pub proof fn no_path_nearer_end_is_shorter(
   leg: Segment,
