@@ -21,6 +21,7 @@ SPEC.md is a short brief. These are the choices that its owner should confirm.
 7. The outcome that I read is for a flight that was really near me when I was disturbed, and says
    what was really decided.
 8. A flight first seen outside its corridor, over 5 km from its start, is never found off course.
+9. A known resident can read and do nothing that a resident can't.
 
 ## Other rules
 - One server is one airport. A member has one role, and the admin has none unless they're given one.

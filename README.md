@@ -74,6 +74,8 @@ call $ann GET /me/complaints
 | `POST /flights/:id/case/confirmation` | air traffic | Lists the excuses that it confirms, which may be none |
 | `POST /flights/:id/case/ruling` | panel | Upholds portions by their positions in `unexcused`, from 0 |
 
+- A role is `resident`, which is to have none, `known_resident`, `officer`, `airline`, `air_traffic`
+  or `panel`. A known resident has just a resident's rights.
 - Places are whole meters on a flat grid, heights are feet above the airfield, and times are RFC
   3339, in the years 0 to 9999 in UTC. Those in a track or an excuse are whole seconds.
 - A complaint, or a track's last fix, that's more than 2 minutes ahead of the server's clock gets
@@ -152,7 +154,8 @@ has, and how long it takes, are only tested.
 - A stored complaint is opened only for its resident or an officer. That doesn't cover its owner and
   times, which are indexed.
 - src/access.stet gives a flight or a case to officers, air traffic, the panel and its own airline,
-  and to nobody else. That each route asks there is only tested.
+  and to nobody else, and permits a known resident just what it does a resident. That each route
+  asks there is only tested.
 
 It's only tested that no response lets anyone but an officer tell that someone else has complained,
 or lets a resident or another airline tell what an airline said. An admin can become an officer.

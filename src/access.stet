@@ -43,11 +43,13 @@ table may(role: Role, action: Action) -> Bool {
   _                                  | _                              => false
 }
 
+claim every action: Action { may(:known_resident, action) == may(:resident, action) }
+
 pub fn Viewer.permit(self, action: Action) {
   claim succeeds == match action {
     :keep_records | :list_complaints | :open_case => @role is :officer
     :list_flights => @role is :officer | :air_traffic | :panel
-    :see_evidence => @role is not :resident
+    :see_evidence => @role is :officer | :airline(_) | :air_traffic | :panel
     :reply => @role is :airline(_)
     :confirm => @role is :air_traffic
     :rule => @role is :panel
@@ -59,14 +61,18 @@ pub fn Viewer.permit(self, action: Action) {
 }
 
 spec fn Viewer.is_party(self, airline: Str) -> Bool {
-  if @role is :airline(employer) { employer.airline == airline } else { @role is not :resident }
+  if @role is :airline(employer) {
+    employer.airline == airline
+  } else {
+    @role is :officer | :air_traffic | :panel
+  }
 }
 
 pub fn Viewer.sees_airline(self, airline: Str) -> Bool {
   claim result == @is_party(airline)
 
   match @role {
-    :resident => false
+    :resident | :known_resident => false
     :airline(employer) => employer.airline == airline
     :officer | :air_traffic | :panel => true
   }

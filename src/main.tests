@@ -6,10 +6,11 @@ import server/access_test { Customer }
 import server/request_search
 import server/scenarios { anonymous, becomes_true, day, kill, start, wait }
 import server/two_worlds
+import ./role { Role }
 import ./samples { eastbound, fix, on_course, point, second, span, straying }
 import ./scene {
-  Parties, add_corridor, add_flight, admin_settings, airline, complain, excusing, fine, hire,
-  hire_parties, latest_outcome, latest_status, log_in, member_id, open_case, sign_up,
+  Parties, add_corridor, add_flight, admin_settings, airline, complain, complain_often, excusing,
+  fine, hire, hire_parties, latest_outcome, latest_status, log_in, member_id, open_case, sign_up,
 }
 
 fn with_server(scene: fn()) { scenarios.run(main, settings: admin_settings, scene) }
@@ -159,6 +160,24 @@ test "a complaint is read only by its resident and by officers" with scenarios {
   })
 }
 
+test "a known resident can read no more than a resident, and has the same daily limit"
+    with scenarios {
+  set_time_limit(5m)
+  with_server(() => {
+    (ann, kim) = (sign_up("ann").client, hire("kim", :known_resident))
+    expect kim.get("/me/role").text_at("role") == "known_resident"
+    flight = open_case(hire("officer", :officer)).trim_suffix("/case")
+    for path in ["/flights", flight, "{flight}/track", "{flight}/case", "/cases", "/complaints"] {
+      expect kim.get(path).status() == 403
+    }
+
+    for resident in [ann, kim] { complain_often(resident, 500) }
+    expect kim.get("/complaints/{ann.get("/me/complaints").text_at("items.0.id")}").status() == 404
+    refused = complain(kim, second(100), point(0, 0))
+    expect refused.status() == 409 and refused.body == complain(ann, second(100), point(0, 0)).body
+  })
+}
+
 test "a complaint is shown as it was filed, with the fix that matched it" with scenarios {
   with_server(() => {
     (ann, officer) = (sign_up("ann").client, hire("officer", :officer))
@@ -195,10 +214,7 @@ test "a resident who leaves takes more than one batch with them, even after a cr
   with_server(() => {
     (ann, officer) = (sign_up("ann").client, hire("officer", :officer))
     for count in [500, 500, 1] {
-      for _ in 0..count {
-        expect complain(ann, second(100), point(0, 0)).status() == 201
-      }
-
+      complain_often(ann, count)
       wait(25h)
     }
 
@@ -321,7 +337,7 @@ test "no case can be opened over what a gap hides" with scenarios {
 
 test "a flight that's first seen late is recorded and matched, but has no case" with scenarios {
   with_server(() => {
-    (ann, officer) = (sign_up("ann").client, hire("officer", :officer))
+    (ann, officer) = (hire("ann", :known_resident), hire("officer", :officer))
     flight = add_flight(officer, "ABC1", [fix(0, 19_800, 3000, 3000), fix(10, 18_800, 3000, 3000)])
     expect flight.status() == 201 and flight.int_at("findings.size") == 0
 
@@ -530,9 +546,9 @@ fn with_staff(scene: fn()) {
 }
 
 // A customer is one resident. The next tests find each route by themselves.
-fn set_up_customer(name: Str) -> Customer {
+fn set_up_customer(name: Str, role: Role = :resident) -> Customer {
   (resident, spare, admin) = (sign_up(name), log_in(name), log_in("admin"))
-  _ = admin.put("/roles/{resident.id}", `{"role":"resident"}`)
+  _ = admin.put("/roles/{resident.id}", json.encode(role))
   officer = log_in("officer")
   (pilot, tower, panel) = (log_in("pilot"), log_in("tower"), log_in("panel"))
   steps: List<(scenarios.TestClient, Text, Text)> = [
@@ -560,12 +576,13 @@ fn set_up_customer(name: Str) -> Customer {
 
 test "each route keeps residents apart" with scenarios {
   set_time_limit(5m)
-  access_test.run(with_staff, set_up_customer, [:shared("GET /corridors/*")])
+  role = each(Role.resident, Role.known_resident)
+  access_test.run(with_staff, name => set_up_customer(name, role), [:shared("GET /corridors/*")])
 }
 
 test "no sequence of requests breaks a rule" (seed: request_search.Seed) with scenarios {
   set_time_limit(5m)
-  request_search.run(with_staff, seed, set_up_customer)
+  request_search.run(with_staff, seed, name => set_up_customer(name))
 }
 
 test "no other resident can tell that Ann has complained" with scenarios {
@@ -574,7 +591,7 @@ test "no other resident can tell that Ann has complained" with scenarios {
     (ann, bo) = (set_up_customer("ann").people[0], set_up_customer("bo").people[0])
     _ = worlds.secretly(
       owner: ann,
-      outsiders: [bo, anonymous()],
+      outsiders: [bo, hire("kim", :known_resident), anonymous()],
       () => complain(ann, second(90), point(8500, 1500)),
     )
   })

@@ -10,5 +10,6 @@ pub fn is_code(text: Str) -> Bool { text.bytes.all(byte => byte is 'A'..='Z' | '
 pub data Employer { airline: AirlineCode }
 pub Employer is Json
 
-pub type Role = resident | officer | airline(Employer) | air_traffic | panel
+// A known resident is one whom the admin vouches for, and has just a resident's rights.
+pub type Role = resident | known_resident | officer | airline(Employer) | air_traffic | panel
 pub Role is Json { tag = :member("role") }

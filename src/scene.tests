@@ -50,6 +50,12 @@ pub fn complain(resident: TestClient, at: Moment, place: Point) -> Reply {
   resident.post("/complaints", json.object().put("at", at).put("place", place).finish())
 }
 
+pub fn complain_often(resident: TestClient, count: Int) {
+  for _ in 0..count {
+    expect complain(resident, samples.second(100), samples.point(0, 0)).status() == 201
+  }
+}
+
 pub data Parties { officer: TestClient, pilot: TestClient, tower: TestClient, panel: TestClient }
 
 pub fn hire_parties() -> Parties {

@@ -10,6 +10,7 @@ fn staffed() -> State {
   state.roles.put("rival", :airline(role.Employer { airline: "XYZ" }))
   state.roles.put("tower", :air_traffic)
   state.roles.put("panel", :panel)
+  state.roles.put("kim", :known_resident)
   state.corridors.put("east", eastbound())
   state
 }
@@ -250,7 +251,8 @@ fn before_step(steps: [Case], at: Int) -> State {
 }
 
 test "each step of a case is taken only by those whose job it is, and is never undone" {
-  (at, user) = (each(0..4), each("officer", "pilot", "rival", "tower", "panel", "admin", "ann"))
+  (at, user) =
+    (each(0..4), each("officer", "pilot", "rival", "tower", "panel", "admin", "ann", "kim"))
   steps = history(at, signed(user))
   expect may_save(before_step(steps, at), user, steps[at]) == (user == takers[at])
   if at > 0 {
