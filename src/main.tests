@@ -225,6 +225,30 @@ test "a resident who leaves takes more than one batch with them, even after a cr
   })
 }
 
+test "strangers share 2,000 complaints a day, and don't stop the office or a known resident"
+    with scenarios {
+  set_time_limit(5m)
+  with_server(() => {
+    (officer, fifth) = (hire("officer", :officer), sign_up("fifth"))
+    for number in 0..4 { complain_often(sign_up("stranger{number}").client, 500) }
+    expect_no_allowance(fifth.client)
+    kill()
+    start([])
+    expect_no_allowance(fifth.client)
+    expect fifth.client.get("/me/complaints").int_at("items.size") == 0
+    expect add_flight(officer, "ABC1", straying()).status() == 201
+
+    admin = log_in("admin")
+    expect admin.put("/roles/{fifth.id}", `{"role":"known_resident"}`).status() == 200
+    complain_often(fifth.client, 1)
+  })
+}
+
+fn expect_no_allowance(stranger: scenarios.TestClient) {
+  refused = complain(stranger, second(100), point(0, 0))
+  expect refused.status() == 429 and refused.text_at("error") == "too_many_complaints"
+}
+
 test "a complaint can't be about the future" with scenarios {
   with_server(() => {
     ann = sign_up("ann").client
