@@ -60,6 +60,8 @@ pub fn Viewer.permit(self, action: Action) {
   }
 }
 
+pub fn Viewer.uses_allowance(self) -> Bool { @role is :resident }
+
 spec fn Viewer.is_party(self, airline: Str) -> Bool {
   if @role is :airline(employer) {
     employer.airline == airline

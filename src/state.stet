@@ -2,6 +2,7 @@
 import server/private_rows { Private }
 import server/saved_state { Tx }
 import server/store
+import ./access
 import ./case as cases { Case, Signature }
 import ./deviation { Kind, Second }
 import ./complaint { Complaint }
@@ -33,6 +34,7 @@ pub data ComplaintIndexes {
   resident: store.Index<Text>,
   filing: store.Index<(Text, Moment)>,
   disturbed_at: store.Index<Moment>,
+  allowance: store.Index<Moment>,
 }
 
 pub ComplaintIndexes is store.Indexes<Text, Private<Complaint>> {
@@ -40,6 +42,8 @@ pub ComplaintIndexes is store.Indexes<Text, Private<Complaint>> {
     @resident.add(stored.owner)
     @filing.add((stored.owner, stored.read_for_index(@filing).filed_at))
     @disturbed_at.add(stored.read_for_index(@disturbed_at).disturbance.at)
+    filed = stored.read_for_index(@allowance)
+    if filed.uses_allowance { @allowance.add(filed.filed_at) }
   }
 }
 
@@ -170,6 +174,11 @@ fn State.first_seen_between(self, from: Moment, to: Moment) -> List<Text> {
   @flights.all_by(it => it.first_seen).from(from).through(to).keys()
 }
 
+// Lists the complaints that count against the allowance, which members with no role share.
+pub fn State.counted_complaints(self, now: Moment) -> List<Text> {
+  @complaints.all_by(it => it.allowance).after(now - 24h).keys()
+}
+
 // Other writers wait for a change, so one removes no more complaints than this.
 const removal_batch = 1000
 
@@ -195,6 +204,7 @@ pub State is saved_state.Stored {
     corridor_rules(before, after, edit tx)
     flight_rules(before, after, edit tx)
     complaint_rules(before, after, edit tx)
+    allowance_rules(before, after, edit tx)
     case_rules(before, after, edit tx)
 
     // A case is keyed by its flight, so these three leave no way to a second penalty.
@@ -306,6 +316,27 @@ inline fn complaint_rules(before: State, after: State, edit tx: Tx) {
     after.complaints.size() <= before.complaints.size() or filed_today.count() <= 500,
     message: "You have filed 500 complaints in the last 24 hours.",
   )
+}
+
+inline fn allowance_rules(before: State, after: State, edit tx: Tx) {
+  writer = access.writer_for(before, tx)
+  has_no_role = before.role_of(tx.user_id) is :resident
+  is_marked = after.complaints.all_changes(before.complaints, (_, _, new) => {
+    writer.read_complaint(new else return true) is some(filed)
+      and filed.filed_at == tx.now
+      and filed.uses_allowance == has_no_role
+  })
+
+  kept_marks =
+    tx.keeps_rule("a complaint says when it was filed, and whether with no role", is_marked)
+  proved require kept_marks
+
+  is_within = after.complaints.all_changes(before.complaints, (_, _, new) => {
+    new is none or not has_no_role or after.counted_complaints(tx.now).size <= 2000
+  })
+
+  kept_allowance = tx.keeps_rule("members with no role share 2,000 complaints a day", is_within)
+  proved require kept_allowance
 }
 
 inline fn case_rules(before: State, after: State, edit tx: Tx) {

@@ -125,9 +125,13 @@ test "a flight can't be accused of what a gap in its stored track hides" {
   })
 }
 
-fn add_complaint(edit state: State, resident: Str, number: Int, age: Duration = 0s) {
+fn new_complaint(age: Duration, uses_allowance: Bool) -> Complaint {
   disturbance = complaint.Disturbance { at: second(0), place: point(0, 0) }
-  filed = Complaint { disturbance, description: "", filed_at: now - age }
+  Complaint { disturbance, description: "", filed_at: now - age, uses_allowance }
+}
+
+fn add_complaint(edit state: State, resident: Str, number: Int, age: Duration = 0s) {
+  filed = new_complaint(age, state.role_of(resident) is :resident)
   state.complaints.put("{number}", Private(resident, filed))
 }
 
@@ -149,6 +153,44 @@ test "a resident files at most 500 complaints a day" {
   add_complaint(edit before, "ann", 500)
   expect not is_allowed(before, "ann", state => add_complaint(edit state, "ann", 501))
   expect is_allowed(before, "al", state => add_complaint(edit state, "al", 501))
+}
+
+test "a complaint says when it was filed, and whether with no role" {
+  (user, age) = (each("ann", "admin", "kim", "officer"), each(0s, 24h, -1s))
+  uses_allowance = each(true, false)
+  filed = Private(user, new_complaint(age, uses_allowance))
+  expect is_allowed(staffed(), user, state => state.complaints.put("0", filed))
+    == (age == 0s and uses_allowance == (user == "ann" or user == "admin"))
+}
+
+// Members with no role have filed 1,999 complaints in the last day.
+fn nearly_flooded() -> State {
+  var state = staffed()
+  for number in 1..2000 {
+    add_complaint(edit state, "stranger{number % 4}", number, 23h)
+  }
+
+  state
+}
+
+test "members with no role share 2,000 complaints a day" {
+  // A complaint's age is negative if the clock has been set back.
+  (user, age) = (each("ann", "admin", "kim", "officer"), each(24h, 24h - 1ms, -48h))
+  var before = nearly_flooded()
+  add_complaint(edit before, "bo", 2000, age)
+  expect is_allowed(before, user, state => add_complaint(edit state, user, 2001))
+    == (age == 24h or user == "kim" or user == "officer")
+}
+
+test "whether a complaint counts goes by its member's role when it was filed" {
+  var before = nearly_flooded()
+  add_complaint(edit before, "kim", 2000)
+  before.roles.remove("kim")
+  expect is_allowed(before, "ann", state => add_complaint(edit state, "ann", 2001))
+
+  add_complaint(edit before, "ann", 2001)
+  before.roles.put("ann", :known_resident)
+  expect not is_allowed(before, "bo", state => add_complaint(edit state, "bo", 2002))
 }
 
 test "someone who leaves loses their role and complaints, and nobody else does" {

@@ -102,7 +102,7 @@ fn view(state: State, now: Moment, id: Str, complaint: Complaint) -> ComplaintVi
 
   claim result.outcome.is_for(state, result.flight?.id, now)
 
-  Complaint { disturbance, description, filed_at } = complaint
+  Complaint { disturbance, description, filed_at, .. } = complaint
   matched = nearest_flight(state, disturbance)
   flight = matched.map(found => MatchView {
     id: found.flight_id,
@@ -187,9 +187,10 @@ data NewComplaint is Json { at: ReportedTime, place: Point, description: Descrip
 fn create(caller: SignedIn<Text>, request: Request, new: NewComplaint) -> Response {
   database.write(request, caller, (state, tx) => {
     times.refuse_if_future(new.at, tx.now)
+    viewer = access.writer_for(state, tx)
     id = tx.new_id()
     disturbance = Disturbance { at: new.at, place: new.place }
-    complaint = Complaint { disturbance, description: new.description, filed_at: tx.now }
+    complaint = Complaint { disturbance, description: new.description, filed_at: tx.now, uses_allowance: viewer.uses_allowance() }
     state.complaints.insert(id, Private(tx.user_id, complaint))
     Created(view(state, tx.now, id, complaint)).respond()
   })
