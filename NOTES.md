@@ -1,12 +1,7 @@
 # Notes
 
 ## Open questions
-SPEC.md is a short brief. These are the choices that its owner should confirm.
-
-- **May anyone sign up and complain, with no overall limit?** Yes. One address may make 600 accounts
-  an hour, and each may store 2 MB a day, which nobody else can remove. So a stranger can fill the
-  server's memory, and new flights and complaints then get 507. The alternatives are to confirm
-  residents, to cap what they store, or to let the office remove an account.
+None.
 
 ## Rules that must always hold
 1. A flight gets at most one penalty, however many people complain.
@@ -22,6 +17,8 @@ SPEC.md is a short brief. These are the choices that its owner should confirm.
    what was really decided.
 8. A flight first seen outside its corridor, over 5 km from its start, is never found off course.
 9. A known resident can read and do nothing that a resident can't.
+10. However many strangers sign up, at most 2,000 of their stored complaints were filed in any 24
+    hours, and a known resident is never refused for that.
 
 ## Other rules
 - One server is one airport. A member has one role, and the admin has none unless they're given one.
@@ -52,6 +49,10 @@ SPEC.md is a short brief. These are the choices that its owner should confirm.
   second. A tie goes to the first callsign in alphabetical order.
 - A complaint may be about any past time, or up to 2 minutes ahead of the server's clock. The same
   goes for a track's last fix.
+- A complaint counts against the shared allowance if its member had no role when filing it, even if
+  that's the admin, until it's 24 hours old or is removed. Those from before the allowance don't.
+- The allowance's 429 may show that others have complained, but nothing more, so its Retry-After
+  is always 1, and not the real wait. It comes before the 409 for a member's own limit.
 - Leaving deletes a member's complaints and role, just after the reply. Steps that they took in a
   case stay.
 - A flight that an earlier release judged differently, or recorded twice, or whose date is still in

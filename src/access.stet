@@ -60,7 +60,23 @@ pub fn Viewer.permit(self, action: Action) {
   }
 }
 
+const daily_allowance = 2000  // Complaints, among all members with no role.
+
 pub fn Viewer.uses_allowance(self) -> Bool { @role is :resident }
+
+// Refuses the complaint that was just added, if it's one too many. The refusal mustn't say when
+// there'll be room, which would show when someone else complained.
+pub fn Viewer.check_allowance(self, state: State, now: Moment) {
+  claim fails == (@role is :resident and state.counted_complaints(now).size > 2000)
+
+  if @uses_allowance() and state.counted_complaints(now).size > daily_allowance {
+    fail error.new(
+      429,
+      "too many complaints have been filed by members whom the office doesn't know",
+      code: "too_many_complaints",
+    )
+  }
+}
 
 spec fn Viewer.is_party(self, airline: Str) -> Bool {
   if @role is :airline(employer) {

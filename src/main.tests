@@ -244,9 +244,30 @@ test "strangers share 2,000 complaints a day, and don't stop the office or a kno
   })
 }
 
+test "when two strangers go for the last of the allowance at once, one gets it" with scenarios {
+  set_time_limit(5m)
+  with_server(() => {
+    for number, count in [500, 500, 500, 499] {
+      complain_often(sign_up("stranger{number}").client, count)
+    }
+
+    rivals = [sign_up("ann").client, sign_up("bo").client, hire("kim", :known_resident)]
+    statuses = tasks.map_index(3, i => complain(rivals[i], second(100), point(0, 0)).status())
+    expect statuses[..2].sorted() == [201, 429] and statuses[2] == 201
+
+    wait(23h + 55m)
+    expect_no_allowance(rivals[0])
+    wait(5m)
+    complain_often(rivals[0], 1)
+  })
+}
+
 fn expect_no_allowance(stranger: scenarios.TestClient) {
   refused = complain(stranger, second(100), point(0, 0))
   expect refused.status() == 429 and refused.text_at("error") == "too_many_complaints"
+
+  // This is the library's default. The real wait would show when someone else complained.
+  expect refused.header("retry-after") == "1"
 }
 
 test "a complaint can't be about the future" with scenarios {

@@ -174,8 +174,19 @@ fn State.first_seen_between(self, from: Moment, to: Moment) -> List<Text> {
   @flights.all_by(it => it.first_seen).from(from).through(to).keys()
 }
 
+// When this stored complaint was filed, if its member had no role.
+spec fn State.counts_from(self, id: Str) -> Moment? {
+  stored = try @complaints.row(id)
+  filed = try stored.read(private_rows.read_as(stored.owner))
+  if filed.uses_allowance { filed.filed_at } else { none }
+}
+
 // Lists the complaints that count against the allowance, which members with no role share.
 pub fn State.counted_complaints(self, now: Moment) -> List<Text> {
+  claim every id: Text {
+    result.has(id) == (@counts_from(id) is some(at) and at > now - 24h)
+  }
+
   @complaints.all_by(it => it.allowance).after(now - 24h).keys()
 }
 

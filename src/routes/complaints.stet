@@ -190,8 +190,15 @@ fn create(caller: SignedIn<Text>, request: Request, new: NewComplaint) -> Respon
     viewer = access.writer_for(state, tx)
     id = tx.new_id()
     disturbance = Disturbance { at: new.at, place: new.place }
-    complaint = Complaint { disturbance, description: new.description, filed_at: tx.now, uses_allowance: viewer.uses_allowance() }
+    complaint = Complaint {
+      disturbance,
+      description: new.description,
+      filed_at: tx.now,
+      uses_allowance: viewer.uses_allowance(),
+    }
+
     state.complaints.insert(id, Private(tx.user_id, complaint))
+    viewer.check_allowance(state, tx.now)
     Created(view(state, tx.now, id, complaint)).respond()
   })
 }
