@@ -1,4 +1,6 @@
 // The stored data, and the rules that every change to it follows.
+part proofs/state
+
 import server/private_rows { Private }
 import server/saved_state { Tx }
 import server/store
@@ -348,6 +350,11 @@ inline fn allowance_rules(before: State, after: State, edit tx: Tx) {
 
   kept_allowance = tx.keeps_rule("members with no role share 2,000 complaints a day", is_within)
   proved require kept_allowance
+
+  if not tx.skips_proof {
+    proof filing_floods_no_day(before, after, tx.now, after.counted_complaints(tx.now))
+    proved require if before.no_day_is_flooded() { after.no_day_is_flooded() }
+  }
 }
 
 inline fn case_rules(before: State, after: State, edit tx: Tx) {
@@ -453,3 +460,22 @@ pub proof fn no_gap_is_upheld(state: State, id: Text, kind: Kind, at: Second) {
     }
   }
 }
+
+// Whether these are different stored complaints, filed with no role in the 24 hours from `start`.
+spec fn State.were_filed_in_day(self, ids: [Text], start: Moment) -> Bool {
+  ids.all_distinct(id => id)
+    and every id in ids { @counts_from(id) is some(at) and at - 24h < start <= at }
+}
+
+// However many strangers sign up, at most 2,000 of their stored complaints were filed in any 24
+// hours. That holds even if the clock is set back.
+pub spec fn State.no_day_is_flooded(self) -> Bool {
+  opaque
+  every start: Moment {
+    every ids: List<Text> {
+      if @were_filed_in_day(ids, start) { ids.size <= 2000 }
+    }
+  }
+}
+
+pub proof fn new_state_is_not_flooded() { claim State {}.no_day_is_flooded() }
