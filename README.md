@@ -67,7 +67,7 @@ call $ann GET /me/complaints
 | `GET /flights/:id`, `…/track`, `…/case` | those, and its airline | Shows its findings and gaps, track, or case |
 | `GET /cases` | the same | Lists cases, optionally by `?stage=` |
 | `POST /complaints`, `GET /me/complaints` | any member | Files a complaint, or lists their own |
-| `GET /complaints/:id` | its resident, officer | Shows it, with its flight and outcome |
+| `GET /complaints/:id` | its resident, officer | Shows it, with its `resident_id`, flight and outcome |
 | `GET /complaints`, `/flights/:id/complaints` | officer | Lists all complaints, or a flight's |
 | `POST /flights/:id/case` | officer | Opens the case |
 | `POST /flights/:id/case/reply` | its airline | Replies, and claims any excuses |

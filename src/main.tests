@@ -195,6 +195,20 @@ test "a complaint is shown as it was filed, with the fix that matched it" with s
   })
 }
 
+test "a complaint shows who filed it, wherever it's read" with scenarios {
+  with_server(() => {
+    (ann, officer) = (sign_up("ann"), hire("officer", :officer))
+    flight = add_flight(officer, "ABC1", straying()).text_at("id")
+    filed = complain(ann.client, second(100), point(9500, 1500))
+    expect filed.text_at("resident_id") == ann.id
+    expect officer.get("/complaints/{filed.text_at("id")}").text_at("resident_id") == ann.id
+    expect ann.client.get("/me/complaints").text_at("items.0.resident_id") == ann.id
+    for path in ["/complaints", "/flights/{flight}/complaints"] {
+      expect officer.get(path).text_at("items.0.resident_id") == ann.id
+    }
+  })
+}
+
 test "a resident who leaves takes their complaints with them" with scenarios {
   with_server(() => {
     (ann, bo, officer) = (sign_up("ann").client, sign_up("bo").client, hire("officer", :officer))

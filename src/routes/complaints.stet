@@ -29,6 +29,7 @@ data MatchView is Json { id: Text, callsign: Text, closest_fix: Fix }
 
 data ComplaintView {
   id: Text,
+  resident_id: Text,
   at: Moment,
   place: Point,
   description: Text,
@@ -91,7 +92,13 @@ fn nearest_flight(state: State, disturbance: Disturbance) -> Match? {
 }
 
 // The match isn't stored, so it can't go stale when a track is supplied or withdrawn.
-fn view(state: State, now: Moment, id: Str, complaint: Complaint) -> ComplaintView {
+fn view(
+  state: State,
+  now: Moment,
+  id: Str,
+  resident_id: Str,
+  complaint: Complaint,
+) -> ComplaintView {
   claim if state.rests_on_tracks() {
     if result.flight is some(shown) {
       is_nearest(state, complaint.disturbance, shown.id, shown.closest_fix)
@@ -112,6 +119,7 @@ fn view(state: State, now: Moment, id: Str, complaint: Complaint) -> ComplaintVi
 
   ComplaintView {
     id,
+    resident_id,
     at: disturbance.at,
     place: disturbance.place,
     description,
@@ -127,7 +135,7 @@ fn list_own(caller: SignedIn<Text>, request: Request, wanted: Wanted) -> Page<Co
     viewer = access.viewer_for(state, caller)
     rows = state.complaints.all_with_key(it => it.resident, caller.id).reversed()
     page = rows.page(wanted.from, wanted.limit, (id, stored) => {
-      view(state, now, id, try viewer.read_complaint(stored))
+      view(state, now, id, stored.owner, try viewer.read_complaint(stored))
     })
 
     paging.reply(page)
@@ -140,7 +148,7 @@ fn list_all(caller: SignedIn<Text>, request: Request, wanted: Wanted) -> Page<Co
     viewer = access.viewer_for(state, caller)
     viewer.permit(:list_complaints)
     page = state.complaints.all().reversed().page(wanted.from, wanted.limit, (id, stored) => {
-      view(state, now, id, try viewer.read_complaint(stored))
+      view(state, now, id, stored.owner, try viewer.read_complaint(stored))
     })
 
     paging.reply(page)
@@ -164,7 +172,11 @@ fn list_for_flight(
     page = rows.page(wanted.from, wanted.limit, (complaint_id, stored) => {
       complaint = try viewer.read_complaint(stored)
       found = try matching.best_match(complaint.disturbance, candidates)
-      if found.flight_id == id { view(state, now, complaint_id, complaint) } else { none }
+      if found.flight_id == id {
+        view(state, now, complaint_id, stored.owner, complaint)
+      } else {
+        none
+      }
     })
 
     paging.reply(page)
@@ -176,7 +188,13 @@ fn show(caller: SignedIn<Text>, request: Request, id: Str) -> ComplaintView {
   now = Clock.now()
   database.read(request, state => {
     stored = error.found(state.complaints.get(id))
-    view(state, now, id, error.found(access.viewer_for(state, caller).read_complaint(stored)))
+    view(
+      state,
+      now,
+      id,
+      stored.owner,
+      error.found(access.viewer_for(state, caller).read_complaint(stored)),
+    )
   })
 }
 
@@ -199,6 +217,6 @@ fn create(caller: SignedIn<Text>, request: Request, new: NewComplaint) -> Respon
 
     state.complaints.insert(id, Private(tx.user_id, complaint))
     viewer.check_allowance(state, tx.now)
-    Created(view(state, tx.now, id, complaint)).respond()
+    Created(view(state, tx.now, id, tx.user_id, complaint)).respond()
   })
 }
