@@ -53,8 +53,8 @@ None.
   that's the admin, until it's 24 hours old or is removed. Those from before the allowance don't.
 - The allowance's 429 may show that others have complained, but nothing more, so its Retry-After
   is always 1, and not the real wait. It comes before the 409 for a member's own limit.
-- Leaving deletes a member's complaints and role, just after the reply. Steps that they took in a
-  case stay.
+- Leaving, or being removed by the admin, deletes a member's complaints and role, just after the
+  reply. Steps that they took in a case stay.
 - A flight that an earlier release judged differently, or recorded twice, or whose date is still in
   the future, keeps its findings and any case that it has. Before a case is opened, an officer has
   to withdraw it and supply it afresh.

@@ -60,6 +60,7 @@ call $ann GET /me/complaints
 | `POST /join`, `POST /login`, `GET /healthz` | anyone | Signs up, logs in, or checks readiness |
 | `POST /logout`, `DELETE /me`, `GET /me/role` | any member | Logs out, leaves, or shows their role |
 | `PUT /roles/:id` | admin | Sets a member's role. `resident` takes it away |
+| `DELETE /members/:id` | admin | Removes a member, as if they had left. An admin, or one with a role, gets 409 `has_role` |
 | `POST /corridors` | officer | Records a corridor |
 | `GET /corridors`, `/corridors/:id` | any member | Shows corridors |
 | `POST /flights`, `DELETE /flights/:id` | officer | Supplies a track, or withdraws one that has no case |

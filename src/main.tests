@@ -239,12 +239,13 @@ test "a resident who leaves takes more than one batch with them, even after a cr
   })
 }
 
-test "strangers share 2,000 complaints a day, and don't stop the office or a known resident"
+test "strangers share 2,000 complaints a day, and the office can work on and clear them"
     with scenarios {
   set_time_limit(5m)
   with_server(() => {
     (officer, fifth) = (hire("officer", :officer), sign_up("fifth"))
-    for number in 0..4 { complain_often(sign_up("stranger{number}").client, 500) }
+    strangers = List.filled_by(4, number => sign_up("stranger{number}"))
+    for stranger in strangers { complain_often(stranger.client, 500) }
     expect_no_allowance(fifth.client)
     kill()
     start([])
@@ -255,6 +256,16 @@ test "strangers share 2,000 complaints a day, and don't stop the office or a kno
     admin = log_in("admin")
     expect admin.put("/roles/{fifth.id}", `{"role":"known_resident"}`).status() == 200
     complain_often(fifth.client, 1)
+
+    // The newest complaint is the fifth's, and the one before is the last stranger's.
+    flooder = officer.get("/complaints").text_at("items.1.resident_id")
+    expect officer.delete("/members/{flooder}").status() == 403
+    expect admin.delete("/members/{flooder}").status() == 204
+    expect strangers[3].client.get("/me/complaints").status() == 401
+    expect becomes_true(2s, () => not officer.get("/complaints").contains(flooder))
+
+    complain_often(sign_up("sixth").client, 500)
+    expect_no_allowance(sign_up("seventh").client)
   })
 }
 
@@ -282,6 +293,41 @@ fn expect_no_allowance(stranger: scenarios.TestClient) {
 
   // This is the library's default. The real wait would show when someone else complained.
   expect refused.header("retry-after") == "1"
+}
+
+test "only the admin removes a member, and only one with no role" with scenarios {
+  with_server(() => {
+    (admin, ann) = (log_in("admin"), sign_up("ann"))
+    path = "/members/{ann.id}"
+    expect anonymous().delete(path).status() == 401 and ann.client.delete(path).status() == 403
+    expect admin.delete("/members/nobody").status() == 404
+
+    _ = (hire_parties(), hire("kim", :known_resident))
+    for name in ["kim", "officer", "pilot", "tower", "panel", "admin"] {
+      refused = admin.delete("/members/{member_id(name)}")
+      expect refused.status() == 409 and refused.text_at("error") == "has_role"
+      expect log_in(name).delete(path).status() == if name == "admin" { 204 } else { 403 }
+    }
+
+    expect admin.delete(path).status() == 404
+  })
+}
+
+test "a member who's removed as they complain, or as they're given a role, leaves nothing behind"
+    with scenarios {
+  with_server(() => {
+    (admin, officer, ann) = (log_in("admin"), hire("officer", :officer), sign_up("ann"))
+    statuses = simulate(only: [], () => tasks.map_index(3, i => match i {
+      0 => admin.delete("/members/{ann.id}").status()
+      1 => admin.put("/roles/{ann.id}", `{"role":"known_resident"}`).status()
+      else => complain(ann.client, second(100), point(0, 0)).status()
+    }))
+
+    is_removed = statuses[0] == 204
+    expect statuses[..2] == if is_removed { [204, 404] } else { [409, 200] }
+    wait(2s)
+    expect officer.get("/complaints").int_at("items.size") == if is_removed { 0 } else { 1 }
+  })
 }
 
 test "a complaint can't be about the future" with scenarios {
@@ -628,7 +674,9 @@ fn set_up_customer(name: Str, role: Role = :resident) -> Customer {
   Customer {
     people: [resident.client],
     staff: [admin, officer, pilot, tower, panel],
-    staff_only: ["/roles/*", "POST /corridors", "/flights/*", "GET /complaints", "/cases"],
+    staff_only: [
+      "/roles/*", "/members/*", "POST /corridors", "/flights/*", "GET /complaints", "/cases",
+    ],
     leavers: [(spare, spare.new_request("POST", "/logout", ""))],
   }
 }
