@@ -1,5 +1,5 @@
 // Sends the built server its largest inputs, takes the case to a ruling, and checks that the
-// resident can read it after a kill. Then it tries a busy airport on a noisy day.
+// resident can read it after a kill. Then it tries a busy airport on a noisy day, and a flood.
 import error
 import exec
 import json { Json }
@@ -16,7 +16,7 @@ data Deviation is Json { kind: Text, from: Moment, to: Moment }
 data Excuse is Json { cause: Text, covers: Deviation }
 data Case is Json { unexcused: List<Deviation> }
 data Outcome is Json { status: Text }
-data Complaint is Json { outcome: Outcome }
+data Complaint is Json { resident_id: Text, outcome: Outcome }
 data Complaints is Json { items: List<Complaint>, next: Text? }
 
 const password = "a long password"
@@ -61,6 +61,14 @@ fn hire(admin: web.Client, name: Str, role: Str) -> web.Client {
 
 fn large_post(body: Str) -> web.Request {
   web.Request { method: "POST", body: :bytes("application/json", body.bytes), max_body }
+}
+
+fn largest_complaint(at: Moment) -> Text {
+  json.object()
+    .put("at", at)
+    .put("place", Point { east: 0, north: 0 })
+    .put("description", "a".repeat(4000))
+    .finish()
 }
 
 // The track zigzags for an hour, low through all 20 checkpoints at every second.
@@ -141,7 +149,7 @@ fn check_busy_airport(admin: web.Client, officer: web.Client) {
     .put("place", Point { east: 3000, north: 0 })
     .finish()
   for number in 0..20 {
-    resident = hire(admin, "resident{number}", `{"role":"resident"}`)
+    resident = hire(admin, "resident{number}", `{"role":"known_resident"}`)
     for _ in 0..500 { _ = resident.post_json<Saved>("/complaints", complaint) }
   }
 
@@ -171,6 +179,22 @@ fn check_busy_airport(admin: web.Client, officer: web.Client) {
   }
 }
 
+// Strangers fill the allowance with the largest complaints. Ann has already filed 500 of them.
+fn check_flood(admin: web.Client, officer: web.Client) {
+  complaint = largest_complaint(second(-1000))
+  for number in 0..3 {
+    stranger = hire(admin, "stranger{number}", `{"role":"resident"}`)
+    for _ in 0..500 { _ = stranger.post_json<Saved>("/complaints", complaint) }
+  }
+
+  refused = hire(admin, "bo", `{"role":"resident"}`).send("/complaints", large_post(complaint))
+  if refused is not :response(web.Response { status: 429, .. }) { panic("the flood went on") }
+  _ = hire(admin, "kim", `{"role":"known_resident"}`).post_json<Saved>("/complaints", complaint)
+
+  flooder = officer.get_json<Complaints>("/complaints").items[1].resident_id
+  _ = admin.request("/members/{flooder}", web.Request { method: "DELETE" })
+}
+
 fn main() {
   var server = start()
   admin = client(client(none).post_json<Session>("/login", json.encode(Login {
@@ -181,11 +205,7 @@ fn main() {
   officer = hire(admin, "officer", `{"role":"officer"}`)
   resident = hire(admin, "ann", `{"role":"resident"}`)
   id = add_worst_flight(officer)
-  complaint = json.object()
-    .put("at", second(100))
-    .put("place", Point { east: 0, north: 0 })
-    .put("description", "a".repeat(4000))
-    .finish()
+  complaint = largest_complaint(second(100))
   for _ in 0..500 { _ = resident.post_json<Saved>("/complaints", complaint) }
   _ = officer.request("/flights/{id}/case", web.Request { method: "POST" })
   decide_case(admin, id)
@@ -207,5 +227,6 @@ fn main() {
   }
 
   check_busy_airport(admin, officer)
+  check_flood(admin, officer)
   if exec.stop(server, :term, 10s) is not :exited(0) { panic("the server didn't stop cleanly") }
 }
