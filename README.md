@@ -89,6 +89,25 @@ call $ann GET /me/complaints
 - A list has `items`, newest first, and `next`, to pass as `?from=`. `?limit=` is at most 200,
   and large items end a page sooner.
 
+## Clearing a flood
+
+Members with no role share an allowance of 2,000 complaints in any 24 hours, and the next gets 429
+`too_many_complaints`. So strangers can use it up, and shut out real residents who have no role.
+Everyone also has their own limit of 500, and the next gets 409.
+
+1. An officer reads `GET /complaints`, and notes the `resident_id` of each one that isn't genuine.
+2. The admin sends `DELETE /members/:id` for each of those ids. The member's sessions end at once,
+   and all their complaints go just afterward, for good. That frees their share of the allowance.
+3. The admin sends `PUT /roles/:id` with `{"role": "known_resident"}` for each real resident, who
+   then doesn't need the allowance. A resident gets their `id` when they join or log in.
+
+Strangers can still store these, so watch the server's memory and disk:
+- 2,000 complaints a day, of 4,000 bytes each. That's about 8 MB of memory a day, and it stays until
+  their accounts are removed. Someone who has been removed can sign up again.
+- Accounts, with up to 20 sessions each, in memory. One address may make 600 an hour, and there's no
+  overall limit. No route lists them, so the office only learns of those that complain.
+- The reply to each write that has an `idempotency-key`, on disk, for a day.
+
 ## A flight that's first seen late
 
 A track can't show what came before it. So if its first fix is outside its corridor, and more than
@@ -149,9 +168,19 @@ what its request said is only tested.
 That a tie goes by callsign is proved of the flights that were looked up. Which complaints each list
 has, and how long it takes, are only tested.
 
+**The allowance.** Proved:
+- However many strangers sign up, at most 2,000 of their stored complaints were filed in any 24
+  hours, even if the clock is set back. Each complaint is stored with the time by the server's clock,
+  and with whether its member had a role then. Those from before the allowance don't count.
+- The allowance's check never refuses a known resident, or anyone else with a role.
+
+That the 2,000th complaint is taken, and that the 429 shows nothing more, are only tested.
+
 **Who may do what.** Proved:
 - Only the right role gives a role, records a corridor or a flight, or takes a step in a case, and
-  no step is rewritten. A complaint is filed or removed only by its resident.
+  no step is rewritten. A complaint is filed or removed only in its resident's name, which is how
+  a removed member's go too. That only the admin removes another's account, and only one with no
+  role, is only tested.
 - A stored complaint is opened only for its resident or an officer. That doesn't cover its owner and
   times, which are indexed.
 - src/access.stet gives a flight or a case to officers, air traffic, the panel and its own airline,
@@ -159,12 +188,13 @@ has, and how long it takes, are only tested.
   asks there is only tested.
 
 It's only tested that no response lets anyone but an officer tell that someone else has complained,
-or lets a resident or another airline tell what an airline said. An admin can become an officer.
+until the allowance runs out, or lets a resident or another airline tell what an airline said. An
+admin can become an officer.
 
 **Checked at run time:** each rule in `State.rules`, again, on every change; that a saved case
 follows from its steps, when it's read; and two rules that aren't proved, which are the limit of 500
 complaints a day, and that a flight still passes today's rules when its case is opened.
 
 **Also only tested:** that each route accepts a valid request; the rest of what each response shows;
-that a saved case reads back; that leaving deletes a member's rows; the range of years; races
-and crashes; and the largest inputs.
+that a saved case reads back; that leaving or being removed deletes a member's rows; the range of
+years; races and crashes; and the largest inputs.
