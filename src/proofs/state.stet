@@ -25,6 +25,7 @@ proof fn filing_floods_no_day(before: State, after: State, now: Moment, counted:
     } by {
       if after.were_filed_in_day(ids, start) {
         if every id in ids { after.counts_from(id) == before.counts_from(id) } {
+          // None of them is new, so they were within the limit already.
           prove before.were_filed_in_day(ids, start)
         } else {
           // One of them was filed now, so the rest are under a day old, and were all counted.
