@@ -1,7 +1,9 @@
 # Notes
 
 ## Open questions
-None.
+- **Should a case that's already open end, if its flight was first seen late or is dated in the
+  future?** It goes on, since a case is never removed or rewritten, and the panel can dismiss it.
+  Such a flight with no case keeps its old findings until it's withdrawn, but can't get a case.
 
 ## Rules that must always hold
 1. A flight gets at most one penalty, however many people complain.

@@ -115,7 +115,7 @@ A track can't show what came before it. So if its first fix is outside its corri
 recorded, matched to complaints and judged at checkpoints.
 
 The rule looks only at that fix, so it can err either way. A flight that really did stray isn't found
-off course if it's first seen there, even if it then joins its corridor and leaves again. And one
+off course if it's first seen late, even if it then joins its corridor and leaves again. And one
 that was released before its track begins can still be found off course, if it's first seen inside
 its corridor or within 5,000 m of the start. Only the panel can put that right.
 
@@ -137,8 +137,8 @@ rules only when its case is opened, and a case that's already open isn't.
   height or by passing the end anywhere. That's for a flight that keeps to 200 m/s, and to 100 ft/s
   up and 50 ft/s down.
 - The distance that a gap has to allow for passing wide of the end leaves out no leg. From each fix,
-  it's at least the way to being level with the end, and at least half the way to the end less the
-  way to any earlier leg, but for rounding. It can still be less than the shortest real path.
+  it's at least the way to being level with the end, and at least half the way to the end, less the
+  whole way to any earlier leg, but for rounding. It can still be less than the shortest real path.
 - A stored flight's findings are those of its stored track and corridor, and its case is about just
   those. So no ruling upholds a second inside a gap of the stored track.
 
