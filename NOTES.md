@@ -1,9 +1,7 @@
 # Notes
 
 ## Open questions
-- **Should a case that's already open end, if its flight was first seen late or is dated in the
-  future?** It goes on, since a case is never removed or rewritten, and the panel can dismiss it.
-  Such a flight with no case keeps its old findings until it's withdrawn, but can't get a case.
+None.
 
 ## Rules that must always hold
 1. A flight gets at most one penalty, however many people complain.
@@ -15,12 +13,15 @@
 5. Each step of a case is taken only by those whose job it is, in their own name and at the true
    time, and is never rewritten.
 6. Only I and the noise office can read my complaint.
-7. The outcome that I read is for a flight that was really near me when I was disturbed, and says
-   what was really decided.
+7. The flight that I'm shown was seen within 5 km and 30 minutes of my complaint. If an officer last
+   settled on a flight that's still recorded, it's that one. Its outcome says what was really decided.
 8. A flight first seen outside its corridor, over 5 km from its start, is never found off course.
 9. A known resident can read and do nothing that a resident can't.
 10. However many strangers sign up, at most 2,000 of their stored complaints were filed in any 24
     hours, and a known resident is never refused for that.
+11. Only an officer settles, in their own name and at the true time. That never alters my words, an
+    earlier settlement, a case or a penalty.
+12. Only I and the noise office can read my complaint's settlements.
 
 ## Other rules
 - One server is one airport. A member has one role, and the admin has none unless they're given one.
@@ -44,13 +45,28 @@
 - Tracks with one callsign that begin within an hour of each other are the same departure. So are
   tracks that share a fix, with the same second, place and height. The second is refused. A copy
   with no shared fix, under another callsign or a past date, counts as another flight.
-- A complaint means the flight that was seen nearest in place and time, within 5 km and 2 minutes. A
-  track that's supplied later takes it over if it's nearer, even once the earlier flight's case has
-  been decided.
-- In choosing a complaint's nearest fix, height counts as distance, and so does time, at 25 m a
-  second. A tie goes to the first callsign in alphabetical order.
-- A complaint may be about any past time, or up to 2 minutes ahead of the server's clock. The same
-  goes for a track's last fix.
+- A complaint's span is its `at`, give or take 0 to 900 seconds. Unless it's settled, it means the
+  flight that was seen nearest in place and time, within 5 km and 2 minutes of that span. A track
+  that's supplied later takes it over if it's nearer, even once the earlier flight's case has been
+  decided.
+- In choosing a complaint's nearest fix, height counts as distance, and so does time outside its
+  span, at 25 m a second. A tie goes to the first callsign in alphabetical order, and then to the
+  earlier fix.
+- A candidate is a flight with a fix within 5 km of the place and 30 minutes of `at`, whatever the
+  span. Its closest fix is the nearest of those, so it can differ from an automatic match's.
+- An officer settles a complaint on a candidate or on no flight, at any stage of a case, even if it's
+  their own. The latest settlement decides, whatever tracks arrive later. If its flight is withdrawn,
+  matching is automatic again, and neither an earlier settlement nor a fresh track revives it.
+- A settlement is refused with 403, 404, 400, `too_many_settlements` or `not_near`, in that order.
+- Settlements go with their complaint, stay if their officer leaves, and don't touch any allowance.
+  A resident reads each one's note, but not who made it.
+- An automatically matched complaint needs review if its flight has no finding but the widest span
+  would match one that has, if it has no flight but has a candidate, or if the flight that it was
+  last settled on has been withdrawn.
+- With a departure every 90 seconds and 10,000 complaints at the widest span, a page of complaints
+  comes within 2 seconds. It may end early, even with no items, and then has a `next`.
+- A complaint's `at` may be any past time, or up to 2 minutes ahead of the server's clock, and its
+  span may reach further. The same 2 minutes go for a track's last fix.
 - A complaint counts against the shared allowance if its member had no role when filing it, even if
   that's the admin, until it's 24 hours old or is removed. Those from before the allowance don't.
 - The allowance's 429 may show that others have complained, but nothing more, so its Retry-After
@@ -58,8 +74,8 @@
 - Leaving, or being removed by the admin, deletes a member's complaints and role, just after the
   reply. Steps that they took in a case stay.
 - A flight that an earlier release judged differently, or recorded twice, or whose date is still in
-  the future, keeps its findings and any case that it has. Before a case is opened, an officer has
-  to withdraw it and supply it afresh.
+  the future, keeps its findings. A case that's already open goes on, and the panel can dismiss it.
+  Before a case is opened, an officer has to withdraw the flight and supply it afresh.
 - A case needs no complaint. An apparent breach is enough.
 - After 14 days a case may go on without the airline's reply. A late one is taken until air traffic
   has answered.
@@ -72,4 +88,5 @@
   with the wrong airline or corridor be replaced once it has a case.
 - A resident is shown the panel's reasons and penalty, but not the other parties' statements.
 - Limits: a track lasts an hour; a corridor has 100 points and 20 checkpoints; a statement has 50
-  excuses and 8,000 bytes; a complaint has 4,000 bytes; a resident files 500 in 24 hours.
+  excuses and 8,000 bytes; a complaint has 4,000 bytes; a resident files 500 in 24 hours; a
+  complaint is settled 20 times, with notes of 1,000 bytes.
