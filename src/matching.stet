@@ -10,7 +10,7 @@ const earshot_m = 5000
 // second between a fix and the reported time counts as this much distance.
 const meters_per_second_off = 25
 
-pub data Candidate { flight_id: Text, callsign: Text, fixes: Track }
+pub data Departure { flight_id: Text, callsign: Text, fixes: Track }
 pub data Match { flight_id: Text, callsign: Text, fix: Fix }
 
 pub spec fn was_near(disturbance: Disturbance, fix: Fix) -> Bool {
@@ -33,9 +33,9 @@ spec fn time_between(a: Moment, b: Moment) -> Duration {
 
 // Only fixes count, so a flight is never matched by where it may have been during a gap. A tie goes
 // by callsign, so the order in which tracks were supplied makes no difference.
-pub fn best_match(disturbance: Disturbance, candidates: [Candidate]) -> Match? {
+pub fn best_match(disturbance: Disturbance, departures: [Departure]) -> Match? {
   claim if result is some(found) {
-    was_near(disturbance, found.fix) and any flight in candidates {
+    was_near(disturbance, found.fix) and any flight in departures {
       flight.flight_id == found.flight_id
         and flight.callsign == found.callsign
         and flight.fixes.has(found.fix)
@@ -44,7 +44,7 @@ pub fn best_match(disturbance: Disturbance, candidates: [Candidate]) -> Match? {
 
   // No flight was nearer, or as near with an earlier callsign.
   claim if result is some(found) {
-    every flight in candidates {
+    every flight in departures {
       every fix in flight.fixes {
         if was_near(disturbance, fix) {
           squared_miss(disturbance, found.fix) < squared_miss(disturbance, fix)
@@ -56,17 +56,17 @@ pub fn best_match(disturbance: Disturbance, candidates: [Candidate]) -> Match? {
   }
 
   claim if result is none {
-    every flight in candidates {
+    every flight in departures {
       every fix in flight.fixes { not was_near(disturbance, fix) }
     }
   }
 
-  candidates
+  departures
     .filter_map(flight => flight.closest_approach(disturbance))
     .min_by(found => (remoteness(disturbance, found.fix), found.callsign[..], found.fix.at))
 }
 
-fn Candidate.closest_approach(self, disturbance: Disturbance) -> Match? {
+fn Departure.closest_approach(self, disturbance: Disturbance) -> Match? {
   claim if result is some(found) {
     found.flight_id == @flight_id
       and found.callsign == @callsign

@@ -1,10 +1,10 @@
 import ./samples { fix, on_course, point, second, straying }
 
-fn flight(callsign: Str, fixes: Track) -> Candidate {
-  Candidate { flight_id: callsign, callsign, fixes }
+fn flight(callsign: Str, fixes: Track) -> Departure {
+  Departure { flight_id: callsign, callsign, fixes }
 }
 
-fn matched(count: Int, place: grid.Point, flights: [Candidate]) -> Text {
+fn matched(count: Int, place: grid.Point, flights: [Departure]) -> Text {
   best_match(Disturbance { at: second(count), place }, flights)?.flight_id else "nothing"
 }
 

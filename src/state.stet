@@ -11,7 +11,7 @@ import ./complaint { Complaint }
 import ./corridor { Corridor }
 import ./findings
 import ./flight { Flight }
-import ./matching { Candidate }
+import ./matching { Departure }
 import ./role { Role }
 import ./track { Fix, Track, longest_track }
 
@@ -69,11 +69,11 @@ pub fn State.track_of(self, flight_id: Str) -> Track {
   @tracks.get(flight_id) else panic("each flight is saved with its track")
 }
 
-pub spec fn State.has_stored(self, candidate: Candidate) -> Bool {
-  @flights.row(candidate.flight_id) is some(flight)
-    and flight.callsign == candidate.callsign
-    and @tracks.row(candidate.flight_id) is some(fixes)
-    and fixes == candidate.fixes
+pub spec fn State.has_stored(self, departure: Departure) -> Bool {
+  @flights.row(departure.flight_id) is some(flight)
+    and flight.callsign == departure.callsign
+    and @tracks.row(departure.flight_id) is some(fixes)
+    and fixes == departure.fixes
 }
 
 pub spec fn State.was_in_the_air(self, flight_id: Str, from: Moment, to: Moment) -> Bool {
@@ -84,29 +84,29 @@ pub spec fn State.was_in_the_air(self, flight_id: Str, from: Moment, to: Moment)
 }
 
 // Returns every flight that could match a complaint about a time in this range.
-pub fn State.candidates(self, from: Moment, to: Moment) -> List<Candidate> {
-  claim every candidate in result { @has_stored(candidate) }
+pub fn State.departures(self, from: Moment, to: Moment) -> List<Departure> {
+  claim every departure in result { @has_stored(departure) }
   claim every id: Text {
     if @was_in_the_air(id, from - 2m, to + 2m) {
-      any candidate in result { candidate.flight_id == id }
+      any departure in result { departure.flight_id == id }
     }
   }
 
   (earliest, latest) = (from - matching.window, to + matching.window)
-  var found = List<Candidate>()
+  var found = List<Departure>()
   rows = @flights.all_by(it => it.first_seen).from(earliest - longest_track).through(latest)
   for row in rows {
-    invariant every candidate in found { @has_stored(candidate) }
+    invariant every departure in found { @has_stored(departure) }
     invariant every wanted: Text {
       if @was_in_the_air(wanted, from - 2m, to + 2m) {
-        (any candidate in found { candidate.flight_id == wanted }) or _rest.rows_left().has(wanted)
+        (any departure in found { departure.flight_id == wanted }) or _rest.rows_left().has(wanted)
       }
     }
 
     id = row.key()
     flight = row.value()
     if flight.last_seen >= earliest {
-      found.push(Candidate { flight_id: id, callsign: flight.callsign, fixes: @track_of(id) })
+      found.push(Departure { flight_id: id, callsign: flight.callsign, fixes: @track_of(id) })
     }
   }
 

@@ -76,19 +76,19 @@ fn nearest_flight(state: State, disturbance: Disturbance) -> Match? {
     }
   }
 
-  candidates = state.candidates(disturbance.at, disturbance.at)
+  departures = state.departures(disturbance.at, disturbance.at)
   prove every id: Text {
     if state.rests_on_tracks()
         and state.flights.row(id) is not none
         and state.tracks.row(id) is some(fixes)
         and any fix in fixes { was_near(disturbance, fix) } {
-      any candidate in candidates { candidate.flight_id == id and candidate.fixes == fixes }
+      any departure in departures { departure.flight_id == id and departure.fixes == fixes }
     }
   } by {
     if state.tracks.row(id) is some(fixes) { track.is_in_order(fixes, fixes.size) }
   }
 
-  matching.best_match(disturbance, candidates)
+  matching.best_match(disturbance, departures)
 }
 
 // The match isn't stored, so it can't go stale when a track is supplied or withdrawn.
@@ -167,11 +167,11 @@ fn list_for_flight(
     viewer.permit(:list_complaints)
     flight = viewer.flight(state, id)
     (from, to) = (flight.first_seen - matching.window, flight.last_seen + matching.window)
-    candidates = state.candidates(from, to)
+    departures = state.departures(from, to)
     rows = state.complaints.all_by(it => it.disturbed_at).from(from).through(to).reversed()
     page = rows.page(wanted.from, wanted.limit, (complaint_id, stored) => {
       complaint = try viewer.read_complaint(stored)
-      found = try matching.best_match(complaint.disturbance, candidates)
+      found = try matching.best_match(complaint.disturbance, departures)
       if found.flight_id == id {
         view(state, now, complaint_id, stored.owner, complaint)
       } else {
