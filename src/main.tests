@@ -4,14 +4,16 @@ import tasks
 import time
 import server/access_test { Customer }
 import server/request_search
-import server/scenarios { anonymous, becomes_true, day, kill, start, wait }
+import server/scenarios { TestClient, anonymous, becomes_true, day, kill, start, wait }
 import server/two_worlds
 import ./role { Role }
 import ./samples { eastbound, fix, on_course, point, second, span, straying }
 import ./scene {
-  Parties, add_corridor, add_flight, admin_settings, airline, complain, complain_often, excusing,
-  fine, hire, hire_parties, latest_outcome, latest_status, log_in, member_id, open_case, sign_up,
+  Parties, add_corridor, add_flight, admin_settings, airline, complain, complain_often,
+  complain_roughly, excusing, fine, hire, hire_parties, latest_outcome, latest_status, log_in,
+  member_id, open_case, sign_up,
 }
+import ./track { Fix }
 
 fn with_server(scene: fn()) { scenarios.run(main, settings: admin_settings, scene) }
 
@@ -408,6 +410,61 @@ test "a complaint finds either end of the longest track" with scenarios {
     }
 
     expect officer.get("/flights/{id}/complaints").int_at("items.size") == 2
+  })
+}
+
+// Two departures in quick succession. Only the second strays, over the house, at second 160.
+data Pair { officer: TestClient, clear: Text, strayed: Text }
+
+const house = point(4000, 2000)
+const clear_track: List<Fix> = [fix(0, 3000, 0, 1000), fix(10, 4000, 0, 1000)]
+const strayed_track: List<Fix> = [fix(150, 3000, 0, 1000), fix(160, 4000, 2000, 1000)]
+
+fn add_pair() -> Pair {
+  officer = hire("officer", :officer)
+  clear = add_flight(officer, "ABC1", clear_track).text_at("id")
+  Pair { officer, clear, strayed: add_flight(officer, "ABC2", strayed_track).text_at("id") }
+}
+
+// The ids in a list that fits on one page.
+fn listed(reader: TestClient, path: Str) -> List<Text> {
+  page = reader.get(path)
+  expect page.json_at("next") == "null"
+  List.filled_by(page.int_at("items.size"), i => page.text_at("items.{i}.id"))
+}
+
+test "a rough time gets a complaint onto the flight that was overhead" with scenarios {
+  with_server(() => {
+    (ann, pair) = (sign_up("ann").client, add_pair())
+    exact = complain(ann, second(30), house)
+    expect exact.text_at("flight.id") == pair.clear and exact.int_at("give_or_take_s") == 0
+
+    rough = ann.get("/complaints/{complain_roughly(ann, second(30), house, "150").text_at("id")}")
+    expect rough.text_at("flight.id") == pair.strayed and rough.int_at("give_or_take_s") == 150
+    expect rough.json_at("flight.closest_fix") == json.encode(strayed_track[1])
+  })
+}
+
+test "the widest span matches a flight 17 minutes away, and is in its list" with scenarios {
+  with_server(() => {
+    (ann, Pair { officer, strayed, .. }) = (sign_up("ann").client, add_pair())
+    late = complain_roughly(ann, second(1180), house, "900")
+    expect late.text_at("flight.id") == strayed
+    expect complain_roughly(ann, second(1181), house, "900").json_at("flight") == "null"
+    expect listed(officer, "/flights/{strayed}/complaints") == [late.text_at("id")]
+  })
+}
+
+test "a span is 0 to 900 whole seconds, and may reach into the future" with scenarios {
+  with_server(() => {
+    ann = sign_up("ann").client
+    for leeway in ["901", "-1", "1.5", "null", `"60"`] {
+      expect complain_roughly(ann, second(30), house, leeway).status() == 400
+    }
+
+    now = Clock.now().round_down(1ms)
+    expect complain_roughly(ann, now + 2m, house, "900").status() == 201
+    expect complain_roughly(ann, now + 3m, house, "900").text_at("error") == "in_the_future"
   })
 }
 

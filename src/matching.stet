@@ -1,35 +1,48 @@
 // Decides which flight a complaint is about.
-import ./complaint { Disturbance }
+import ./complaint { Disturbance, widest_leeway_s }
 import ./grid
 import ./track { Fix, Track }
 
-pub const window = 2m
+const window = 2m  // On either side of a complaint's span.
 const earshot_m = 5000
 
 // Departures follow each other along one line, so distance alone can't tell them apart. Each
-// second between a fix and the reported time counts as this much distance.
+// second between a fix and the complaint's span counts as this much distance.
 const meters_per_second_off = 25
 
 pub data Departure { flight_id: Text, callsign: Text, fixes: Track }
 pub data Match { flight_id: Text, callsign: Text, fix: Fix }
 
-pub spec fn was_near(disturbance: Disturbance, fix: Fix) -> Bool {
+// Whether the fix is within 5 km of the place, and within `reach` of the reported time.
+pub spec fn was_within(disturbance: Disturbance, reach: Duration, fix: Fix) -> Bool {
   (east, north) = (fix.east - disturbance.place.east, fix.north - disturbance.place.north)
-  fix.at - disturbance.at <= 120s
-    and disturbance.at - fix.at <= 120s
+  fix.at - disturbance.at <= reach
+    and disturbance.at - fix.at <= reach
     and east * east + north * north <= 25_000_000
+}
+
+pub spec fn was_near(disturbance: Disturbance, fix: Fix) -> Bool {
+  was_within(disturbance, Duration.from_seconds(disturbance.give_or_take_s + 120), fix)
 }
 
 // How far off a fix is, as NOTES.md gives it: a foot is 0.3048 m, and a second is 25 m.
 pub spec fn squared_miss(disturbance: Disturbance, fix: Fix) -> Int {
   (east, north) = (fix.east - disturbance.place.east, fix.north - disturbance.place.north)
-  (up, late) = (fix.height_ft * 3048 / 10_000, time_between(fix.at, disturbance.at).ms() / 40)
+  outside_ms = time_between(fix.at, disturbance.at).ms() - disturbance.give_or_take_s * 1000
+  (up, late) = (fix.height_ft * 3048 / 10_000, if outside_ms > 0 { outside_ms / 40 } else { 0 })
   east * east + north * north + up * up + late * late
 }
 
 spec fn time_between(a: Moment, b: Moment) -> Duration {
   if a < b { b - a } else { a - b }
 }
+
+// How far from the reported time a fix may be, and still match.
+pub fn reach_of(disturbance: Disturbance) -> Duration {
+  Duration.from_seconds(disturbance.give_or_take_s) + window
+}
+
+pub const widest_reach = Duration.from_seconds(widest_leeway_s) + window
 
 // Only fixes count, so a flight is never matched by where it may have been during a gap. A tie goes
 // by callsign, so the order in which tracks were supplied makes no difference.
@@ -62,28 +75,30 @@ pub fn best_match(disturbance: Disturbance, departures: [Departure]) -> Match? {
   }
 
   departures
-    .filter_map(flight => flight.closest_approach(disturbance))
+    .filter_map(flight => flight.closest_approach(disturbance, reach_of(disturbance)))
     .min_by(found => (remoteness(disturbance, found.fix), found.callsign[..], found.fix.at))
 }
 
-fn Departure.closest_approach(self, disturbance: Disturbance) -> Match? {
+fn Departure.closest_approach(self, disturbance: Disturbance, reach: Duration) -> Match? {
+  require 0s <= reach <= 30m
   claim if result is some(found) {
     found.flight_id == @flight_id
       and found.callsign == @callsign
       and @fixes.has(found.fix)
-      and was_near(disturbance, found.fix)
+      and was_within(disturbance, reach, found.fix)
       and every fix in @fixes {
-        if was_near(disturbance, fix) {
+        if was_within(disturbance, reach, fix) {
           squared_miss(disturbance, found.fix) <= squared_miss(disturbance, fix)
         }
       }
   } else {
-    every fix in @fixes { not was_near(disturbance, fix) }
+    every fix in @fixes { not was_within(disturbance, reach, fix) }
   }
 
-  heard = fixes_around(@fixes, disturbance.at).filter(fix => is_in_earshot(disturbance, fix))
+  heard = fixes_around(@fixes, disturbance.at, reach)
+    .filter(fix => is_in_earshot(disturbance, reach, fix))
   prove every fix in @fixes {
-    if was_near(disturbance, fix) { heard.has(fix) }
+    if was_within(disturbance, reach, fix) { heard.has(fix) }
   }
 
   closest = try heard.min_by(fix => remoteness(disturbance, fix))
@@ -91,16 +106,17 @@ fn Departure.closest_approach(self, disturbance: Disturbance) -> Match? {
 }
 
 // A list matches each complaint with each flight, so that mustn't cost more for a longer track.
-fn fixes_around(fixes: Track, at: Moment) -> [Fix] {
-  claim result.size <= 241
+fn fixes_around(fixes: Track, at: Moment, reach: Duration) -> [Fix] {
+  require 0s <= reach <= 30m
+  claim result.size <= 2 * reach.micros() / 1_000_000 + 1
   claim every fix in result { fixes.has(fix) }
   claim every fix in fixes {
-    if at - window <= fix.at <= at + window { result.has(fix) }
+    if at - reach <= fix.at <= at + reach { result.has(fix) }
   }
 
   proof track.is_in_order(fixes, fixes.size)
-  first = fixes.partition_point(fix => fix.at < at - window)
-  end = fixes.partition_point(fix => fix.at <= at + window)
+  first = fixes.partition_point(fix => fix.at < at - reach)
+  end = fixes.partition_point(fix => fix.at <= at + reach)
   if first < end {
     proof track.is_a_second_apart(fixes, first, end - 1)
   }
@@ -112,8 +128,8 @@ fn time_off(disturbance: Disturbance, fix: Fix) -> Duration {
   max(fix.at - disturbance.at, disturbance.at - fix.at)
 }
 
-fn is_in_earshot(disturbance: Disturbance, fix: Fix) -> Bool {
-  time_off(disturbance, fix) <= window
+fn is_in_earshot(disturbance: Disturbance, reach: Duration, fix: Fix) -> Bool {
+  time_off(disturbance, fix) <= reach
     and grid.squared_distance(fix.point(), disturbance.place) <= earshot_m * earshot_m
 }
 
@@ -122,6 +138,7 @@ fn remoteness(disturbance: Disturbance, fix: Fix) -> i128 {
   claim result == squared_miss(disturbance, fix)
 
   height_m = fix.height_ft * 3048 / 10_000
-  time_m = i128(time_off(disturbance, fix).ms()) * meters_per_second_off / 1000
+  outside_ms = max(time_off(disturbance, fix).ms() - disturbance.give_or_take_s * 1000, 0)
+  time_m = i128(outside_ms) * meters_per_second_off / 1000
   time_m * time_m + grid.squared_distance(fix.point(), disturbance.place) + height_m * height_m
 }

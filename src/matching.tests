@@ -4,8 +4,14 @@ fn flight(callsign: Str, fixes: Track) -> Departure {
   Departure { flight_id: callsign, callsign, fixes }
 }
 
-fn matched(count: Int, place: grid.Point, flights: [Departure]) -> Text {
-  best_match(Disturbance { at: second(count), place }, flights)?.flight_id else "nothing"
+fn matched(
+  count: Int,
+  place: grid.Point,
+  flights: [Departure],
+  give_or_take_s: complaint.LeewaySeconds = 0,
+) -> Text {
+  disturbance = Disturbance { at: second(count), place, give_or_take_s }
+  best_match(disturbance, flights)?.flight_id else "nothing"
 }
 
 test "a flight matches up to 2 minutes and 5 km away" {
@@ -56,4 +62,18 @@ test "a tie doesn't depend on the order of the flights" {
 test "a flight isn't placed overhead during a gap" {
   flights = [flight("A", [fix(0, -6000, 0, 500), fix(100, 6000, 0, 500)])]
   expect matched(50, point(0, 0), flights) == "nothing"
+}
+
+test "a flight matches up to 2 minutes from either end of the span" {
+  flights = [flight("A", [fix(0, 0, 0, 500)])]
+  (side, leeway) = (each(-1, 1), each(1, 900))
+  expect matched((leeway + 120) * side, point(3000, 4000), flights, leeway) == "A"
+  expect matched((leeway + 121) * side, point(0, 0), flights, leeway) == "nothing"
+}
+
+test "time counts only outside the span" {
+  (side, (count, meters)) = (each(-1, 1), each((100, 1), (300, 1), (340, 1000)))
+  mistimed = flight("B", [fix(count * side, 0, 0, 0)])
+  expect matched(0, point(0, 0), [mistimed, flight("A", [fix(0, meters + 1, 0, 0)])], 300) == "B"
+  expect matched(0, point(0, 0), [mistimed, flight("A", [fix(0, meters - 1, 0, 0)])], 300) == "A"
 }

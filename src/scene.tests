@@ -50,6 +50,14 @@ pub fn complain(resident: TestClient, at: Moment, place: Point) -> Reply {
   resident.post("/complaints", json.object().put("at", at).put("place", place).finish())
 }
 
+// The leeway is given as JSON, so that it can be a bad one.
+pub fn complain_roughly(resident: TestClient, at: Moment, place: Point, leeway: Str) -> Reply {
+  resident.post(
+    "/complaints",
+    "\{\"at\":{json.encode(at)},\"place\":{json.encode(place)},\"give_or_take_s\":{leeway}}",
+  )
+}
+
 pub fn complain_often(resident: TestClient, count: Int) {
   for _ in 0..count {
     expect complain(resident, samples.second(100), samples.point(0, 0)).status() == 201

@@ -83,29 +83,28 @@ pub spec fn State.was_in_the_air(self, flight_id: Str, from: Moment, to: Moment)
     and from <= flight.last_seen
 }
 
-// Returns every flight that could match a complaint about a time in this range.
+// Returns every flight that was in the air at some time in this range.
 pub fn State.departures(self, from: Moment, to: Moment) -> List<Departure> {
   claim every departure in result { @has_stored(departure) }
   claim every id: Text {
-    if @was_in_the_air(id, from - 2m, to + 2m) {
+    if @was_in_the_air(id, from, to) {
       any departure in result { departure.flight_id == id }
     }
   }
 
-  (earliest, latest) = (from - matching.window, to + matching.window)
   var found = List<Departure>()
-  rows = @flights.all_by(it => it.first_seen).from(earliest - longest_track).through(latest)
+  rows = @flights.all_by(it => it.first_seen).from(from - longest_track).through(to)
   for row in rows {
     invariant every departure in found { @has_stored(departure) }
     invariant every wanted: Text {
-      if @was_in_the_air(wanted, from - 2m, to + 2m) {
+      if @was_in_the_air(wanted, from, to) {
         (any departure in found { departure.flight_id == wanted }) or _rest.rows_left().has(wanted)
       }
     }
 
     id = row.key()
     flight = row.value()
-    if flight.last_seen >= earliest {
+    if flight.last_seen >= from {
       found.push(Departure { flight_id: id, callsign: flight.callsign, fixes: @track_of(id) })
     }
   }

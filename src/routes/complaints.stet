@@ -5,7 +5,7 @@ import server/http { Created, Reply, Request, Response, SignedIn }
 import server/private_rows { Private }
 import server/verbs { Verbs }
 import /src/access
-import /src/complaint { Complaint, Description, Disturbance }
+import /src/complaint { Complaint, Description, Disturbance, LeewaySeconds }
 import /src/grid { Point }
 import /src/matching { Match, squared_miss, was_near }
 import /src/state { State, database }
@@ -31,6 +31,7 @@ data ComplaintView {
   id: Text,
   resident_id: Text,
   at: Moment,
+  give_or_take_s: Int,
   place: Point,
   description: Text,
   filed_at: Moment,
@@ -76,7 +77,8 @@ fn nearest_flight(state: State, disturbance: Disturbance) -> Match? {
     }
   }
 
-  departures = state.departures(disturbance.at, disturbance.at)
+  reach = matching.reach_of(disturbance)
+  departures = state.departures(disturbance.at - reach, disturbance.at + reach)
   prove every id: Text {
     if state.rests_on_tracks()
         and state.flights.row(id) is not none
@@ -121,6 +123,7 @@ fn view(
     id,
     resident_id,
     at: disturbance.at,
+    give_or_take_s: disturbance.give_or_take_s,
     place: disturbance.place,
     description,
     filed_at,
@@ -166,8 +169,9 @@ fn list_for_flight(
     viewer = access.viewer_for(state, caller)
     viewer.permit(:list_complaints)
     flight = viewer.flight(state, id)
-    (from, to) = (flight.first_seen - matching.window, flight.last_seen + matching.window)
-    departures = state.departures(from, to)
+    reach = matching.widest_reach
+    (from, to) = (flight.first_seen - reach, flight.last_seen + reach)
+    departures = state.departures(from - reach, to + reach)
     rows = state.complaints.all_by(it => it.disturbed_at).from(from).through(to).reversed()
     page = rows.page(wanted.from, wanted.limit, (complaint_id, stored) => {
       complaint = try viewer.read_complaint(stored)
@@ -200,14 +204,19 @@ fn show(caller: SignedIn<Text>, request: Request, id: Str) -> ComplaintView {
 
 type ReportedTime = Moment where is_sendable(it), "must be in the years 0 to 9999"
 
-data NewComplaint is Json { at: ReportedTime, place: Point, description: Description = "" }
+data NewComplaint is Json {
+  at: ReportedTime,
+  give_or_take_s: LeewaySeconds = 0,
+  place: Point,
+  description: Description = "",
+}
 
 fn create(caller: SignedIn<Text>, request: Request, new: NewComplaint) -> Response {
   database.write(request, caller, (state, tx) => {
     times.refuse_if_future(new.at, tx.now)
     viewer = access.writer_for(state, tx)
     id = tx.new_id()
-    disturbance = Disturbance { at: new.at, place: new.place }
+    disturbance = Disturbance { at: new.at, place: new.place, give_or_take_s: new.give_or_take_s }
     complaint = Complaint {
       disturbance,
       description: new.description,
