@@ -27,6 +27,7 @@ pub fn writer_for(state: State, tx: Tx) -> Viewer {
 pub type Action =
   | keep_records
   | list_complaints
+  | settle
   | list_flights
   | see_evidence
   | open_case
@@ -35,7 +36,8 @@ pub type Action =
   | rule
 
 table may(role: Role, action: Action) -> Bool {
-  :officer                           | :keep_records or :list_complaints or :open_case => true
+  :officer                           | :keep_records or :open_case    => true
+  :officer                           | :list_complaints or :settle    => true
   :officer or :air_traffic or :panel | :list_flights or :see_evidence => true
   :airline(_)                        | :see_evidence or :reply        => true
   :air_traffic                       | :confirm                       => true
@@ -47,7 +49,7 @@ claim every action: Action { may(:known_resident, action) == may(:resident, acti
 
 pub fn Viewer.permit(self, action: Action) {
   claim succeeds == match action {
-    :keep_records | :list_complaints | :open_case => @role is :officer
+    :keep_records | :list_complaints | :settle | :open_case => @role is :officer
     :list_flights => @role is :officer | :air_traffic | :panel
     :see_evidence => @role is :officer | :airline(_) | :air_traffic | :panel
     :reply => @role is :airline(_)
@@ -114,6 +116,14 @@ pub fn Viewer.read_complaint(self, stored: Private<Complaint>) -> Complaint? {
   claim (result is not none) == (stored.owner == @id or @role is :officer)
 
   stored.read(private_rows.read_as(if @role is :officer { stored.owner } else { @id }))
+}
+
+// Anyone but an officer gets 403, whether or not the complaint exists.
+pub fn Viewer.complaint_to_settle(self, state: State, id: Str) -> Complaint {
+  claim succeeds == (@role is :officer and state.complaints.row(id) is not none)
+
+  @permit(:settle)
+  error.found(@read_complaint(error.found(state.complaints.get(id))))
 }
 
 pub fn Viewer.case(self, state: State, flight_id: Str) -> Case {

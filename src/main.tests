@@ -6,6 +6,7 @@ import server/access_test { Customer }
 import server/request_search
 import server/scenarios { TestClient, anonymous, becomes_true, day, kill, start, wait }
 import server/two_worlds
+import ./grid { Point }
 import ./role { Role }
 import ./samples { eastbound, fix, on_course, point, second, span, straying }
 import ./scene {
@@ -468,6 +469,37 @@ test "a span is 0 to 900 whole seconds, and may reach into the future" with scen
   })
 }
 
+fn file(resident: TestClient, count: Int, place: Point = house) -> Text {
+  complain(resident, second(count), place).text_at("id")
+}
+
+test "an officer sees each candidate's closest fix and status, nearest first" with scenarios {
+  with_server(() => {
+    (ann, Pair { officer, clear, strayed }) = (sign_up("ann").client, add_pair())
+    shown = officer.get("/complaints/{file(ann, 30)}/candidates")
+    expect shown.int_at("items.size") == 2
+    for i, (id, callsign, closest, status) in [
+      (clear, "ABC1", clear_track[1], "no_deviation_found"),
+      (strayed, "ABC2", strayed_track[1], "apparent_breach"),
+    ] {
+      expect shown.text_at("items.{i}.id") == id and shown.text_at("items.{i}.callsign") == callsign
+      expect shown.json_at("items.{i}.closest_fix") == json.encode(closest)
+      expect shown.text_at("items.{i}.status") == status
+    }
+  })
+}
+
+test "a flight is a candidate up to 30 minutes and 5 km away" with scenarios {
+  with_server(() => {
+    (ann, Pair { officer, strayed, .. }) = (sign_up("ann").client, add_pair())
+    for (count, north, size) in [(1960, 2000, 1), (1961, 2000, 0), (160, 7000, 1), (160, 7001, 0)] {
+      shown = officer.get("/complaints/{file(ann, count, point(4000, north))}/candidates")
+      expect shown.int_at("items.size") == size
+      expect size == 0 or shown.text_at("items.0.id") == strayed
+    }
+  })
+}
+
 test "an officer opens one case for a flight that deviated, which only its airline is shown"
     with scenarios {
   with_server(() => {
@@ -733,6 +765,7 @@ fn set_up_customer(name: Str, role: Role = :resident) -> Customer {
     staff: [admin, officer, pilot, tower, panel],
     staff_only: [
       "/roles/*", "/members/*", "POST /corridors", "/flights/*", "GET /complaints", "/cases",
+      "/complaints/:id/candidates",
     ],
     leavers: [(spare, spare.new_request("POST", "/logout", ""))],
   }

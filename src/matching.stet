@@ -3,7 +3,8 @@ import ./complaint { Disturbance, widest_leeway_s }
 import ./grid
 import ./track { Fix, Track }
 
-const window = 2m  // On either side of a complaint's span.
+const window = 2m                 // On either side of a complaint's span.
+pub const candidate_window = 30m  // On either side of its reported time.
 const earshot_m = 5000
 
 // Departures follow each other along one line, so distance alone can't tell them apart. Each
@@ -76,7 +77,49 @@ pub fn best_match(disturbance: Disturbance, departures: [Departure]) -> Match? {
 
   departures
     .filter_map(flight => flight.closest_approach(disturbance, reach_of(disturbance)))
-    .min_by(found => (remoteness(disturbance, found.fix), found.callsign[..], found.fix.at))
+    .min_by(found => found.rank(disturbance))
+}
+
+// The flights that an officer may settle a complaint on, nearest first.
+pub fn candidates(disturbance: Disturbance, departures: [Departure]) -> List<Match> {
+  claim every found in result {
+    any flight in departures {
+      flight.flight_id == found.flight_id and is_closest(disturbance, flight.fixes, found.fix)
+    }
+  }
+
+  claim every flight in departures {
+    if any fix in flight.fixes { was_within(disturbance, 30m, fix) } {
+      any found in result { found.flight_id == flight.flight_id }
+    }
+  }
+
+  departures
+    .filter_map(flight => flight.as_candidate(disturbance))
+    .sorted_by(found => found.rank(disturbance))
+}
+
+// Whether this is the track's nearest fix, of those within 5 km and 30 minutes.
+pub spec fn is_closest(disturbance: Disturbance, fixes: [Fix], closest: Fix) -> Bool {
+  fixes.has(closest) and was_within(disturbance, 30m, closest) and every fix in fixes {
+    if was_within(disturbance, 30m, fix) {
+      squared_miss(disturbance, closest) <= squared_miss(disturbance, fix)
+    }
+  }
+}
+
+pub fn Departure.as_candidate(self, disturbance: Disturbance) -> Match? {
+  claim if result is some(found) {
+    found.flight_id == @flight_id and is_closest(disturbance, @fixes, found.fix)
+  } else {
+    every fix in @fixes { not was_within(disturbance, 30m, fix) }
+  }
+
+  @closest_approach(disturbance, candidate_window)
+}
+
+fn Match.rank(self, disturbance: Disturbance) -> (i128, Str, Moment) {
+  (remoteness(disturbance, @fix), @callsign[..], @fix.at)
 }
 
 fn Departure.closest_approach(self, disturbance: Disturbance, reach: Duration) -> Match? {

@@ -77,3 +77,27 @@ test "time counts only outside the span" {
   expect matched(0, point(0, 0), [mistimed, flight("A", [fix(0, meters + 1, 0, 0)])], 300) == "B"
   expect matched(0, point(0, 0), [mistimed, flight("A", [fix(0, meters - 1, 0, 0)])], 300) == "A"
 }
+
+fn candidate_ids(count: Int, place: grid.Point, flights: [Departure]) -> List<Text> {
+  candidates(Disturbance { at: second(count), place }, flights).map(found => copy found.flight_id)
+}
+
+test "a candidate is up to 30 minutes and 5 km away, at one fix" {
+  (flights, side) = ([flight("A", [fix(0, 0, 0, 500)])], each(-1, 1))
+  expect candidate_ids(1800 * side, point(3000, 4000), flights) == ["A"]
+  expect candidate_ids(1801 * side, point(0, 0), flights).is_empty()
+  expect candidate_ids(0, point(3000, 4001), flights).is_empty()
+
+  passing = flight("A", [fix(0, 5001, 0, 500), fix(1801, 0, 0, 500)])
+  expect candidate_ids(0, point(0, 0), [passing]).is_empty()
+}
+
+test "candidates come nearest first, and then by callsign" {
+  flights = [
+    flight("A", [fix(41, 0, 0, 0)]),
+    flight("C", [fix(-40, 0, 0, 0)]),
+    flight("B", [fix(0, 1000, 0, 0)]),
+    flight("D", [fix(0, 999, 0, 0)]),
+  ]
+  expect candidate_ids(0, point(0, 0), flights) == ["D", "B", "C", "A"]
+}

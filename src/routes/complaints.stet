@@ -18,6 +18,7 @@ pub fn add_routes(edit router: http.Router<Text>) {
   router.read("GET /me/complaints", list_own)
   router.read("GET /complaints", list_all)
   router.read("GET /complaints/:id", show)
+  router.read("GET /complaints/:id/candidates", list_candidates)
 
   router.read("GET /flights/:id/complaints", list_for_flight)
 
@@ -199,6 +200,26 @@ fn show(caller: SignedIn<Text>, request: Request, id: Str) -> ComplaintView {
       stored.owner,
       error.found(access.viewer_for(state, caller).read_complaint(stored)),
     )
+  })
+}
+
+data CandidateView is Json { id: Text, callsign: Text, closest_fix: Fix, status: Text }
+data Candidates is Json { items: List<CandidateView> }
+
+fn list_candidates(caller: SignedIn<Text>, request: Request, id: Str) -> Candidates {
+  now = Clock.now()
+  database.read(request, state => {
+    disturbance = access.viewer_for(state, caller).complaint_to_settle(state, id).disturbance
+    reach = matching.candidate_window
+    departures = state.departures(disturbance.at - reach, disturbance.at + reach)
+    items = matching.candidates(disturbance, departures).map(found => CandidateView {
+      id: found.flight_id,
+      callsign: found.callsign,
+      closest_fix: found.fix,
+      status: outcome.for_flight(state, found.flight_id, now).status,
+    })
+
+    Candidates { items }
   })
 }
 
