@@ -1,4 +1,5 @@
-// What a resident tells the noise office.
+// What a resident tells the noise office, and which flight its officers say that it was.
+import ./case { Signature }
 import ./grid { Point }
 
 pub const widest_leeway_s = 900
@@ -9,9 +10,18 @@ pub data Disturbance { at: Moment, place: Point, give_or_take_s: LeewaySeconds =
 
 pub type Description = Text where it.size <= 4000
 
+pub type Note = Text where it.size <= 1000 and not it.is_blank(), "must be 1 to 1000 bytes"
+
+// With no flight, it says that the disturbance was none of ours.
+pub data Settlement { signed: Signature, flight_id: Text?, note: Note }
+
+pub const most_settlements = 20
+pub type Settlements = List<Settlement> where it.size <= most_settlements
+
 pub data Complaint {
   disturbance: Disturbance,
   description: Description,
   filed_at: Moment,
-  uses_allowance: Bool = false,  // Its member had no role then. Earlier releases didn't say.
+  uses_allowance: Bool = false,   // Its member had no role then. Earlier releases didn't say.
+  settlements: Settlements = [],  // Oldest first.
 }

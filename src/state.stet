@@ -7,11 +7,11 @@ import server/store
 import ./access
 import ./case as cases { Case, Signature }
 import ./deviation { Kind, Second }
-import ./complaint { Complaint }
+import ./complaint { Complaint, Disturbance, Settlement }
 import ./corridor { Corridor }
 import ./findings
 import ./flight { Flight }
-import ./matching { Departure }
+import ./matching { Departure, Match }
 import ./role { Role }
 import ./track { Fix, Track, longest_track }
 
@@ -110,6 +110,25 @@ pub fn State.departures(self, from: Moment, to: Moment) -> List<Departure> {
   }
 
   found
+}
+
+// Returns the flight's closest fix, if it's recorded and is a candidate.
+pub fn State.candidate(self, flight_id: Str, disturbance: Disturbance) -> Match? {
+  claim (result is not none) == @is_candidate(flight_id, disturbance)
+  claim if result is some(found) {
+    found.flight_id == flight_id
+      and @tracks.row(flight_id) is some(fixes)
+      and matching.is_closest(disturbance, fixes, found.fix)
+  }
+
+  callsign = try @flights.read(flight_id, flight => copy flight.callsign)
+  Departure { flight_id, callsign, fixes: @track_of(flight_id) }.as_candidate(disturbance)
+}
+
+pub spec fn State.is_candidate(self, flight_id: Str, disturbance: Disturbance) -> Bool {
+  @flights.row(flight_id) is not none
+    and @tracks.row(flight_id) is some(fixes)
+    and any fix in fixes { matching.was_within(disturbance, 30m, fix) }
 }
 
 // Lists the recorded flights that are the same departure as this one. Their tracks needn't start
@@ -217,6 +236,7 @@ pub State is saved_state.Stored {
     flight_rules(before, after, edit tx)
     complaint_rules(before, after, edit tx)
     allowance_rules(before, after, edit tx)
+    settlement_rules(before, after, edit tx)
     case_rules(before, after, edit tx)
 
     // A case is keyed by its flight, so these three leave no way to a second penalty.
@@ -316,8 +336,11 @@ inline fn flight_rules(before: State, after: State, edit tx: Tx) {
 fn has_flown(flight: Flight, now: Moment) -> Bool { flight.last_seen <= now + 2m }
 
 inline fn complaint_rules(before: State, after: State, edit tx: Tx) {
-  only_own = after.complaints.all_old_rows(before.complaints, row => row.owner == tx.user_id)
-    and after.complaints.all_new_values(before.complaints, row => row.owner, id => id == tx.user_id)
+  // An edit keeps its owner, and `settlement_rules` says who may make one.
+  only_own = after.complaints.all_changes(before.complaints, (_, earlier, new) => {
+    (earlier?.owner else tx.user_id) == (new?.owner else tx.user_id)
+  })
+
   kept_owners = tx.keeps_rule("a complaint is filed or removed only by its resident", only_own)
   proved require kept_owners
 
@@ -333,7 +356,8 @@ inline fn complaint_rules(before: State, after: State, edit tx: Tx) {
 inline fn allowance_rules(before: State, after: State, edit tx: Tx) {
   writer = access.writer_for(before, tx)
   has_no_role = before.role_of(tx.user_id) is :resident
-  is_marked = after.complaints.all_changes(before.complaints, (_, _, new) => {
+  is_marked = after.complaints.all_changes(before.complaints, (_, earlier, new) => {
+    if earlier is not none { return true }  // `settlement_rules` keeps both as they were.
     writer.read_complaint(new else return true) is some(filed)
       and filed.filed_at == tx.now
       and filed.uses_allowance == has_no_role
@@ -354,6 +378,55 @@ inline fn allowance_rules(before: State, after: State, edit tx: Tx) {
     proof filing_floods_no_day(before, after, tx.now, after.counted_complaints(tx.now))
     proved require if before.no_day_is_flooded() { after.no_day_is_flooded() }
   }
+}
+
+inline fn settlement_rules(before: State, after: State, edit tx: Tx) {
+  writer = access.writer_for(before, tx)
+  is_officer = before.role_of(tx.user_id) is :officer
+  by_officer = after.complaints.all_changes(before.complaints, (_, earlier, new) => {
+    complaint = writer.read_complaint(new else return true) else return false
+    if earlier is none { complaint.settlements.is_empty() } else { is_officer }
+  })
+
+  kept_officer = tx.keeps_rule("only an officer settles a complaint, once it's filed", by_officer)
+  proved require kept_officer
+
+  signed = Signature { member_id: tx.user_id, at: tx.now }
+  only_adds = after.complaints.all_changes(before.complaints, (_, earlier, new) => {
+    was = writer.read_complaint(earlier else return true)
+    complaint = writer.read_complaint(new else return true) else return false
+    added_settlement(was else return false, complaint)?.signed == signed
+  })
+
+  kept_history = tx.keeps_rule(
+    "a complaint changes only by gaining a settlement, which says who made it and when",
+    only_adds,
+  )
+  proved require kept_history
+
+  is_near = after.complaints.all_changes(before.complaints, (_, _, new) => {
+    complaint = writer.read_complaint(new else return true) else return false
+    flight_id = complaint.settlements.last()?.flight_id else return true
+    after.candidate(flight_id, complaint.disturbance) is not none
+  })
+
+  kept_near = tx.keeps_rule("a complaint is settled only on one of its candidates", is_near)
+  proved require kept_near
+
+  leaves_cases = after.complaints.all_changes(before.complaints, (_, earlier, new) => {
+    earlier is none or new is none or after.cases.all_changes(before.cases, (_, _, _) => false)
+  })
+
+  kept_cases = tx.keeps_rule("settling a complaint changes no case", leaves_cases)
+  proved require kept_cases
+}
+
+// Returns the settlement that `new` ends with, if it's otherwise the same as `earlier`.
+fn added_settlement(earlier: Complaint, new: Complaint) -> Settlement? {
+  added = try new.settlements.last()
+  keeps_the_rest = new.settlements[..new.settlements.size - 1] == earlier.settlements
+    and Complaint { ..new, settlements: earlier.settlements } == earlier
+  if keeps_the_rest { added } else { none }
 }
 
 inline fn case_rules(before: State, after: State, edit tx: Tx) {

@@ -230,6 +230,75 @@ fn may_save(before: State, user_id: Str, case: Case) -> Bool {
   is_allowed(before, user_id, state => state.cases.put("flight", case))
 }
 
+fn settlement(flight_id: Text?, signed_as: Signature = signed("officer")) -> Settlement {
+  Settlement { signed: signed_as, flight_id, note: "I checked the radar." }
+}
+
+// Ann's complaint, which she filed an hour ago.
+fn settled(settlements: complaint.Settlements) -> Complaint {
+  Complaint { ..new_complaint(1h, true), settlements }
+}
+
+fn may_edit(user_id: Str, earlier: Complaint, new: Complaint, owner: Str = "ann") -> Bool {
+  var before = with_flight()
+  add_flight(edit before, "later", straying(1801), "ABC2")
+  before.complaints.put("0", Private("ann", earlier))
+  is_allowed(before, user_id, state => state.complaints.put("0", Private(owner, new)))
+}
+
+test "only an officer settles a complaint, once it's filed" {
+  user = each("officer", "pilot", "tower", "panel", "admin", "ann", "kim")
+  settlements = [settlement("flight", signed(user))]
+  expect may_edit(user, settled([]), settled(settlements)) == (user == "officer")
+
+  filed = Complaint { ..new_complaint(0s, user == "ann" or user == "admin"), settlements }
+  expect not is_allowed(
+    with_flight(),
+    user,
+    state => state.complaints.put("0", Private(user, filed)),
+  )
+}
+
+test "a settlement can't be misdated, or signed in another's name" {
+  forged = each(signed("ann"), signed("officer", -1ms), signed("officer", 1ms))
+  expect not may_edit("officer", settled([]), settled([settlement("flight", forged)]))
+}
+
+test "settling alters neither the complaint nor an earlier settlement" {
+  (first, second_one) = (settlement("flight"), settlement(none))
+  honest = settled([first, second_one])
+  new = each(
+    honest,
+    settled([]),
+    settled([second_one]),
+    settled([second_one, first]),
+    settled([first, second_one, second_one]),
+    settled([Settlement { ..first, note: "On second thought." }, second_one]),
+    Complaint { ..honest, description: "It was quiet." },
+    Complaint { ..honest, disturbance: Disturbance { ..honest.disturbance, give_or_take_s: 1 } },
+    Complaint { ..honest, filed_at: now },
+    Complaint { ..honest, uses_allowance: false },
+  )
+
+  owner = each("ann", "officer")
+  expect may_edit("officer", settled([first]), new, owner) == (new == honest and owner == "ann")
+}
+
+test "a complaint is settled only on one of its candidates" {
+  flight_id = each("flight", "later", "withdrawn")
+  expect may_edit("officer", settled([]), settled([settlement(flight_id)]))
+    == (flight_id == "flight")
+}
+
+test "settling a complaint changes no case" {
+  var before = with_flight()
+  before.complaints.put("0", Private("ann", settled([])))
+  expect not is_allowed(before, "officer", state => {
+    state.complaints.put("0", Private("ann", settled([settlement("flight")])))
+    state.cases.put("flight", new_case())
+  })
+}
+
 test "a case is about just what its flight's track showed" {
   expect may_save(with_flight(), "officer", new_case())
   expect not may_save(staffed(), "officer", new_case())
