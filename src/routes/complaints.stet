@@ -7,10 +7,11 @@ import server/verbs { Verbs }
 import /src/access
 import /src/complaint { Complaint, Description, Disturbance, LeewaySeconds }
 import /src/grid { Point }
-import /src/matching { Match, squared_miss, was_near }
-import /src/state { State, database }
+import /src/matching
+import /src/state { database }
 import /src/track { Fix }
-import ./outcome { Outcome }
+import ./complaint_views { ComplaintView, view }
+import ./outcome
 import ./paging { Page, Wanted }
 import ./times { is_sendable }
 
@@ -24,113 +25,6 @@ pub fn add_routes(edit router: http.Router<Text>) {
 
   // allow(mass-assignment): the resident supplies the whole place.
   router.write("POST /complaints", create)
-}
-
-data MatchView is Json { id: Text, callsign: Text, closest_fix: Fix }
-
-data ComplaintView {
-  id: Text,
-  resident_id: Text,
-  at: Moment,
-  give_or_take_s: Int,
-  place: Point,
-  description: Text,
-  filed_at: Moment,
-  flight: MatchView?,
-  outcome: Outcome,
-}
-
-ComplaintView is Json { writes_null = true }
-
-// Whether this fix of this flight's stored track was near the resident, and no stored fix was
-// nearer.
-spec fn is_nearest(state: State, disturbance: Disturbance, flight_id: Str, closest: Fix) -> Bool {
-  opaque
-  state.tracks.row(flight_id) is some(own)
-    and own.has(closest)
-    and was_near(disturbance, closest)
-    and every id: Text {
-      if state.flights.row(id) is not none and state.tracks.row(id) is some(fixes) {
-        every fix in fixes {
-          if was_near(disturbance, fix) {
-            squared_miss(disturbance, closest) <= squared_miss(disturbance, fix)
-          }
-        }
-      }
-    }
-}
-
-spec fn none_was_near(state: State, disturbance: Disturbance) -> Bool {
-  opaque
-  every id: Text {
-    if state.flights.row(id) is not none and state.tracks.row(id) is some(fixes) {
-      every fix in fixes { not was_near(disturbance, fix) }
-    }
-  }
-}
-
-fn nearest_flight(state: State, disturbance: Disturbance) -> Match? {
-  claim if state.rests_on_tracks() {
-    if result is some(found) {
-      is_nearest(state, disturbance, found.flight_id, found.fix)
-    } else {
-      none_was_near(state, disturbance)
-    }
-  }
-
-  reach = matching.reach_of(disturbance)
-  departures = state.departures(disturbance.at - reach, disturbance.at + reach)
-  prove every id: Text {
-    if state.rests_on_tracks()
-        and state.flights.row(id) is not none
-        and state.tracks.row(id) is some(fixes)
-        and any fix in fixes { was_near(disturbance, fix) } {
-      any departure in departures { departure.flight_id == id and departure.fixes == fixes }
-    }
-  } by {
-    if state.tracks.row(id) is some(fixes) { track.is_in_order(fixes, fixes.size) }
-  }
-
-  matching.best_match(disturbance, departures)
-}
-
-// The match isn't stored, so it can't go stale when a track is supplied or withdrawn.
-fn view(
-  state: State,
-  now: Moment,
-  id: Str,
-  resident_id: Str,
-  complaint: Complaint,
-) -> ComplaintView {
-  claim if state.rests_on_tracks() {
-    if result.flight is some(shown) {
-      is_nearest(state, complaint.disturbance, shown.id, shown.closest_fix)
-    } else {
-      none_was_near(state, complaint.disturbance)
-    }
-  }
-
-  claim result.outcome.is_for(state, result.flight?.id, now)
-
-  Complaint { disturbance, description, filed_at, .. } = complaint
-  matched = nearest_flight(state, disturbance)
-  flight = matched.map(found => MatchView {
-    id: found.flight_id,
-    callsign: found.callsign,
-    closest_fix: found.fix,
-  })
-
-  ComplaintView {
-    id,
-    resident_id,
-    at: disturbance.at,
-    give_or_take_s: disturbance.give_or_take_s,
-    place: disturbance.place,
-    description,
-    filed_at,
-    flight,
-    outcome: outcome.for_flight(state, matched?.flight_id, now),
-  }
 }
 
 fn list_own(caller: SignedIn<Text>, request: Request, wanted: Wanted) -> Page<ComplaintView> {
