@@ -118,6 +118,12 @@ pub fn Viewer.read_complaint(self, stored: Private<Complaint>) -> Complaint? {
   stored.read(private_rows.read_as(if @role is :officer { stored.owner } else { @id }))
 }
 
+pub fn Viewer.sees_who_settled(self) -> Bool {
+  claim result == (@role is :officer)
+
+  may(@role, :settle)
+}
+
 // Anyone but an officer gets 403, whether or not the complaint exists.
 pub fn Viewer.complaint_to_settle(self, state: State, id: Str) -> Complaint {
   claim succeeds == (@role is :officer and state.complaints.row(id) is not none)

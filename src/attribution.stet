@@ -1,6 +1,7 @@
 // Which of the recorded flights a complaint is about.
-import ./complaint { Disturbance }
-import ./matching { Match, squared_miss, was_near }
+import ./complaint { Complaint, Disturbance }
+import ./flight { Flight }
+import ./matching { Departure, Match, squared_miss, was_near }
 import ./state { State }
 import ./track { Fix }
 
@@ -36,7 +37,7 @@ pub spec fn none_was_near(state: State, disturbance: Disturbance) -> Bool {
   }
 }
 
-pub fn nearest_flight(state: State, disturbance: Disturbance) -> Match? {
+fn nearest_flight(state: State, disturbance: Disturbance) -> Match? {
   claim if state.rests_on_tracks() {
     if result is some(found) {
       is_nearest(state, disturbance, found.flight_id, found.fix)
@@ -59,4 +60,54 @@ pub fn nearest_flight(state: State, disturbance: Disturbance) -> Match? {
   }
 
   matching.best_match(disturbance, departures)
+}
+
+// Whether an officer last said that it was none of our flights, or one that's still recorded.
+pub fn is_settled(state: State, complaint: Complaint) -> Bool {
+  latest = complaint.settlements.last() else return false
+  state.flights.has(latest.flight_id else return true)
+}
+
+// Whether this is the flight that the latest settlement names, at its closest fix.
+pub spec fn is_as_settled(
+  state: State,
+  complaint: Complaint,
+  flight_id: Str,
+  closest: Fix,
+) -> Bool {
+  opaque
+  complaint.settlements.last()?.flight_id is some(named)
+    and named == flight_id
+    and state.tracks.row(flight_id) is some(fixes)
+    and matching.is_closest(complaint.disturbance, fixes, closest)
+}
+
+pub fn flight_for(state: State, complaint: Complaint) -> Match? {
+  if not is_settled(state, complaint) { return nearest_flight(state, complaint.disturbance) }
+
+  flight_id = try complaint.settlements.last()?.flight_id
+  state.candidate(flight_id, complaint.disturbance)
+    else panic("a complaint is settled only on a candidate, whose track never changes")
+}
+
+// What it takes to tell which complaints are one flight's, read once for a page of them.
+pub data Rivalry { flight: Departure, rivals: List<Departure> }
+
+pub fn rivalry_for(state: State, flight_id: Str, flight: Flight) -> Rivalry {
+  // A complaint can match two flights only if it's within reach of each.
+  apart = matching.widest_reach * 2
+  Rivalry {
+    flight: Departure { flight_id, callsign: flight.callsign, fixes: state.track_of(flight_id) },
+    rivals: state.departures(flight.first_seen - apart, flight.last_seen + apart),
+  }
+}
+
+// Whether `flight_for` would give this flight.
+pub fn Rivalry.wins(self, state: State, complaint: Complaint) -> Bool {
+  if is_settled(state, complaint) {
+    return complaint.settlements.last()?.flight_id == @flight.flight_id
+  }
+
+  @flight.as_match(complaint.disturbance) is not none
+    and matching.best_match(complaint.disturbance, @rivals)?.flight_id == @flight.flight_id
 }

@@ -12,7 +12,7 @@ import ./samples { eastbound, fix, on_course, point, second, span, straying }
 import ./scene {
   Parties, add_corridor, add_flight, admin_settings, airline, complain, complain_often,
   complain_roughly, excusing, fine, hire, hire_parties, latest_outcome, latest_status, log_in,
-  member_id, open_case, sign_up,
+  member_id, open_case, settle, sign_up,
 }
 import ./track { Fix }
 
@@ -439,6 +439,7 @@ test "a rough time gets a complaint onto the flight that was overhead" with scen
     (ann, pair) = (sign_up("ann").client, add_pair())
     exact = complain(ann, second(30), house)
     expect exact.text_at("flight.id") == pair.clear and exact.int_at("give_or_take_s") == 0
+    expect exact.text_at("matched_by") == "track" and exact.json_at("settlements") == "[]"
 
     rough = ann.get("/complaints/{complain_roughly(ann, second(30), house, "150").text_at("id")}")
     expect rough.text_at("flight.id") == pair.strayed and rough.int_at("give_or_take_s") == 150
@@ -497,6 +498,69 @@ test "a flight is a candidate up to 30 minutes and 5 km away" with scenarios {
       expect shown.int_at("items.size") == size
       expect size == 0 or shown.text_at("items.0.id") == strayed
     }
+  })
+}
+
+fn expect_refusal(reply: scenarios.Reply, code: Str) {
+  expect reply.status() == 409 and reply.text_at("error") == code
+}
+
+test "a complaint is settled only on a candidate, and is then in its list" with scenarios {
+  with_server(() => {
+    (ann, Pair { officer, clear, strayed }) = (sign_up("ann").client, add_pair())
+    (late, too_late, early) = (file(ann, 1960), file(ann, 1961), file(ann, -1650))
+    expect ann.get("/complaints/{late}").json_at("flight") == "null"
+    for other in [clear, "nothing", ""] { expect_refusal(settle(officer, late, other), "not_near") }
+    expect_refusal(settle(officer, too_late, strayed), "not_near")
+
+    for id in [late, early] { expect settle(officer, id, strayed).status() == 200 }
+    expect listed(officer, "/flights/{strayed}/complaints") == [late, early]
+  })
+}
+
+fn expect_match(reader: TestClient, id: Str, flight_id: Str, matched_by: Str) {
+  shown = reader.get("/complaints/{id}")
+  expect shown.text_at("flight.id") == flight_id and shown.text_at("matched_by") == matched_by
+}
+
+const overhead_track: List<Fix> = [fix(20, 3000, 0, 500), fix(30, 4000, 2000, 500)]
+
+test "a settlement outlasts a nearer track and a restart, until its flight is withdrawn"
+    with scenarios {
+  with_server(() => {
+    (ann, Pair { officer, clear, strayed }) = (sign_up("ann").client, add_pair())
+    (first, other) = (file(ann, 30), file(ann, 30))
+    settled = settle(officer, first, strayed)
+    expect settled.status() == 200 and settled.body == officer.get("/complaints/{first}").body
+    expect settled.json_at("flight.closest_fix") == json.encode(strayed_track[1])
+    expect settled.text_at("outcome.status") == "apparent_breach"
+    expect listed(officer, "/flights/{strayed}/complaints") == [first]
+    expect listed(officer, "/flights/{clear}/complaints") == [other]
+
+    overhead = add_flight(officer, "ABC3", overhead_track).text_at("id")
+    expect_match(ann, other, overhead, "track")
+    expect_match(ann, first, strayed, "officer")
+    kill()
+    start([])
+    expect_match(ann, first, strayed, "officer")
+
+    expect settle(officer, first, overhead).status() == 200
+    expect officer.delete("/flights/{overhead}").status() == 204
+    for id in [first, other] { expect_match(ann, id, clear, "track") }
+    expect listed(officer, "/flights/{clear}/complaints") == [other, first]
+    history = ann.get("/complaints/{first}")
+    expect history.int_at("settlements.size") == 2
+    expect [0, 1].map(i => history.text_at("settlements.{i}.flight_id")) == [strayed, overhead]
+
+    again = add_flight(officer, "ABC3", overhead_track).text_at("id")
+    for id in [first, other] { expect_match(ann, id, again, "track") }
+
+    not_ours = settle(officer, first, none)
+    expect not_ours.json_at("flight") == "null" and not_ours.text_at("matched_by") == "officer"
+    expect not_ours.text_at("outcome.status") == "no_matching_flight"
+    expect not_ours.int_at("settlements.size") == 3
+    expect not_ours.json_at("settlements.2.flight_id") == "null"
+    expect listed(officer, "/flights/{again}/complaints") == [other]
   })
 }
 
@@ -759,13 +823,14 @@ fn set_up_customer(name: Str, role: Role = :resident) -> Customer {
     for (party, path, body) in steps[..taken] { _ = party.post("/flights/{id}/{path}", body) }
   }
 
-  _ = complain(resident.client, second(100), point(9500, 1500))
+  filed = complain(resident.client, second(100), point(9500, 1500))
+  _ = settle(officer, filed.text_at("id"), filed.text_at("flight.id"))
   Customer {
     people: [resident.client],
     staff: [admin, officer, pilot, tower, panel],
     staff_only: [
       "/roles/*", "/members/*", "POST /corridors", "/flights/*", "GET /complaints", "/cases",
-      "/complaints/:id/candidates",
+      "/complaints/:id/candidates", "/complaints/:id/settlements",
     ],
     leavers: [(spare, spare.new_request("POST", "/logout", ""))],
   }

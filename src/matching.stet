@@ -76,8 +76,12 @@ pub fn best_match(disturbance: Disturbance, departures: [Departure]) -> Match? {
   }
 
   departures
-    .filter_map(flight => flight.closest_approach(disturbance, reach_of(disturbance)))
+    .filter_map(flight => flight.as_match(disturbance))
     .min_by(found => found.rank(disturbance))
+}
+
+pub fn Departure.as_match(self, disturbance: Disturbance) -> Match? {
+  @closest_approach(disturbance, reach_of(disturbance))
 }
 
 // The flights that an officer may settle a complaint on, nearest first.

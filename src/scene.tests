@@ -64,6 +64,13 @@ pub fn complain_often(resident: TestClient, count: Int) {
   }
 }
 
+pub fn settle(officer: TestClient, id: Str, flight_id: Text?, note: Str = "By radar.") -> Reply {
+  officer.post(
+    "/complaints/{id}/settlements",
+    "\{\"flight_id\":{json.encode(flight_id)},\"note\":{json.quote(note)}}",
+  )
+}
+
 pub data Parties { officer: TestClient, pilot: TestClient, tower: TestClient, panel: TestClient }
 
 pub fn hire_parties() -> Parties {

@@ -1,13 +1,20 @@
 // What a resident or an officer is shown of a complaint.
 import json { Json }
-import /src/attribution { is_nearest, none_was_near }
+import /src/access { Viewer }
+import /src/attribution { is_as_settled, is_nearest, none_was_near }
 import /src/complaint { Complaint }
 import /src/grid { Point }
+import /src/matching
 import /src/state { State }
 import /src/track { Fix }
 import ./outcome { Outcome }
 
 pub data MatchView is Json { id: Text, callsign: Text, closest_fix: Fix }
+
+pub type MatchedBy = track | officer
+
+// Its `member_id` is left out unless an officer is reading.
+pub data SettlementView { at: Moment, flight_id: Text?, note: Text, member_id: Text?? }
 
 pub data ComplaintView {
   id: Text,
@@ -18,20 +25,35 @@ pub data ComplaintView {
   description: Text,
   filed_at: Moment,
   flight: MatchView?,
+  matched_by: MatchedBy,
+  settlements: List<SettlementView>,
   outcome: Outcome,
 }
 
+pub SettlementView is Json { writes_null = true }
 pub ComplaintView is Json { writes_null = true }
 
 // The match isn't stored, so it can't go stale when a track is supplied or withdrawn.
 pub fn view(
   state: State,
+  viewer: Viewer,
   now: Moment,
   id: Str,
   resident_id: Str,
   complaint: Complaint,
 ) -> ComplaintView {
-  claim if state.rests_on_tracks() {
+  claim (result.matched_by is :officer)
+    == (complaint.settlements.last() is some(latest)
+      and if latest.flight_id is some(named) { state.flights.row(named) is not none })
+  claim if result.matched_by is :officer {
+    if result.flight is some(shown) {
+      is_as_settled(state, complaint, shown.id, shown.closest_fix)
+    } else {
+      complaint.settlements.last()?.flight_id is none
+    }
+  }
+
+  claim if result.matched_by is :track and state.rests_on_tracks() {
     if result.flight is some(shown) {
       is_nearest(state, complaint.disturbance, shown.id, shown.closest_fix)
     } else {
@@ -39,14 +61,36 @@ pub fn view(
     }
   }
 
+  // However it was chosen, nobody is shown a flight that wasn't near them.
+  claim if result.flight is some(shown) {
+    state.flights.row(shown.id) is not none
+      and state.tracks.row(shown.id) is some(fixes)
+      and fixes.has(shown.closest_fix)
+      and matching.was_within(complaint.disturbance, 30m, shown.closest_fix)
+  }
+
   claim result.outcome.is_for(state, result.flight?.id, now)
+  claim every shown in result.settlements {
+    (shown.member_id is not none) == viewer.sees_who_settled()
+  }
 
   Complaint { disturbance, description, filed_at, .. } = complaint
-  matched = attribution.nearest_flight(state, disturbance)
+  matched = attribution.flight_for(state, complaint)
   flight = matched.map(found => MatchView {
     id: found.flight_id,
     callsign: found.callsign,
     closest_fix: found.fix,
+  })
+
+  settlements = complaint.settlements.map(settlement => SettlementView {
+    at: settlement.signed.at,
+    flight_id: settlement.flight_id,
+    note: settlement.note,
+    member_id: if viewer.sees_who_settled() {
+      some(some(settlement.signed.member_id))
+    } else {
+      none
+    },
   })
 
   ComplaintView {
@@ -58,6 +102,8 @@ pub fn view(
     description,
     filed_at,
     flight,
+    matched_by: if attribution.is_settled(state, complaint) { :officer } else { :track },
+    settlements,
     outcome: outcome.for_flight(state, matched?.flight_id, now),
   }
 }

@@ -1,11 +1,15 @@
-// Residents file complaints and read their own. Officers may read them all.
+// Residents file complaints and read their own. Officers may read and settle them all.
 import error
 import json { Json }
 import server/http { Created, Reply, Request, Response, SignedIn }
 import server/private_rows { Private }
 import server/verbs { Verbs }
 import /src/access
-import /src/complaint { Complaint, Description, Disturbance, LeewaySeconds }
+import /src/attribution
+import /src/case { Signature }
+import /src/complaint {
+  Complaint, Description, Disturbance, LeewaySeconds, Note, Settlement, most_settlements,
+}
 import /src/grid { Point }
 import /src/matching
 import /src/state { database }
@@ -20,6 +24,7 @@ pub fn add_routes(edit router: http.Router<Text>) {
   router.read("GET /complaints", list_all)
   router.read("GET /complaints/:id", show)
   router.read("GET /complaints/:id/candidates", list_candidates)
+  router.write("POST /complaints/:id/settlements", settle)
 
   router.read("GET /flights/:id/complaints", list_for_flight)
 
@@ -33,7 +38,7 @@ fn list_own(caller: SignedIn<Text>, request: Request, wanted: Wanted) -> Page<Co
     viewer = access.viewer_for(state, caller)
     rows = state.complaints.all_with_key(it => it.resident, caller.id).reversed()
     page = rows.page(wanted.from, wanted.limit, (id, stored) => {
-      view(state, now, id, stored.owner, try viewer.read_complaint(stored))
+      view(state, viewer, now, id, stored.owner, try viewer.read_complaint(stored))
     })
 
     paging.reply(page)
@@ -46,7 +51,7 @@ fn list_all(caller: SignedIn<Text>, request: Request, wanted: Wanted) -> Page<Co
     viewer = access.viewer_for(state, caller)
     viewer.permit(:list_complaints)
     page = state.complaints.all().reversed().page(wanted.from, wanted.limit, (id, stored) => {
-      view(state, now, id, stored.owner, try viewer.read_complaint(stored))
+      view(state, viewer, now, id, stored.owner, try viewer.read_complaint(stored))
     })
 
     paging.reply(page)
@@ -64,18 +69,14 @@ fn list_for_flight(
     viewer = access.viewer_for(state, caller)
     viewer.permit(:list_complaints)
     flight = viewer.flight(state, id)
-    reach = matching.widest_reach
+    rivalry = attribution.rivalry_for(state, id, flight)
+    reach = matching.candidate_window
     (from, to) = (flight.first_seen - reach, flight.last_seen + reach)
-    departures = state.departures(from - reach, to + reach)
     rows = state.complaints.all_by(it => it.disturbed_at).from(from).through(to).reversed()
     page = rows.page(wanted.from, wanted.limit, (complaint_id, stored) => {
       complaint = try viewer.read_complaint(stored)
-      found = try matching.best_match(complaint.disturbance, departures)
-      if found.flight_id == id {
-        view(state, now, complaint_id, stored.owner, complaint)
-      } else {
-        none
-      }
+      if not rivalry.wins(state, complaint) { return none }
+      view(state, viewer, now, complaint_id, stored.owner, complaint)
     })
 
     paging.reply(page)
@@ -87,13 +88,8 @@ fn show(caller: SignedIn<Text>, request: Request, id: Str) -> ComplaintView {
   now = Clock.now()
   database.read(request, state => {
     stored = error.found(state.complaints.get(id))
-    view(
-      state,
-      now,
-      id,
-      stored.owner,
-      error.found(access.viewer_for(state, caller).read_complaint(stored)),
-    )
+    viewer = access.viewer_for(state, caller)
+    view(state, viewer, now, id, stored.owner, error.found(viewer.read_complaint(stored)))
   })
 }
 
@@ -141,6 +137,41 @@ fn create(caller: SignedIn<Text>, request: Request, new: NewComplaint) -> Respon
 
     state.complaints.insert(id, Private(tx.user_id, complaint))
     viewer.check_allowance(state, tx.now)
-    Created(view(state, tx.now, id, tx.user_id, complaint)).respond()
+    Created(view(state, viewer, tx.now, id, tx.user_id, complaint)).respond()
+  })
+}
+
+// Its `flight_id` has to be sent, and is null for none of our flights.
+data NewSettlement is Json { flight_id: Text??, note: Note }
+
+fn settle(
+  caller: SignedIn<Text>,
+  request: Request,
+  id: Str,
+  body: http.Later<NewSettlement>,
+) -> Response {
+  // A repeated request skips the write, and mustn't show a complaint that has since been removed.
+  _ = database.read(
+    request,
+    state => access.viewer_for(state, caller).complaint_to_settle(state, id),
+  )
+  new = body.read()
+  flight_id = error.check_field("flight_id", new.flight_id, "is needed, though it may be null")
+  database.write(request, caller, (state, tx) => {
+    viewer = access.writer_for(state, tx)
+    var complaint = viewer.complaint_to_settle(state, id)
+    if complaint.settlements.size == most_settlements {
+      fail error.conflict("that complaint can't be settled again", code: "too_many_settlements")
+    }
+
+    if flight_id is some(named) and state.candidate(named, complaint.disturbance) is none {
+      fail error.conflict("that flight isn't one of the complaint's candidates", code: "not_near")
+    }
+
+    signed = Signature { member_id: tx.user_id, at: tx.now }
+    complaint.settlements.push(Settlement { signed, flight_id, note: new.note })
+    resident_id = error.found(state.complaints.get(id)).owner
+    state.complaints.put(id, Private(resident_id, complaint))
+    http.json_of(200, view(state, viewer, tx.now, id, resident_id, complaint))
   })
 }
