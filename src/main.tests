@@ -564,6 +564,157 @@ test "a settlement outlasts a nearer track and a restart, until its flight is wi
   })
 }
 
+test "settled complaints follow their flight's ruling, and leave its case as it was"
+    with scenarios {
+  with_server(() => {
+    Pair { officer, clear, strayed } = add_pair()
+    path = "/flights/{strayed}/case"
+    _ = officer.post(path, "")
+    _ = hire("pilot", airline("ABC")).post("{path}/reply", excusing([]))
+    _ = hire("tower", :air_traffic).post("{path}/confirmation", excusing([]))
+    ruled = hire("panel", :panel).post("{path}/ruling", fine.replace("1500.50", "500"))
+
+    residents = List.filled_by(3, number => sign_up("resident{number}").client)
+    ids = residents.map(resident => file(resident, 30))
+    for i, resident in residents {
+      _ = settle(officer, ids[i], strayed)
+      expect latest_status(resident) == "upheld"
+      expect latest_outcome(resident).contains(`"penalty":500.00`)
+    }
+
+    _ = settle(officer, ids[0], clear)
+    expect latest_outcome(residents[0])
+      == `{"status":"no_deviation_found","upheld":[],"reasons":null,"penalty":null}`
+    expect officer.get(path).body == ruled.body
+  })
+}
+
+test "only an officer sees candidates or settles, whether or not the complaint exists"
+    with scenarios {
+  with_server(() => {
+    (ann, Pair { officer, strayed, .. }) = (sign_up("ann").client, add_pair())
+    id = file(ann, 30)
+    others = [
+      ann,
+      hire("kim", :known_resident),
+      hire("pilot", airline("ABC")),
+      hire("tower", :air_traffic),
+      hire("panel", :panel),
+      log_in("admin"),
+    ]
+    for other in others {
+      for asked in [id, "unknown"] {
+        expect other.get("/complaints/{asked}/candidates").status() == 403
+        expect settle(other, asked, strayed).status() == 403
+        expect other.post("/complaints/{asked}/settlements", `{}`).status() == 403
+      }
+    }
+
+    expect officer.get("/complaints/unknown/candidates").status() == 404
+    expect settle(officer, "unknown", strayed).status() == 404
+  })
+}
+
+test "a resident reads a settlement but not who made it, and it stays if its officer leaves"
+    with scenarios {
+  with_server(() => {
+    (ann, Pair { officer, strayed, .. }) = (sign_up("ann").client, add_pair())
+    (id, deputy, deputy_id) = (file(ann, 30), hire("deputy", :officer), member_id("deputy"))
+    wait(1m)
+    asked_at = Clock.now().round_down(1ms)
+    _ = settle(deputy, id, strayed, "It was the second one.")
+    answered_at = Clock.now()
+    expect deputy.delete("/me").status() == 204
+    wait(2s)
+
+    own = ann.get("/complaints/{id}")
+    expect own.text_at("settlements.0.note") == "It was the second one."
+    expect time.parse(own.text_at("settlements.0.at")) is some(at) and asked_at <= at <= answered_at
+    for shown in [own, ann.get("/me/complaints")] {
+      expect not shown.contains("member_id") and not shown.contains(deputy_id)
+    }
+
+    staff = officer.get("/complaints/{id}")
+    expect staff.text_at("settlements.0.note") == "It was the second one."
+    expect staff.text_at("settlements.0.member_id") == deputy_id
+    expect sign_up("bo").client.get("/complaints/{id}").status() == 404
+  })
+}
+
+test "a settlement needs a flight_id, and a note of 1 to 1,000 bytes" with scenarios {
+  with_server(() => {
+    (id, Pair { officer, strayed, .. }) = (file(sign_up("ann").client, 30), add_pair())
+    for note in ["", " \n", "é".repeat(500) + "a"] {
+      expect settle(officer, id, strayed, note).status() == 400
+    }
+
+    for body in [`{"note":"By radar."}`, `{"flight_id":null}`, `{"flight_id":7,"note":"Seven."}`] {
+      expect officer.post("/complaints/{id}/settlements", body).status() == 400
+    }
+
+    expect settle(officer, id, strayed, "é".repeat(500)).int_at("settlements.size") == 1
+  })
+}
+
+test "a complaint is settled 20 times, even when officers go for the last at once" with scenarios {
+  with_server(() => {
+    (id, Pair { officer, strayed, .. }) = (file(sign_up("ann").client, 30), add_pair())
+    officers = [officer, hire("deputy", :officer), hire("chief", :officer)]
+    for _ in 0..18 { expect settle(officer, id, none).status() == 200 }
+    replies =
+      simulate(only: [], () => tasks.map_index(3, i => settle(officers[i], id, strayed, "No. {i}")))
+    expect replies.map(reply => reply.status()).sorted() == [200, 200, 409]
+
+    shown = officer.get("/complaints/{id}")
+    expect shown.int_at("settlements.size") == 20
+    for i, reply in replies { expect shown.contains("No. {i}") == (reply.status() == 200) }
+    expect_refusal(settle(officer, id, none), "too_many_settlements")
+  })
+}
+
+test "a flight that's withdrawn as it's settled on isn't shown" with scenarios {
+  with_server(() => {
+    (ann, Pair { officer, clear, strayed }) = (sign_up("ann").client, add_pair())
+    (id, deputy) = (file(ann, 30), hire("deputy", :officer))
+    statuses = simulate(only: [], () => tasks.map_index(2, i => match i {
+      0 => settle(officer, id, strayed).status()
+      else => deputy.delete("/flights/{strayed}").status()
+    }))
+
+    is_settled = ann.get("/complaints/{id}").int_at("settlements.size") == 1
+    expect statuses == if is_settled { [200, 204] } else { [409, 204] }
+    expect_match(ann, id, clear, "track")
+  })
+}
+
+test "settling uses and frees no allowance, and a settlement goes with its complaint"
+    with scenarios {
+  set_time_limit(5m)
+  with_server(() => {
+    (ann, Pair { officer, clear, strayed }) = (sign_up("ann"), add_pair())
+    body = json.object().put("at", second(30)).put("place", house).put("description", "Loud.")
+    filed = ann.client.post("/complaints", body.finish())
+    for number, count in [500, 500, 500, 499] {
+      complain_often(sign_up("stranger{number}").client, count, second(1000))
+    }
+
+    (id, repeating) = (filed.text_at("id"), officer.with_header("idempotency-key", "k"))
+    settled = settle(repeating, id, strayed)
+    expect settled.status() == 200 and settle(repeating, id, strayed).body == settled.body
+    for field in ["at", "place", "description", "filed_at", "resident_id"] {
+      expect settled.json_at(field) == filed.json_at(field)
+    }
+
+    expect_no_allowance(sign_up("bo").client)
+    expect log_in("admin").delete("/members/{ann.id}").status() == 204
+    expect becomes_true(2s, () => officer.get("/complaints/{id}").status() == 404)
+    expect settle(repeating, id, strayed).status() == 404
+    for flight_id in [clear, strayed] {
+      expect listed(officer, "/flights/{flight_id}/complaints").is_empty()
+    }
+  })
+}
+
 test "an officer opens one case for a flight that deviated, which only its airline is shown"
     with scenarios {
   with_server(() => {
@@ -870,6 +1021,21 @@ test "no airline, air traffic, panel or admin can tell that Ann has complained" 
       owner: ann,
       outsiders: [parties.pilot, parties.tower, parties.panel, log_in("admin")],
       () => complain(ann, second(100), point(9500, 1500)),
+    )
+  })
+}
+
+test "nobody else can tell that Ann's complaint was settled" with scenarios {
+  set_time_limit(5m)
+  two_worlds.run(with_server, except: ["PUT /roles/:id"], worlds => {
+    (parties, ann, bo) = (hire_parties(), sign_up("ann").client, sign_up("bo").client)
+    _ = case_for_panel(parties)
+    flight_id = add_flight(parties.officer, "ABC2", strayed_track).text_at("id")
+    (id, _) = (file(ann, 1000), file(bo, 100))
+    _ = worlds.secretly(
+      owner: parties.officer,
+      outsiders: [bo, parties.pilot, parties.tower, parties.panel, log_in("admin")],
+      () => settle(parties.officer, id, flight_id),
     )
   })
 }

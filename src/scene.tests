@@ -58,9 +58,9 @@ pub fn complain_roughly(resident: TestClient, at: Moment, place: Point, leeway: 
   )
 }
 
-pub fn complain_often(resident: TestClient, count: Int) {
+pub fn complain_often(resident: TestClient, count: Int, at: Moment = samples.second(100)) {
   for _ in 0..count {
-    expect complain(resident, samples.second(100), samples.point(0, 0)).status() == 201
+    expect complain(resident, at, samples.point(0, 0)).status() == 201
   }
 }
 
