@@ -1,5 +1,5 @@
 // Which of the recorded flights a complaint is about.
-import ./complaint { Complaint, Disturbance }
+import ./complaint { Complaint, Disturbance, widest_leeway_s }
 import ./flight { Flight }
 import ./matching { Departure, Match, squared_miss, was_near }
 import ./state { State }
@@ -88,6 +88,21 @@ pub fn flight_for(state: State, complaint: Complaint) -> Match? {
   flight_id = try complaint.settlements.last()?.flight_id
   state.candidate(flight_id, complaint.disturbance)
     else panic("a complaint is settled only on a candidate, whose track never changes")
+}
+
+// Whether the complaint is matched automatically, and an officer has reason to doubt that.
+pub fn needs_review(state: State, complaint: Complaint) -> Bool {
+  if is_settled(state, complaint) { return false }
+  if not complaint.settlements.is_empty() { return true }  // Its flight has been withdrawn.
+
+  (disturbance, reach) = (complaint.disturbance, matching.candidate_window)
+  departures = state.departures(disturbance.at - reach, disturbance.at + reach)
+  found = matching.best_match(disturbance, departures)
+    else return departures.any(flight => flight.as_candidate(disturbance) is not none)
+  widest = Disturbance { ..disturbance, give_or_take_s: widest_leeway_s }
+  not state.has_findings(found.flight_id)
+    and matching.best_match(widest, departures) is some(other)
+    and state.has_findings(other.flight_id)
 }
 
 // What it takes to tell which complaints are one flight's, read once for a page of them.

@@ -501,6 +501,35 @@ test "a flight is a candidate up to 30 minutes and 5 km away" with scenarios {
   })
 }
 
+// Both lists are newest first.
+fn expect_review(officer: TestClient, doubtful: [Text], others: [Text]) {
+  expect listed(officer, "/complaints?needs_review=true") == doubtful
+  expect listed(officer, "/complaints?needs_review=false") == others
+}
+
+test "a complaint needs review if the widest span would match a flight that strayed"
+    with scenarios {
+  with_server(() => {
+    (ann, officer) = (sign_up("ann").client, add_pair().officer)
+    (exact, rough) = (file(ann, 30), complain_roughly(ann, second(30), house, "150").text_at("id"))
+    beneath = file(ann, 10, point(4000, 0))
+    expect ann.get("/complaints/{beneath}").text_at("flight.callsign") == "ABC1"
+    expect_review(officer, [exact], [beneath, rough])
+    expect listed(officer, "/complaints") == [beneath, rough, exact]
+    expect officer.get("/complaints?needs_review=maybe").status() == 400
+    expect ann.get("/complaints?needs_review=true").status() == 403
+  })
+}
+
+test "a complaint needs review if it has a candidate but no flight" with scenarios {
+  with_server(() => {
+    (ann, officer) = (sign_up("ann").client, add_pair().officer)
+    rough = complain_roughly(ann, second(1181), house, "900").text_at("id")
+    (late, too_late) = (file(ann, 1960), file(ann, 1961))
+    expect_review(officer, [late, rough], [too_late])
+  })
+}
+
 fn expect_refusal(reply: scenarios.Reply, code: Str) {
   expect reply.status() == 409 and reply.text_at("error") == code
 }
@@ -536,6 +565,7 @@ test "a settlement outlasts a nearer track and a restart, until its flight is wi
     expect settled.text_at("outcome.status") == "apparent_breach"
     expect listed(officer, "/flights/{strayed}/complaints") == [first]
     expect listed(officer, "/flights/{clear}/complaints") == [other]
+    expect_review(officer, [other], [first])
 
     overhead = add_flight(officer, "ABC3", overhead_track).text_at("id")
     expect_match(ann, other, overhead, "track")
@@ -554,6 +584,7 @@ test "a settlement outlasts a nearer track and a restart, until its flight is wi
 
     again = add_flight(officer, "ABC3", overhead_track).text_at("id")
     for id in [first, other] { expect_match(ann, id, again, "track") }
+    expect_review(officer, [first], [other])
 
     not_ours = settle(officer, first, none)
     expect not_ours.json_at("flight") == "null" and not_ours.text_at("matched_by") == "officer"
@@ -561,6 +592,7 @@ test "a settlement outlasts a nearer track and a restart, until its flight is wi
     expect not_ours.int_at("settlements.size") == 3
     expect not_ours.json_at("settlements.2.flight_id") == "null"
     expect listed(officer, "/flights/{again}/complaints") == [other]
+    expect_review(officer, [], [other, first])
   })
 }
 

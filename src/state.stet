@@ -69,6 +69,11 @@ pub fn State.track_of(self, flight_id: Str) -> Track {
   @tracks.get(flight_id) else panic("each flight is saved with its track")
 }
 
+pub fn State.has_findings(self, flight_id: Str) -> Bool {
+  @flights.read(flight_id, flight => not flight.findings.is_empty())
+    else panic("a complaint only matches a recorded flight")
+}
+
 pub spec fn State.has_stored(self, departure: Departure) -> Bool {
   @flights.row(departure.flight_id) is some(flight)
     and flight.callsign == departure.callsign

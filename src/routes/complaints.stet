@@ -45,13 +45,23 @@ fn list_own(caller: SignedIn<Text>, request: Request, wanted: Wanted) -> Page<Co
   })
 }
 
-fn list_all(caller: SignedIn<Text>, request: Request, wanted: Wanted) -> Page<ComplaintView> {
+data Filter is http.Query { needs_review: Bool? }
+
+fn list_all(
+  caller: SignedIn<Text>,
+  request: Request,
+  wanted: Wanted,
+  filter: Filter,
+) -> Page<ComplaintView> {
   now = Clock.now()
   database.read(request, state => {
     viewer = access.viewer_for(state, caller)
     viewer.permit(:list_complaints)
     page = state.complaints.all().reversed().page(wanted.from, wanted.limit, (id, stored) => {
-      view(state, viewer, now, id, stored.owner, try viewer.read_complaint(stored))
+      complaint = try viewer.read_complaint(stored)
+      is_wanted = filter.needs_review is none
+        or filter.needs_review == attribution.needs_review(state, complaint)
+      if is_wanted { view(state, viewer, now, id, stored.owner, complaint) } else { none }
     })
 
     paging.reply(page)

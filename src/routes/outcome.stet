@@ -84,7 +84,6 @@ fn for_case(opened: Case, now: Moment) -> Outcome {
 fn without_case(state: State, flight_id: Str) -> Outcome {
   claim result.shows_no_case(state, flight_id)
 
-  is_clear = state.flights.read(flight_id, flight => flight.findings.is_empty())
-    else panic("a complaint only matches a recorded flight")
-  Outcome { status: if is_clear { "no_deviation_found" } else { "apparent_breach" } }
+  status = if state.has_findings(flight_id) { "apparent_breach" } else { "no_deviation_found" }
+  Outcome { status }
 }
