@@ -1,5 +1,6 @@
 // Which of the recorded flights a complaint is about.
 import ./complaint { Complaint, Disturbance, widest_leeway_s }
+import ./effort { Effort }
 import ./flight { Flight }
 import ./matching { Departure, Match, squared_miss, was_near }
 import ./state { State }
@@ -37,7 +38,7 @@ pub spec fn none_was_near(state: State, disturbance: Disturbance) -> Bool {
   }
 }
 
-fn nearest_flight(state: State, disturbance: Disturbance) -> Match? {
+fn nearest_flight(state: State, disturbance: Disturbance, edit effort: Effort) -> Match? {
   claim if state.rests_on_tracks() {
     if result is some(found) {
       is_nearest(state, disturbance, found.flight_id, found.fix)
@@ -48,6 +49,7 @@ fn nearest_flight(state: State, disturbance: Disturbance) -> Match? {
 
   reach = matching.reach_of(disturbance)
   departures = state.departures(disturbance.at - reach, disturbance.at + reach)
+  effort.count_tracks(departures)
   prove every id: Text {
     if state.rests_on_tracks()
         and state.flights.row(id) is not none
@@ -82,8 +84,10 @@ pub spec fn is_as_settled(
     and matching.is_closest(complaint.disturbance, fixes, closest)
 }
 
-pub fn flight_for(state: State, complaint: Complaint) -> Match? {
-  if not is_settled(state, complaint) { return nearest_flight(state, complaint.disturbance) }
+pub fn flight_for(state: State, complaint: Complaint, edit effort: Effort) -> Match? {
+  if not is_settled(state, complaint) {
+    return nearest_flight(state, complaint.disturbance, edit effort)
+  }
 
   flight_id = try complaint.settlements.last()?.flight_id
   state.candidate(flight_id, complaint.disturbance)
@@ -91,12 +95,15 @@ pub fn flight_for(state: State, complaint: Complaint) -> Match? {
 }
 
 // Whether the complaint is matched automatically, and an officer has reason to doubt that.
-pub fn needs_review(state: State, complaint: Complaint) -> Bool {
+pub fn needs_review(state: State, complaint: Complaint, edit effort: Effort) -> Bool {
   if is_settled(state, complaint) { return false }
   if not complaint.settlements.is_empty() { return true }  // Its flight has been withdrawn.
 
   (disturbance, reach) = (complaint.disturbance, matching.candidate_window)
   departures = state.departures(disturbance.at - reach, disturbance.at + reach)
+
+  // Searching them twice takes about as long as reading them.
+  for _ in 0..2 { effort.count_tracks(departures) }
   found = matching.best_match(disturbance, departures)
     else return departures.any(flight => flight.as_candidate(disturbance) is not none)
   widest = Disturbance { ..disturbance, give_or_take_s: widest_leeway_s }
@@ -118,11 +125,15 @@ pub fn rivalry_for(state: State, flight_id: Str, flight: Flight) -> Rivalry {
 }
 
 // Whether `flight_for` would give this flight.
-pub fn Rivalry.wins(self, state: State, complaint: Complaint) -> Bool {
+pub fn Rivalry.wins(self, state: State, complaint: Complaint, edit effort: Effort) -> Bool {
   if is_settled(state, complaint) {
     return complaint.settlements.last()?.flight_id == @flight.flight_id
   }
 
-  @flight.as_match(complaint.disturbance) is not none
-    and matching.best_match(complaint.disturbance, @rivals)?.flight_id == @flight.flight_id
+  disturbance = complaint.disturbance
+  effort.count_fixes(@flight.search_size(disturbance))
+  if @flight.as_match(disturbance) is none { return false }
+
+  effort.count_fixes(@rivals.sum(rival => rival.search_size(disturbance)))
+  matching.best_match(disturbance, @rivals)?.flight_id == @flight.flight_id
 }

@@ -84,6 +84,11 @@ pub fn Departure.as_match(self, disturbance: Disturbance) -> Match? {
   @closest_approach(disturbance, reach_of(disturbance))
 }
 
+// How many of its fixes `as_match` looks through.
+pub fn Departure.search_size(self, disturbance: Disturbance) -> Size {
+  fixes_around(@fixes, disturbance.at, reach_of(disturbance)).size
+}
+
 // The flights that an officer may settle a complaint on, nearest first.
 pub fn candidates(disturbance: Disturbance, departures: [Departure]) -> List<Match> {
   claim every found in result {

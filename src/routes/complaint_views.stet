@@ -1,8 +1,10 @@
 // What a resident or an officer is shown of a complaint.
+import error
 import json { Json }
 import /src/access { Viewer }
 import /src/attribution { is_as_settled, is_nearest, none_was_near }
 import /src/complaint { Complaint }
+import /src/effort { Effort }
 import /src/grid { Point }
 import /src/matching
 import /src/state { State }
@@ -41,6 +43,7 @@ pub fn view(
   id: Str,
   resident_id: Str,
   complaint: Complaint,
+  edit effort: Effort,
 ) -> ComplaintView {
   claim (result.matched_by is :officer)
     == (complaint.settlements.last() is some(latest)
@@ -75,7 +78,7 @@ pub fn view(
   }
 
   Complaint { disturbance, description, filed_at, .. } = complaint
-  matched = attribution.flight_for(state, complaint)
+  matched = attribution.flight_for(state, complaint, edit effort)
   flight = matched.map(found => MatchView {
     id: found.flight_id,
     callsign: found.callsign,
@@ -106,4 +109,19 @@ pub fn view(
     settlements,
     outcome: outcome.for_flight(state, matched?.flight_id, now),
   }
+}
+
+// For a reply that isn't a list. Someone else's complaint gets 404, as if it didn't exist.
+pub fn view_one(state: State, viewer: Viewer, now: Moment, id: Str) -> ComplaintView {
+  stored = error.found(state.complaints.get(id))
+  var effort = Effort()
+  view(
+    state,
+    viewer,
+    now,
+    id,
+    stored.owner,
+    error.found(viewer.read_complaint(stored)),
+    edit effort,
+  )
 }

@@ -14,7 +14,7 @@ import /src/grid { Point }
 import /src/matching
 import /src/state { database }
 import /src/track { Fix }
-import ./complaint_views { ComplaintView, view }
+import ./complaint_views { ComplaintView, view, view_one }
 import ./outcome
 import ./paging { Page, Wanted }
 import ./times { is_sendable }
@@ -36,12 +36,13 @@ fn list_own(caller: SignedIn<Text>, request: Request, wanted: Wanted) -> Page<Co
   now = Clock.now()
   database.read(request, state => {
     viewer = access.viewer_for(state, caller)
-    rows = state.complaints.all_with_key(it => it.resident, caller.id).reversed()
-    page = rows.page(wanted.from, wanted.limit, (id, stored) => {
-      view(state, viewer, now, id, stored.owner, try viewer.read_complaint(stored))
-    })
-
-    paging.reply(page)
+    paging.within_effort(
+      () => state.complaints.all_with_key(it => it.resident, caller.id).reversed(),
+      wanted,
+      (id, stored, effort) => {
+        view(state, viewer, now, id, stored.owner, try viewer.read_complaint(stored), edit effort)
+      },
+    )
   })
 }
 
@@ -57,14 +58,13 @@ fn list_all(
   database.read(request, state => {
     viewer = access.viewer_for(state, caller)
     viewer.permit(:list_complaints)
-    page = state.complaints.all().reversed().page(wanted.from, wanted.limit, (id, stored) => {
+    paging.within_effort(() => state.complaints.all().reversed(), wanted, (id, stored, effort) => {
       complaint = try viewer.read_complaint(stored)
       is_wanted = filter.needs_review is none
-        or filter.needs_review == attribution.needs_review(state, complaint)
-      if is_wanted { view(state, viewer, now, id, stored.owner, complaint) } else { none }
+        or filter.needs_review == attribution.needs_review(state, complaint, edit effort)
+      if not is_wanted { return none }
+      view(state, viewer, now, id, stored.owner, complaint, edit effort)
     })
-
-    paging.reply(page)
   })
 }
 
@@ -82,25 +82,21 @@ fn list_for_flight(
     rivalry = attribution.rivalry_for(state, id, flight)
     reach = matching.candidate_window
     (from, to) = (flight.first_seen - reach, flight.last_seen + reach)
-    rows = state.complaints.all_by(it => it.disturbed_at).from(from).through(to).reversed()
-    page = rows.page(wanted.from, wanted.limit, (complaint_id, stored) => {
-      complaint = try viewer.read_complaint(stored)
-      if not rivalry.wins(state, complaint) { return none }
-      view(state, viewer, now, complaint_id, stored.owner, complaint)
-    })
-
-    paging.reply(page)
+    paging.within_effort(
+      () => state.complaints.all_by(it => it.disturbed_at).from(from).through(to).reversed(),
+      wanted,
+      (complaint_id, stored, effort) => {
+        complaint = try viewer.read_complaint(stored)
+        if not rivalry.wins(state, complaint, edit effort) { return none }
+        view(state, viewer, now, complaint_id, stored.owner, complaint, edit effort)
+      },
+    )
   })
 }
 
-// Someone else's complaint gets 404, as if it didn't exist.
 fn show(caller: SignedIn<Text>, request: Request, id: Str) -> ComplaintView {
   now = Clock.now()
-  database.read(request, state => {
-    stored = error.found(state.complaints.get(id))
-    viewer = access.viewer_for(state, caller)
-    view(state, viewer, now, id, stored.owner, error.found(viewer.read_complaint(stored)))
-  })
+  database.read(request, state => view_one(state, access.viewer_for(state, caller), now, id))
 }
 
 data CandidateView is Json { id: Text, callsign: Text, closest_fix: Fix, status: Text }
@@ -147,7 +143,7 @@ fn create(caller: SignedIn<Text>, request: Request, new: NewComplaint) -> Respon
 
     state.complaints.insert(id, Private(tx.user_id, complaint))
     viewer.check_allowance(state, tx.now)
-    Created(view(state, viewer, tx.now, id, tx.user_id, complaint)).respond()
+    Created(view_one(state, viewer, tx.now, id)).respond()
   })
 }
 
@@ -182,6 +178,6 @@ fn settle(
     complaint.settlements.push(Settlement { signed, flight_id, note: new.note })
     resident_id = error.found(state.complaints.get(id)).owner
     state.complaints.put(id, Private(resident_id, complaint))
-    http.json_of(200, view(state, viewer, tx.now, id, resident_id, complaint))
+    http.json_of(200, view_one(state, viewer, tx.now, id))
   })
 }
