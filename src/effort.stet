@@ -2,9 +2,9 @@
 // fixes, each of which takes about 10 ns to read or to search.
 import ./matching { Departure }
 
-const page_budget = 40_000_000
-const complaint_cost = 500  // To read a complaint and look up its flights, even if it has none.
-const track_cost = 100      // To fetch a track from disk, however short.
+const page_budget = 20_000_000  // This leaves room for a machine that's five times as slow.
+const complaint_cost = 500      // To read a complaint and look up its flights, even if it has none.
+const track_cost = 100          // To fetch a track from disk, however short.
 
 pub type Effort { left: Int }
 

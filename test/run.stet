@@ -1,5 +1,5 @@
 // Sends the built server its largest inputs, takes the case to a ruling, and checks that the
-// resident can read it after a kill. Then it tries a busy airport on a noisy day, and a flood.
+// resident can read it after a kill. Then it tries a busy airport on two noisy days, and a flood.
 import error
 import exec
 import json { Json }
@@ -16,7 +16,8 @@ data Deviation is Json { kind: Text, from: Moment, to: Moment }
 data Excuse is Json { cause: Text, covers: Deviation }
 data Case is Json { unexcused: List<Deviation> }
 data Outcome is Json { status: Text }
-data Complaint is Json { resident_id: Text, outcome: Outcome }
+data Candidates is Json { items: List<Saved> }
+data Complaint is Json { id: Text, resident_id: Text, outcome: Outcome }
 data Complaints is Json { items: List<Complaint>, next: Text? }
 
 const password = "a long password"
@@ -140,19 +141,24 @@ fn check_upheld(get_page: fn(Str) -> Complaints fails error.Error) {
   if upheld != 500 { panic("an outcome is lost") }
 }
 
-// A flight leaves every minute and is tracked for an hour. There are 10,000 complaints about one of
-// them, which mustn't hold up the list for an earlier flight that was still in the air.
-fn check_busy_airport(admin: web.Client, officer: web.Client) {
-  noon = 100_000
+// Known residents file 10,000 copies of a complaint. Returns one of those residents.
+fn complain_in_bulk(admin: web.Client, name: Str, at: Moment, give_or_take_s: Int) -> web.Client {
   complaint = json.object()
-    .put("at", second(noon + 90 * 60 + 30))
+    .put("at", at)
+    .put("give_or_take_s", give_or_take_s)
     .put("place", Point { east: 3000, north: 0 })
     .finish()
+  var resident = client(none)
   for number in 0..20 {
-    resident = hire(admin, "resident{number}", `{"role":"known_resident"}`)
+    resident = hire(admin, "{name}{number}", `{"role":"known_resident"}`)
     for _ in 0..500 { _ = resident.post_json<Saved>("/complaints", complaint) }
   }
 
+  resident
+}
+
+// Records 120 departures, each tracked for an hour, and returns their ids.
+fn add_departures(officer: web.Client, first_at: Int, seconds_apart: Int) -> List<Text> {
   corridor = json.object()
     .put("name", "Busy")
     .put("half_width_m", 1000)
@@ -160,22 +166,75 @@ fn check_busy_airport(admin: web.Client, officer: web.Client) {
     .finish()
   corridor_id = officer.post_json<Saved>("/corridors", corridor).id
   var ids = List<Text>()
-  for minute in 0..120 {
+  for number in 0..120 {
     track = List.filled_by(3601, i => Fix {
-      at: second(noon + 60 * minute + i),
+      at: second(first_at + seconds_apart * number + i),
       east: 100 * i,
       north: 0,
       height_ft: 10 * i,
     })
 
-    ids.push(add_flight(officer, "BUSY{minute}", corridor_id, track))
+    ids.push(add_flight(officer, "BUSY{number.zero_pad(3)}", corridor_id, track))
   }
 
-  for (minute, count) in [(60, 0), (89, 0), (90, 50)] {
-    page = officer.request("/flights/{ids[minute]}/complaints", web.Request { timeout: 4s })
-    if page.parse_json<Complaints>().items.size != count {
-      panic("the wrong complaints are listed")
+  ids
+}
+
+// A release has 2 s for a page. Scripts run an unoptimized build, which takes 4 times as long.
+fn quick_page(reader: web.Client, path: Url) -> Complaints {
+  reader.request(path, web.Request { timeout: 4s, max_body }).parse_json<Complaints>()
+}
+
+// A flight leaves every minute and is tracked for an hour. There are 10,000 complaints about one of
+// them, which mustn't hold up the list for an earlier flight that was still in the air.
+fn check_busy_airport(admin: web.Client, officer: web.Client) {
+  noon = 100_000
+  _ = complain_in_bulk(admin, "resident", second(noon + 90 * 60 + 30), 0)
+  ids = add_departures(officer, noon, 60)
+  if quick_page(officer, "/flights/{ids[90]}/complaints").items.size != 50 {
+    panic("the wrong complaints are listed")
+  }
+
+  for minute in [60, 89] {
+    var from = ""
+    loop {
+      page = quick_page(officer, "/flights/{ids[minute]}/complaints?from={from}")
+      if not page.items.is_empty() { panic("the wrong complaints are listed") }
+      from = page.next else break
     }
+  }
+}
+
+fn check_first_page(reader: web.Client, path: Url, has_items: Bool) {
+  if quick_page(reader, path).items.is_empty() == has_items {
+    panic("the wrong complaints are listed")
+  }
+}
+
+// A flight leaves every 90 seconds, and 10,000 complaints have the widest span. Flights 50 to 70
+// were overhead in that span, so they tie, and the first has them all.
+fn check_rough_times(admin: web.Client, officer: web.Client) {
+  noon = 200_000
+  resident = complain_in_bulk(admin, "rough", second(noon + 60 * 90 + 30), 900)
+  ids = add_departures(officer, noon, 90)
+  check_first_page(resident, "/me/complaints?limit=200", has_items: true)
+  check_first_page(officer, "/complaints?limit=200", has_items: true)
+  check_first_page(officer, "/complaints?limit=200&needs_review=false", has_items: true)
+  check_first_page(officer, "/complaints?limit=200&needs_review=true", has_items: false)
+  check_first_page(officer, "/flights/{ids[50]}/complaints?limit=200", has_items: true)
+  check_first_page(officer, "/flights/{ids[51]}/complaints?limit=200", has_items: false)
+
+  // Flights 40 to 80 were within 5 km in the hour around it.
+  id = quick_page(officer, "/complaints").items[0].id
+  if officer.get_json<Candidates>("/complaints/{id}/candidates").items.size != 41 {
+    panic("the wrong candidates are listed")
+  }
+}
+
+fn settle_to_the_limit(officer: web.Client, complaint_id: Str, flight_id: Str) {
+  settlement = json.object().put("flight_id", flight_id).put("note", "a".repeat(1000)).finish()
+  for _ in 0..20 {
+    _ = officer.post_json<Saved>("/complaints/{complaint_id}/settlements", settlement)
   }
 }
 
@@ -206,7 +265,11 @@ fn main() {
   resident = hire(admin, "ann", `{"role":"resident"}`)
   id = add_worst_flight(officer)
   complaint = largest_complaint(second(100))
-  for _ in 0..500 { _ = resident.post_json<Saved>("/complaints", complaint) }
+  for number in 0..500 {
+    filed = resident.post_json<Saved>("/complaints", complaint)
+    if number % 10 == 0 { settle_to_the_limit(officer, filed.id, id) }
+  }
+
   _ = officer.request("/flights/{id}/case", web.Request { method: "POST" })
   decide_case(admin, id)
 
@@ -227,6 +290,7 @@ fn main() {
   }
 
   check_busy_airport(admin, officer)
+  check_rough_times(admin, officer)
   check_flood(admin, officer)
   if exec.stop(server, :term, 10s) is not :exited(0) { panic("the server didn't stop cleanly") }
 }
