@@ -127,6 +127,11 @@ pub fn Viewer.sees_who_settled(self) -> Bool {
 // Anyone but an officer gets 403, whether or not the complaint exists.
 pub fn Viewer.complaint_to_settle(self, state: State, id: Str) -> Complaint {
   claim succeeds == (@role is :officer and state.complaints.row(id) is not none)
+  claim if succeeds {
+    state.complaints.row(id) is some(stored)
+      and stored.read(private_rows.read_as(stored.owner)) is some(filed)
+      and identical(filed, result)
+  }
 
   @permit(:settle)
   error.found(@read_complaint(error.found(state.complaints.get(id))))

@@ -380,6 +380,13 @@ inline fn allowance_rules(before: State, after: State, edit tx: Tx) {
   proved require kept_allowance
 
   if not tx.skips_proof {
+    // Settling a complaint doesn't change whether it counts, or from when.
+    prove every id: Text {
+      if before.complaints.row(id) is not none and after.complaints.row(id) is not none {
+        after.counts_from(id) == before.counts_from(id)
+      }
+    }
+
     proof filing_floods_no_day(before, after, tx.now, after.counted_complaints(tx.now))
     proved require if before.no_day_is_flooded() { after.no_day_is_flooded() }
   }
