@@ -108,8 +108,14 @@ pub fn candidates(disturbance: Disturbance, departures: [Departure]) -> List<Mat
     .sorted_by(found => found.rank(disturbance))
 }
 
+pub spec fn came_within_reach(disturbance: Disturbance, fixes: [Fix]) -> Bool {
+  opaque
+  any fix in fixes { was_within(disturbance, 30m, fix) }
+}
+
 // Whether this is the track's nearest fix, of those within 5 km and 30 minutes.
 pub spec fn is_closest(disturbance: Disturbance, fixes: [Fix], closest: Fix) -> Bool {
+  opaque
   fixes.has(closest) and was_within(disturbance, 30m, closest) and every fix in fixes {
     if was_within(disturbance, 30m, fix) {
       squared_miss(disturbance, closest) <= squared_miss(disturbance, fix)

@@ -133,7 +133,7 @@ pub fn State.candidate(self, flight_id: Str, disturbance: Disturbance) -> Match?
 pub spec fn State.is_candidate(self, flight_id: Str, disturbance: Disturbance) -> Bool {
   @flights.row(flight_id) is not none
     and @tracks.row(flight_id) is some(fixes)
-    and any fix in fixes { matching.was_within(disturbance, 30m, fix) }
+    and matching.came_within_reach(disturbance, fixes)
 }
 
 // Lists the recorded flights that are the same departure as this one. Their tracks needn't start
@@ -416,10 +416,11 @@ inline fn settlement_rules(before: State, after: State, edit tx: Tx) {
   )
   proved require kept_history
 
-  is_near = after.complaints.all_changes(before.complaints, (_, _, new) => {
+  is_near = after.complaints.all_changes(before.complaints, (_, earlier, new) => {
+    was = writer.read_complaint(earlier else return true) else return false
     complaint = writer.read_complaint(new else return true) else return false
-    flight_id = complaint.settlements.last()?.flight_id else return true
-    after.candidate(flight_id, complaint.disturbance) is not none
+    latest = complaint.settlements.last() else return true
+    before.candidate(latest.flight_id else return true, was.disturbance) is not none
   })
 
   kept_near = tx.keeps_rule("a complaint is settled only on one of its candidates", is_near)
