@@ -59,7 +59,8 @@ None.
   matching is automatic again, and neither an earlier settlement nor a fresh track revives it.
 - A settlement is refused with 403, 404, 400, `too_many_settlements` or `not_near`, in that order.
 - Settlements go with their complaint, stay if their officer leaves, and don't touch any allowance.
-  A resident reads each one's note, but not who made it.
+  A resident reads each one's note, but not who made it. Once the complaint has gone, repeating the
+  request under its `idempotency-key` gets 404, though the first reply stays on disk for a day.
 - An automatically matched complaint needs review if its flight has no finding but the widest span
   would match one that has, if it has no flight but has a candidate, or if the flight that it was
   last settled on has been withdrawn.

@@ -68,8 +68,11 @@ call $ann GET /me/complaints
 | `GET /flights/:id`, `…/track`, `…/case` | those, and its airline | Shows its findings and gaps, track, or case |
 | `GET /cases` | the same | Lists cases, optionally by `?stage=` |
 | `POST /complaints`, `GET /me/complaints` | any member | Files a complaint, or lists their own |
-| `GET /complaints/:id` | its resident, officer | Shows it, with its `resident_id`, flight and outcome |
-| `GET /complaints`, `/flights/:id/complaints` | officer | Lists all complaints, or a flight's |
+| `GET /complaints/:id` | its resident, officer | Shows it, with its `resident_id`, flight, settlements and outcome |
+| `GET /complaints` | officer | Lists complaints, optionally by `?needs_review=true` or `false` |
+| `GET /flights/:id/complaints` | officer | Lists a flight's complaints |
+| `GET /complaints/:id/candidates` | officer | Gives all the flights within 5 km and 30 minutes, nearest first |
+| `POST /complaints/:id/settlements` | officer | Says which candidate it was, or that it was none of our flights |
 | `POST /flights/:id/case` | officer | Opens the case |
 | `POST /flights/:id/case/reply` | its airline | Replies, and claims any excuses |
 | `POST /flights/:id/case/confirmation` | air traffic | Lists the excuses that it confirms, which may be none |
@@ -79,15 +82,52 @@ call $ann GET /me/complaints
   or `panel`. A known resident has just a resident's rights.
 - Places are whole meters on a flat grid, heights are feet above the airfield, and times are RFC
   3339, in the years 0 to 9999 in UTC. Those in a track or an excuse are whole seconds.
-- A complaint, or a track's last fix, that's more than 2 minutes ahead of the server's clock gets
-  400 `in_the_future`.
+- A complaint may give `give_or_take_s`, from 0 to 900, if its time is rough. Its `matched_by` is
+  `officer` while a settlement decides its flight, and otherwise `track`.
+- A complaint's `at`, or a track's last fix, that's more than 2 minutes ahead of the server's clock
+  gets 400 `in_the_future`.
 - An excuse's `cause` is `instruction` or `weather`. It covers one `kind`, `off_corridor` or
   `too_low`, and includes both `from` and `to`.
 - A case's `stage` is `awaiting_reply`, `awaiting_confirmation` or `awaiting_ruling`, and ends as
   `excused`, `dismissed` or `upheld`. A complaint's `outcome.status` is that stage, or without a case
   `no_matching_flight`, `no_deviation_found` or `apparent_breach`.
 - A list has `items`, newest first, and `next`, to pass as `?from=`. `?limit=` is at most 200,
-  and large items end a page sooner.
+  and large items end a page sooner. So does a lot of matching, so a page of complaints may even be
+  empty. A list has ended only when `next` is null.
+
+## Reviewing doubtful complaints
+
+Residents round their times, so a complaint can land on the wrong departure. One needs review if:
+- its flight has no finding, but with a `give_or_take_s` of 900 it would match one that has;
+- it has no flight, but has a candidate; or
+- the flight that it was last settled on has been withdrawn.
+
+Going on from the example above, Ann complains with a time that's 10 minutes out. The officer goes
+through the list, looks at each complaint's candidates, and settles it:
+
+```sh
+call $ann POST /complaints '{"at": "2026-06-01T06:10:00Z", "give_or_take_s": 150,
+  "place": {"east": 5000, "north": 1600}, "description": "About ten past six."}'
+ids() { python3 -c "import json, sys; [print(item['id']) for item in json.load(sys.stdin)['items']]"; }
+
+from=
+while [ "$from" != None ]; do
+  page=$(call $officer GET "/complaints?needs_review=true&from=$from")
+  for complaint in $(echo "$page" | ids); do
+    call $officer GET /complaints/$complaint/candidates
+
+    # Here the officer chooses. A flight_id of null says that it was none of our flights.
+    call $officer POST /complaints/$complaint/settlements '{"flight_id": "'$flight'",
+      "note": "ABC12 was the only departure near you that morning."}'
+  done
+  from=$(echo "$page" | field next)
+done
+call $officer GET '/complaints?needs_review=true'  # It's now empty.
+```
+
+Ann now reads that flight's outcome, and the note, but not who wrote it. A note is 1 to 1,000 bytes.
+A flight that isn't a candidate gets 409 `not_near`. To correct a settlement, make another. A
+complaint can have 20, and the next gets 409 `too_many_settlements`.
 
 ## Clearing a flood
 
@@ -160,13 +200,31 @@ It's also proved that a ruling upholds just the portions that it's given. That e
 what its request said is only tested.
 
 **Outcomes.** Proved of a complaint's view, before it's written as JSON:
-- It has a flight exactly when some stored track has a fix within 5 km and 2 minutes. No such fix is
-  nearer than the one that's shown, counting height, and time at 25 m a second.
+- Its flight is recorded, and the fix that's shown is in that flight's track, within 5 km and 30
+  minutes of the complaint.
+- It's matched by `officer` exactly when its latest settlement names no flight, or one that's still
+  recorded. It then shows just that, with the flight's nearest such fix. That there still is such a
+  fix is checked on every read.
+- Otherwise it has a flight exactly when some stored track has a fix within 5 km, and 2 minutes of
+  its span. No such fix is nearer than the one that's shown, counting height, and time outside the
+  span at 25 m a second.
 - Its status, upheld kinds, reasons and penalty are that flight's, so a case is never shown as
   upheld unless the panel upheld something.
 
-That a tie goes by callsign is proved of the flights that were looked up. Which complaints each list
-has, and how long it takes, are only tested.
+Two things are proved only of the flights that were looked up: that a tie goes by callsign, and that
+the candidates are just those within 5 km and 30 minutes, each at its nearest fix. The candidates'
+order, which complaints need review and which are in a flight's list are only tested, against a slow
+model. Paging, and how long a page takes, are only tested too.
+
+**Settlements.** Proved:
+- Only an officer settles a complaint, in their own name and at the time by the server's clock, and
+  only on no flight or on one that's then a candidate.
+- A stored complaint changes only by gaining one settlement at the end. Its words, owner and earlier
+  settlements stay as they were, and so does every case, with its penalty.
+- A complaint's view names who settled it only if an officer is reading.
+
+Settlements are stored inside their complaint, so they have its readers and go when it does. That the
+request's flight and note are the ones that are saved and shown is only tested.
 
 **The allowance.** Proved:
 - However many strangers sign up, at most 2,000 of their stored complaints were filed in any 24
@@ -188,12 +246,13 @@ That the 2,000th complaint is taken, and that the 429 shows nothing more, are on
   asks there is only tested.
 
 It's only tested that no response lets anyone but an officer tell that someone else has complained,
-until the allowance runs out, or lets a resident or another airline tell what an airline said. An
-admin can become an officer.
+until the allowance runs out, or that their complaint was settled. So is that none lets a resident or
+another airline tell what an airline said. An admin can become an officer.
 
 **Checked at run time:** each rule in `State.rules`, again, on every change; that a saved case
-follows from its steps, when it's read; and two rules that aren't proved, which are the limit of 500
-complaints a day, and that a flight still passes today's rules when its case is opened.
+follows from its steps, when it's read; that a complaint has at most 20 settlements; and two rules
+that aren't proved, which are the limit of 500 complaints a day, and that a flight still passes
+today's rules when its case is opened.
 
 **Also only tested:** that each route accepts a valid request; the rest of what each response shows;
 that a saved case reads back; that leaving or being removed deletes a member's rows; the range of
