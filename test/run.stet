@@ -4,6 +4,7 @@ import error
 import exec
 import json { Json }
 import settings
+import tasks
 import web
 
 data Login is Json { name: Text, password: Text }
@@ -141,20 +142,22 @@ fn check_upheld(get_page: fn(Str) -> Complaints fails error.Error) {
   if upheld != 500 { panic("an outcome is lost") }
 }
 
-// Known residents file 10,000 copies of a complaint. Returns one of those residents.
+// Known residents file 10,000 copies of a complaint, all at once. Returns one of those residents.
 fn complain_in_bulk(admin: web.Client, name: Str, at: Moment, give_or_take_s: Int) -> web.Client {
   complaint = json.object()
     .put("at", at)
     .put("give_or_take_s", give_or_take_s)
     .put("place", Point { east: 3000, north: 0 })
     .finish()
-  var resident = client(none)
-  for number in 0..20 {
-    resident = hire(admin, "{name}{number}", `{"role":"known_resident"}`)
-    for _ in 0..500 { _ = resident.post_json<Saved>("/complaints", complaint) }
-  }
+  residents =
+    List.filled_by(20, number => hire(admin, "{name}{number}", `{"role":"known_resident"}`))
+  _ = tasks.map_index(residents.size, number => {
+    for _ in 0..500 {
+      _ = residents[number].post_json<Saved>("/complaints", complaint)
+    }
+  })
 
-  resident
+  residents[0]
 }
 
 // Records 120 departures, each tracked for an hour, and returns their ids.
