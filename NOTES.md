@@ -1,7 +1,12 @@
 # Notes
 
 ## Open questions
-None.
+- What should a correction do to a complaint that an officer has settled? The ticket doesn't say, and
+  rules 7 and 11 leave a resident no way to undo a settlement. So it stands, and a correction that
+  would take the complaint out of reach of its settled flight is refused. The resident then has to ask
+  the office, or file again.
+- Should a complaint that was settled on no flight need review once its time or place is corrected?
+  It doesn't now. It keeps `no_matching_flight` until an officer happens to settle it again.
 
 ## Rules that must always hold
 1. A flight gets at most one penalty, however many people complain.
@@ -22,6 +27,8 @@ None.
 11. Only an officer settles, in their own name and at the true time. That never alters my words, an
     earlier settlement, a case or a penalty.
 12. Only I and the noise office can read my complaint's settlements.
+13. Only I can change my complaint's time, place or words.
+14. Correcting my complaint changes nobody else's, and no flight, case or penalty.
 
 ## Other rules
 - One server is one airport. A member has one role, and the admin has none unless they're given one.
@@ -61,6 +68,13 @@ None.
 - Settlements go with their complaint, stay if their officer leaves, and don't touch any allowance.
   A resident reads each one's note, but not who made it. Once the complaint has gone, repeating the
   request under its `idempotency-key` gets 404, though the first reply stays on disk for a day.
+- A correction leaves a complaint's settlements as they are, and the latest still decides. If that
+  names a recorded flight which would no longer be a candidate, the correction gets 409 `not_near`.
+  That comes after 403 or 404, and 400.
+- A complaint can be corrected any number of times, at any stage of a case. Only the fields that are
+  sent are checked, and sending the values that it already has still sets `corrected_at`.
+- A corrected complaint has no history. But the old details can stay in the store's files for a day,
+  and for that long a request that's repeated under its `idempotency-key` gets its first reply.
 - An automatically matched complaint needs review if its flight has no finding but the widest span
   would match one that has, if it has no flight but has a candidate, or if the flight that it was
   last settled on has been withdrawn.
@@ -70,6 +84,7 @@ None.
   span may reach further. The same 2 minutes go for a track's last fix.
 - A complaint counts against the shared allowance if its member had no role when filing it, even if
   that's the admin, until it's 24 hours old or is removed. Those from before the allowance don't.
+  A correction uses and frees neither that nor the member's own 500, and is taken when they're used up.
 - The allowance's 429 may show that others have complained, but nothing more, so its Retry-After
   is always 1, and not the real wait. It comes before the 409 for a member's own limit.
 - Leaving, or being removed by the admin, deletes a member's complaints and role, just after the
