@@ -24,4 +24,5 @@ pub data Complaint {
   filed_at: Moment,
   uses_allowance: Bool = false,   // Its member had no role then. Earlier releases didn't say.
   settlements: Settlements = [],  // Oldest first.
+  corrected_at: Moment? = none,   // When its resident last corrected it.
 }

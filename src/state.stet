@@ -242,6 +242,7 @@ pub State is saved_state.Stored {
     complaint_rules(before, after, edit tx)
     allowance_rules(before, after, edit tx)
     settlement_rules(before, after, edit tx)
+    correction_rules(before, after, edit tx)
     case_rules(before, after, edit tx)
 
     // A case is keyed by its flight, so these three leave no way to a second penalty.
@@ -341,13 +342,28 @@ inline fn flight_rules(before: State, after: State, edit tx: Tx) {
 fn has_flown(flight: Flight, now: Moment) -> Bool { flight.last_seen <= now + 2m }
 
 inline fn complaint_rules(before: State, after: State, edit tx: Tx) {
-  // An edit keeps its owner, and `settlement_rules` says who may make one.
+  // An edit keeps its owner. `settlement_rules` and `correction_rules` say who may make one.
   only_own = after.complaints.all_changes(before.complaints, (_, earlier, new) => {
     (earlier?.owner else tx.user_id) == (new?.owner else tx.user_id)
   })
 
   kept_owners = tx.keeps_rule("a complaint is filed or removed only by its resident", only_own)
   proved require kept_owners
+
+  writer = access.writer_for(before, tx)
+  signed = Signature { member_id: tx.user_id, at: tx.now }
+  is_one_step = after.complaints.all_changes(before.complaints, (_, earlier, new) => {
+    complaint = writer.read_complaint(new else return true) else return false
+    was = writer.read_complaint(earlier else return complaint.corrected_at is none)
+      else return false
+    added_settlement(was, complaint)?.signed == signed or is_correction(was, complaint, tx.now)
+  })
+
+  kept_history = tx.keeps_rule(
+    "a complaint changes only by a signed settlement or a correction, each at the true time",
+    is_one_step,
+  )
+  proved require kept_history
 
   filed_today =
     after.complaints.all_by(it => it.filing).under(tx.user_id).after((tx.user_id, tx.now - 24h))
@@ -358,11 +374,25 @@ inline fn complaint_rules(before: State, after: State, edit tx: Tx) {
   )
 }
 
+// Returns the settlement that `new` ends with, if it's otherwise the same as `earlier`.
+fn added_settlement(earlier: Complaint, new: Complaint) -> Settlement? {
+  added = try new.settlements.last()
+  keeps_the_rest = new.settlements[..new.settlements.size - 1] == earlier.settlements
+    and Complaint { ..new, settlements: earlier.settlements } == earlier
+  if keeps_the_rest { added } else { none }
+}
+
+// Whether `new` says that it was corrected now, and otherwise differs only in its details.
+fn is_correction(earlier: Complaint, new: Complaint, now: Moment) -> Bool {
+  Complaint { disturbance, description, .. } = new
+  new == Complaint { ..earlier, disturbance, description, corrected_at: now }
+}
+
 inline fn allowance_rules(before: State, after: State, edit tx: Tx) {
   writer = access.writer_for(before, tx)
   has_no_role = before.role_of(tx.user_id) is :resident
   is_marked = after.complaints.all_changes(before.complaints, (_, earlier, new) => {
-    if earlier is not none { return true }  // `settlement_rules` keeps both as they were.
+    if earlier is not none { return true }  // `complaint_rules` keeps both as they were.
     writer.read_complaint(new else return true) is some(filed)
       and filed.filed_at == tx.now
       and filed.uses_allowance == has_no_role
@@ -372,15 +402,15 @@ inline fn allowance_rules(before: State, after: State, edit tx: Tx) {
     tx.keeps_rule("a complaint says when it was filed, and whether with no role", is_marked)
   proved require kept_marks
 
-  is_within = after.complaints.all_changes(before.complaints, (_, _, new) => {
-    new is none or not has_no_role or after.counted_complaints(tx.now).size <= 2000
+  is_within = after.complaints.all_changes(before.complaints, (_, earlier, _) => {
+    earlier is not none or not has_no_role or after.counted_complaints(tx.now).size <= 2000
   })
 
   kept_allowance = tx.keeps_rule("members with no role share 2,000 complaints a day", is_within)
   proved require kept_allowance
 
   if not tx.skips_proof {
-    // Settling a complaint doesn't change whether it counts, or from when.
+    // Settling or correcting a complaint doesn't change whether it counts, or from when.
     prove every id: Text {
       if before.complaints.row(id) is not none and after.complaints.row(id) is not none {
         after.counts_from(id) == before.counts_from(id)
@@ -397,28 +427,17 @@ inline fn settlement_rules(before: State, after: State, edit tx: Tx) {
   is_officer = before.role_of(tx.user_id) is :officer
   by_officer = after.complaints.all_changes(before.complaints, (_, earlier, new) => {
     complaint = writer.read_complaint(new else return true) else return false
-    if earlier is none { complaint.settlements.is_empty() } else { is_officer }
+    was = writer.read_complaint(earlier else return complaint.settlements.is_empty())
+    is_officer or complaint.settlements == (was else return false).settlements
   })
 
   kept_officer = tx.keeps_rule("only an officer settles a complaint, once it's filed", by_officer)
   proved require kept_officer
 
-  signed = Signature { member_id: tx.user_id, at: tx.now }
-  only_adds = after.complaints.all_changes(before.complaints, (_, earlier, new) => {
-    was = writer.read_complaint(earlier else return true)
-    complaint = writer.read_complaint(new else return true) else return false
-    added_settlement(was else return false, complaint)?.signed == signed
-  })
-
-  kept_history = tx.keeps_rule(
-    "a complaint changes only by gaining a settlement, which says who made it and when",
-    only_adds,
-  )
-  proved require kept_history
-
   is_near = after.complaints.all_changes(before.complaints, (_, earlier, new) => {
     was = writer.read_complaint(earlier else return true) else return false
     complaint = writer.read_complaint(new else return true) else return false
+    if complaint.settlements.size == was.settlements.size { return true }  // It's a correction.
     latest = complaint.settlements.last() else return true
     before.candidate(latest.flight_id else return true, was.disturbance) is not none
   })
@@ -430,16 +449,45 @@ inline fn settlement_rules(before: State, after: State, edit tx: Tx) {
     earlier is none or new is none or after.cases.all_changes(before.cases, (_, _, _) => false)
   })
 
-  kept_cases = tx.keeps_rule("settling a complaint changes no case", leaves_cases)
+  kept_cases = tx.keeps_rule("settling or correcting a complaint changes no case", leaves_cases)
   proved require kept_cases
 }
 
-// Returns the settlement that `new` ends with, if it's otherwise the same as `earlier`.
-fn added_settlement(earlier: Complaint, new: Complaint) -> Settlement? {
-  added = try new.settlements.last()
-  keeps_the_rest = new.settlements[..new.settlements.size - 1] == earlier.settlements
-    and Complaint { ..new, settlements: earlier.settlements } == earlier
-  if keeps_the_rest { added } else { none }
+inline fn correction_rules(before: State, after: State, edit tx: Tx) {
+  writer = access.writer_for(before, tx)
+  by_resident = after.complaints.all_changes(before.complaints, (_, earlier, new) => {
+    stored = earlier else return true
+    was = writer.read_complaint(stored) else return false
+    complaint = writer.read_complaint(new else return true) else return false
+    stored.owner == tx.user_id or Complaint { ..complaint, settlements: was.settlements } == was
+  })
+
+  kept_words =
+    tx.keeps_rule("only its resident changes a complaint's time, place or words", by_resident)
+  proved require kept_words
+
+  stays_near = after.complaints.all_changes(before.complaints, (_, earlier, new) => {
+    was = writer.read_complaint(earlier else return true) else return false
+    complaint = writer.read_complaint(new else return true) else return false
+    if complaint.disturbance == was.disturbance { return true }
+    flight_id = was.settlements.last()?.flight_id else return true
+    not before.flights.has(flight_id)
+      or before.candidate(flight_id, complaint.disturbance) is not none
+  })
+
+  kept_near = tx.keeps_rule("a correction leaves the settled flight a candidate", stays_near)
+  proved require kept_near
+
+  is_alone = after.complaints.all_changes(before.complaints, (id, earlier, new) => {
+    was = writer.read_complaint(earlier else return true) else return false
+    complaint = writer.read_complaint(new else return true) else return false
+    if complaint.settlements.size != was.settlements.size { return true }  // It's a settlement.
+    after.complaints.all_changes(before.complaints, (other, _, _) => other == id)
+      and after.flights.all_changes(before.flights, (_, _, _) => false)
+  })
+
+  kept_others = tx.keeps_rule("a correction changes no other complaint, and no flight", is_alone)
+  proved require kept_others
 }
 
 inline fn case_rules(before: State, after: State, edit tx: Tx) {

@@ -278,6 +278,7 @@ test "settling alters neither the complaint nor an earlier settlement" {
     Complaint { ..honest, disturbance: Disturbance { ..honest.disturbance, give_or_take_s: 1 } },
     Complaint { ..honest, filed_at: now },
     Complaint { ..honest, uses_allowance: false },
+    Complaint { ..honest, corrected_at: now },
   )
 
   owner = each("ann", "officer")
@@ -297,6 +298,83 @@ test "settling a complaint changes no case" {
     state.complaints.put("0", Private("ann", settled([settlement("flight")])))
     state.cases.put("flight", new_case())
   })
+}
+
+// The complaint, once it's been corrected to this second.
+fn corrected(earlier: Complaint, count: Int) -> Complaint {
+  disturbance = Disturbance { ..earlier.disturbance, at: second(count) }
+  Complaint { ..earlier, disturbance, corrected_at: now }
+}
+
+test "only its resident changes a complaint's time, place or words" {
+  user = each("officer", "pilot", "tower", "panel", "admin", "ann", "kim")
+  dated = corrected(settled([]), 0)
+  new = each(
+    dated,
+    corrected(dated, 60),
+    Complaint { ..dated, disturbance: Disturbance { ..dated.disturbance, give_or_take_s: 1 } },
+    Complaint { ..dated, disturbance: Disturbance { ..dated.disturbance, place: point(0, 1) } },
+    Complaint { ..dated, description: "It was quiet." },
+  )
+
+  expect may_edit(user, settled([]), new) == (user == "ann")
+}
+
+test "a correction bears the true time, and alters only the complaint's details" {
+  first = settlement("flight")
+  honest = corrected(settled([first]), 60)
+  new = each(
+    honest,
+    Complaint { ..honest, corrected_at: none },
+    Complaint { ..honest, corrected_at: now - 1ms },
+    Complaint { ..honest, filed_at: now },
+    Complaint { ..honest, uses_allowance: false },
+    Complaint { ..honest, settlements: [] },
+    Complaint { ..honest, settlements: [settlement(none)] },
+    Complaint { ..honest, settlements: [first, settlement(none, signed("ann"))] },
+  )
+
+  owner = each("ann", "bo")
+  expect may_edit("ann", settled([first]), new, owner) == (new == honest and owner == "ann")
+}
+
+test "a complaint isn't filed as already corrected" {
+  filed = Private("ann", corrected(new_complaint(0s, true), 0))
+  expect not is_allowed(staffed(), "ann", state => state.complaints.put("0", filed))
+}
+
+test "a correction leaves the settled flight a candidate, while that's recorded" {
+  (latest, count) = (each<Text?>("flight", "withdrawn", none), each(-1800, -1801))
+  earlier = settled([settlement("flight"), settlement(latest)])
+  expect may_edit("ann", earlier, corrected(earlier, count))
+    == (count == -1800 or latest != "flight")
+}
+
+test "a correction changes no other complaint, and no flight or case" {
+  // An officer could make each of these changes by itself.
+  var before = with_flight()
+  before.complaints.put("own", Private("officer", settled([])))
+  before.complaints.put("other", Private("ann", settled([])))
+  also = each("nothing", "complaint", "flight", "case")
+  allowed = is_allowed(before, "officer", state => {
+    state.complaints.put("own", Private("officer", corrected(settled([]), 60)))
+    match also {
+      "complaint" => state.complaints.put("other", Private("ann", settled([settlement(none)])))
+      "flight" => add_flight(edit state, "next", straying(3601))
+      "case" => state.cases.put("flight", new_case())
+      else => {}
+    }
+  })
+
+  expect allowed == (also == "nothing")
+}
+
+test "a correction is taken even if a clock that was set back puts both limits over" {
+  var before = nearly_flooded()
+  before.complaints.put("own", Private("ann", settled([])))
+  for number in 2000..2500 { add_complaint(edit before, "ann", number, -48h) }
+  new = Private("ann", corrected(settled([]), 60))
+  expect is_allowed(before, "ann", state => state.complaints.put("own", new))
 }
 
 test "a case is about just what its flight's track showed" {
