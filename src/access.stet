@@ -137,6 +137,24 @@ pub fn Viewer.complaint_to_settle(self, state: State, id: Str) -> Complaint {
   error.found(@read_complaint(error.found(state.complaints.get(id))))
 }
 
+// Someone else's complaint gets 404, or 403 for an officer, who can see that it exists.
+pub fn Viewer.complaint_to_correct(self, state: State, id: Str) -> Complaint {
+  claim succeeds == (state.complaints.row(id) is some(stored) and stored.owner == @id)
+  claim if succeeds {
+    state.complaints.row(id) is some(stored)
+      and stored.read(private_rows.read_as(stored.owner)) is some(filed)
+      and identical(filed, result)
+  }
+
+  found = error.found(state.complaints.get(id))
+  complaint = error.found(@read_complaint(found))
+  if found.owner != @id {
+    fail error.forbidden("only its resident can correct a complaint", code: "not_allowed")
+  }
+
+  complaint
+}
+
 pub fn Viewer.case(self, state: State, flight_id: Str) -> Case {
   claim succeeds == (state.cases.row(flight_id) is some(stored) and @is_party(stored.airline))
   claim if succeeds {

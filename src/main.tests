@@ -11,8 +11,8 @@ import ./role { Role }
 import ./samples { eastbound, fix, on_course, point, second, span, straying }
 import ./scene {
   Parties, add_corridor, add_flight, admin_settings, airline, complain, complain_often,
-  complain_roughly, excusing, fine, hire, hire_parties, latest_outcome, latest_status, log_in,
-  member_id, open_case, settle, sign_up,
+  complain_roughly, correct_place, correct_time, excusing, fine, hire, hire_parties, latest_outcome,
+  latest_status, log_in, member_id, open_case, settle, sign_up,
 }
 import ./track { Fix }
 
@@ -744,6 +744,151 @@ test "settling uses and frees no allowance, and a settlement goes with its compl
     for flight_id in [clear, strayed] {
       expect listed(officer, "/flights/{flight_id}/complaints").is_empty()
     }
+  })
+}
+
+// This matches ABC1 of the pair, and needs review.
+fn file_loud(resident: TestClient) -> Text {
+  body = json.object().put("at", second(30)).put("place", house).put("description", "Loud.")
+  resident.post("/complaints", body.finish()).text_at("id")
+}
+
+test "a corrected time moves a complaint to its flight at once, and outlasts a restart"
+    with scenarios {
+  with_server(() => {
+    (ann, Pair { officer, clear, strayed }) = (sign_up("ann").client, add_pair())
+    id = file_loud(ann)
+    filed = ann.get("/complaints/{id}")
+    expect filed.text_at("flight.id") == clear and filed.json_at("corrected_at") == "null"
+    expect_review(officer, [id], [])
+
+    wait(1m)
+    asked_at = Clock.now().round_down(1ms)
+    corrected = correct_time(ann, id, second(160))
+    expect corrected.status() == 200 and corrected.json_at("at") == json.encode(second(160))
+    expect time.parse(corrected.text_at("corrected_at")) is some(at)
+      and asked_at <= at <= Clock.now()
+    expect corrected.text_at("flight.id") == strayed
+    expect corrected.json_at("flight.closest_fix") == json.encode(strayed_track[1])
+    expect corrected.text_at("outcome.status") == "apparent_breach"
+    for field in ["id", "resident_id", "filed_at", "place", "description"] {
+      expect corrected.json_at(field) == filed.json_at(field)
+    }
+
+    expect listed(officer, "/flights/{strayed}/complaints") == [id]
+    expect listed(officer, "/flights/{clear}/complaints").is_empty()
+    expect_review(officer, [], [id])
+    expect listed(ann, "/me/complaints") == [id]
+    kill()
+    start([])
+    expect ann.get("/complaints/{id}").body == corrected.body
+  })
+}
+
+test "a complaint that's corrected to another day leaves each list, and can come back"
+    with scenarios {
+  with_server(() => {
+    (ann, Pair { officer, clear, strayed }) = (sign_up("ann").client, add_pair())
+    id = file_loud(ann)
+    wait(day)
+    away = correct_time(ann, id, second(86_560))
+    expect away.text_at("outcome.status") == "no_matching_flight"
+    expect officer.get("/complaints/{id}/candidates").json_at("items") == "[]"
+    for flight_id in [clear, strayed] {
+      expect listed(officer, "/flights/{flight_id}/complaints").is_empty()
+    }
+
+    wait(1m)
+    expect correct_time(ann, id, second(160)).text_at("corrected_at") > away.text_at("corrected_at")
+    near = officer.get("/complaints/{id}/candidates")
+    expect near.int_at("items.size") == 2
+    expect [0, 1].map(i => near.text_at("items.{i}.id")) == [strayed, clear]
+    expect listed(officer, "/flights/{strayed}/complaints") == [id]
+  })
+}
+
+test "a field that a correction leaves out keeps its value" with scenarios {
+  with_server(() => {
+    (ann, Pair { clear, strayed, .. }) = (sign_up("ann").client, add_pair())
+    id = file_loud(ann)
+    rough = ann.patch("/complaints/{id}", `{"give_or_take_s":150}`)
+    expect rough.text_at("flight.id") == strayed and rough.text_at("description") == "Loud."
+
+    silent = ann.patch("/complaints/{id}", `{"description":""}`)
+    expect silent.text_at("description") == "" and silent.int_at("give_or_take_s") == 150
+    expect silent.text_at("flight.id") == strayed
+
+    moved = correct_place(ann, id, point(4000, 0))
+    expect moved.text_at("flight.id") == clear and moved.json_at("at") == json.encode(second(30))
+    expect moved.json_at("flight.closest_fix") == json.encode(clear_track[1])
+    expect ann.patch("/complaints/{id}", `{"give_or_take_s":0}`).int_at("give_or_take_s") == 0
+  })
+}
+
+fn saying(description: Str) -> Text { json.object().put("description", description).finish() }
+
+test "a correction is checked as a filing is, and one that's refused changes nothing"
+    with scenarios {
+  with_server(() => {
+    (ann, _) = (sign_up("ann").client, add_pair())
+    id = file_loud(ann)
+    path = "/complaints/{id}"
+    filed = ann.get(path)
+    for body in [`{}`, "", "null", "[]", saying("a".repeat(4001))] {
+      expect ann.patch(path, body).status() == 400
+    }
+
+    for field in [
+      `"at":null`,
+      `"give_or_take_s":null`,
+      `"place":null`,
+      `"description":null`,
+      `"at":"0000-01-01T00:00:00+23:59"`,
+      `"give_or_take_s":901`,
+      `"give_or_take_s":-1`,
+      `"place":{"east":4000}`,
+      `"place":{"east":0,"north":0,"up":0}`,
+      `"filed_at":"2027-03-01T08:00:00Z"`,
+      `"corrected_at":null`,
+      `"settlements":[]`,
+    ] {
+      good = if field.contains("description") { `"give_or_take_s":1` } else { `"description":""` }
+      expect ann.patch(path, "\{{field}}").status() == 400
+      expect ann.patch(path, "\{{good},{field}}").status() == 400
+    }
+
+    now = Clock.now().round_down(1ms)
+    early = ann.patch(path, json.object().put("description", "Hm.").put("at", now + 10m).finish())
+    expect early.status() == 400 and early.text_at("error") == "in_the_future"
+    expect ann.get(path).body == filed.body and filed.json_at("corrected_at") == "null"
+
+    expect correct_time(ann, id, now + 2m).status() == 200
+    expect ann.patch(path, saying("a".repeat(4000))).status() == 200
+  })
+}
+
+test "a settled complaint can be corrected only while its flight stays a candidate" with scenarios {
+  with_server(() => {
+    (ann, Pair { officer, strayed, .. }) = (sign_up("ann").client, add_pair())
+    id = file_loud(ann)
+    settled = settle(officer, id, strayed)
+    expect_refusal(correct_time(ann, id, second(1961)), "not_near")
+    expect_refusal(correct_place(ann, id, point(4000, 7001)), "not_near")
+    expect correct_time(ann, id, Clock.now() + 1h).text_at("error") == "in_the_future"
+    expect officer.get("/complaints/{id}").body == settled.body
+
+    expect ann.patch("/complaints/{id}", saying("Very loud.")).status() == 200
+    expect correct_place(ann, id, point(4000, 7000)).status() == 200
+    expect correct_time(ann, id, second(1960)).status() == 200
+    expect listed(officer, "/flights/{strayed}/complaints") == [id]
+
+    // ABC1 is now the nearer, but the settlement decides, at the fix that's now closest.
+    _ = correct_time(ann, id, second(10))
+    moved = correct_place(ann, id, point(4000, 0))
+    expect moved.json_at("flight.closest_fix") == json.encode(strayed_track[0])
+    expect not moved.contains("member_id")
+    expect_match(ann, id, strayed, "officer")
+    expect officer.get("/complaints/{id}").json_at("settlements") == settled.json_at("settlements")
   })
 }
 

@@ -71,6 +71,14 @@ pub fn settle(officer: TestClient, id: Str, flight_id: Text?, note: Str = "By ra
   )
 }
 
+pub fn correct_time(resident: TestClient, id: Str, at: Moment) -> Reply {
+  resident.patch("/complaints/{id}", json.object().put("at", at).finish())
+}
+
+pub fn correct_place(resident: TestClient, id: Str, place: Point) -> Reply {
+  resident.patch("/complaints/{id}", json.object().put("place", place).finish())
+}
+
 pub data Parties { officer: TestClient, pilot: TestClient, tower: TestClient, panel: TestClient }
 
 pub fn hire_parties() -> Parties {

@@ -26,6 +26,7 @@ pub data ComplaintView {
   place: Point,
   description: Text,
   filed_at: Moment,
+  corrected_at: Moment?,
   flight: MatchView?,
   matched_by: MatchedBy,
   settlements: List<SettlementView>,
@@ -77,7 +78,7 @@ pub fn view(
     (shown.member_id is not none) == viewer.sees_who_settled()
   }
 
-  Complaint { disturbance, description, filed_at, .. } = complaint
+  Complaint { disturbance, description, filed_at, corrected_at, .. } = complaint
   matched = attribution.flight_for(state, complaint, edit effort)
   flight = matched.map(found => MatchView {
     id: found.flight_id,
@@ -104,6 +105,7 @@ pub fn view(
     place: disturbance.place,
     description,
     filed_at,
+    corrected_at,
     flight,
     matched_by: if attribution.is_settled(state, complaint) { :officer } else { :track },
     settlements,

@@ -1,4 +1,4 @@
-// Residents file complaints and read their own. Officers may read and settle them all.
+// Residents file complaints, and read and correct their own. Officers may read and settle them all.
 import error
 import json { Json }
 import server/http { Created, Reply, Request, Response, SignedIn }
@@ -30,6 +30,9 @@ pub fn add_routes(edit router: http.Router<Text>) {
 
   // allow(mass-assignment): the resident supplies the whole place.
   router.write("POST /complaints", create)
+
+  // allow(mass-assignment): the resident supplies the whole place.
+  router.write("PATCH /complaints/:id", correct)
 }
 
 fn list_own(caller: SignedIn<Text>, request: Request, wanted: Wanted) -> Page<ComplaintView> {
@@ -144,6 +147,54 @@ fn create(caller: SignedIn<Text>, request: Request, new: NewComplaint) -> Respon
     state.complaints.insert(id, Private(tx.user_id, complaint))
     viewer.check_allowance(state, tx.now)
     Created(view_one(state, viewer, tx.now, id)).respond()
+  })
+}
+
+// A field that's left out keeps its value.
+data Correction {
+  at: ReportedTime? = none,
+  give_or_take_s: LeewaySeconds? = none,
+  place: Point? = none,
+  description: Description? = none,
+}
+
+Correction is Json { null_is_none = false }
+
+fn Correction.applied_to(self, complaint: Complaint, now: Moment) -> Complaint {
+  was = complaint.disturbance
+  disturbance = Disturbance {
+    at: @at else was.at,
+    place: @place else was.place,
+    give_or_take_s: @give_or_take_s else was.give_or_take_s,
+  }
+
+  description = @description else complaint.description
+  Complaint { ..complaint, disturbance, description, corrected_at: now }
+}
+
+fn correct(
+  caller: SignedIn<Text>,
+  request: Request,
+  id: Str,
+  body: http.Later<Correction>,
+) -> Response {
+  database.write(request, caller, (state, tx) => {
+    viewer = access.writer_for(state, tx)
+    complaint = viewer.complaint_to_correct(state, id)
+    correction = body.read()
+    error.check(correction != Correction {}, "give at least one field to correct")
+    if correction.at is some(at) { times.refuse_if_future(at, tx.now) }
+
+    corrected = correction.applied_to(complaint, tx.now)
+    if attribution.is_far_from_settled(state, corrected) {
+      fail error.conflict(
+        "that's too far from the flight that an officer settled the complaint on",
+        code: "not_near",
+      )
+    }
+
+    state.complaints.put(id, Private(tx.user_id, corrected))
+    http.json_of(200, view_one(state, viewer, tx.now, id))
   })
 }
 
