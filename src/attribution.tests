@@ -86,13 +86,16 @@ fn recording(flights: [Flown]) -> State {
   state
 }
 
-fn check_complaint(edit rng: random.Rng, flights: [Flown], state: State) {
-  disturbance = Disturbance {
+fn random_disturbance(edit rng: random.Rng) -> Disturbance {
+  Disturbance {
     at: second(60 * (rng.below(200) - 35) + rng.below(2)),
     place: point(1000 * rng.below(9), 1000 * rng.below(5)),
     give_or_take_s: [0, 0, 60, 300, 900][rng.below(5)],
   }
+}
 
+fn check_complaint(edit rng: random.Rng, flights: [Flown], state: State) {
+  disturbance = random_disturbance(edit rng)
   near = model_candidates(flights, disturbance)
   offered = matching.candidates(disturbance, state.departures(second(0), second(10_000)))
   expect offered.map(it => (copy it.flight_id, it.fix)) == near.map(it => (copy it.id, it.fix))
@@ -124,6 +127,13 @@ fn check_complaint(edit rng: random.Rng, flights: [Flown], state: State) {
     expect rivalry_for(state, id, flight).wins(state, complaint, edit effort)
       == (expected?.id == id)
   }
+
+  // A correction may not lose the flight that an officer chose.
+  corrected = Complaint { ..complaint, disturbance: random_disturbance(edit rng) }
+  is_lost = not is_automatic
+    and expected is some(chosen)
+    and not model_candidates(flights, corrected.disturbance).any(seen => seen.id == chosen.id)
+  expect is_far_from_settled(state, corrected) == is_lost
 }
 
 test "a complaint's flight, candidates, list and need of review agree with the model" (seed: u64) {

@@ -596,15 +596,20 @@ test "a settlement outlasts a nearer track and a restart, until its flight is wi
   })
 }
 
+// Takes the flight's case to a penalty of 500, and returns the reply to its ruling.
+fn uphold(officer: TestClient, flight_id: Str) -> scenarios.Reply {
+  path = "/flights/{flight_id}/case"
+  _ = officer.post(path, "")
+  _ = hire("pilot", airline("ABC")).post("{path}/reply", excusing([]))
+  _ = hire("tower", :air_traffic).post("{path}/confirmation", excusing([]))
+  hire("panel", :panel).post("{path}/ruling", fine.replace("1500.50", "500"))
+}
+
 test "settled complaints follow their flight's ruling, and leave its case as it was"
     with scenarios {
   with_server(() => {
     Pair { officer, clear, strayed } = add_pair()
-    path = "/flights/{strayed}/case"
-    _ = officer.post(path, "")
-    _ = hire("pilot", airline("ABC")).post("{path}/reply", excusing([]))
-    _ = hire("tower", :air_traffic).post("{path}/confirmation", excusing([]))
-    ruled = hire("panel", :panel).post("{path}/ruling", fine.replace("1500.50", "500"))
+    (path, ruled) = ("/flights/{strayed}/case", uphold(officer, strayed))
 
     residents = List.filled_by(3, number => sign_up("resident{number}").client)
     ids = residents.map(resident => file(resident, 30))
@@ -892,6 +897,142 @@ test "a settled complaint can be corrected only while its flight stays a candida
   })
 }
 
+test "a correction revives no settlement, and doesn't undo one on no flight" with scenarios {
+  with_server(() => {
+    (ann, Pair { officer, clear, strayed }) = (sign_up("ann").client, add_pair())
+    id = file_loud(ann)
+    for flight_id in [strayed, clear] { expect settle(officer, id, flight_id).status() == 200 }
+    expect officer.delete("/flights/{clear}").status() == 204
+    expect correct_time(ann, id, second(3000)).json_at("flight") == "null"
+    expect correct_time(ann, id, second(160)).status() == 200
+    expect_match(ann, id, strayed, "track")
+    expect_review(officer, [id], [])
+
+    _ = settle(officer, id, none)
+    for count in [3000, 150] {
+      shown = correct_time(ann, id, second(count))
+      expect shown.json_at("flight") == "null" and shown.text_at("matched_by") == "officer"
+    }
+
+    expect_review(officer, [], [id])
+  })
+}
+
+test "only the member who filed a complaint corrects it, whatever the body" with scenarios {
+  with_server(() => {
+    (ann, parties) = (sign_up("ann").client, hire_parties())
+    Parties { officer, pilot, tower, panel } = parties
+    path = "/complaints/{file_loud(ann)}"
+    filed = ann.get(path)
+    others = [
+      sign_up("bo").client,
+      hire("kim", :known_resident),
+      pilot,
+      tower,
+      panel,
+      log_in("admin"),
+    ]
+    for body in [saying("Quiet."), `{}`, `{"at":null}`, `{"at":"2099-01-01T00:00:00Z"}`, `{`] {
+      expect anonymous().patch(path, body).status() == 401
+      expect officer.patch(path, body).status() == 403
+      for other in others {
+        refused = other.patch(path, body)
+        expect refused.status() == 404
+        expect refused.body == other.patch("/complaints/unknown", body).body
+      }
+
+      for member in [ann, officer] {
+        expect member.patch("/complaints/unknown", body).status() == 404
+      }
+    }
+
+    expect ann.get(path).body == filed.body
+    expect correct_time(officer, file_loud(officer), second(160)).status() == 200
+  })
+}
+
+test "a correction neither uses nor frees either limit, and is taken when both are used up"
+    with scenarios {
+  set_time_limit(5m)
+  with_server(() => {
+    (ann, bo) = (sign_up("ann").client, sign_up("bo").client)
+    id = file_loud(ann)
+    expect correct_time(ann, id, second(40)).status() == 200
+    complain_often(ann, 499)
+    for number in 0..3 { complain_often(sign_up("stranger{number}").client, 500) }
+    expect correct_time(ann, id, second(160)).status() == 200
+    expect_no_allowance(bo)
+
+    // Once she's known, only her own limit can refuse her. Her complaint still counts for both.
+    _ = log_in("admin").put("/roles/{member_id("ann")}", `{"role":"known_resident"}`)
+    wait(23h)
+    expect correct_time(ann, id, second(-100_000)).status() == 200
+    expect complain(ann, second(100), house).status() == 409
+    expect_no_allowance(bo)
+    wait(1h)
+    complain_often(ann, 500)
+  })
+}
+
+test "a corrected complaint follows its new flight's ruling, and changes no case or other complaint"
+    with scenarios {
+  with_server(() => {
+    (ann, bo) = (sign_up("ann").client, sign_up("bo").client)
+    Pair { officer, strayed, .. } = add_pair()
+    ruled = uphold(officer, strayed)
+    (id, other) = (file_loud(ann), complain(bo, second(160), house))
+    expect latest_status(bo) == "upheld" and other.json_at("outcome.penalty") == "500.00"
+
+    expect correct_time(ann, id, second(160)).json_at("outcome") == other.json_at("outcome")
+    expect correct_time(ann, id, second(30)).json_at("outcome")
+      == `{"status":"no_deviation_found","upheld":[],"reasons":null,"penalty":null}`
+    expect officer.get("/flights/{strayed}/case").body == ruled.body
+    expect bo.get("/complaints/{other.text_at("id")}").body == other.body
+  })
+}
+
+test "corrections of different fields at once are both kept" with scenarios {
+  with_server(() => {
+    (ann, phone) = (sign_up("ann").client, log_in("ann"))
+    id = file_loud(ann)
+    statuses = simulate(only: [], () => tasks.map_index(2, i => match i {
+      0 => correct_time(ann, id, second(160)).status()
+      else => phone.patch("/complaints/{id}", saying("Very loud.")).status()
+    }))
+
+    shown = ann.get("/complaints/{id}")
+    expect statuses == [200, 200] and shown.json_at("at") == json.encode(second(160))
+    expect shown.text_at("description") == "Very loud."
+  })
+}
+
+test "when a complaint is moved far away as it's settled, just one of those is taken"
+    with scenarios {
+  with_server(() => {
+    (ann, Pair { officer, strayed, .. }) = (sign_up("ann").client, add_pair())
+    id = file_loud(ann)
+    statuses = simulate(only: [], () => tasks.map_index(2, i => match i {
+      0 => settle(officer, id, strayed).status()
+      else => correct_time(ann, id, second(3000)).status()
+    }))
+
+    shown = ann.get("/complaints/{id}")
+    is_settled = shown.text_at("matched_by") == "officer"
+    expect statuses == if is_settled { [200, 409] } else { [409, 200] }
+    expect shown.json_at("at") == json.encode(second(if is_settled { 30 } else { 3000 }))
+  })
+}
+
+test "a correction that's repeated under its key doesn't undo a later one" with scenarios {
+  with_server(() => {
+    ann = sign_up("ann").client
+    (id, repeating) = (file_loud(ann), ann.with_header("idempotency-key", "k"))
+    (first, later) = (correct_time(repeating, id, second(40)), correct_time(ann, id, second(50)))
+    expect correct_time(repeating, id, second(40)).body == first.body
+    expect ann.get("/complaints/{id}").body == later.body
+  })
+}
+
 test "an officer opens one case for a flight that deviated, which only its airline is shown"
     with scenarios {
   with_server(() => {
@@ -1153,6 +1294,7 @@ fn set_up_customer(name: Str, role: Role = :resident) -> Customer {
 
   filed = complain(resident.client, second(100), point(9500, 1500))
   _ = settle(officer, filed.text_at("id"), filed.text_at("flight.id"))
+  _ = correct_time(resident.client, filed.text_at("id"), second(101))
   Customer {
     people: [resident.client],
     staff: [admin, officer, pilot, tower, panel],
@@ -1213,6 +1355,20 @@ test "nobody else can tell that Ann's complaint was settled" with scenarios {
       owner: parties.officer,
       outsiders: [bo, parties.pilot, parties.tower, parties.panel, log_in("admin")],
       () => settle(parties.officer, id, flight_id),
+    )
+  })
+}
+
+test "nobody else can tell that Ann corrected her complaint" with scenarios {
+  set_time_limit(5m)
+  two_worlds.run(with_server, except: ["PUT /roles/:id"], worlds => {
+    (parties, ann, bo) = (hire_parties(), sign_up("ann").client, sign_up("bo").client)
+    _ = case_for_panel(parties)
+    (id, _) = (file(ann, 1000), file(bo, 100))
+    _ = worlds.secretly(
+      owner: ann,
+      outsiders: [bo, parties.pilot, parties.tower, parties.panel, log_in("admin")],
+      () => correct_time(ann, id, second(100)),
     )
   })
 }
