@@ -70,12 +70,6 @@ pub fn is_settled(state: State, complaint: Complaint) -> Bool {
   state.flights.has(latest.flight_id else return true)
 }
 
-// Whether the flight that it was last settled on is recorded, but isn't one of its candidates.
-pub fn is_far_from_settled(state: State, complaint: Complaint) -> Bool {
-  flight_id = complaint.settlements.last()?.flight_id else return false
-  state.flights.has(flight_id) and state.candidate(flight_id, complaint.disturbance) is none
-}
-
 // Whether this is the flight that the latest settlement names, at its closest fix.
 pub spec fn is_as_settled(
   state: State,
@@ -96,9 +90,8 @@ pub fn flight_for(state: State, complaint: Complaint, edit effort: Effort) -> Ma
   }
 
   flight_id = try complaint.settlements.last()?.flight_id
-  state.candidate(flight_id, complaint.disturbance) else panic(
-    "a complaint is settled only on a candidate, and is never corrected out of its reach"
-  )
+  state.candidate(flight_id, complaint.disturbance)
+    else panic("a settled flight is a candidate, and no correction is allowed to undo that")
 }
 
 // Whether the complaint is matched automatically, and an officer has reason to doubt that.

@@ -133,7 +133,7 @@ fn check_complaint(edit rng: random.Rng, flights: [Flown], state: State) {
   is_lost = not is_automatic
     and expected is some(chosen)
     and not model_candidates(flights, corrected.disturbance).any(seen => seen.id == chosen.id)
-  expect is_far_from_settled(state, corrected) == is_lost
+  expect state.is_settled_too_far(corrected) == (is_lost or is_withdrawn)
 }
 
 test "a complaint's flight, candidates, list and need of review agree with the model" (seed: u64) {

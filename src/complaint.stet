@@ -26,3 +26,13 @@ pub data Complaint {
   settlements: Settlements = [],  // Oldest first.
   corrected_at: Moment? = none,   // When its resident last corrected it.
 }
+
+pub fn Complaint.add_settlement(edit self, settlement: Settlement) {
+  require @settlements.size < most_settlements
+  claim @settlements.size == old @settlements.size + 1
+  claim @settlements.last() == some(settlement)
+  claim @settlements[..@settlements.size - 1] == old @settlements
+  claim identical(self, Complaint { ..old self, settlements: @settlements })
+
+  @settlements.push(settlement)
+}

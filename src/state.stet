@@ -136,6 +136,20 @@ pub spec fn State.is_candidate(self, flight_id: Str, disturbance: Disturbance) -
     and matching.came_within_reach(disturbance, fixes)
 }
 
+// Whether the complaint's latest settlement names a flight that isn't one of its candidates.
+pub fn State.is_settled_too_far(self, complaint: Complaint) -> Bool {
+  claim result == @names_no_candidate(complaint)
+
+  flight_id = complaint.settlements.last()?.flight_id else return false
+  @candidate(flight_id, complaint.disturbance) is none
+}
+
+pub spec fn State.names_no_candidate(self, complaint: Complaint) -> Bool {
+  opaque
+  complaint.settlements.last()?.flight_id is some(named)
+    and not @is_candidate(named, complaint.disturbance)
+}
+
 // Lists the recorded flights that are the same departure as this one. Their tracks needn't start
 // together, or one that was trimmed and supplied again could bring a second penalty.
 pub fn State.copies_of(self, flight: Flight) -> List<Text> {
@@ -240,9 +254,10 @@ pub State is saved_state.Stored {
     corridor_rules(before, after, edit tx)
     flight_rules(before, after, edit tx)
     complaint_rules(before, after, edit tx)
-    allowance_rules(before, after, edit tx)
     settlement_rules(before, after, edit tx)
     correction_rules(before, after, edit tx)
+    history_rules(before, after, edit tx)
+    allowance_rules(before, after, edit tx)  // Any earlier, its facts slow the proofs above.
     case_rules(before, after, edit tx)
 
     // A case is keyed by its flight, so these three leave no way to a second penalty.
@@ -350,21 +365,6 @@ inline fn complaint_rules(before: State, after: State, edit tx: Tx) {
   kept_owners = tx.keeps_rule("a complaint is filed or removed only by its resident", only_own)
   proved require kept_owners
 
-  writer = access.writer_for(before, tx)
-  signed = Signature { member_id: tx.user_id, at: tx.now }
-  is_one_step = after.complaints.all_changes(before.complaints, (_, earlier, new) => {
-    complaint = writer.read_complaint(new else return true) else return false
-    was = writer.read_complaint(earlier else return complaint.corrected_at is none)
-      else return false
-    added_settlement(was, complaint)?.signed == signed or is_correction(was, complaint, tx.now)
-  })
-
-  kept_history = tx.keeps_rule(
-    "a complaint changes only by a signed settlement or a correction, each at the true time",
-    is_one_step,
-  )
-  proved require kept_history
-
   filed_today =
     after.complaints.all_by(it => it.filing).under(tx.user_id).after((tx.user_id, tx.now - 24h))
   tx.guard_rule(
@@ -374,25 +374,11 @@ inline fn complaint_rules(before: State, after: State, edit tx: Tx) {
   )
 }
 
-// Returns the settlement that `new` ends with, if it's otherwise the same as `earlier`.
-fn added_settlement(earlier: Complaint, new: Complaint) -> Settlement? {
-  added = try new.settlements.last()
-  keeps_the_rest = new.settlements[..new.settlements.size - 1] == earlier.settlements
-    and Complaint { ..new, settlements: earlier.settlements } == earlier
-  if keeps_the_rest { added } else { none }
-}
-
-// Whether `new` says that it was corrected now, and otherwise differs only in its details.
-fn is_correction(earlier: Complaint, new: Complaint, now: Moment) -> Bool {
-  Complaint { disturbance, description, .. } = new
-  new == Complaint { ..earlier, disturbance, description, corrected_at: now }
-}
-
 inline fn allowance_rules(before: State, after: State, edit tx: Tx) {
   writer = access.writer_for(before, tx)
   has_no_role = before.role_of(tx.user_id) is :resident
   is_marked = after.complaints.all_changes(before.complaints, (_, earlier, new) => {
-    if earlier is not none { return true }  // `complaint_rules` keeps both as they were.
+    if earlier is not none { return true }  // `history_rules` keeps both as they were.
     writer.read_complaint(new else return true) is some(filed)
       and filed.filed_at == tx.now
       and filed.uses_allowance == has_no_role
@@ -427,8 +413,9 @@ inline fn settlement_rules(before: State, after: State, edit tx: Tx) {
   is_officer = before.role_of(tx.user_id) is :officer
   by_officer = after.complaints.all_changes(before.complaints, (_, earlier, new) => {
     complaint = writer.read_complaint(new else return true) else return false
-    was = writer.read_complaint(earlier else return complaint.settlements.is_empty())
-    is_officer or complaint.settlements == (was else return false).settlements
+    stored = earlier else return complaint.settlements.is_empty()
+    was = writer.read_complaint(stored) else return false
+    is_officer or complaint.settlements.size == was.settlements.size
   })
 
   kept_officer = tx.keeps_rule("only an officer settles a complaint, once it's filed", by_officer)
@@ -438,8 +425,7 @@ inline fn settlement_rules(before: State, after: State, edit tx: Tx) {
     was = writer.read_complaint(earlier else return true) else return false
     complaint = writer.read_complaint(new else return true) else return false
     if complaint.settlements.size == was.settlements.size { return true }  // It's a correction.
-    latest = complaint.settlements.last() else return true
-    before.candidate(latest.flight_id else return true, was.disturbance) is not none
+    not before.is_settled_too_far(complaint)
   })
 
   kept_near = tx.keeps_rule("a complaint is settled only on one of its candidates", is_near)
@@ -459,7 +445,10 @@ inline fn correction_rules(before: State, after: State, edit tx: Tx) {
     stored = earlier else return true
     was = writer.read_complaint(stored) else return false
     complaint = writer.read_complaint(new else return true) else return false
-    stored.owner == tx.user_id or Complaint { ..complaint, settlements: was.settlements } == was
+    stored.owner == tx.user_id
+      or (complaint.disturbance == was.disturbance
+        and complaint.description == was.description
+        and complaint.corrected_at == was.corrected_at)
   })
 
   kept_words =
@@ -470,9 +459,8 @@ inline fn correction_rules(before: State, after: State, edit tx: Tx) {
     was = writer.read_complaint(earlier else return true) else return false
     complaint = writer.read_complaint(new else return true) else return false
     if complaint.disturbance == was.disturbance { return true }
-    flight_id = was.settlements.last()?.flight_id else return true
-    not before.flights.has(flight_id)
-      or before.candidate(flight_id, complaint.disturbance) is not none
+    flight_id = complaint.settlements.last()?.flight_id else return true
+    not (before.flights.has(flight_id) and before.is_settled_too_far(complaint))
   })
 
   kept_near = tx.keeps_rule("a correction leaves the settled flight a candidate", stays_near)
@@ -488,6 +476,38 @@ inline fn correction_rules(before: State, after: State, edit tx: Tx) {
 
   kept_others = tx.keeps_rule("a correction changes no other complaint, and no flight", is_alone)
   proved require kept_others
+}
+
+// The other rules rely on this one, when they tell the two kinds of edit by counting settlements.
+inline fn history_rules(before: State, after: State, edit tx: Tx) {
+  writer = access.writer_for(before, tx)
+  signed = Signature { member_id: tx.user_id, at: tx.now }
+  is_one_step = after.complaints.all_changes(before.complaints, (_, earlier, new) => {
+    complaint = writer.read_complaint(new else return true) else return false
+    was = writer.read_complaint(earlier else return complaint.corrected_at is none)
+      else return false
+    added_settlement(was, complaint)?.signed == signed or is_correction(was, complaint, tx.now)
+  })
+
+  kept_history = tx.keeps_rule(
+    "a complaint changes only by a signed settlement or a correction, each at the true time",
+    is_one_step,
+  )
+  proved require kept_history
+}
+
+// Returns the settlement that `new` ends with, if it's otherwise the same as `earlier`.
+fn added_settlement(earlier: Complaint, new: Complaint) -> Settlement? {
+  added = try new.settlements.last()
+  keeps_the_rest = new.settlements[..new.settlements.size - 1] == earlier.settlements
+    and Complaint { ..new, settlements: earlier.settlements } == earlier
+  if keeps_the_rest { added } else { none }
+}
+
+// Whether `new` says that it was corrected now, and otherwise differs only in its details.
+fn is_correction(earlier: Complaint, new: Complaint, now: Moment) -> Bool {
+  Complaint { disturbance, description, .. } = new
+  new == Complaint { ..earlier, disturbance, description, corrected_at: now }
 }
 
 inline fn case_rules(before: State, after: State, edit tx: Tx) {

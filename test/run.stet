@@ -232,6 +232,12 @@ fn check_rough_times(admin: web.Client, officer: web.Client) {
   if officer.get_json<Candidates>("/complaints/{id}/candidates").items.size != 41 {
     panic("the wrong candidates are listed")
   }
+
+  own = quick_page(resident, "/me/complaints").items[0].id
+  correct_every_field(resident, own, second(noon + 100 * 90))
+  if quick_page(officer, "/flights/{ids[90]}/complaints").items.map(it => copy it.id) != [own] {
+    panic("the corrected complaint isn't in its flight's list")
+  }
 }
 
 fn settle_to_the_limit(officer: web.Client, complaint_id: Str, flight_id: Str) {
@@ -239,6 +245,17 @@ fn settle_to_the_limit(officer: web.Client, complaint_id: Str, flight_id: Str) {
   for _ in 0..20 {
     _ = officer.post_json<Saved>("/complaints/{complaint_id}/settlements", settlement)
   }
+}
+
+fn correct_every_field(resident: web.Client, complaint_id: Str, at: Moment) {
+  correction = json.object()
+    .put("at", at)
+    .put("give_or_take_s", 900)
+    .put("place", Point { east: 100, north: 0 })
+    .put("description", "b".repeat(4000))
+    .finish()
+  request = web.Request { ..large_post(correction), method: "PATCH" }
+  _ = resident.request("/complaints/{complaint_id}", request)
 }
 
 // Strangers fill the allowance with the largest complaints. Ann has already filed 500 of them.
@@ -270,7 +287,10 @@ fn main() {
   complaint = largest_complaint(second(100))
   for number in 0..500 {
     filed = resident.post_json<Saved>("/complaints", complaint)
-    if number % 10 == 0 { settle_to_the_limit(officer, filed.id, id) }
+    if number % 10 == 0 {
+      settle_to_the_limit(officer, filed.id, id)
+      correct_every_field(resident, filed.id, second(1800))
+    }
   }
 
   _ = officer.request("/flights/{id}/case", web.Request { method: "POST" })

@@ -161,6 +161,8 @@ data Correction {
 Correction is Json { null_is_none = false }
 
 fn Correction.applied_to(self, complaint: Complaint, now: Moment) -> Complaint {
+  claim identical(result.settlements, complaint.settlements)
+
   was = complaint.disturbance
   disturbance = Disturbance {
     at: @at else was.at,
@@ -186,7 +188,7 @@ fn correct(
     if correction.at is some(at) { times.refuse_if_future(at, tx.now) }
 
     corrected = correction.applied_to(complaint, tx.now)
-    if attribution.is_far_from_settled(state, corrected) {
+    if attribution.is_settled(state, corrected) and state.is_settled_too_far(corrected) {
       fail error.conflict(
         "that's too far from the flight that an officer settled the complaint on",
         code: "not_near",
@@ -221,12 +223,12 @@ fn settle(
       fail error.conflict("that complaint can't be settled again", code: "too_many_settlements")
     }
 
-    if flight_id is some(named) and state.candidate(named, complaint.disturbance) is none {
+    signed = Signature { member_id: tx.user_id, at: tx.now }
+    complaint.add_settlement(Settlement { signed, flight_id, note: new.note })
+    if state.is_settled_too_far(complaint) {
       fail error.conflict("that flight isn't one of the complaint's candidates", code: "not_near")
     }
 
-    signed = Signature { member_id: tx.user_id, at: tx.now }
-    complaint.settlements.push(Settlement { signed, flight_id, note: new.note })
     resident_id = error.found(state.complaints.get(id)).owner
     state.complaints.put(id, Private(resident_id, complaint))
     http.json_of(200, view_one(state, viewer, tx.now, id))
