@@ -69,6 +69,7 @@ call $ann GET /me/complaints
 | `GET /cases` | the same | Lists cases, optionally by `?stage=` |
 | `POST /complaints`, `GET /me/complaints` | any member | Files a complaint, or lists their own |
 | `GET /complaints/:id` | its resident, officer | Shows it, with its `resident_id`, flight, settlements and outcome |
+| `PATCH /complaints/:id` | its resident | Corrects its time, span, place or words |
 | `GET /complaints` | officer | Lists complaints, optionally by `?needs_review=true` or `false` |
 | `GET /flights/:id/complaints` | officer | Lists a flight's complaints |
 | `GET /complaints/:id/candidates` | officer | Gives all the flights within 5 km and 30 minutes, nearest first |
@@ -95,6 +96,27 @@ call $ann GET /me/complaints
   and large items end a page sooner. So does a lot of matching, so a page of complaints may even be
   empty. A list has ended only when `next` is null.
 
+## Correcting a complaint
+
+Going on from the example above, Ann gets the day wrong, and her complaint matches no flight. She
+corrects it, and it shows ABC12 and its outcome at once:
+
+```sh
+mistaken=$(call $ann POST /complaints '{"at": "2026-06-02T06:00:15Z",
+  "place": {"east": 5000, "north": 1600}, "description": "Very low."}' | field id)
+call $ann PATCH /complaints/$mistaken '{"at": "2026-06-01T06:00:15Z"}'
+```
+
+- Send one or more of `at`, `give_or_take_s`, `place` and `description`. Each is checked as it is on
+  filing, a `place` is given whole, and the rest keep their values. A null, another field or none at
+  all gets 400.
+- Only the member who filed it may correct it. An officer gets 403, and anyone else gets 404.
+- It's still the same complaint, and doesn't count against any limit again. `corrected_at` is the time
+  of its latest correction, or null. The old details aren't kept.
+- If an officer has settled it (below), that still stands. So a time or place that's over 30 minutes
+  or 5 km from the settled flight gets 409 `not_near`. One that was settled on no flight can be
+  corrected freely, but shows no flight until it's settled again.
+
 ## Reviewing doubtful complaints
 
 Residents round their times, so a complaint can land on the wrong departure. One needs review if:
@@ -102,7 +124,7 @@ Residents round their times, so a complaint can land on the wrong departure. One
 - it has no flight, but has a candidate; or
 - the flight that it was last settled on has been withdrawn.
 
-Going on from the example above, Ann complains with a time that's 10 minutes out. The officer goes
+Going on from the first example, Ann complains with a time that's 10 minutes out. The officer goes
 through the list, looks at each complaint's candidates, and settles it:
 
 ```sh
@@ -146,7 +168,8 @@ Strangers can still store these, so watch the server's memory and disk:
   their accounts are removed. Someone who has been removed can sign up again.
 - Accounts, with up to 20 sessions each, in memory. One address may make 600 an hour, and there's no
   overall limit. No route lists them, so the office only learns of those that complain.
-- The reply to each write that has an `idempotency-key`, on disk, for a day.
+- The reply to each write that has an `idempotency-key`, on disk, for a day. That includes
+  corrections, which have no limit.
 
 ## A flight that's first seen late
 
@@ -219,12 +242,24 @@ model. Paging, and how long a page takes, are only tested too.
 **Settlements.** Proved:
 - Only an officer settles a complaint, in their own name and at the time by the server's clock, and
   only on no flight or on one that's then a candidate.
-- A stored complaint changes only by gaining one settlement at the end. Its words, owner and earlier
-  settlements stay as they were, and so does every case, with its penalty.
+- Settling adds one settlement at the end. The complaint's words, owner and earlier settlements stay
+  as they were, and so does every case, with its penalty.
 - A complaint's view names who settled it only if an officer is reading.
 
 Settlements are stored inside their complaint, so they have its readers and go when it does. That the
 request's flight and note are the ones that are saved and shown is only tested.
+
+**Corrections.** Proved:
+- A stored complaint changes only by a settlement or a correction, and only its resident changes its
+  time, span, place or words.
+- A correction bears the time by the server's clock. It keeps the complaint's owner, `filed_at` and
+  settlements, and whether it counts against the allowance.
+- It changes no other complaint, and no flight, case or penalty.
+- If the complaint was last settled on a flight that's still recorded, a correction of its time, span
+  or place leaves that flight a candidate.
+
+That the fields which are sent are the ones that are saved, that the others keep their values, which
+refusal comes first, and that a used-up limit refuses no correction, are only tested.
 
 **The allowance.** Proved:
 - However many strangers sign up, at most 2,000 of their stored complaints were filed in any 24
@@ -246,8 +281,8 @@ That the 2,000th complaint is taken, and that the 429 shows nothing more, are on
   asks there is only tested.
 
 It's only tested that no response lets anyone but an officer tell that someone else has complained,
-until the allowance runs out, or that their complaint was settled. So is that none lets a resident or
-another airline tell what an airline said. An admin can become an officer.
+until the allowance runs out, or that their complaint was settled or corrected. So is that none lets
+a resident or another airline tell what an airline said. An admin can become an officer.
 
 **Checked at run time:** each rule in `State.rules`, again, on every change; that a saved case
 follows from its steps, when it's read; that a complaint has at most 20 settlements; and two rules
