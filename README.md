@@ -190,39 +190,42 @@ rules only when its case is opened, and a case that's already open isn't.
 
 **Findings.** Proved:
 - A fix is off course exactly when it's more than the half width from every spot on the center line,
-  the flight hasn't been released as NOTES.md describes, and it wasn't first seen late. Each such
-  fix is in an excursion, and an excursion has no other fixes.
+  the flight hasn't been released from its corridor as NOTES.md describes, and it wasn't first seen
+  late. Each such fix is in an `off_corridor` finding, which has no other fixes. The seconds between
+  a finding's fixes count as off course too, even if the flight crossed its corridor then.
 - A flight first seen outside its corridor, over 5 km from its start, is never found off course.
-- A flight is found too low exactly when it crossed a gate outside a gap, at an interpolated height
-  that's under the minimum even when it's rounded up.
+- A flight is found too low exactly when it reaches a checkpoint's gate between two fixes with no
+  gap, and its height there, interpolated and rounded up, is under the minimum. But a low fix that's
+  exactly on the gate is missed if it's the track's first, or the first after a gap.
 - No finding includes any time inside a gap, and the gaps that are listed are just the track's.
 - A flight isn't off course after a gap that could hide a fix that would have released it, by its
   height or by passing the end anywhere. That's for a flight that keeps to 200 m/s, and to 100 ft/s
   up and 50 ft/s down.
-- The distance that a gap has to allow for passing wide of the end leaves out no leg. From each fix,
-  it's at least the way to being level with the end, and at least half the way to the end, less the
-  whole way to any earlier leg, but for rounding. It can still be less than the shortest real path.
+- A gap releases a flight for passing wide of the end only if it left time to draw level with the
+  end. The route's earlier legs count too, but only roughly, so on a route that turns back a gap can
+  release a flight that couldn't really have passed the end.
 - A stored flight's findings are those of its stored track and corridor, and its case is about just
   those. So no ruling upholds a second inside a gap of the stored track.
 
 The order of findings, and that none is listed twice, are only tested.
 
 **Cases.** Proved of every case, whatever step made it:
-- A second is unexcused exactly when the flight deviated then and no excuse of that kind in air
+- A second is unexcused exactly when a finding includes it and no excuse of that kind in air
   traffic's answer covers it. Until that answer nothing is excused, whatever the airline says.
 - A penalty needs an upheld portion, and only an unexcused portion can be upheld.
 - No ruling comes before air traffic's answer, and that waits for the airline's reply or 14 days.
   Each step bears the name of the member who took it, and the time by the server's clock.
 - A recorded flight gets at most one penalty: no route removes a case, changes one that has a
   ruling, or changes or removes a flight that has a case. Nor does any record two flights with one
-  callsign that begin within an hour of each other, or two that share a fix. A track that differs at
-  every fix, under another callsign or a past date, is another flight.
+  callsign that begin within an hour of each other, or two that share a fix. But a copy that differs
+  at every fix, even by a meter, counts as another flight if it has another callsign or date. It can
+  then get a penalty of its own.
 - No flight is recorded whose last fix is more than 2 minutes ahead of the server's clock.
 
 It's also proved that a ruling upholds just the portions that it's given. That each route passes on
 what its request said is only tested.
 
-**Outcomes.** Proved of a complaint's view, before it's written as JSON:
+**Outcomes.** Proved of what a complaint shows, before it's written as JSON:
 - Its flight is recorded, and the fix that's shown is in that flight's track, within 5 km and 30
   minutes of the complaint.
 - It's matched by `officer` exactly when its latest settlement names no flight, or one that's still
@@ -234,17 +237,18 @@ what its request said is only tested.
 - Its status, upheld kinds, reasons and penalty are that flight's, so a case is never shown as
   upheld unless the panel upheld something.
 
-Two things are proved only of the flights that were looked up: that a tie goes by callsign, and that
-the candidates are just those within 5 km and 30 minutes, each at its nearest fix. The candidates'
-order, which complaints need review and which are in a flight's list are only tested, against a slow
-model. Paging, and how long a page takes, are only tested too.
+Among the flights that are compared, it's proved that a tie goes by callsign, and that the candidates
+are just those within 5 km and 30 minutes, each at its nearest fix. That no flight is left out of
+those two comparisons is only tested. So are the candidates' order, which complaints need review,
+which are in a flight's list, paging, and how long a page takes. A complaint whose time is corrected
+between two pages of its flight's list can be missed, or listed twice.
 
 **Settlements.** Proved:
 - Only an officer settles a complaint, in their own name and at the time by the server's clock, and
   only on no flight or on one that's then a candidate.
 - Settling adds one settlement at the end. The complaint's words, owner and earlier settlements stay
   as they were, and so does every case, with its penalty.
-- A complaint's view names who settled it only if an officer is reading.
+- A complaint shows who settled it only if an officer is reading.
 
 Settlements are stored inside their complaint, so they have its readers and go when it does. That the
 request's flight and note are the ones that are saved and shown is only tested.
@@ -274,11 +278,15 @@ That the 2,000th complaint is taken, and that the 429 shows nothing more, are on
   no step is rewritten. A complaint is filed or removed only in its resident's name, which is how
   a removed member's go too. That only the admin removes another's account, and only one with no
   role, is only tested.
-- A stored complaint is opened only for its resident or an officer. That doesn't cover its owner and
-  times, which are indexed.
-- src/access.stet gives a flight or a case to officers, air traffic, the panel and its own airline,
-  and to nobody else, and permits a known resident just what it does a resident. That each route
-  asks there is only tested.
+- A stored complaint is read only for its resident or an officer. That proof doesn't cover who filed
+  it or its times, which are also kept in indexes.
+- The access check gives a flight or a case only to officers, air traffic, the panel and its own
+  airline, and treats a known resident just like a resident. That each route uses the check is only
+  tested.
+
+That doesn't keep a flight's track or ruling secret. Any member, even another airline, can file or
+correct a complaint so that it matches the flight. They then read its nearest fix, its status, and
+the panel's reasons and penalty.
 
 It's only tested that no response lets anyone but an officer tell that someone else has complained,
 until the allowance runs out, or that their complaint was settled or corrected. So is that none lets
