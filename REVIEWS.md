@@ -68,3 +68,75 @@ These follow README.md or NOTES.md, but could hurt someone. I saw each one.
 9. **Finding that nothing needs review can take 2 minutes.** That's to page through 10,000 complaints
    at the widest span, with hour-long tracks every 90 s and a fix each second. Each page is under a
    second. With 10-minute tracks and a fix every 4 s, the whole list took 2.5 s.
+
+## 2027-01-09, at b07509b
+A second review of the same code, which looked where the first didn't. Two more small bugs, and no
+lost data, panic or way to read or change someone else's complaint.
+
+These were tried on the built server, and went as they should:
+- Data from each of five earlier releases, and from all five in turn, with cases at each stage but a
+  lapsed reply. It read back the same, and could be ruled on, corrected, settled and removed. Flights
+  that were judged differently got 409 for a new case. The last release refused the upgraded data.
+- 100,000 flights, 10,000 cases and 100,000 complaints. Their lists had each item once, and the
+  complaints still did with members removed and a kill between two pages. No page took a second.
+- 300 races between opening a case and withdrawing its flight, and 239 between a case's three steps
+  and a change of the airline's role.
+- Each data file cut in half, and then deleted. The server either read back the same or refused to
+  start. Also a second server on the same folder, and a folder reached through a link.
+- 300 corridors and tracks at the ends of the grid, and odd times, queries, ids and roles.
+
+In scenes that I didn't commit, I moved the clock across the 14 days and both 24-hour limits, set it
+back, cut the power and filled the disk. I didn't try backups, or running out of memory.
+
+Fixes and the corridor are as in the first review.
+
+### Bugs, worst first
+1. **The list of cases isn't newest first, so an airline can miss a new case.**
+   - Input: supply ABC2 as (9000, 3000, 0, 1000), (9010, 4000, 2000, 1000), and then ABC1 as
+     (0, 3000, 0, 1000), (10, 4000, 2000, 1000). Open ABC1's case, and then ABC2's. The airline reads
+     `GET /cases`.
+   - Right answer: ABC2's and then ABC1's. README.md says that a list is newest first, and ABC2 is
+     both the newer case and the later departure.
+   - What it did: ABC1's came first, also with `?stage=awaiting_reply`. With 60 cases, the one that
+     had just been opened on the first flight to be supplied came last, on the second page. That list
+     is how an airline learns of a case, and it has 14 days to reply.
+2. **A track with very many findings makes a page of complaints take 5 to 15 seconds.**
+   - Input: 20 checkpoints, from (100 + n, 9000) to (100 + n, -9000) for n from 0 to 19, each with a
+     minimum of 1,000 ft. One flight has a fix at each second s from 0 to 3600, at (0, 0) when s is
+     even and (300, 0) when it's odd, at 500 ft. There are 10,000 complaints at second 1800 and
+     (0, 0), with a `give_or_take_s` of 900. An officer reads `GET /complaints?needs_review=true`.
+   - Right answer: each page within 2 seconds, as NOTES.md says. With minimums of 0 ft, so that the
+     same track has no findings, the slowest page took 0.4 s.
+   - What it did: the slowest took 5.5 s. With 50 such flights, 90 s apart, and only 200 complaints,
+     `GET /complaints?limit=200` took 15 s, against 0.7 s with no findings. The resident's own list
+     took 14 s. The limits allow this track, but no real aircraft would fly it.
+
+### For the owner to decide
+These could hurt someone, though no rule forbids them, and the first review doesn't list them. I saw
+each one.
+1. **One wild radar fix can make a flight too low at a gate that it hadn't reached.** Use the first
+   review's checkpoint, and the track (0, 1000, 0, 300), (4, 6000, 0, 350), (8, 1600, 0, 400),
+   (20, 2800, 0, 700), (35, 4300, 0, 1000), (45, 5300, 0, 1200). It has two `too_low` findings, which
+   need over 1,000 m/s, and one was upheld with a penalty. With that fix at east 1300 it has none.
+2. **A slip in air traffic's answer can't be put right.** It confirmed an instruction with both times
+   an hour out, as a wrong time zone gives, so the excuse touched no second of the track. That got
+   200, the right times then got 409, and the airline was penalized. Should such an excuse be refused?
+3. **An airline can be penalized when nobody could have replied for it.** A case was opened for XYZ,
+   which had no member. After 14 days air traffic answered. XYZ's first member then got 409 for a
+   reply, and the panel upheld the breach with a penalty.
+4. **An excused flight keeps a doubtful complaint out of review.** Change the ticket's ABC1 to end at
+   (10, 4000, 1100, 1000), and have it wholly excused, and ABC2 upheld. Ann's complaint reads `excused`
+   and doesn't need review, though at the widest span it reads `upheld`.
+5. **One officer can make an apparent breach vanish.** Withdrawing the flight took its complaint from
+   `apparent_breach` to `no_matching_flight`, with no review. The log has the flight's id and who
+   withdrew it, but not its callsign or findings.
+6. **A second departure under one callsign within the hour can't be recorded,** as with a training
+   flight. One that strayed 45 minutes after the first got 409, and its complaint `no_matching_flight`.
+7. **The admin can't see who has a role.** No route lists them, so taking one from someone who has left
+   needs an id that was noted somewhere. Nor can anyone change a password. The only admin can also
+   leave, after which a stranger joined as `admin`, with no rights. A restart doesn't bring the admin
+   back, unless `ADMIN_NAME` is a new name.
+8. **A complaint can be stuck in the review list.** If the flight of its 20th settlement is withdrawn,
+   it needs review, and settling it gets 409 `too_many_settlements`.
+9. **A clock that was wrongly ahead can shut a resident out for days.** Ann filed 500 complaints while
+   it was 20 days ahead. Ten days after it was put right, her next still got 409.
