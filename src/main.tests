@@ -1110,6 +1110,55 @@ test "a case goes on after 14 days without a reply" with scenarios {
   })
 }
 
+// Opens the case of the pair's ABC2, which was seen from second 150 to 160, and returns its path.
+fn open_pair_case(officer: TestClient) -> Text {
+  path = "/flights/{add_flight(officer, "ABC2", strayed_track).text_at("id")}/case"
+  expect officer.post(path, "").status() == 201
+  path
+}
+
+fn excusing_turns(spans: [(Int, Int)]) -> Text {
+  excusing(spans.map(((from, to)) => span(:off_corridor, from, to)))
+}
+
+fn expect_outside(reply: scenarios.Reply) {
+  expect reply.status() == 400 and reply.text_at("error") == "outside_the_flight"
+}
+
+test "an excuse that misses its flight is refused, and the right one can follow" with scenarios {
+  with_server(() => {
+    Parties { officer, pilot, tower, .. } = hire_parties()
+    (path, an_hour_out) = (open_pair_case(officer), excusing_turns([(3750, 3770)]))
+    expect_refusal(tower.post("{path}/confirmation", an_hour_out), "wrong_stage")
+    expect_outside(pilot.post("{path}/reply", an_hour_out))
+    replied = pilot.post("{path}/reply", excusing([]))
+    expect replied.status() == 200
+    expect_refusal(pilot.post("{path}/reply", an_hour_out), "wrong_stage")
+
+    for missed in [(3750, 3770), (140, 149), (161, 170)] {
+      expect_outside(tower.post("{path}/confirmation", excusing_turns([missed])))
+    }
+
+    expect_outside(tower.post("{path}/confirmation", excusing_turns([(160, 170), (3750, 3770)])))
+    expect officer.get(path).body == replied.body and replied.json_at("confirmation") == "null"
+
+    confirmed = tower.post("{path}/confirmation", excusing_turns([(160, 170)]))
+    expect confirmed.status() == 200 and confirmed.text_at("stage") == "excused"
+  })
+}
+
+test "an excuse that shares a second with its flight is taken, even if it excuses nothing"
+    with scenarios {
+  with_server(() => {
+    Parties { officer, pilot, tower, .. } = hire_parties()
+    path = open_pair_case(officer)
+    expect pilot.post("{path}/reply", excusing_turns([(0, 4000)])).status() == 200
+    confirmed = tower.post("{path}/confirmation", excusing_turns([(140, 150)]))
+    expect confirmed.status() == 200 and confirmed.text_at("stage") == "awaiting_ruling"
+    expect confirmed.json_at("unexcused") == json.encode([span(:off_corridor, 160, 160)])
+  })
+}
+
 fn case_for_panel(parties: Parties) -> Text {
   path = open_case(parties.officer)
   _ = parties.pilot.post("{path}/reply", excusing([]))
