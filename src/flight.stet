@@ -20,6 +20,15 @@ pub data Flight {
 
 pub fn Flight.deviations(self) -> List<Deviation> { @findings.map(finding => finding.deviation) }
 
+// Whether the span shares any time with the flight, from its first fix to its last.
+pub fn Flight.overlaps(self, span: Deviation) -> Bool {
+  claim result == any at: Moment {
+    span.from <= at <= span.to and @first_seen <= at <= @last_seen
+  }
+
+  max(span.from, @first_seen) <= min(span.to, @last_seen)
+}
+
 // Whether all that's recorded of the flight's path comes from this track and this corridor.
 pub fn Flight.agrees_with(self, route: Corridor, fixes: Track) -> Bool {
   @first_seen == fixes[0].at

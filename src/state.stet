@@ -5,7 +5,7 @@ import server/private_rows { Private }
 import server/saved_state { Tx }
 import server/store
 import ./access
-import ./case as cases { Case, Signature }
+import ./case as cases { Case, Signature, Statement }
 import ./deviation { Kind, Second }
 import ./complaint { Complaint, Disturbance, Settlement }
 import ./corridor { Corridor }
@@ -531,6 +531,17 @@ inline fn case_rules(before: State, after: State, edit tx: Tx) {
   kept_signatures = tx.keeps_rule("each step of a case says who took it, and when", is_signed)
   proved require kept_signatures
 
+  // A statement that an earlier release took may break this, and its case still goes on.
+  is_timely = after.cases.all_changes(before.cases, (id, earlier, new) => {
+    case = new else return true
+    flight = after.flights.get(id) else return false
+    (case.reply == earlier?.reply or is_about_flight(case.reply, flight))
+      and (case.confirmation == earlier?.confirmation or is_about_flight(case.confirmation, flight))
+  })
+
+  kept_excuses = tx.keeps_rule("an excuse that misses its flight is never taken", is_timely)
+  proved require kept_excuses
+
   // This holds only if the case fitted before, so it's proved through `rests_on_tracks`.
   fits_flight = after.cases.all_changes(before.cases, (id, _, new) => {
     case = new else return true
@@ -551,6 +562,11 @@ inline fn case_rules(before: State, after: State, edit tx: Tx) {
     is_current,
     message: "That flight was recorded under older rules. Withdraw it, and supply its track again.",
   )
+}
+
+fn is_about_flight(statement: Statement?, flight: Flight) -> Bool {
+  made = statement else return true
+  made.excuses.all(excuse => flight.overlaps(excuse.covers))
 }
 
 fn State.would_record(self, flight_id: Str, now: Moment) -> Bool {

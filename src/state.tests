@@ -1,7 +1,6 @@
 // These tests break each rule in `State.rules` on purpose. The routes never do, so nothing else
 // would notice if a rule were weakened or removed.
-import ./case { Statement }
-import ./samples { eastbound, fix, point, second, straying }
+import ./samples { eastbound, fix, point, second, span, straying }
 
 fn staffed() -> State {
   var state = State {}
@@ -462,6 +461,34 @@ test "a reply or a confirmation can't be rewritten, even by its author" {
   if at == 1 { other.add_reply(changed) } else { other.confirm(changed) }
   expect may_save(with_case(steps[at - 1]), takers[at], other)
   expect not may_save(with_case(steps[at]), takers[at], other)
+}
+
+// Takes step 1, the reply, or step 2, the confirmation. The flight was seen from second 0 to 140.
+fn with_excuse(take case: Case, at: Int, from: Int, to: Int) -> Case {
+  excused = [span(:too_low, 55, 55), span(:off_corridor, from, to)]
+  made = Statement { ..samples.statement(excused), signed: signed(takers[at]) }
+  if at == 1 { case.add_reply(made) } else { case.confirm(made) }
+  case
+}
+
+test "an excuse that misses its flight is never taken" {
+  (at, (from, to, is_taken)) = (
+    each(1, 2),
+    each((-9, -1, false), (-9, 0, true), (-9, 149, true), (140, 149, true), (141, 149, false)),
+  )
+
+  earlier = history()[at - 1]
+  expect may_save(with_case(earlier), takers[at], with_excuse(earlier, at, from, to)) == is_taken
+}
+
+test "a case goes on from excuses that missed its flight, if an earlier release took them" {
+  replied = with_excuse(new_case(), 1, 3600, 3740)
+  expect may_save(with_case(replied), "tower", with_excuse(replied, 2, 80, 120))
+
+  confirmed = with_excuse(replied, 2, 3600, 3740)
+  var ruled = copy confirmed
+  ruled.rule(signed("panel"), "Air traffic's times are an hour out.", [], none)
+  expect may_save(with_case(confirmed), "panel", ruled)
 }
 
 test "a ruling can't be replaced" {
