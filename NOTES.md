@@ -29,6 +29,7 @@
 12. Only I and the noise office can read my complaint's settlements.
 13. Only I can change my complaint's time, place or words.
 14. Correcting my complaint changes nobody else's, and no flight, case or penalty.
+15. An excuse that misses its flight altogether is never taken.
 
 ## Other rules
 - One server is one airport. A member has one role, and the admin has none unless they're given one.
@@ -96,6 +97,8 @@
 - After 14 days a case may go on without the airline's reply. A late one is taken until air traffic
   has answered.
 - Air traffic answers every case, with no deadline, and may confirm what the airline didn't claim.
+- An excuse that lies wholly in a gap, or touches no finding, is taken. One that missed its flight
+  and was taken by an earlier release stands, and its case goes on.
 - A case that's wholly excused ends without the panel. Otherwise any one panel member records its
   ruling, and the portions that it doesn't uphold are dismissed.
 - The panel chooses the penalty, and may uphold a breach without one. The service records the amount

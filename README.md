@@ -89,6 +89,9 @@ call $ann GET /me/complaints
   gets 400 `in_the_future`.
 - An excuse's `cause` is `instruction` or `weather`. It covers one `kind`, `off_corridor` or
   `too_low`, and includes both `from` and `to`.
+- A reply or a confirmation gets 400 `outside_the_flight`, and changes nothing, if any of its excuses
+  shares no second with the time from the flight's first fix to its last. 409 `wrong_stage` comes
+  first. A slip that still overlaps the flight isn't caught, and the statement is then final.
 - A case's `stage` is `awaiting_reply`, `awaiting_confirmation` or `awaiting_ruling`, and ends as
   `excused`, `dismissed` or `upheld`. A complaint's `outcome.status` is that stage, or without a case
   `no_matching_flight`, `no_deviation_found` or `apparent_breach`.
@@ -212,6 +215,8 @@ The order of findings, and that none is listed twice, are only tested.
 **Cases.** Proved of every case, whatever step made it:
 - A second is unexcused exactly when a finding includes it and no excuse of that kind in air
   traffic's answer covers it. Until that answer nothing is excused, whatever the airline says.
+- No reply or confirmation is taken with an excuse that's wholly before the flight's first fix, or
+  wholly after its last.
 - A penalty needs an upheld portion, and only an unexcused portion can be upheld.
 - No ruling comes before air traffic's answer, and that waits for the airline's reply or 14 days.
   Each step bears the name of the member who took it, and the time by the server's clock.

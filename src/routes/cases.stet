@@ -5,7 +5,9 @@ import server/http { Created, Reply, Request, Response, SignedIn }
 import server/saved_state { Tx }
 import server/verbs { Verbs }
 import /src/access
-import /src/case as cases { Case, Excuses, Penalty, Prose, Refusal, Signature, Stage, Statement }
+import /src/case as cases {
+  Case, Excuse, Excuses, Penalty, Prose, Refusal, Signature, Stage, Statement,
+}
 import /src/state { database }
 import ./case_views { CaseView, view }
 import ./paging { Page, Wanted }
@@ -89,6 +91,13 @@ fn Step.action(self) -> access.Action {
   }
 }
 
+fn Step.excuses(self) -> [Excuse] {
+  match self {
+    :reply(new) | :confirm(new) => new.excuses
+    :rule(_) => []
+  }
+}
+
 fn Step.apply(self, edit case: Case, signed: Signature) {
   match self {
     :reply(new) => case.add_reply(Statement { signed, text: new.text, excuses: new.excuses })
@@ -115,6 +124,15 @@ fn take_step(caller: SignedIn<Text>, request: Request, id: Str, step: Step) -> R
     viewer.permit(step.action())
     var case = viewer.case(state, id)
     step.apply(edit case, signature(tx)) catch refusal { fail error_for(refusal) }
+
+    // This follows the step, so that a wrong stage is what's reported first.
+    flight = viewer.flight(state, id)
+    error.check(
+      step.excuses().all(excuse => flight.overlaps(excuse.covers)),
+      "an excuse shares no second with the flight's track",
+      code: "outside_the_flight",
+    )
+
     state.cases.put(id, case)
     http.json_of(200, view(id, case, tx.now))
   })
