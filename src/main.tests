@@ -1052,6 +1052,48 @@ test "an officer opens one case for a flight that deviated, which only its airli
   })
 }
 
+// Reads a list to its end, and calls `between` after each page but the last. The path has a query.
+fn paged(reader: TestClient, path: Str, field: Str, between: fn()) -> List<Text> {
+  var found = List<Text>(), from = ""
+  loop {
+    page = reader.get("{path}&from={from}")
+    for i in 0..page.int_at("items.size") { found.push(page.text_at("items.{i}.{field}")) }
+    if page.json_at("next") == "null" { return found }
+    from = page.text_at("next")
+    between()
+  }
+}
+
+fn listed_cases(reader: TestClient, query: Str) -> List<Text> {
+  paged(reader, "/cases?{query}", "flight_id", () => {})
+}
+
+test "the case that was opened last is listed first, whenever its flight was supplied"
+    with scenarios {
+  with_server(() => {
+    (pilot, Pair { officer, strayed, .. }) = (hire("pilot", airline("ABC")), add_pair())
+    wait(day)
+    later_track = [fix(9000, 3000, 0, 1000), fix(9010, 4000, 2000, 1000)]
+    later = add_flight(officer, "ABC3", later_track).text_at("id")
+    for id in [later, strayed] {
+      expect officer.post("/flights/{id}/case", "").status() == 201
+      wait(1s)
+    }
+
+    for reader in [pilot, officer] {
+      for query in ["", "stage=awaiting_reply", "limit=1"] {
+        expect listed_cases(reader, query) == [strayed, later]
+      }
+    }
+
+    expect pilot.post("/flights/{later}/case/reply", excusing([])).status() == 200
+    expect listed_cases(pilot, "") == [strayed, later]
+    kill()
+    start([])
+    expect listed_cases(pilot, "") == [strayed, later]
+  })
+}
+
 test "no case can be opened over what a gap hides" with scenarios {
   with_server(() => {
     officer = hire("officer", :officer)
