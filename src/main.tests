@@ -1,5 +1,6 @@
 // These scenes run the real server on a simulated network, disk and clock.
 import json
+import random
 import tasks
 import time
 import server/access_test { Customer }
@@ -1091,6 +1092,45 @@ test "the case that was opened last is listed first, whenever its flight was sup
     kill()
     start([])
     expect listed_cases(pilot, "") == [strayed, later]
+  })
+}
+
+fn open_next(officer: TestClient, edit unopened: List<Text>) -> Text? {
+  id = try unopened.pop()
+  wait(1s)
+  expect officer.post("/flights/{id}/case", "").status() == 201
+  id
+}
+
+test "paging gives each case once, latest opened first, whatever is done between pages" (seed: u64)
+    with scenarios {
+  is_filtered = each(false, true)
+  with_server(() => {
+    Parties { officer, pilot, .. } = hire_parties()
+    flights = List.filled_by(12, i => add_flight(officer, "ABC{i}", straying(i)).text_at("id"))
+    var rng = random.new(seed), unopened = copy flights, replied = List<Text>()
+    rng.shuffle(edit unopened)
+    opened = List.filled_by(8, _ => open_next(officer, edit unopened) else panic("there are 12"))
+
+    stage = if is_filtered { "awaiting_reply" } else { "" }
+    found = paged(pilot, "/cases?limit={1 + rng.below(3)}&stage={stage}", "flight_id", () => {
+      match rng.below(3) {
+        0 => _ = open_next(officer, edit unopened)
+        1 => {
+          id = opened[rng.below(opened.size)]
+          _ = pilot.post("/flights/{id}/case/reply", excusing([]))
+          replied.push(id)
+        }
+        else => {
+          kill()
+          start([])
+        }
+      }
+    })
+
+    // A case that left the stage meanwhile is listed only if its page came first.
+    expect found
+      == opened.reversed().filter(id => found.has(id) or not (is_filtered and replied.has(id)))
   })
 }
 
