@@ -30,6 +30,7 @@
 13. Only I can change my complaint's time, place or words.
 14. Correcting my complaint changes nobody else's, and no flight, case or penalty.
 15. An excuse that misses its flight altogether is never taken.
+16. Paging through cases gives exactly once each one that belonged there throughout.
 
 ## Other rules
 - One server is one airport. A member has one role, and the admin has none unless they're given one.
@@ -94,6 +95,8 @@
   the future, keeps its findings. A case that's already open goes on, and the panel can dismiss it.
   Before a case is opened, an officer has to withdraw the flight and supply it afresh.
 - A case needs no complaint. An apparent breach is enough.
+- Cases are listed by `opened_at`, which is the server's clock even if that has been set back. Those
+  opened at the same instant go by which flight was supplied last.
 - After 14 days a case may go on without the airline's reply. A late one is taken until air traffic
   has answered.
 - Air traffic answers every case, with no deadline, and may confirm what the airline didn't claim.

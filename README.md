@@ -66,7 +66,7 @@ call $ann GET /me/complaints
 | `POST /flights`, `DELETE /flights/:id` | officer | Supplies a track, or withdraws one that has no case |
 | `GET /flights` | officer, air traffic, panel | Lists flights, optionally by `?deviated=true` |
 | `GET /flights/:id`, `…/track`, `…/case` | those, and its airline | Shows its findings and gaps, track, or case |
-| `GET /cases` | the same | Lists cases, optionally by `?stage=` |
+| `GET /cases` | the same | Lists cases, the most recently opened first, optionally by `?stage=` |
 | `POST /complaints`, `GET /me/complaints` | any member | Files a complaint, or lists their own |
 | `GET /complaints/:id` | its resident, officer | Shows it, with its `resident_id`, flight, settlements and outcome |
 | `PATCH /complaints/:id` | its resident | Corrects its time, span, place or words |
@@ -228,7 +228,7 @@ The order of findings, and that none is listed twice, are only tested.
 - No flight is recorded whose last fix is more than 2 minutes ahead of the server's clock.
 
 It's also proved that a ruling upholds just the portions that it's given. That each route passes on
-what its request said is only tested.
+what its request said is only tested, and so are the order and paging of the list of cases.
 
 **Outcomes.** Proved of what a complaint shows, before it's written as JSON:
 - Its flight is recorded, and the fix that's shown is in that flight's track, within 5 km and 30

@@ -32,6 +32,12 @@ pub FlightIndexes is store.Indexes<Text, Flight> {
   }
 }
 
+pub data CaseIndexes { opened_at: store.Index<Moment> }
+
+pub CaseIndexes is store.Indexes<Text, Case> {
+  fn add_keys(edit self, _flight_id: Text, case: Case) { @opened_at.add(case.opened.at) }
+}
+
 pub data ComplaintIndexes {
   resident: store.Index<Text>,
   filing: store.Index<(Text, Moment)>,
@@ -53,8 +59,8 @@ pub type State {
   pub roles: store.Table<Text, Role> = store.Table(),  // By member. Residents have no row.
   pub corridors: store.Table<Text, Corridor> = store.Table(),
   pub flights: store.Table<Text, Flight, store.InMemory, FlightIndexes> = store.Table(),
-  pub tracks: store.Table<Text, Track, store.OnDisk> = store.Table(),  // By flight.
-  pub cases: store.Table<Text, Case> = store.Table(),                  // By flight.
+  pub tracks: store.Table<Text, Track, store.OnDisk> = store.Table(),               // By flight.
+  pub cases: store.Table<Text, Case, store.InMemory, CaseIndexes> = store.Table(),  // By flight.
   pub complaints: store.Table<Text, Private<Complaint>, store.InMemory, ComplaintIndexes> =
     store.Table(),
 }

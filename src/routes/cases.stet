@@ -42,7 +42,8 @@ fn list(
   database.read(request, state => {
     viewer = access.viewer_for(state, caller)
     viewer.permit(:see_evidence)
-    page = state.cases.all().reversed().page(wanted.from, wanted.limit, (id, case) => {
+    rows = state.cases.all_by(it => it.opened_at).reversed()
+    page = rows.page(wanted.from, wanted.limit, (id, case) => {
       is_wanted = filter.stage is none or filter.stage == case.stage(now)
       if is_wanted and viewer.sees_airline(case.airline) { view(id, case, now) } else { none }
     })
