@@ -919,6 +919,65 @@ test "a correction revives no settlement, and doesn't undo one on no flight" wit
   })
 }
 
+test "a complaint that's put right after it was settled on no flight needs review" with scenarios {
+  with_server(() => {
+    (ann, Pair { officer, strayed, .. }) = (sign_up("ann").client, add_pair())
+    wait(day)
+    id = file(ann, 86_560)
+    expect settle(officer, id, none).status() == 200
+    corrected = correct_time(ann, id, second(160))
+    expect corrected.status() == 200 and corrected.text_at("matched_by") == "officer"
+    expect corrected.text_at("outcome.status") == "no_matching_flight"
+    expect_review(officer, [id], [])
+    kill()
+    start([])
+    expect_review(officer, [id], [])
+
+    expect settle(officer, id, strayed).status() == 200
+    expect latest_status(ann) == "apparent_breach"
+    expect_review(officer, [], [id])
+  })
+}
+
+test "a settled complaint needs review once it has moved, even back, but not for its words"
+    with scenarios {
+  with_server(() => {
+    (ann, Pair { officer, clear, .. }) = (sign_up("ann").client, add_pair())
+    wait(day)
+    id = complain_roughly(ann, second(30), point(4000, 0), "150").text_at("id")
+    expect settle(officer, id, clear).status() == 200
+    expect ann.patch("/complaints/{id}", saying("Loud.")).status() == 200
+    expect_review(officer, [], [id])
+    expect correct_time(ann, id, second(30)).status() == 200
+    expect_review(officer, [], [id])
+    expect_refusal(correct_time(ann, id, second(86_560)), "not_near")
+    expect_review(officer, [], [id])
+
+    moved = correct_place(ann, id, house)
+    expect moved.text_at("flight.id") == clear and moved.int_at("give_or_take_s") == 150
+    expect_review(officer, [id], [])
+    expect listed(officer, "/flights/{clear}/complaints") == [id]
+    expect correct_place(ann, id, point(4000, 0)).status() == 200
+    expect ann.patch("/complaints/{id}", saying("Very loud.")).status() == 200
+    expect_review(officer, [id], [])
+  })
+}
+
+test "a correction asks for review only while the complaint can be settled again" with scenarios {
+  with_server(() => {
+    (ann, Pair { officer, clear, .. }) = (sign_up("ann").client, add_pair())
+    id = file(ann, 30)
+    for _ in 0..19 { expect settle(officer, id, clear).status() == 200 }
+    expect ann.patch("/complaints/{id}", `{"give_or_take_s":60}`).status() == 200
+    expect_review(officer, [id], [])
+
+    expect settle(officer, id, clear).status() == 200
+    corrected = correct_time(ann, id, second(160))
+    expect corrected.status() == 200 and corrected.text_at("flight.id") == clear
+    expect_review(officer, [], [id])
+  })
+}
+
 test "only the member who filed a complaint corrects it, whatever the body" with scenarios {
   with_server(() => {
     (ann, parties) = (sign_up("ann").client, hire_parties())
