@@ -978,6 +978,47 @@ test "a correction asks for review only while the complaint can be settled again
   })
 }
 
+// Each field has few values, so that it's often sent unchanged, or put back.
+fn random_correction(edit rng: random.Rng) -> Text {
+  var body = json.object()
+  if rng.below(3) == 0 { body = body.put("at", second([30, 160, 3000][rng.below(3)])) }
+  if rng.below(3) == 0 { body = body.put("give_or_take_s", 150 * rng.below(2)) }
+  if rng.below(3) == 0 { body = body.put("place", point(4000, 2000 * rng.below(2))) }
+  if rng.below(2) == 0 { body = body.put("description", "No. {rng.below(2)}") }
+  body.finish()
+}
+
+test "a settled complaint needs review just if it has moved since, and can be settled again" (
+  seed: u64,
+) with scenarios {
+  with_server(() => {
+    (ann, Pair { officer, clear, strayed }) = (sign_up("ann").client, add_pair())
+    id = file(ann, 30)
+    choices: List<Text?> = [none, clear, strayed]
+
+    // These are the times, spans and places that it has shown since it was last settled.
+    var rng = random.new(seed), shown = Set<List<Text>>(), count = 0
+    for step in 0..90 {
+      if step == 0 or rng.below(3) == 0 {
+        if settle(officer, id, choices[rng.below(3)]).status() == 200 {
+          shown = Set()
+          count += 1
+        }
+      } else {
+        _ = ann.patch("/complaints/{id}", random_correction(edit rng))
+      }
+
+      current = ann.get("/complaints/{id}")
+      shown.add(["at", "give_or_take_s", "place"].map(field => current.json_at(field)))
+      if shown.size > 1 and count < 20 {
+        expect_review(officer, [id], [])
+      } else {
+        expect_review(officer, [], [id])
+      }
+    }
+  })
+}
+
 test "only the member who filed a complaint corrects it, whatever the body" with scenarios {
   with_server(() => {
     (ann, parties) = (sign_up("ann").client, hire_parties())
