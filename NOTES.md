@@ -1,12 +1,7 @@
 # Notes
 
 ## Open questions
-- What should a correction do to a complaint that an officer has settled? The ticket doesn't say, and
-  rules 7 and 11 leave a resident no way to undo a settlement. So it stands, and a correction that
-  would take the complaint out of reach of its settled flight is refused. The resident then has to ask
-  the office, or file again.
-- Should a complaint that was settled on no flight need review once its time or place is corrected?
-  It doesn't now. It keeps `no_matching_flight` until an officer happens to settle it again.
+None.
 
 ## Rules that must always hold
 1. A flight gets at most one penalty, however many people complain.
@@ -31,6 +26,8 @@
 14. Correcting my complaint changes nobody else's, and no flight, case or penalty.
 15. An excuse that misses its flight altogether is never taken.
 16. Paging through cases gives exactly once each one that belonged there throughout.
+17. If I change my complaint's time, span or place after it's settled, the office is asked to look
+    again, so long as it can still settle it.
 
 ## Other rules
 - One server is one airport. A member has one role, and the admin has none unless they're given one.
@@ -80,6 +77,7 @@
 - An automatically matched complaint needs review if its flight has no finding but the widest span
   would match one that has, if it has no flight but has a candidate, or if the flight that it was
   last settled on has been withdrawn.
+- A correction from before rule 17 asks for no review, since nothing recorded what it changed.
 - With a departure every 90 seconds and 10,000 complaints at the widest span, a page of complaints
   comes within 2 seconds. It may end early, even with no items, and then has a `next`.
 - A complaint's `at` may be any past time, or up to 2 minutes ahead of the server's clock, and its

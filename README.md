@@ -119,13 +119,17 @@ call $ann PATCH /complaints/$mistaken '{"at": "2026-06-01T06:00:15Z"}'
 - If an officer has settled it (below), that still stands. So a time or place that's over 30 minutes
   or 5 km from the settled flight gets 409 `not_near`. One that was settled on no flight can be
   corrected freely, but shows no flight until it's settled again.
+- Changing the time, span or place of a settled complaint makes it need review until it's settled
+  again, even if it's changed back. New words don't, and nor do the values that it already has.
 
 ## Reviewing doubtful complaints
 
 Residents round their times, so a complaint can land on the wrong departure. One needs review if:
-- its flight has no finding, but with a `give_or_take_s` of 900 it would match one that has;
-- it has no flight, but has a candidate; or
-- the flight that it was last settled on has been withdrawn.
+- it's unsettled and its flight has no finding, but with a `give_or_take_s` of 900 it would match one
+  that has;
+- it's unsettled and has no flight, but has a candidate;
+- the flight that it was last settled on has been withdrawn; or
+- its time, span or place has been changed since it was last settled, and it has under 20 settlements.
 
 Going on from the first example, Ann complains with a time that's 10 minutes out. The officer goes
 through the list, looks at each complaint's candidates, and settles it:
@@ -244,7 +248,7 @@ what its request said is only tested, and so are the order and paging of the lis
 
 Among the flights that are compared, it's proved that a tie goes by callsign, and that the candidates
 are just those within 5 km and 30 minutes, each at its nearest fix. That no flight is left out of
-those two comparisons is only tested. So are the candidates' order, which complaints need review,
+those two comparisons is only tested. So are the candidates' order, the other reasons for review,
 which are in a flight's list, paging, and how long a page takes. A complaint whose time is corrected
 between two pages of its flight's list can be missed, or listed twice.
 
@@ -266,9 +270,12 @@ request's flight and note are the ones that are saved and shown is only tested.
 - It changes no other complaint, and no flight, case or penalty.
 - If the complaint was last settled on a flight that's still recorded, a correction of its time, span
   or place leaves that flight a candidate.
+- A complaint is marked as moved exactly from when its time, span or place changes after a settlement
+  until its next settlement. One that's marked, and has under 20 settlements, needs review.
 
 That the fields which are sent are the ones that are saved, that the others keep their values, which
-refusal comes first, and that a used-up limit refuses no correction, are only tested.
+refusal comes first, that a used-up limit refuses no correction, and that the review list has each
+complaint that needs review, are only tested.
 
 **The allowance.** Proved:
 - However many strangers sign up, at most 2,000 of their stored complaints were filed in any 24

@@ -1,5 +1,5 @@
 // Which of the recorded flights a complaint is about.
-import ./complaint { Complaint, Disturbance, widest_leeway_s }
+import ./complaint { Complaint, Disturbance, most_settlements, widest_leeway_s }
 import ./effort { Effort }
 import ./flight { Flight }
 import ./matching { Departure, Match, squared_miss, was_near }
@@ -94,8 +94,11 @@ pub fn flight_for(state: State, complaint: Complaint, edit effort: Effort) -> Ma
     else panic("a settled flight is a candidate, and no correction is allowed to undo that")
 }
 
-// Whether the complaint is matched automatically, and an officer has reason to doubt that.
+// Whether an officer has reason to doubt the complaint's settlement, or its automatic match.
 pub fn needs_review(state: State, complaint: Complaint, edit effort: Effort) -> Bool {
+  claim if complaint.has_moved and complaint.settlements.size < 20 { result }
+
+  if complaint.has_moved and complaint.settlements.size < most_settlements { return true }
   if is_settled(state, complaint) { return false }
   if not complaint.settlements.is_empty() { return true }  // Its flight has been withdrawn.
 

@@ -116,13 +116,21 @@ fn check_complaint(edit rng: random.Rng, flights: [Flown], state: State) {
     near.first_where(candidate => latest?.flight_id == candidate.id)
   }
 
-  complaint = Complaint { disturbance, description: "", filed_at: second(0), settlements }
+  has_moved = latest is not none and rng.below(2) == 0
+  complaint = Complaint {
+    disturbance,
+    description: "",
+    filed_at: second(0),
+    settlements,
+    has_moved,
+  }
+
   var effort = Effort()
   found = flight_for(state, complaint, edit effort)
   expect found?.flight_id == expected?.id and found?.fix == expected?.fix
   expect is_settled(state, complaint) == not is_automatic
   expect needs_review(state, complaint, edit effort)
-    == (is_withdrawn or (is_automatic and model_doubts(flights, disturbance)))
+    == (has_moved or is_withdrawn or (is_automatic and model_doubts(flights, disturbance)))
   for (id, flight) in state.flights.all().to_list() {
     expect rivalry_for(state, id, flight).wins(state, complaint, edit effort)
       == (expected?.id == id)

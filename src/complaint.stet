@@ -25,6 +25,7 @@ pub data Complaint {
   uses_allowance: Bool = false,   // Its member had no role then. Earlier releases didn't say.
   settlements: Settlements = [],  // Oldest first.
   corrected_at: Moment? = none,   // When its resident last corrected it.
+  has_moved: Bool = false,        // Its disturbance changed after its latest settlement.
 }
 
 pub fn Complaint.add_settlement(edit self, settlement: Settlement) {
@@ -32,7 +33,8 @@ pub fn Complaint.add_settlement(edit self, settlement: Settlement) {
   claim @settlements.size == old @settlements.size + 1
   claim @settlements.last() == some(settlement)
   claim @settlements[..@settlements.size - 1] == old @settlements
-  claim identical(self, Complaint { ..old self, settlements: @settlements })
+  claim identical(self, Complaint { ..old self, settlements: @settlements, has_moved: false })
 
   @settlements.push(settlement)
+  @has_moved = false
 }

@@ -915,7 +915,7 @@ test "a correction revives no settlement, and doesn't undo one on no flight" wit
       expect shown.json_at("flight") == "null" and shown.text_at("matched_by") == "officer"
     }
 
-    expect_review(officer, [], [id])
+    expect_review(officer, [id], [])
   })
 }
 

@@ -262,6 +262,7 @@ pub State is saved_state.Stored {
     complaint_rules(before, after, edit tx)
     settlement_rules(before, after, edit tx)
     correction_rules(before, after, edit tx)
+    review_rules(before, after, edit tx)
     history_rules(before, after, edit tx)
     allowance_rules(before, after, edit tx)  // Any earlier, its facts slow the proofs above.
     case_rules(before, after, edit tx)
@@ -484,7 +485,23 @@ inline fn correction_rules(before: State, after: State, edit tx: Tx) {
   proved require kept_others
 }
 
+inline fn review_rules(before: State, after: State, edit tx: Tx) {
+  writer = access.writer_for(before, tx)
+  is_marked = after.complaints.all_changes(before.complaints, (_, earlier, new) => {
+    complaint = writer.read_complaint(new else return true) else return false
+    was = writer.read_complaint(earlier else return not complaint.has_moved) else return false
+    keeps_settlement = 0 < was.settlements.size == complaint.settlements.size
+    complaint.has_moved
+      == (keeps_settlement and (was.has_moved or complaint.disturbance != was.disturbance))
+  })
+
+  kept_marks =
+    tx.keeps_rule("a complaint says whether it has moved since it was last settled", is_marked)
+  proved require kept_marks
+}
+
 // The other rules rely on this one, when they tell the two kinds of edit by counting settlements.
+// It leaves `has_moved` to `review_rules`.
 inline fn history_rules(before: State, after: State, edit tx: Tx) {
   writer = access.writer_for(before, tx)
   signed = Signature { member_id: tx.user_id, at: tx.now }
@@ -506,14 +523,15 @@ inline fn history_rules(before: State, after: State, edit tx: Tx) {
 fn added_settlement(earlier: Complaint, new: Complaint) -> Settlement? {
   added = try new.settlements.last()
   keeps_the_rest = new.settlements[..new.settlements.size - 1] == earlier.settlements
-    and Complaint { ..new, settlements: earlier.settlements } == earlier
+    and Complaint { ..new, settlements: earlier.settlements, has_moved: earlier.has_moved }
+      == earlier
   if keeps_the_rest { added } else { none }
 }
 
 // Whether `new` says that it was corrected now, and otherwise differs only in its details.
 fn is_correction(earlier: Complaint, new: Complaint, now: Moment) -> Bool {
-  Complaint { disturbance, description, .. } = new
-  new == Complaint { ..earlier, disturbance, description, corrected_at: now }
+  Complaint { disturbance, description, has_moved, .. } = new
+  new == Complaint { ..earlier, disturbance, description, corrected_at: now, has_moved }
 }
 
 inline fn case_rules(before: State, after: State, edit tx: Tx) {

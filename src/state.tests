@@ -302,7 +302,8 @@ test "settling a complaint changes no case" {
 // The complaint, once it's been corrected to this second.
 fn corrected(earlier: Complaint, count: Int) -> Complaint {
   disturbance = Disturbance { ..earlier.disturbance, at: second(count) }
-  Complaint { ..earlier, disturbance, corrected_at: now }
+  has_moved = not earlier.settlements.is_empty() and disturbance != earlier.disturbance
+  Complaint { ..earlier, disturbance, corrected_at: now, has_moved }
 }
 
 test "only its resident changes a complaint's time, place or words" {
@@ -340,6 +341,24 @@ test "a correction bears the true time, and alters only the complaint's details"
 test "a complaint isn't filed as already corrected" {
   filed = Private("ann", corrected(new_complaint(0s, true), 0))
   expect not is_allowed(staffed(), "ann", state => state.complaints.put("0", filed))
+}
+
+test "a complaint says whether it has moved since it was last settled" {
+  (has_moved, first) = (each(false, true), settlement(none))
+  (fresh, still, moved) = (settled([]), settled([first]), corrected(settled([first]), 60))
+  (user, earlier, new, is_due) = each(
+    ("ann", fresh, corrected(fresh, 60), false),
+    ("ann", still, corrected(still, 0), false),
+    ("ann", still, moved, true),
+    ("ann", moved, corrected(moved, 0), true),
+    ("ann", moved, Complaint { ..moved, description: "It was quiet." }, true),
+    ("officer", moved, Complaint { ..moved, settlements: [first, first] }, false),
+  )
+
+  expect may_edit(user, earlier, Complaint { ..new, has_moved }) == (has_moved == is_due)
+
+  filed = Private("ann", Complaint { ..new_complaint(0s, true), has_moved })
+  expect is_allowed(staffed(), "ann", state => state.complaints.put("0", filed)) == not has_moved
 }
 
 test "a correction leaves the settled flight a candidate, while that's recorded" {

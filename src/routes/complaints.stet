@@ -171,7 +171,8 @@ fn Correction.applied_to(self, complaint: Complaint, now: Moment) -> Complaint {
   }
 
   description = @description else complaint.description
-  Complaint { ..complaint, disturbance, description, corrected_at: now }
+  has_moved = not complaint.settlements.is_empty() and (complaint.has_moved or disturbance != was)
+  Complaint { ..complaint, disturbance, description, corrected_at: now, has_moved }
 }
 
 fn correct(
