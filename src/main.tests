@@ -813,6 +813,25 @@ test "a complaint that's corrected to another day leaves each list, and can come
   })
 }
 
+test "a flight's list goes by filing, so a correction between pages drops and repeats nothing"
+    with scenarios {
+  with_server(() => {
+    (ann, Pair { officer, strayed, .. }) = (sign_up("ann").client, add_pair())
+    (a, b, c) = (file(ann, 160), file(ann, 170), file(ann, 180))
+    path = "/flights/{strayed}/complaints?limit=2"
+    rounds: List<List<(Text, Int)>> = [[(a, 190)], [(a, 160), (c, 155)]]
+    for corrections in rounds {
+      first = officer.get(path)
+      expect [0, 1].map(i => first.text_at("items.{i}.id")) == [c, b]
+      for (id, count) in corrections {
+        expect correct_time(ann, id, second(count)).text_at("flight.id") == strayed
+      }
+
+      expect listed(officer, "{path}&from={first.text_at("next")}") == [a]
+    }
+  })
+}
+
 test "a field that a correction leaves out keeps its value" with scenarios {
   with_server(() => {
     (ann, Pair { clear, strayed, .. }) = (sign_up("ann").client, add_pair())
