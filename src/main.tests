@@ -832,6 +832,41 @@ test "a flight's list goes by filing, so a correction between pages drops and re
   })
 }
 
+test "paging gives each of a flight's complaints once, latest filed first, however they move" (
+  seed: u64,
+) with scenarios {
+  with_server(() => {
+    (ann, officer) = (sign_up("ann").client, hire("officer", :officer))
+    wait(day)
+
+    // The flight begins at either end of an hour, and is as short or as long as one can be.
+    var rng = random.new(seed)
+    (from, length) = ([0, 1800, 3599][rng.below(3)], [1, 3600][rng.below(2)])
+    fixes = [fix(from, 4000, 0, 1000), fix(from + length, 4000, 0, 1000)]
+    flight_id = add_flight(officer, "ABC1", fixes).text_at("id")
+
+    // Those that are settled on it reach the furthest, and the others can also leave its list.
+    furthest = [from - 1800, from, from + length, from + length + 1800]
+    anywhere = [from - 120, from, from + length + 120, from + length + 121, -86_400]
+    ids = List.filled_by(10, i => file(ann, if i % 2 == 0 { furthest[rng.below(4)] } else { from }))
+    for i in 0..10 by 2 { expect settle(officer, ids[i], flight_id).status() == 200 }
+
+    var left_list = List<Text>()
+    found = paged(officer, "/flights/{flight_id}/complaints?limit={1 + rng.below(3)}", "id", () => {
+      _ = file(ann, from)
+      for _ in 0..3 {
+        i = rng.below(10)
+        count = if i % 2 == 0 { furthest[rng.below(4)] } else { anywhere[rng.below(5)] }
+        if correct_time(ann, ids[i], second(count)).json_at("flight") == "null" {
+          left_list.push(ids[i])
+        }
+      }
+    })
+
+    expect found == ids.reversed().filter(id => found.has(id) or not left_list.has(id))
+  })
+}
+
 test "a field that a correction leaves out keeps its value" with scenarios {
   with_server(() => {
     (ann, Pair { clear, strayed, .. }) = (sign_up("ann").client, add_pair())
