@@ -25,7 +25,8 @@ None.
 13. Only I can change my complaint's time, place or words.
 14. Correcting my complaint changes nobody else's, and no flight, case or penalty.
 15. An excuse that misses its flight altogether is never taken.
-16. Paging through cases gives exactly once each one that belonged there throughout.
+16. Paging through cases, or a flight's complaints, gives exactly once each one that belonged there
+    throughout.
 17. If I change my complaint's time, span or place after it's settled, the office is asked to look
     again, so long as it can still settle it.
 
@@ -80,6 +81,7 @@ None.
 - A correction from before rule 17 asks for no review, since nothing recorded what it changed.
 - With a departure every 90 seconds and 10,000 complaints at the widest span, a page of complaints
   comes within 2 seconds. It may end early, even with no items, and then has a `next`.
+- Complaints over 30 minutes from a flight's track add no pages to its list.
 - A complaint's `at` may be any past time, or up to 2 minutes ahead of the server's clock, and its
   span may reach further. The same 2 minutes go for a track's last fix.
 - A complaint counts against the shared allowance if its member had no role when filing it, even if

@@ -71,7 +71,7 @@ call $ann GET /me/complaints
 | `GET /complaints/:id` | its resident, officer | Shows it, with its `resident_id`, flight, settlements and outcome |
 | `PATCH /complaints/:id` | its resident | Corrects its time, span, place or words |
 | `GET /complaints` | officer | Lists complaints, optionally by `?needs_review=true` or `false` |
-| `GET /flights/:id/complaints` | officer | Lists a flight's complaints |
+| `GET /flights/:id/complaints` | officer | Lists a flight's complaints, the most recently filed first |
 | `GET /complaints/:id/candidates` | officer | Gives all the flights within 5 km and 30 minutes, nearest first |
 | `POST /complaints/:id/settlements` | officer | Says which candidate it was, or that it was none of our flights |
 | `POST /flights/:id/case` | officer | Opens the case |
@@ -249,8 +249,7 @@ what its request said is only tested, and so are the order and paging of the lis
 Among the flights that are compared, it's proved that a tie goes by callsign, and that the candidates
 are just those within 5 km and 30 minutes, each at its nearest fix. That no flight is left out of
 those two comparisons is only tested. So are the candidates' order, the other reasons for review,
-which are in a flight's list, paging, and how long a page takes. A complaint whose time is corrected
-between two pages of its flight's list can be missed, or listed twice.
+which are in a flight's list, paging, and how long a page takes.
 
 **Settlements.** Proved:
 - Only an officer settles a complaint, in their own name and at the time by the server's clock, and

@@ -544,7 +544,7 @@ test "a complaint is settled only on a candidate, and is then in its list" with 
     expect_refusal(settle(officer, too_late, strayed), "not_near")
 
     for id in [late, early] { expect settle(officer, id, strayed).status() == 200 }
-    expect listed(officer, "/flights/{strayed}/complaints") == [late, early]
+    expect listed(officer, "/flights/{strayed}/complaints") == [early, late]
   })
 }
 

@@ -41,17 +41,37 @@ pub CaseIndexes is store.Indexes<Text, Case> {
 pub data ComplaintIndexes {
   resident: store.Index<Text>,
   filing: store.Index<(Text, Moment)>,
-  disturbed_at: store.Index<Moment>,
+  departure_hour: store.Index<Moment>,  // Each hour in which one of its candidates could begin.
   allowance: store.Index<Moment>,
 }
 
 pub ComplaintIndexes is store.Indexes<Text, Private<Complaint>> {
   fn add_keys(edit self, _id: Text, stored: Private<Complaint>) {
+    // Without this, the proof of `counted_complaints` takes a long search.
+    claim every time: Moment {
+      row = stored.read_for_index(@allowance)
+      @allowance.has(time)
+        == ((old @allowance).has(time) or (row.uses_allowance and row.filed_at == time))
+    }
+
+    // A candidate begins from 90 minutes before the reported time to 30 minutes after it.
+    claim every first_seen: Moment {
+      reported = stored.read_for_index(@departure_hour).disturbance.at
+      if reported - 90m <= first_seen <= reported + 30m {
+        @departure_hour.has(first_seen.round_down(1h))
+      }
+    }
+
     @resident.add(stored.owner)
     @filing.add((stored.owner, stored.read_for_index(@filing).filed_at))
-    @disturbed_at.add(stored.read_for_index(@disturbed_at).disturbance.at)
     filed = stored.read_for_index(@allowance)
     if filed.uses_allowance { @allowance.add(filed.filed_at) }
+
+    at = stored.read_for_index(@departure_hour).disturbance.at
+    last_hour = (at + matching.candidate_window).round_down(1h)
+    @departure_hour.add(last_hour)
+    @departure_hour.add(last_hour - 1h)
+    @departure_hour.add(last_hour - 2h)
   }
 }
 

@@ -41,6 +41,7 @@ fn list_own(caller: SignedIn<Text>, request: Request, wanted: Wanted) -> Page<Co
     viewer = access.viewer_for(state, caller)
     paging.within_effort(
       () => state.complaints.all_with_key(it => it.resident, caller.id).reversed(),
+      _ => true,
       wanted,
       (id, stored, effort) => {
         view(state, viewer, now, id, stored.owner, try viewer.read_complaint(stored), edit effort)
@@ -61,13 +62,18 @@ fn list_all(
   database.read(request, state => {
     viewer = access.viewer_for(state, caller)
     viewer.permit(:list_complaints)
-    paging.within_effort(() => state.complaints.all().reversed(), wanted, (id, stored, effort) => {
-      complaint = try viewer.read_complaint(stored)
-      is_wanted = filter.needs_review is none
-        or filter.needs_review == attribution.needs_review(state, complaint, edit effort)
-      if not is_wanted { return none }
-      view(state, viewer, now, id, stored.owner, complaint, edit effort)
-    })
+    paging.within_effort(
+      () => state.complaints.all().reversed(),
+      _ => true,
+      wanted,
+      (id, stored, effort) => {
+        complaint = try viewer.read_complaint(stored)
+        is_wanted = filter.needs_review is none
+          or filter.needs_review == attribution.needs_review(state, complaint, edit effort)
+        if not is_wanted { return none }
+        view(state, viewer, now, id, stored.owner, complaint, edit effort)
+      },
+    )
   })
 }
 
@@ -85,8 +91,12 @@ fn list_for_flight(
     rivalry = attribution.rivalry_for(state, id, flight)
     reach = matching.candidate_window
     (from, to) = (flight.first_seen - reach, flight.last_seen + reach)
+
+    // These rows go by id, so a correction can't move one past a reader's cursor.
+    hour = flight.first_seen.round_down(1h)
     paging.within_effort(
-      () => state.complaints.all_by(it => it.disturbed_at).from(from).through(to).reversed(),
+      () => state.complaints.all_with_key(it => it.departure_hour, hour).reversed(),
+      stored => viewer.read_complaint(stored) is some(filed) and from <= filed.disturbance.at <= to,
       wanted,
       (complaint_id, stored, effort) => {
         complaint = try viewer.read_complaint(stored)

@@ -1,9 +1,10 @@
 // Whether each row is wanted, and how many fixes it takes to find that out.
-data Row { is_wanted: Bool, cost: u16 }
+data Row { is_wanted: Bool, cost: u16, is_in_scope: Bool = true }
 
 fn page_of(table: store.Table<Text, Row>, wanted: Wanted, budget: Int) -> Page<Text> {
   within_effort(
     () => table.all().reversed(),
+    row => row.is_in_scope,
     wanted,
     (id, row, effort) => {
       effort.count_fixes(row.cost)
@@ -34,7 +35,24 @@ test "wherever pages end, they have each wanted row once, in order" (
     from = page.next else break
   }
 
-  expect found == table.all().reversed().keys().filter(id => table.get(id)?.is_wanted == true)
+  expect found == table.all().reversed().keys().filter(id => {
+    table.get(id) is some(row) and row.is_in_scope and row.is_wanted
+  })
+}
+
+fn page_sizes(rows: [Row], limit: PageSize, budget: Int) -> List<Int> {
+  table = table_of(rows)
+  var sizes = List<Int>(), from = ""
+  loop {
+    page = page_of(table, Wanted { from, limit }, budget)
+    sizes.push(page.items.size)
+    from = page.next else return sizes
+  }
+}
+
+test "rows that are out of scope add no page" (rows: List<Row>, limit: PageSize, budget: u16) {
+  expect page_sizes(rows, limit, Int(budget) + 1)
+    == page_sizes(rows.filter(row => row.is_in_scope), limit, Int(budget) + 1)
 }
 
 test "a page ends when its effort is spent, even with no items" {
