@@ -134,6 +134,21 @@ test "a checkpoint that's passed during a gap isn't judged" {
   expect deviations([fix(0, 4500, 0, 100), fix(16, 5500, 0, 100)]).is_empty()
 }
 
+fn low_heights(fixes: Track) -> List<(Deviation, Int?)> {
+  assess(eastbound(), fixes).map(finding => (finding.deviation, finding.low_pass?.height_ft))
+}
+
+test "a low fix that's exactly on a gate has one finding, whatever came before it" {
+  earlier = each<List<Fix>>([], [fix(0, 3500, 0, 400)], [fix(1, 3500, 0, 400)])
+  later = each<List<Fix>>([], [fix(21, 5500, 0, 550)])
+  expect low_heights(earlier + [fix(16, 5000, 0, 500)] + later) == [(span(:too_low, 16, 16), 500)]
+}
+
+test "a fix that ends a gap has no finding if it's just past the gate, or high enough" {
+  middle = each(fix(16, 5001, 0, 500), fix(16, 5000, 0, 1000))
+  expect deviations([fix(0, 3500, 0, 400), middle, fix(21, 5500, 0, 550)]).is_empty()
+}
+
 test "a flight can be off course and too low at once" {
   expect deviations([fix(0, 4500, 2000, 100), fix(10, 5500, 2000, 100)])
     == [span(:off_corridor, 0, 10), span(:too_low, 5, 5)]

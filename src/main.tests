@@ -1298,6 +1298,20 @@ test "no case can be opened over what a gap hides" with scenarios {
   })
 }
 
+test "a case can be opened on a low fix that's on a gate, just after a gap" with scenarios {
+  with_server(() => {
+    officer = hire("officer", :officer)
+    fixes = [fix(0, 3500, 0, 400), fix(16, 5000, 0, 500), fix(21, 5500, 0, 550)]
+    flight = add_flight(officer, "ABC1", fixes)
+    expect flight.int_at("gaps.size") == 1 and flight.int_at("findings.size") == 1
+    expect flight.int_at("findings.0.low_pass.height_ft") == 500
+
+    opened = officer.post("/flights/{flight.text_at("id")}/case", "")
+    expect opened.status() == 201
+    expect opened.json_at("deviations") == json.encode([span(:too_low, 16, 16)])
+  })
+}
+
 test "a flight that's first seen late is recorded and matched, but has no case" with scenarios {
   with_server(() => {
     (ann, officer) = (hire("ann", :known_resident), hire("officer", :officer))
