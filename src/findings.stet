@@ -132,6 +132,34 @@ spec fn has_low_passes(
   }
 }
 
+// Whether the fix is exactly on the gate, ends included, and under its minimum.
+spec fn is_low_on_gate(checkpoint: Checkpoint, fix: Fix) -> Bool {
+  Segment { start: checkpoint.left, end: checkpoint.right }.comes_within(fix.point(), 0)
+    and fix.height_ft < checkpoint.min_height_ft
+}
+
+// Whether the finding says that the flight was too low there, at this fix's own second and height.
+spec fn reports(checkpoint: Checkpoint, fix: Fix, finding: Finding) -> Bool {
+  opaque
+  Finding { deviation: found, last_fix, low_pass: height, .. } = finding
+  found.kind is :too_low
+    and found.from == fix.at
+    and found.to == fix.at
+    and last_fix == fix
+    and height is some(low)
+    and low.checkpoint == checkpoint.name
+    and low.min_height_ft == checkpoint.min_height_ft
+    and low.height_ft == fix.height_ft
+}
+
+spec fn has_low_fixes(checkpoints: [Checkpoint], fix: Fix, found: [Finding]) -> Bool {
+  every checkpoint in checkpoints {
+    if is_low_on_gate(checkpoint, fix) {
+      any finding in found { reports(checkpoint, fix, finding) }
+    }
+  }
+}
+
 // The track shows each finding outside its gaps, and nothing that it shows is missed.
 pub spec fn are_true_to(route: Corridor, fixes: [Fix], found: [Finding]) -> Bool {
   opaque
@@ -140,6 +168,7 @@ pub spec fn are_true_to(route: Corridor, fixes: [Fix], found: [Finding]) -> Bool
       is_excursion(route, fixes, finding) or is_any_low_pass(route.checkpoints, fixes, finding)
     })
     and has_every_excursion(route, fixes, found)
+    and (every i in 0..fixes.size { has_low_fixes(route.checkpoints, fixes[i], found) })
     and every i in 1..fixes.size {
       has_low_passes(route.checkpoints, fixes[i - 1], fixes[i], found)
     }
@@ -317,6 +346,7 @@ fn low_passes(checkpoints: [Checkpoint], fixes: Track) -> List<Finding> {
   claim every finding in result { avoids_gaps(fixes, finding.deviation) }
   claim every finding in result { is_any_low_pass(checkpoints, fixes, finding) }
   claim every i in 1..fixes.size { has_low_passes(checkpoints, fixes[i - 1], fixes[i], result) }
+  claim every i in 0..fixes.size { has_low_fixes(checkpoints, fixes[i], result) }
 
   proof track.is_in_order(fixes, fixes.size)
   var found = List<Finding>()

@@ -178,6 +178,27 @@ type Sign = Int where -1 <= it <= 1
 data Move { east: Sign, north: Sign, climbs: Bool }
 type Moves = List<Move> where it.size <= 8
 
+// Each is on the gate's line or a meter to either side, and at its middle, at an end or past one.
+type Offset = Int where -2 <= it <= 2
+data Sighting { pause: Pause, east: Sign, north: Offset, is_low: Bool }
+type Sightings = List<Sighting> where 1 <= it.size <= 30
+
+test "each low fix on a gate has one finding, and a high one has none" (sightings: Sightings) {
+  var fixes = List<Fix>(), count = 0
+  for seen in sightings {
+    count += seen.pause
+    north = [-3001, -3000, 0, 3000, 3001][seen.north + 2]
+    fixes.push(fix(count, 5000 + seen.east, north, if seen.is_low { 999 } else { 1000 }))
+  }
+
+  found = low_heights(fixes)
+  for seen in fixes.filter(it => it.east == 5000 and it.north.abs() <= 3000) {
+    own_second = Deviation { kind: :too_low, from: seen.at, to: seen.at }
+    expect found.filter(it => it.0 == own_second).map(it => it.1)
+      == if seen.height_ft < 1000 { [some(999)] } else { [] }
+  }
+}
+
 test "losing fixes never adds to what a flight is accused of" (moves: Moves) {
   turning_back = [point(0, 0), point(23_000, 0), point(23_000, 4000), point(20_000, 4000)]
   route = each(eastbound(), Corridor { ..eastbound(), center_line: turning_back })
