@@ -49,6 +49,8 @@ None.
 - An excursion runs from its first fix outside to its last, and a gap ends it. One fix is enough.
 - A checkpoint is a gate, and applies to each crossing in either direction, even after release. The
   height and time there are interpolated and rounded up. A flight that goes around it isn't too low.
+- A flight that stays on a gate, or flies along it, has a finding for each low fix there. A finding
+  that rests on one fix has it as both `first_fix` and `last_fix`.
 - Tracks with one callsign that begin within an hour of each other are the same departure. So are
   tracks that share a fix, with the same second, place and height. The second is refused. A copy
   with no shared fix, under another callsign or a past date, counts as another flight.

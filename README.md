@@ -202,8 +202,9 @@ rules only when its case is opened, and a case that's already open isn't.
   a finding's fixes count as off course too, even if the flight crossed its corridor then.
 - A flight first seen outside its corridor, over 5 km from its start, is never found off course.
 - A flight is found too low exactly when it reaches a checkpoint's gate between two fixes with no
-  gap, and its height there, interpolated and rounded up, is under the minimum. But a low fix that's
-  exactly on the gate is missed if it's the track's first, or the first after a gap.
+  gap, and its height there, interpolated and rounded up, is under the minimum, or when a fix is
+  exactly on the gate, ends included, and under the minimum. Each such fix has a finding at its own
+  second and height, even if it's the track's first, or the first after a gap.
 - No finding includes any time inside a gap, and the gaps that are listed are just the track's.
 - A flight isn't off course after a gap that could hide a fix that would have released it, by its
   height or by passing the end anywhere. That's for a flight that keeps to 200 m/s, and to 100 ft/s

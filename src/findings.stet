@@ -1,7 +1,7 @@
 // Tests a track against its corridor.
 import json { Json }
 import ./corridor { Checkpoint, Corridor }
-import ./deviation { Deviation }
+import ./deviation { Deviation, Second }
 import ./grid { Fraction, Segment }
 import ./track { Fix, Track, is_gap }
 
@@ -152,6 +152,14 @@ spec fn reports(checkpoint: Checkpoint, fix: Fix, finding: Finding) -> Bool {
     and low.height_ft == fix.height_ft
 }
 
+// Whether the finding rests on just one of these fixes, which is low on one of these gates.
+spec fn is_any_low_fix(checkpoints: [Checkpoint], fixes: [Fix], finding: Finding) -> Bool {
+  fixes.has(finding.first_fix) and any checkpoint in checkpoints {
+    is_low_on_gate(checkpoint, finding.first_fix)
+      and reports(checkpoint, finding.first_fix, finding)
+  }
+}
+
 spec fn has_low_fixes(checkpoints: [Checkpoint], fix: Fix, found: [Finding]) -> Bool {
   every checkpoint in checkpoints {
     if is_low_on_gate(checkpoint, fix) {
@@ -165,7 +173,9 @@ pub spec fn are_true_to(route: Corridor, fixes: [Fix], found: [Finding]) -> Bool
   opaque
   (every finding in found { avoids_gaps(fixes, finding.deviation) })
     and (every finding in found {
-      is_excursion(route, fixes, finding) or is_any_low_pass(route.checkpoints, fixes, finding)
+      is_excursion(route, fixes, finding)
+        or is_any_low_pass(route.checkpoints, fixes, finding)
+        or is_any_low_fix(route.checkpoints, fixes, finding)
     })
     and has_every_excursion(route, fixes, found)
     and (every i in 0..fixes.size { has_low_fixes(route.checkpoints, fixes[i], found) })
@@ -344,20 +354,47 @@ spec fn is_unbroken(fixes: [Fix], is_astray: [Bool], run: Run) -> Bool {
 
 fn low_passes(checkpoints: [Checkpoint], fixes: Track) -> List<Finding> {
   claim every finding in result { avoids_gaps(fixes, finding.deviation) }
-  claim every finding in result { is_any_low_pass(checkpoints, fixes, finding) }
+  claim every finding in result {
+    is_any_low_pass(checkpoints, fixes, finding) or is_any_low_fix(checkpoints, fixes, finding)
+  }
+
   claim every i in 1..fixes.size { has_low_passes(checkpoints, fixes[i - 1], fixes[i], result) }
   claim every i in 0..fixes.size { has_low_fixes(checkpoints, fixes[i], result) }
 
   proof track.is_in_order(fixes, fixes.size)
   var found = List<Finding>()
-  for i in 1..fixes.size {
-    if is_gap(fixes[i - 1], fixes[i]) { continue }
-    for checkpoint in checkpoints {
-      if low_pass(checkpoint, fixes[i - 1], fixes[i]) is some(finding) { found.push(finding) }
+  for i, fix in fixes {
+    invariant every j in 1..i { has_low_passes(checkpoints, fixes[j - 1], fixes[j], found) }
+    invariant every j in 0..i { has_low_fixes(checkpoints, fixes[j], found) }
+
+    for done, checkpoint in checkpoints {
+      invariant every j in 1..i { has_low_passes(checkpoints, fixes[j - 1], fixes[j], found) }
+      invariant every j in 0..i { has_low_fixes(checkpoints, fixes[j], found) }
+      invariant i == 0 or has_low_passes(checkpoints[..done], fixes[i - 1], fix, found)
+      invariant has_low_fixes(checkpoints[..done], fix, found)
+
+      // A step that ends on the gate has already reported this fix.
+      if i > 0
+          and not is_gap(fixes[i - 1], fix)
+          and low_pass(checkpoint, fixes[i - 1], fix) is some(finding) {
+        found.push(finding)
+      } else if low_fix(checkpoint, fix) is some(finding) {
+        found.push(finding)
+      }
     }
   }
 
   found
+}
+
+// A fix that's exactly on the gate shows its height there, whatever came before it.
+fn low_fix(checkpoint: Checkpoint, fix: Fix) -> Finding? {
+  claim (result is not none) == is_low_on_gate(checkpoint, fix)
+  claim if result is some(found) { found.first_fix == fix and reports(checkpoint, fix, found) }
+
+  gate = Segment { start: checkpoint.left, end: checkpoint.right }
+  if fix.height_ft >= checkpoint.min_height_ft or not gate.is_near(fix.point(), 0) { return none }
+  too_low(checkpoint, fix, fix, fix.at, fix.height_ft)
 }
 
 // The time and height at the gate are interpolated, and the height is rounded in the airline's
@@ -376,6 +413,10 @@ fn low_pass(checkpoint: Checkpoint, earlier: Fix, later: Fix) -> Finding? {
     }
   }
 
+  claim if result is some(found) and is_low_on_gate(checkpoint, later) {
+    reports(checkpoint, later, found)
+  }
+
   // A flight that was high enough on both sides is never accused.
   claim if min(earlier.height_ft, later.height_ft) >= checkpoint.min_height_ft { result is none }
 
@@ -385,10 +426,20 @@ fn low_pass(checkpoint: Checkpoint, earlier: Fix, later: Fix) -> Finding? {
   if height_ft >= checkpoint.min_height_ft { return none }
 
   at = Moment.from_seconds(crossing.between(earlier.at.seconds(), later.at.seconds()))
+  too_low(checkpoint, earlier, later, at, height_ft)
+}
+
+fn too_low(
+  checkpoint: Checkpoint,
+  first_fix: Fix,
+  last_fix: Fix,
+  at: Second,
+  height_ft: Int,
+) -> Finding {
   Finding {
     deviation: Deviation { kind: :too_low, from: at, to: at },
-    first_fix: earlier,
-    last_fix: later,
+    first_fix,
+    last_fix,
     low_pass: LowPass {
       checkpoint: checkpoint.name,
       height_ft,

@@ -140,7 +140,10 @@ pub fn Segment.crossing(self, gate: Segment) -> Fraction? {
     every meeting: Meeting { not @meets(gate, meeting) }
   }
 
+  claim if result is some(found) and gate.comes_within(@end, 0) { found.part == found.whole }
+
   proof sides_decide_crossing(self, gate)
+  proof touching_is_in_line(gate, @end)
   (before, after) = (gate.across(@start), gate.across(@end))
   if before == 0 or before.sign() == after.sign() { return none }
   if @across(gate.start).sign() == @across(gate.end).sign() { return none }

@@ -126,6 +126,19 @@ proof fn foot_is_near(from_start: Int, along: Int, across: Int, length: Int, rea
   claim spread(from_start, along, length, along, length) <= reach * length * length
 }
 
+proof fn touching_is_in_line(gate: Segment, point: Point) {
+  claim if gate.comes_within(point, 0) { gate.across(point) == 0 }
+
+  nearness_by_cases(gate, point, 0)
+  prove if squared_distance(gate.start, point) <= 0 { point == gate.start }
+  prove if squared_distance(gate.end, point) <= 0 { point == gate.end }
+  only_zero_squares_to_zero(gate.across(point))
+}
+
+proof fn only_zero_squares_to_zero(value: Int) {
+  claim if value * value <= 0 { value == 0 }
+}
+
 // Two segments meet just when each has its ends on different sides of the other.
 proof fn sides_decide_crossing(step: Segment, gate: Segment) {
   claim if straddle(step, gate) {
