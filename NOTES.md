@@ -82,7 +82,8 @@ None.
   last settled on has been withdrawn.
 - A correction from before rule 17 asks for no review, since nothing recorded what it changed.
 - With a departure every 90 seconds and 10,000 complaints at the widest span, a page of complaints
-  comes within 2 seconds. It may end early, even with no items, and then has a `next`.
+  comes within 2 seconds. It may end early, even with no items, and then has a `next`. Tracks with
+  tens of thousands of findings can make it take longer.
 - Complaints over 30 minutes from a flight's track add no pages to its list.
 - A complaint's `at` may be any past time, or up to 2 minutes ahead of the server's clock, and its
   span may reach further. The same 2 minutes go for a track's last fix.

@@ -183,7 +183,8 @@ fn add_departures(officer: web.Client, first_at: Int, seconds_apart: Int) -> Lis
   ids
 }
 
-// A release has 2 s for a page. Scripts run an unoptimized build, which takes 4 times as long.
+// A release has 2 s for a page, unless its tracks have tens of thousands of findings. Scripts run
+// an unoptimized build, which takes 4 times as long.
 fn quick_page(reader: web.Client, path: Url) -> Complaints {
   reader.request(path, web.Request { timeout: 4s, max_body }).parse_json<Complaints>()
 }
