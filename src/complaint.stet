@@ -28,13 +28,19 @@ pub data Complaint {
   has_moved: Bool = false,        // Its disturbance changed after its latest settlement.
 }
 
-pub fn Complaint.add_settlement(edit self, settlement: Settlement) {
+pub fn Complaint.with_settlement(self, settlement: Settlement) -> Complaint {
   require @settlements.size < most_settlements
-  claim @settlements.size == old @settlements.size + 1
-  claim @settlements.last() == some(settlement)
-  claim @settlements[..@settlements.size - 1] == old @settlements
-  claim identical(self, Complaint { ..old self, settlements: @settlements, has_moved: false })
 
-  @settlements.push(settlement)
-  @has_moved = false
+  Complaint { ..self, settlements: @settlements + [settlement], has_moved: false }
+}
+
+// As claims of `with_settlement`, these would slow the proofs of `State.rules`.
+pub proof fn settling_adds_one(earlier: Complaint, settlement: Settlement) {
+  require earlier.settlements.size < most_settlements
+  claim earlier.with_settlement(settlement).settlements == earlier.settlements + [settlement]
+  claim identical(earlier.with_settlement(settlement), Complaint {
+    ..earlier,
+    settlements: earlier.with_settlement(settlement).settlements,
+    has_moved: false,
+  })
 }

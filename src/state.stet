@@ -47,13 +47,6 @@ pub data ComplaintIndexes {
 
 pub ComplaintIndexes is store.Indexes<Text, Private<Complaint>> {
   fn add_keys(edit self, _id: Text, stored: Private<Complaint>) {
-    // Without this, the proof of `counted_complaints` takes a long search.
-    claim every time: Moment {
-      row = stored.read_for_index(@allowance)
-      @allowance.has(time)
-        == ((old @allowance).has(time) or (row.uses_allowance and row.filed_at == time))
-    }
-
     // A candidate begins from 90 minutes before the reported time to 30 minutes after it.
     claim every first_seen: Moment {
       reported = stored.read_for_index(@departure_hour).disturbance.at
@@ -157,6 +150,7 @@ pub fn State.candidate(self, flight_id: Str, disturbance: Disturbance) -> Match?
 }
 
 pub spec fn State.is_candidate(self, flight_id: Str, disturbance: Disturbance) -> Bool {
+  opaque
   @flights.row(flight_id) is not none
     and @tracks.row(flight_id) is some(fixes)
     and matching.came_within_reach(disturbance, fixes)
@@ -171,7 +165,6 @@ pub fn State.is_settled_too_far(self, complaint: Complaint) -> Bool {
 }
 
 pub spec fn State.names_no_candidate(self, complaint: Complaint) -> Bool {
-  opaque
   complaint.settlements.last()?.flight_id is some(named)
     and not @is_candidate(named, complaint.disturbance)
 }
@@ -252,7 +245,17 @@ pub fn State.counted_complaints(self, now: Moment) -> List<Text> {
     result.has(id) == (@counts_from(id) is some(at) and at > now - 24h)
   }
 
-  @complaints.all_by(it => it.allowance).after(now - 24h).keys()
+  ids = @complaints.all_by(it => it.allowance).after(now - 24h).keys()
+
+  // Without this step, the proof takes a long search.
+  prove every id in ids {
+    @complaints.row(id) is some(stored)
+      and stored.read(private_rows.read_as(stored.owner)) is some(filed)
+      and filed.uses_allowance
+      and filed.filed_at > now - 24h
+  }
+
+  ids
 }
 
 // Other writers wait for a change, so one removes no more complaints than this.
@@ -282,9 +285,11 @@ pub State is saved_state.Stored {
     complaint_rules(before, after, edit tx)
     settlement_rules(before, after, edit tx)
     correction_rules(before, after, edit tx)
-    review_rules(before, after, edit tx)
     history_rules(before, after, edit tx)
-    allowance_rules(before, after, edit tx)  // Any earlier, its facts slow the proofs above.
+
+    // Any earlier, the facts from these two slow the proofs above.
+    allowance_rules(before, after, edit tx)
+    review_rules(before, after, edit tx)
     case_rules(before, after, edit tx)
 
     // A case is keyed by its flight, so these three leave no way to a second penalty.

@@ -229,13 +229,13 @@ fn settle(
   flight_id = error.check_field("flight_id", new.flight_id, "is needed, though it may be null")
   database.write(request, caller, (state, tx) => {
     viewer = access.writer_for(state, tx)
-    var complaint = viewer.complaint_to_settle(state, id)
-    if complaint.settlements.size == most_settlements {
+    earlier = viewer.complaint_to_settle(state, id)
+    if earlier.settlements.size == most_settlements {
       fail error.conflict("that complaint can't be settled again", code: "too_many_settlements")
     }
 
     signed = Signature { member_id: tx.user_id, at: tx.now }
-    complaint.add_settlement(Settlement { signed, flight_id, note: new.note })
+    complaint = earlier.with_settlement(Settlement { signed, flight_id, note: new.note })
     if state.is_settled_too_far(complaint) {
       fail error.conflict("that flight isn't one of the complaint's candidates", code: "not_near")
     }
