@@ -227,8 +227,9 @@ pub proof fn no_gap_hides_a_release(
   (earlier, later) = (fixes[i - 1], fixes[i])
   (out_s, on_s) =
     (unseen.at.seconds() - earlier.at.seconds(), later.at.seconds() - unseen.at.seconds())
-  prove (later.at - earlier.at).seconds() == out_s + on_s
   prove grid.are_within(later.point(), unseen.point(), 200 * on_s)
+
+  // If the unseen fix was past the end, the gap left time to get there and back.
   prove if route.is_beyond(unseen.point()) {
     route.least_meters_to_pass_end(earlier.point()) <= 200 * out_s
       and route.least_meters_to_pass_end(later.point()) <= 200 * on_s
@@ -364,14 +365,9 @@ fn low_passes(checkpoints: [Checkpoint], fixes: Track) -> List<Finding> {
   proof track.is_in_order(fixes, fixes.size)
   var found = List<Finding>()
   for i, fix in fixes {
-    invariant every j in 1..i { has_low_passes(checkpoints, fixes[j - 1], fixes[j], found) }
-    invariant every j in 0..i { has_low_fixes(checkpoints, fixes[j], found) }
-
     for done, checkpoint in checkpoints {
       invariant every j in 1..i { has_low_passes(checkpoints, fixes[j - 1], fixes[j], found) }
-      invariant every j in 0..i { has_low_fixes(checkpoints, fixes[j], found) }
       invariant i == 0 or has_low_passes(checkpoints[..done], fixes[i - 1], fix, found)
-      invariant has_low_fixes(checkpoints[..done], fix, found)
 
       // A step that ends on the gate has already reported this fix.
       if i > 0

@@ -90,7 +90,6 @@ pub fn Segment.meters_from(self, point: Point) -> Int {
       @across(point).abs() / @squared_length().isqrt()
     }
 
-  proof nearness_by_cases(self, point, meters * meters)
   meters
 }
 

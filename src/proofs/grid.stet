@@ -27,7 +27,6 @@ proof fn nearness_by_cases(leg: Segment, point: Point, squared_reach: Int) {
     }
   } else {
     prove every share: Share { not leg.spot_is_near(share, point, squared_reach) } by {
-      spot_expands(leg, share, point, squared_reach)
       if 0 <= share.part <= share.whole and share.whole > 0 {
         if along <= 0 {
           // The point lies before the start, as in the next case it lies past the end.
@@ -199,6 +198,8 @@ pub proof fn no_detour_is_shorter(from: Point, via: Point, to: Point, first_m: I
   (first, second) = (squared_distance(from, via), squared_distance(via, to))
   leg = Segment { start: via, end: to }
   (along, across) = (leg.along(from), leg.across(from))
+
+  // Pythagoras, times the squared length.
   prove first * second == along * along + across * across
   prove squared_distance(from, to) == first - 2 * along + second
   prove 0 <= first and 0 <= second
@@ -219,8 +220,6 @@ proof fn dot_product_is_at_most(
     0 <= second_m
   require first * second == along * along + across * across
   claim along <= first_m * second_m
-
-  mul_monotonic(second, second_m * second_m, first_m * first_m)
 }
 
 // Each meter flown brings a point at most a meter nearer to being level with a segment's end.
