@@ -7,13 +7,13 @@ import server/access_test { Customer }
 import server/request_search
 import server/scenarios { TestClient, anonymous, becomes_true, day, kill, start, wait }
 import server/two_worlds
-import ./grid { Point }
 import ./role { Role }
 import ./samples { eastbound, fix, on_course, point, second, span, straying }
 import ./scene {
-  Parties, add_corridor, add_flight, admin_settings, airline, complain, complain_often,
-  complain_roughly, correct_place, correct_time, excusing, fine, hire, hire_parties, latest_outcome,
-  latest_status, log_in, member_id, open_case, settle, sign_up,
+  CaseStep, Parties, add_corridor, add_flight, add_straying, admin_settings, airline, complain,
+  complain_often, correct_place, correct_time, excusing, expect_refusal, fine, hire, hire_parties,
+  house, id_of, latest_outcome, latest_status, listed, log_in, member_id, parties_with, settle,
+  sign_up, take_case,
 }
 import ./track { Fix }
 
@@ -53,8 +53,8 @@ test "an officer records corridors, and residents read them a page at a time" wi
 test "a supplied track is tested, and outlasts a crash" with scenarios {
   with_server(() => {
     officer = hire("officer", :officer)
-    strayed = add_flight(officer, "ABC1", straying()).text_at("id")
-    kept = add_flight(officer, "ABC2", on_course(600)).text_at("id")
+    strayed = add_straying(officer)
+    kept = id_of(add_flight(officer, "ABC2", on_course(600)))
     kill()
     start([])
 
@@ -83,9 +83,9 @@ test "an empty, unordered or overlong track is refused" with scenarios {
 test "a copy of a flight with a mistyped year isn't recorded" with scenarios {
   with_server(() => {
     officer = hire("officer", :officer)
-    _ = add_flight(officer, "ABC1", straying())
+    _ = add_straying(officer)
     mistyped = add_flight(officer, "ABC1", straying((day * 11_323).seconds()))  // In 2058.
-    expect mistyped.status() == 400 and mistyped.text_at("error") == "in_the_future"
+    expect_refusal(mistyped, 400, "in_the_future")
   })
 }
 
@@ -97,7 +97,7 @@ test "a track may end 2 minutes ahead of the server's clock, and no more" with s
     wait(Clock.now().round_up(1s) + 100ms - Clock.now())
     now = (Clock.now() - second(0)).seconds()
     early = add_flight(officer, "ABC1", [fix(now - 60, 0, 0, 0), fix(now + 121, 0, 0, 0)])
-    expect early.status() == 400 and early.text_at("error") == "in_the_future"
+    expect_refusal(early, 400, "in_the_future")
     expect officer.get("/flights").int_at("items.size") == 0
     expect add_flight(officer, "ABC1", [fix(now + 120, 0, 0, 0)]).status() == 201
   })
@@ -106,7 +106,7 @@ test "a track may end 2 minutes ahead of the server's clock, and no more" with s
 test "a departure can be supplied again only after it's withdrawn" with scenarios {
   with_server(() => {
     officer = hire("officer", :officer)
-    id = add_flight(officer, "ABC1", straying()).text_at("id")
+    id = add_straying(officer)
     expect add_flight(officer, "ABC1", straying()[3..]).status() == 409
     expect officer.delete("/flights/{id}").status() == 204
     expect add_flight(officer, "ABC1", straying()[3..]).status() == 201
@@ -119,7 +119,7 @@ test "a departure can't be recorded again under another callsign" with scenarios
     _ = add_flight(officer, "ABC12", straying())
     for fixes in [straying(), straying()[3..]] {
       again = add_flight(officer, "ABC012", fixes)
-      expect again.status() == 409 and again.text_at("error") == "duplicate_flight"
+      expect_refusal(again, 409, "duplicate_flight")
     }
 
     expect add_flight(officer, "ABC13", straying(1)).status() == 201
@@ -128,7 +128,7 @@ test "a departure can't be recorded again under another callsign" with scenarios
 
 test "an airline sees only its own flights" with scenarios {
   with_server(() => {
-    id = add_flight(hire("officer", :officer), "ABC1", straying()).text_at("id")
+    id = add_straying(hire("officer", :officer))
     (own, rival) = (hire("own", airline("ABC")), hire("rival", airline("XYZ")))
     for path in ["/flights/{id}", "/flights/{id}/track"] {
       expect own.get(path).status() == 200 and rival.get(path).status() == 404
@@ -142,7 +142,7 @@ test "an airline sees only its own flights" with scenarios {
 test "a complaint is read only by its resident and by officers" with scenarios {
   with_server(() => {
     (ann, officer) = (sign_up("ann").client, hire("officer", :officer))
-    id = complain(ann, second(100), point(9500, 1500)).text_at("id")
+    id = id_of(complain(ann, second(100), point(9500, 1500)))
     expect ann.get("/me/complaints").text_at("items.0.id") == id
     expect officer.get("/complaints").text_at("items.0.id") == id
     for reader in [ann, officer] {
@@ -170,7 +170,8 @@ test "a known resident can read no more than a resident, and has the same daily 
   with_server(() => {
     (ann, kim) = (sign_up("ann").client, hire("kim", :known_resident))
     expect kim.get("/me/role").text_at("role") == "known_resident"
-    flight = open_case(hire("officer", :officer)).trim_suffix("/case")
+    parties = hire_parties()
+    flight = take_case(parties, add_straying(parties.officer), :opened).trim_suffix("/case")
     for path in ["/flights", flight, "{flight}/track", "{flight}/case", "/cases", "/complaints"] {
       expect kim.get(path).status() == 403
     }
@@ -185,13 +186,9 @@ test "a known resident can read no more than a resident, and has the same daily 
 test "a complaint is shown as it was filed, with the fix that matched it" with scenarios {
   with_server(() => {
     (ann, officer) = (sign_up("ann").client, hire("officer", :officer))
-    _ = add_flight(officer, "ABC1", straying())
-    body = json.object()
-      .put("at", second(101))
-      .put("place", point(9400, 1600))
-      .put("description", "Loud.")
-      .finish()
-    shown = officer.get("/complaints/{ann.post("/complaints", body).text_at("id")}")
+    _ = add_straying(officer)
+    id = id_of(complain(ann, second(101), point(9400, 1600), description: "Loud."))
+    shown = officer.get("/complaints/{id}")
     expect shown.json_at("at") == json.encode(second(101))
     expect shown.json_at("place") == json.encode(point(9400, 1600))
     expect shown.text_at("description") == "Loud." and shown.text_at("flight.callsign") == "ABC1"
@@ -202,7 +199,7 @@ test "a complaint is shown as it was filed, with the fix that matched it" with s
 test "a complaint shows who filed it, wherever it's read" with scenarios {
   with_server(() => {
     (ann, officer) = (sign_up("ann"), hire("officer", :officer))
-    flight = add_flight(officer, "ABC1", straying()).text_at("id")
+    flight = add_straying(officer)
     filed = complain(ann.client, second(100), point(9500, 1500))
     expect filed.text_at("resident_id") == ann.id
     expect officer.get("/complaints/{filed.text_at("id")}").text_at("resident_id") == ann.id
@@ -217,7 +214,7 @@ test "a resident who leaves takes their complaints with them" with scenarios {
   with_server(() => {
     (ann, bo, officer) = (sign_up("ann").client, sign_up("bo").client, hire("officer", :officer))
     _ = complain(ann, second(100), point(0, 0))
-    kept = complain(bo, second(100), point(0, 0)).text_at("id")
+    kept = id_of(complain(bo, second(100), point(0, 0)))
     expect ann.delete("/me").status() == 204
 
     // A background task deletes them, just after the reply.
@@ -293,7 +290,7 @@ test "when two strangers go for the last of the allowance at once, one gets it" 
 
 fn expect_no_allowance(stranger: scenarios.TestClient) {
   refused = complain(stranger, second(100), point(0, 0))
-  expect refused.status() == 429 and refused.text_at("error") == "too_many_complaints"
+  expect_refusal(refused, 429, "too_many_complaints")
 
   // This is the library's default. The real wait would show when someone else complained.
   expect refused.header("retry-after") == "1"
@@ -309,7 +306,7 @@ test "only the admin removes a member, and only one with no role" with scenarios
     _ = (hire_parties(), hire("kim", :known_resident))
     for name in ["kim", "officer", "pilot", "tower", "panel", "admin"] {
       refused = admin.delete("/members/{member_id(name)}")
-      expect refused.status() == 409 and refused.text_at("error") == "has_role"
+      expect_refusal(refused, 409, "has_role")
       expect log_in(name).delete(path).status() == if name == "admin" { 204 } else { 403 }
     }
 
@@ -356,7 +353,8 @@ test "a track's or an excuse's year is refused just if it can't be sent back as 
   (first, last) = ("0000-01-01T00:00:00", "9999-12-31T23:59:59")
   (from, to) = (each("{first}Z", "{first}+00:01"), each("{last}Z", "{last}-00:01"))
   with_server(() => {
-    Parties { officer, pilot, tower, .. } = hire_parties()
+    parties = hire_parties()
+    Parties { officer, pilot, tower, .. } = parties
     for (callsign, at) in [("ABC2", from), ("ABC3", to)] {
       body = json.object()
         .put("callsign", callsign)
@@ -370,7 +368,7 @@ test "a track's or an excuse's year is refused just if it can't be sent back as 
       expect reply.contains("in_the_future") == (at == "{last}Z")
     }
 
-    path = open_case(officer)
+    path = take_case(parties, add_straying(officer), :opened)
     body = excusing([span(:too_low, 0, 1)]).replace("{second(0)}", from).replace("{second(1)}", to)
     status = if from.ends_with("Z") and to.ends_with("Z") { 200 } else { 400 }
     expect pilot.post("{path}/reply", body).status() == status
@@ -385,10 +383,10 @@ test "a complaint follows the nearest flight, as tracks are supplied and withdra
     path = "/complaints/{filed.text_at("id")}"
     expect filed.json_at("flight") == "null"
 
-    farther = add_flight(officer, "ABC1", on_course(1)).text_at("id")
+    farther = id_of(add_flight(officer, "ABC1", on_course(1)))
     expect ann.get(path).text_at("flight.id") == farther
 
-    nearer = add_flight(officer, "ABC2", straying()).text_at("id")
+    nearer = id_of(add_flight(officer, "ABC2", straying()))
     expect ann.get(path).text_at("flight.id") == nearer
     expect officer.get("/flights/{nearer}/complaints").text_at("items.0.id") == filed.text_at("id")
     expect officer.get("/flights/{farther}/complaints").int_at("items.size") == 0
@@ -402,7 +400,7 @@ test "a complaint follows the nearest flight, as tracks are supplied and withdra
 test "a complaint finds either end of the longest track" with scenarios {
   with_server(() => {
     (ann, officer) = (sign_up("ann").client, hire("officer", :officer))
-    id = add_flight(officer, "ABC1", [fix(-3600, 0, 0, 500), fix(0, 0, 0, 500)]).text_at("id")
+    id = id_of(add_flight(officer, "ABC1", [fix(-3600, 0, 0, 500), fix(0, 0, 0, 500)]))
     for count in [-3720, 120] {
       expect complain(ann, second(count), point(0, 0)).text_at("flight.id") == id
     }
@@ -418,31 +416,24 @@ test "a complaint finds either end of the longest track" with scenarios {
 // Two departures in quick succession. Only the second strays, over the house, at second 160.
 data Pair { officer: TestClient, clear: Text, strayed: Text }
 
-const house = point(4000, 2000)
 const clear_track: List<Fix> = [fix(0, 3000, 0, 1000), fix(10, 4000, 0, 1000)]
 const strayed_track: List<Fix> = [fix(150, 3000, 0, 1000), fix(160, 4000, 2000, 1000)]
 
 fn add_pair() -> Pair {
   officer = hire("officer", :officer)
-  clear = add_flight(officer, "ABC1", clear_track).text_at("id")
-  Pair { officer, clear, strayed: add_flight(officer, "ABC2", strayed_track).text_at("id") }
-}
-
-// The ids in a list that fits on one page.
-fn listed(reader: TestClient, path: Str) -> List<Text> {
-  page = reader.get(path)
-  expect page.json_at("next") == "null"
-  List.filled_by(page.int_at("items.size"), i => page.text_at("items.{i}.id"))
+  clear = id_of(add_flight(officer, "ABC1", clear_track))
+  Pair { officer, clear, strayed: id_of(add_flight(officer, "ABC2", strayed_track)) }
 }
 
 test "a rough time gets a complaint onto the flight that was overhead" with scenarios {
   with_server(() => {
     (ann, pair) = (sign_up("ann").client, add_pair())
-    exact = complain(ann, second(30), house)
+    exact = complain(ann, second(30))
     expect exact.text_at("flight.id") == pair.clear and exact.int_at("give_or_take_s") == 0
     expect exact.text_at("matched_by") == "track" and exact.json_at("settlements") == "[]"
 
-    rough = ann.get("/complaints/{complain_roughly(ann, second(30), house, "150").text_at("id")}")
+    id = id_of(complain(ann, second(30), give_or_take_s: 150))
+    rough = ann.get("/complaints/{id}")
     expect rough.text_at("flight.id") == pair.strayed and rough.int_at("give_or_take_s") == 150
     expect rough.json_at("flight.closest_fix") == json.encode(strayed_track[1])
   })
@@ -451,9 +442,9 @@ test "a rough time gets a complaint onto the flight that was overhead" with scen
 test "the widest span matches a flight 17 minutes away, and is in its list" with scenarios {
   with_server(() => {
     (ann, Pair { officer, strayed, .. }) = (sign_up("ann").client, add_pair())
-    late = complain_roughly(ann, second(1180), house, "900")
+    late = complain(ann, second(1180), give_or_take_s: 900)
     expect late.text_at("flight.id") == strayed
-    expect complain_roughly(ann, second(1181), house, "900").json_at("flight") == "null"
+    expect complain(ann, second(1181), give_or_take_s: 900).json_at("flight") == "null"
     expect listed(officer, "/flights/{strayed}/complaints") == [late.text_at("id")]
   })
 }
@@ -461,24 +452,23 @@ test "the widest span matches a flight 17 minutes away, and is in its list" with
 test "a span is 0 to 900 whole seconds, and may reach into the future" with scenarios {
   with_server(() => {
     ann = sign_up("ann").client
+    body = `{"at":"2027-03-01T08:00:30Z","place":{"east":4000,"north":2000},"give_or_take_s":N}`
     for leeway in ["901", "-1", "1.5", "null", `"60"`] {
-      expect complain_roughly(ann, second(30), house, leeway).status() == 400
+      expect ann.post("/complaints", body.replace("N", leeway)).status() == 400
     }
 
-    now = Clock.now().round_down(1ms)
-    expect complain_roughly(ann, now + 2m, house, "900").status() == 201
-    expect complain_roughly(ann, now + 3m, house, "900").text_at("error") == "in_the_future"
-  })
-}
+    expect ann.post("/complaints", body.replace("N", "0")).status() == 201
 
-fn file(resident: TestClient, count: Int, place: Point = house) -> Text {
-  complain(resident, second(count), place).text_at("id")
+    now = Clock.now().round_down(1ms)
+    expect complain(ann, now + 2m, give_or_take_s: 900).status() == 201
+    expect_refusal(complain(ann, now + 3m, give_or_take_s: 900), 400, "in_the_future")
+  })
 }
 
 test "an officer sees each candidate's closest fix and status, nearest first" with scenarios {
   with_server(() => {
     (ann, Pair { officer, clear, strayed }) = (sign_up("ann").client, add_pair())
-    shown = officer.get("/complaints/{file(ann, 30)}/candidates")
+    shown = officer.get("/complaints/{id_of(complain(ann, second(30)))}/candidates")
     expect shown.int_at("items.size") == 2
     for i, (id, callsign, closest, status) in [
       (clear, "ABC1", clear_track[1], "no_deviation_found"),
@@ -495,7 +485,8 @@ test "a flight is a candidate up to 30 minutes and 5 km away" with scenarios {
   with_server(() => {
     (ann, Pair { officer, strayed, .. }) = (sign_up("ann").client, add_pair())
     for (count, north, size) in [(1960, 2000, 1), (1961, 2000, 0), (160, 7000, 1), (160, 7001, 0)] {
-      shown = officer.get("/complaints/{file(ann, count, point(4000, north))}/candidates")
+      id = id_of(complain(ann, second(count), point(4000, north)))
+      shown = officer.get("/complaints/{id}/candidates")
       expect shown.int_at("items.size") == size
       expect size == 0 or shown.text_at("items.0.id") == strayed
     }
@@ -512,8 +503,9 @@ test "a complaint needs review if the widest span would match a flight that stra
     with scenarios {
   with_server(() => {
     (ann, officer) = (sign_up("ann").client, add_pair().officer)
-    (exact, rough) = (file(ann, 30), complain_roughly(ann, second(30), house, "150").text_at("id"))
-    beneath = file(ann, 10, point(4000, 0))
+    exact = id_of(complain(ann, second(30)))
+    rough = id_of(complain(ann, second(30), give_or_take_s: 150))
+    beneath = id_of(complain(ann, second(10), point(4000, 0)))
     expect ann.get("/complaints/{beneath}").text_at("flight.callsign") == "ABC1"
     expect_review(officer, [exact], [beneath, rough])
     expect listed(officer, "/complaints") == [beneath, rough, exact]
@@ -525,23 +517,24 @@ test "a complaint needs review if the widest span would match a flight that stra
 test "a complaint needs review if it has a candidate but no flight" with scenarios {
   with_server(() => {
     (ann, officer) = (sign_up("ann").client, add_pair().officer)
-    rough = complain_roughly(ann, second(1181), house, "900").text_at("id")
-    (late, too_late) = (file(ann, 1960), file(ann, 1961))
+    rough = id_of(complain(ann, second(1181), give_or_take_s: 900))
+    (late, too_late) = (id_of(complain(ann, second(1960))), id_of(complain(ann, second(1961))))
     expect_review(officer, [late, rough], [too_late])
   })
-}
-
-fn expect_refusal(reply: scenarios.Reply, code: Str) {
-  expect reply.status() == 409 and reply.text_at("error") == code
 }
 
 test "a complaint is settled only on a candidate, and is then in its list" with scenarios {
   with_server(() => {
     (ann, Pair { officer, clear, strayed }) = (sign_up("ann").client, add_pair())
-    (late, too_late, early) = (file(ann, 1960), file(ann, 1961), file(ann, -1650))
+    late = id_of(complain(ann, second(1960)))
+    too_late = id_of(complain(ann, second(1961)))
+    early = id_of(complain(ann, second(-1650)))
     expect ann.get("/complaints/{late}").json_at("flight") == "null"
-    for other in [clear, "nothing", ""] { expect_refusal(settle(officer, late, other), "not_near") }
-    expect_refusal(settle(officer, too_late, strayed), "not_near")
+    for other in [clear, "nothing", ""] {
+      expect_refusal(settle(officer, late, other), 409, "not_near")
+    }
+
+    expect_refusal(settle(officer, too_late, strayed), 409, "not_near")
 
     for id in [late, early] { expect settle(officer, id, strayed).status() == 200 }
     expect listed(officer, "/flights/{strayed}/complaints") == [early, late]
@@ -559,7 +552,7 @@ test "a settlement outlasts a nearer track and a restart, until its flight is wi
     with scenarios {
   with_server(() => {
     (ann, Pair { officer, clear, strayed }) = (sign_up("ann").client, add_pair())
-    (first, other) = (file(ann, 30), file(ann, 30))
+    (first, other) = (id_of(complain(ann, second(30))), id_of(complain(ann, second(30))))
     settled = settle(officer, first, strayed)
     expect settled.status() == 200 and settled.body == officer.get("/complaints/{first}").body
     expect settled.json_at("flight.closest_fix") == json.encode(strayed_track[1])
@@ -568,7 +561,7 @@ test "a settlement outlasts a nearer track and a restart, until its flight is wi
     expect listed(officer, "/flights/{clear}/complaints") == [other]
     expect_review(officer, [other], [first])
 
-    overhead = add_flight(officer, "ABC3", overhead_track).text_at("id")
+    overhead = id_of(add_flight(officer, "ABC3", overhead_track))
     expect_match(ann, other, overhead, "track")
     expect_match(ann, first, strayed, "officer")
     kill()
@@ -583,7 +576,7 @@ test "a settlement outlasts a nearer track and a restart, until its flight is wi
     expect history.int_at("settlements.size") == 2
     expect [0, 1].map(i => history.text_at("settlements.{i}.flight_id")) == [strayed, overhead]
 
-    again = add_flight(officer, "ABC3", overhead_track).text_at("id")
+    again = id_of(add_flight(officer, "ABC3", overhead_track))
     for id in [first, other] { expect_match(ann, id, again, "track") }
     expect_review(officer, [first], [other])
 
@@ -597,23 +590,16 @@ test "a settlement outlasts a nearer track and a restart, until its flight is wi
   })
 }
 
-// Takes the flight's case to a penalty of 500, and returns the reply to its ruling.
-fn uphold(officer: TestClient, flight_id: Str) -> scenarios.Reply {
-  path = "/flights/{flight_id}/case"
-  _ = officer.post(path, "")
-  _ = hire("pilot", airline("ABC")).post("{path}/reply", excusing([]))
-  _ = hire("tower", :air_traffic).post("{path}/confirmation", excusing([]))
-  hire("panel", :panel).post("{path}/ruling", fine.replace("1500.50", "500"))
-}
-
 test "settled complaints follow their flight's ruling, and leave its case as it was"
     with scenarios {
   with_server(() => {
     Pair { officer, clear, strayed } = add_pair()
-    (path, ruled) = ("/flights/{strayed}/case", uphold(officer, strayed))
+    parties = parties_with(officer)
+    path = take_case(parties, strayed, :confirmed)
+    ruled = parties.panel.post("{path}/ruling", fine.replace("1500.50", "500"))
 
     residents = List.filled_by(3, number => sign_up("resident{number}").client)
-    ids = residents.map(resident => file(resident, 30))
+    ids = residents.map(resident => id_of(complain(resident, second(30))))
     for i, resident in residents {
       _ = settle(officer, ids[i], strayed)
       expect latest_status(resident) == "upheld"
@@ -631,7 +617,7 @@ test "only an officer sees candidates or settles, whether or not the complaint e
     with scenarios {
   with_server(() => {
     (ann, Pair { officer, strayed, .. }) = (sign_up("ann").client, add_pair())
-    id = file(ann, 30)
+    id = id_of(complain(ann, second(30)))
     others = [
       ann,
       hire("kim", :known_resident),
@@ -657,7 +643,9 @@ test "a resident reads a settlement but not who made it, and it stays if its off
     with scenarios {
   with_server(() => {
     (ann, Pair { officer, strayed, .. }) = (sign_up("ann").client, add_pair())
-    (id, deputy, deputy_id) = (file(ann, 30), hire("deputy", :officer), member_id("deputy"))
+    id = id_of(complain(ann, second(30)))
+    deputy = hire("deputy", :officer)
+    deputy_id = member_id("deputy")
     wait(1m)
     asked_at = Clock.now().round_down(1ms)
     _ = settle(deputy, id, strayed, "It was the second one.")
@@ -681,7 +669,8 @@ test "a resident reads a settlement but not who made it, and it stays if its off
 
 test "a settlement needs a flight_id, and a note of 1 to 1,000 bytes" with scenarios {
   with_server(() => {
-    (id, Pair { officer, strayed, .. }) = (file(sign_up("ann").client, 30), add_pair())
+    (ann, Pair { officer, strayed, .. }) = (sign_up("ann").client, add_pair())
+    id = id_of(complain(ann, second(30)))
     for note in ["", " \n", "é".repeat(500) + "a"] {
       expect settle(officer, id, strayed, note).status() == 400
     }
@@ -696,7 +685,8 @@ test "a settlement needs a flight_id, and a note of 1 to 1,000 bytes" with scena
 
 test "a complaint is settled 20 times, even when officers go for the last at once" with scenarios {
   with_server(() => {
-    (id, Pair { officer, strayed, .. }) = (file(sign_up("ann").client, 30), add_pair())
+    (ann, Pair { officer, strayed, .. }) = (sign_up("ann").client, add_pair())
+    id = id_of(complain(ann, second(30)))
     officers = [officer, hire("deputy", :officer), hire("chief", :officer)]
     for _ in 0..18 { expect settle(officer, id, none).status() == 200 }
     replies =
@@ -706,14 +696,14 @@ test "a complaint is settled 20 times, even when officers go for the last at onc
     shown = officer.get("/complaints/{id}")
     expect shown.int_at("settlements.size") == 20
     for i, reply in replies { expect shown.contains("No. {i}") == (reply.status() == 200) }
-    expect_refusal(settle(officer, id, none), "too_many_settlements")
+    expect_refusal(settle(officer, id, none), 409, "too_many_settlements")
   })
 }
 
 test "a flight that's withdrawn as it's settled on isn't shown" with scenarios {
   with_server(() => {
     (ann, Pair { officer, clear, strayed }) = (sign_up("ann").client, add_pair())
-    (id, deputy) = (file(ann, 30), hire("deputy", :officer))
+    (id, deputy) = (id_of(complain(ann, second(30))), hire("deputy", :officer))
     statuses = simulate(only: [], () => tasks.map_index(2, i => match i {
       0 => settle(officer, id, strayed).status()
       else => deputy.delete("/flights/{strayed}").status()
@@ -730,8 +720,7 @@ test "settling uses and frees no allowance, and a settlement goes with its compl
   set_time_limit(5m)
   with_server(() => {
     (ann, Pair { officer, clear, strayed }) = (sign_up("ann"), add_pair())
-    body = json.object().put("at", second(30)).put("place", house).put("description", "Loud.")
-    filed = ann.client.post("/complaints", body.finish())
+    filed = complain(ann.client, second(30), description: "Loud.")
     for number, count in [500, 500, 500, 499] {
       complain_often(sign_up("stranger{number}").client, count, second(1000))
     }
@@ -753,17 +742,11 @@ test "settling uses and frees no allowance, and a settlement goes with its compl
   })
 }
 
-// This matches ABC1 of the pair, and needs review.
-fn file_loud(resident: TestClient) -> Text {
-  body = json.object().put("at", second(30)).put("place", house).put("description", "Loud.")
-  resident.post("/complaints", body.finish()).text_at("id")
-}
-
 test "a corrected time moves a complaint to its flight at once, and outlasts a restart"
     with scenarios {
   with_server(() => {
     (ann, Pair { officer, clear, strayed }) = (sign_up("ann").client, add_pair())
-    id = file_loud(ann)
+    id = id_of(complain(ann, second(30), description: "Loud."))
     filed = ann.get("/complaints/{id}")
     expect filed.text_at("flight.id") == clear and filed.json_at("corrected_at") == "null"
     expect_review(officer, [id], [])
@@ -795,7 +778,7 @@ test "a complaint that's corrected to another day leaves each list, and can come
     with scenarios {
   with_server(() => {
     (ann, Pair { officer, clear, strayed }) = (sign_up("ann").client, add_pair())
-    id = file_loud(ann)
+    id = id_of(complain(ann, second(30), description: "Loud."))
     wait(day)
     away = correct_time(ann, id, second(86_560))
     expect away.text_at("outcome.status") == "no_matching_flight"
@@ -817,7 +800,9 @@ test "a flight's list goes by filing, so a correction between pages drops and re
     with scenarios {
   with_server(() => {
     (ann, Pair { officer, strayed, .. }) = (sign_up("ann").client, add_pair())
-    (a, b, c) = (file(ann, 160), file(ann, 170), file(ann, 180))
+    a = id_of(complain(ann, second(160)))
+    b = id_of(complain(ann, second(170)))
+    c = id_of(complain(ann, second(180)))
     path = "/flights/{strayed}/complaints?limit=2"
     rounds: List<List<(Text, Int)>> = [[(a, 190)], [(a, 160), (c, 155)]]
     for corrections in rounds {
@@ -843,17 +828,20 @@ test "paging gives each of a flight's complaints once, latest filed first, howev
     var rng = random.new(seed)
     (from, length) = ([0, 1800, 3599][rng.below(3)], [1, 3600][rng.below(2)])
     fixes = [fix(from, 4000, 0, 1000), fix(from + length, 4000, 0, 1000)]
-    flight_id = add_flight(officer, "ABC1", fixes).text_at("id")
+    flight_id = id_of(add_flight(officer, "ABC1", fixes))
 
     // Those that are settled on it reach the furthest, and the others can also leave its list.
     furthest = [from - 1800, from, from + length, from + length + 1800]
     anywhere = [from - 120, from, from + length + 120, from + length + 121, -86_400]
-    ids = List.filled_by(10, i => file(ann, if i % 2 == 0 { furthest[rng.below(4)] } else { from }))
+    ids = List.filled_by(10, i => {
+      id_of(complain(ann, second(if i % 2 == 0 { furthest[rng.below(4)] } else { from })))
+    })
+
     for i in 0..10 by 2 { expect settle(officer, ids[i], flight_id).status() == 200 }
 
     var left_list = List<Text>()
-    found = paged(officer, "/flights/{flight_id}/complaints?limit={1 + rng.below(3)}", "id", () => {
-      _ = file(ann, from)
+    found = listed(officer, "/flights/{flight_id}/complaints?limit={1 + rng.below(3)}", () => {
+      expect complain(ann, second(from)).status() == 201
       for _ in 0..3 {
         i = rng.below(10)
         count = if i % 2 == 0 { furthest[rng.below(4)] } else { anywhere[rng.below(5)] }
@@ -870,7 +858,7 @@ test "paging gives each of a flight's complaints once, latest filed first, howev
 test "a field that a correction leaves out keeps its value" with scenarios {
   with_server(() => {
     (ann, Pair { clear, strayed, .. }) = (sign_up("ann").client, add_pair())
-    id = file_loud(ann)
+    id = id_of(complain(ann, second(30), description: "Loud."))
     rough = ann.patch("/complaints/{id}", `{"give_or_take_s":150}`)
     expect rough.text_at("flight.id") == strayed and rough.text_at("description") == "Loud."
 
@@ -891,7 +879,7 @@ test "a correction is checked as a filing is, and one that's refused changes not
     with scenarios {
   with_server(() => {
     (ann, _) = (sign_up("ann").client, add_pair())
-    id = file_loud(ann)
+    id = id_of(complain(ann, second(30), description: "Loud."))
     path = "/complaints/{id}"
     filed = ann.get(path)
     for body in [`{}`, "", "null", "[]", saying("a".repeat(4001))] {
@@ -919,7 +907,7 @@ test "a correction is checked as a filing is, and one that's refused changes not
 
     now = Clock.now().round_down(1ms)
     early = ann.patch(path, json.object().put("description", "Hm.").put("at", now + 10m).finish())
-    expect early.status() == 400 and early.text_at("error") == "in_the_future"
+    expect_refusal(early, 400, "in_the_future")
     expect ann.get(path).body == filed.body and filed.json_at("corrected_at") == "null"
 
     expect correct_time(ann, id, now + 2m).status() == 200
@@ -930,11 +918,11 @@ test "a correction is checked as a filing is, and one that's refused changes not
 test "a settled complaint can be corrected only while its flight stays a candidate" with scenarios {
   with_server(() => {
     (ann, Pair { officer, strayed, .. }) = (sign_up("ann").client, add_pair())
-    id = file_loud(ann)
+    id = id_of(complain(ann, second(30), description: "Loud."))
     settled = settle(officer, id, strayed)
-    expect_refusal(correct_time(ann, id, second(1961)), "not_near")
-    expect_refusal(correct_place(ann, id, point(4000, 7001)), "not_near")
-    expect correct_time(ann, id, Clock.now() + 1h).text_at("error") == "in_the_future"
+    expect_refusal(correct_time(ann, id, second(1961)), 409, "not_near")
+    expect_refusal(correct_place(ann, id, point(4000, 7001)), 409, "not_near")
+    expect_refusal(correct_time(ann, id, Clock.now() + 1h), 400, "in_the_future")
     expect officer.get("/complaints/{id}").body == settled.body
 
     expect ann.patch("/complaints/{id}", saying("Very loud.")).status() == 200
@@ -955,7 +943,7 @@ test "a settled complaint can be corrected only while its flight stays a candida
 test "a correction revives no settlement, and doesn't undo one on no flight" with scenarios {
   with_server(() => {
     (ann, Pair { officer, clear, strayed }) = (sign_up("ann").client, add_pair())
-    id = file_loud(ann)
+    id = id_of(complain(ann, second(30), description: "Loud."))
     for flight_id in [strayed, clear] { expect settle(officer, id, flight_id).status() == 200 }
     expect officer.delete("/flights/{clear}").status() == 204
     expect correct_time(ann, id, second(3000)).json_at("flight") == "null"
@@ -977,7 +965,7 @@ test "a complaint that's put right after it was settled on no flight needs revie
   with_server(() => {
     (ann, Pair { officer, strayed, .. }) = (sign_up("ann").client, add_pair())
     wait(day)
-    id = file(ann, 86_560)
+    id = id_of(complain(ann, second(86_560)))
     expect settle(officer, id, none).status() == 200
     corrected = correct_time(ann, id, second(160))
     expect corrected.status() == 200 and corrected.text_at("matched_by") == "officer"
@@ -998,13 +986,13 @@ test "a settled complaint needs review once it has moved, even back, but not for
   with_server(() => {
     (ann, Pair { officer, clear, .. }) = (sign_up("ann").client, add_pair())
     wait(day)
-    id = complain_roughly(ann, second(30), point(4000, 0), "150").text_at("id")
+    id = id_of(complain(ann, second(30), point(4000, 0), give_or_take_s: 150))
     expect settle(officer, id, clear).status() == 200
     expect ann.patch("/complaints/{id}", saying("Loud.")).status() == 200
     expect_review(officer, [], [id])
     expect correct_time(ann, id, second(30)).status() == 200
     expect_review(officer, [], [id])
-    expect_refusal(correct_time(ann, id, second(86_560)), "not_near")
+    expect_refusal(correct_time(ann, id, second(86_560)), 409, "not_near")
     expect_review(officer, [], [id])
 
     moved = correct_place(ann, id, house)
@@ -1020,7 +1008,7 @@ test "a settled complaint needs review once it has moved, even back, but not for
 test "a correction asks for review only while the complaint can be settled again" with scenarios {
   with_server(() => {
     (ann, Pair { officer, clear, .. }) = (sign_up("ann").client, add_pair())
-    id = file(ann, 30)
+    id = id_of(complain(ann, second(30)))
     for _ in 0..19 { expect settle(officer, id, clear).status() == 200 }
     expect ann.patch("/complaints/{id}", `{"give_or_take_s":60}`).status() == 200
     expect_review(officer, [id], [])
@@ -1047,7 +1035,7 @@ test "a settled complaint needs review just if it has moved since, and can be se
 ) with scenarios {
   with_server(() => {
     (ann, Pair { officer, clear, strayed }) = (sign_up("ann").client, add_pair())
-    id = file(ann, 30)
+    id = id_of(complain(ann, second(30)))
     choices: List<Text?> = [none, clear, strayed]
 
     // These are the times, spans and places that it has shown since it was last settled.
@@ -1077,7 +1065,7 @@ test "only the member who filed a complaint corrects it, whatever the body" with
   with_server(() => {
     (ann, parties) = (sign_up("ann").client, hire_parties())
     Parties { officer, pilot, tower, panel } = parties
-    path = "/complaints/{file_loud(ann)}"
+    path = "/complaints/" + id_of(complain(ann, second(30), description: "Loud."))
     filed = ann.get(path)
     others = [
       sign_up("bo").client,
@@ -1102,7 +1090,8 @@ test "only the member who filed a complaint corrects it, whatever the body" with
     }
 
     expect ann.get(path).body == filed.body
-    expect correct_time(officer, file_loud(officer), second(160)).status() == 200
+    own = id_of(complain(officer, second(30), description: "Loud."))
+    expect correct_time(officer, own, second(160)).status() == 200
   })
 }
 
@@ -1111,7 +1100,7 @@ test "a correction neither uses nor frees either limit, and is taken when both a
   set_time_limit(5m)
   with_server(() => {
     (ann, bo) = (sign_up("ann").client, sign_up("bo").client)
-    id = file_loud(ann)
+    id = id_of(complain(ann, second(30), description: "Loud."))
     expect correct_time(ann, id, second(40)).status() == 200
     complain_often(ann, 499)
     for number in 0..3 { complain_often(sign_up("stranger{number}").client, 500) }
@@ -1122,7 +1111,7 @@ test "a correction neither uses nor frees either limit, and is taken when both a
     _ = log_in("admin").put("/roles/{member_id("ann")}", `{"role":"known_resident"}`)
     wait(23h)
     expect correct_time(ann, id, second(-100_000)).status() == 200
-    expect complain(ann, second(100), house).status() == 409
+    expect complain(ann, second(100)).status() == 409
     expect_no_allowance(bo)
     wait(1h)
     complain_often(ann, 500)
@@ -1134,14 +1123,17 @@ test "a corrected complaint follows its new flight's ruling, and changes no case
   with_server(() => {
     (ann, bo) = (sign_up("ann").client, sign_up("bo").client)
     Pair { officer, strayed, .. } = add_pair()
-    ruled = uphold(officer, strayed)
-    (id, other) = (file_loud(ann), complain(bo, second(160), house))
+    parties = parties_with(officer)
+    path = take_case(parties, strayed, :confirmed)
+    ruled = parties.panel.post("{path}/ruling", fine.replace("1500.50", "500"))
+    id = id_of(complain(ann, second(30), description: "Loud."))
+    other = complain(bo, second(160))
     expect latest_status(bo) == "upheld" and other.json_at("outcome.penalty") == "500.00"
 
     expect correct_time(ann, id, second(160)).json_at("outcome") == other.json_at("outcome")
     expect correct_time(ann, id, second(30)).json_at("outcome")
       == `{"status":"no_deviation_found","upheld":[],"reasons":null,"penalty":null}`
-    expect officer.get("/flights/{strayed}/case").body == ruled.body
+    expect officer.get(path).body == ruled.body
     expect bo.get("/complaints/{other.text_at("id")}").body == other.body
   })
 }
@@ -1149,7 +1141,7 @@ test "a corrected complaint follows its new flight's ruling, and changes no case
 test "corrections of different fields at once are both kept" with scenarios {
   with_server(() => {
     (ann, phone) = (sign_up("ann").client, log_in("ann"))
-    id = file_loud(ann)
+    id = id_of(complain(ann, second(30), description: "Loud."))
     statuses = simulate(only: [], () => tasks.map_index(2, i => match i {
       0 => correct_time(ann, id, second(160)).status()
       else => phone.patch("/complaints/{id}", saying("Very loud.")).status()
@@ -1165,7 +1157,7 @@ test "when a complaint is moved far away as it's settled, just one of those is t
     with scenarios {
   with_server(() => {
     (ann, Pair { officer, strayed, .. }) = (sign_up("ann").client, add_pair())
-    id = file_loud(ann)
+    id = id_of(complain(ann, second(30), description: "Loud."))
     statuses = simulate(only: [], () => tasks.map_index(2, i => match i {
       0 => settle(officer, id, strayed).status()
       else => correct_time(ann, id, second(3000)).status()
@@ -1181,7 +1173,8 @@ test "when a complaint is moved far away as it's settled, just one of those is t
 test "a correction that's repeated under its key doesn't undo a later one" with scenarios {
   with_server(() => {
     ann = sign_up("ann").client
-    (id, repeating) = (file_loud(ann), ann.with_header("idempotency-key", "k"))
+    id = id_of(complain(ann, second(30), description: "Loud."))
+    repeating = ann.with_header("idempotency-key", "k")
     (first, later) = (correct_time(repeating, id, second(40)), correct_time(ann, id, second(50)))
     expect correct_time(repeating, id, second(40)).body == first.body
     expect ann.get("/complaints/{id}").body == later.body
@@ -1193,12 +1186,12 @@ test "an officer opens one case for a flight that deviated, which only its airli
   with_server(() => {
     officer = hire("officer", :officer)
     (own, rival) = (hire("own", airline("ABC")), hire("rival", airline("XYZ")))
-    id = add_flight(officer, "ABC1", straying()).text_at("id")
+    id = add_straying(officer)
     path = "/flights/{id}/case"
     expect own.post(path, "").status() == 403
     expect officer.post(path, "").int_at("deviations.size") == 2
-    expect officer.post(path, "").text_at("error") == "has_case"
-    expect officer.delete("/flights/{id}").text_at("error") == "has_case"
+    expect_refusal(officer.post(path, ""), 409, "has_case")
+    expect_refusal(officer.delete("/flights/{id}"), 409, "has_case")
 
     expect own.get("/cases?stage=awaiting_reply").text_at("items.0.flight_id") == id
     expect own.get("/cases?stage=upheld").int_at("items.size") == 0
@@ -1207,29 +1200,13 @@ test "an officer opens one case for a flight that deviated, which only its airli
   })
 }
 
-// Reads a list to its end, and calls `between` after each page but the last. The path has a query.
-fn paged(reader: TestClient, path: Str, field: Str, between: fn()) -> List<Text> {
-  var found = List<Text>(), from = ""
-  loop {
-    page = reader.get("{path}&from={from}")
-    for i in 0..page.int_at("items.size") { found.push(page.text_at("items.{i}.{field}")) }
-    if page.json_at("next") == "null" { return found }
-    from = page.text_at("next")
-    between()
-  }
-}
-
-fn listed_cases(reader: TestClient, query: Str) -> List<Text> {
-  paged(reader, "/cases?{query}", "flight_id", () => {})
-}
-
 test "the case that was opened last is listed first, whenever its flight was supplied"
     with scenarios {
   with_server(() => {
     (pilot, Pair { officer, strayed, .. }) = (hire("pilot", airline("ABC")), add_pair())
     wait(day)
     later_track = [fix(9000, 3000, 0, 1000), fix(9010, 4000, 2000, 1000)]
-    later = add_flight(officer, "ABC3", later_track).text_at("id")
+    later = id_of(add_flight(officer, "ABC3", later_track))
     for id in [later, strayed] {
       expect officer.post("/flights/{id}/case", "").status() == 201
       wait(1s)
@@ -1237,15 +1214,15 @@ test "the case that was opened last is listed first, whenever its flight was sup
 
     for reader in [pilot, officer] {
       for query in ["", "stage=awaiting_reply", "limit=1"] {
-        expect listed_cases(reader, query) == [strayed, later]
+        expect listed(reader, "/cases?{query}", () => {}) == [strayed, later]
       }
     }
 
     expect pilot.post("/flights/{later}/case/reply", excusing([])).status() == 200
-    expect listed_cases(pilot, "") == [strayed, later]
+    expect listed(pilot, "/cases") == [strayed, later]
     kill()
     start([])
-    expect listed_cases(pilot, "") == [strayed, later]
+    expect listed(pilot, "/cases") == [strayed, later]
   })
 }
 
@@ -1261,13 +1238,13 @@ test "paging gives each case once, latest opened first, whatever is done between
   is_filtered = each(false, true)
   with_server(() => {
     Parties { officer, pilot, .. } = hire_parties()
-    flights = List.filled_by(12, i => add_flight(officer, "ABC{i}", straying(i)).text_at("id"))
+    flights = List.filled_by(12, i => id_of(add_flight(officer, "ABC{i}", straying(i))))
     var rng = random.new(seed), unopened = copy flights, replied = List<Text>()
     rng.shuffle(edit unopened)
     opened = List.filled_by(8, _ => open_next(officer, edit unopened) else panic("there are 12"))
 
     stage = if is_filtered { "awaiting_reply" } else { "" }
-    found = paged(pilot, "/cases?limit={1 + rng.below(3)}&stage={stage}", "flight_id", () => {
+    found = listed(pilot, "/cases?limit={1 + rng.below(3)}&stage={stage}", () => {
       match rng.below(3) {
         0 => _ = open_next(officer, edit unopened)
         1 => {
@@ -1293,8 +1270,7 @@ test "no case can be opened over what a gap hides" with scenarios {
     officer = hire("officer", :officer)
     flight = add_flight(officer, "ABC1", straying()[..5] + straying()[13..])
     expect flight.int_at("gaps.size") == 1
-    expect officer.post("/flights/{flight.text_at("id")}/case", "").text_at("error")
-      == "no_deviation"
+    expect_refusal(officer.post("/flights/{flight.text_at("id")}/case", ""), 409, "no_deviation")
   })
 }
 
@@ -1319,7 +1295,7 @@ test "a flight that's first seen late is recorded and matched, but has no case" 
     expect flight.status() == 201 and flight.int_at("findings.size") == 0
 
     opened = officer.post("/flights/{flight.text_at("id")}/case", "")
-    expect opened.status() == 409 and opened.text_at("error") == "no_deviation"
+    expect_refusal(opened, 409, "no_deviation")
     expect complain(ann, second(0), point(19_800, 3000)).text_at("flight.id")
       == flight.text_at("id")
   })
@@ -1327,8 +1303,9 @@ test "a flight that's first seen late is recorded and matched, but has no case" 
 
 test "a case goes from the airline to air traffic to the panel" with scenarios {
   with_server(() => {
-    Parties { officer, pilot, tower, panel } = hire_parties()
-    path = open_case(officer)
+    parties = hire_parties()
+    Parties { officer, pilot, tower, panel } = parties
+    path = take_case(parties, add_straying(officer), :opened)
     claimed = excusing([span(:off_corridor, 0, 200), span(:too_low, 0, 200)])
     expect hire("rival", airline("XYZ")).post("{path}/reply", claimed).status() == 404
     expect officer.post("{path}/reply", claimed).status() == 403
@@ -1350,8 +1327,9 @@ test "a case goes from the airline to air traffic to the panel" with scenarios {
 
 test "a case goes on after 14 days without a reply" with scenarios {
   with_server(() => {
-    Parties { officer, tower, .. } = hire_parties()
-    path = open_case(officer)
+    parties = hire_parties()
+    Parties { officer, tower, .. } = parties
+    path = take_case(parties, add_straying(officer), :opened)
     wait(day * 13)
     expect tower.post("{path}/confirmation", excusing([])).status() == 409
     wait(day)
@@ -1360,36 +1338,29 @@ test "a case goes on after 14 days without a reply" with scenarios {
   })
 }
 
-// Opens the case of the pair's ABC2, which was seen from second 150 to 160, and returns its path.
-fn open_pair_case(officer: TestClient) -> Text {
-  path = "/flights/{add_flight(officer, "ABC2", strayed_track).text_at("id")}/case"
-  expect officer.post(path, "").status() == 201
-  path
-}
-
 fn excusing_turns(spans: [(Int, Int)]) -> Text {
   excusing(spans.map(((from, to)) => span(:off_corridor, from, to)))
 }
 
-fn expect_outside(reply: scenarios.Reply) {
-  expect reply.status() == 400 and reply.text_at("error") == "outside_the_flight"
-}
-
 test "an excuse that misses its flight is refused, and the right one can follow" with scenarios {
   with_server(() => {
-    Parties { officer, pilot, tower, .. } = hire_parties()
-    (path, an_hour_out) = (open_pair_case(officer), excusing_turns([(3750, 3770)]))
-    expect_refusal(tower.post("{path}/confirmation", an_hour_out), "wrong_stage")
-    expect_outside(pilot.post("{path}/reply", an_hour_out))
+    parties = hire_parties()
+    Parties { officer, pilot, tower, .. } = parties
+    path = take_case(parties, id_of(add_flight(officer, "ABC2", strayed_track)), :opened)
+    an_hour_out = excusing_turns([(3750, 3770)])
+    expect_refusal(tower.post("{path}/confirmation", an_hour_out), 409, "wrong_stage")
+    expect_refusal(pilot.post("{path}/reply", an_hour_out), 400, "outside_the_flight")
     replied = pilot.post("{path}/reply", excusing([]))
     expect replied.status() == 200
-    expect_refusal(pilot.post("{path}/reply", an_hour_out), "wrong_stage")
+    expect_refusal(pilot.post("{path}/reply", an_hour_out), 409, "wrong_stage")
 
     for missed in [(3750, 3770), (140, 149), (161, 170)] {
-      expect_outside(tower.post("{path}/confirmation", excusing_turns([missed])))
+      refused = tower.post("{path}/confirmation", excusing_turns([missed]))
+      expect_refusal(refused, 400, "outside_the_flight")
     }
 
-    expect_outside(tower.post("{path}/confirmation", excusing_turns([(160, 170), (3750, 3770)])))
+    one_of_two = excusing_turns([(160, 170), (3750, 3770)])
+    expect_refusal(tower.post("{path}/confirmation", one_of_two), 400, "outside_the_flight")
     expect officer.get(path).body == replied.body and replied.json_at("confirmation") == "null"
 
     confirmed = tower.post("{path}/confirmation", excusing_turns([(160, 170)]))
@@ -1400,8 +1371,9 @@ test "an excuse that misses its flight is refused, and the right one can follow"
 test "an excuse that shares a second with its flight is taken, even if it excuses nothing"
     with scenarios {
   with_server(() => {
-    Parties { officer, pilot, tower, .. } = hire_parties()
-    path = open_pair_case(officer)
+    parties = hire_parties()
+    Parties { officer, pilot, tower, .. } = parties
+    path = take_case(parties, id_of(add_flight(officer, "ABC2", strayed_track)), :opened)
     expect pilot.post("{path}/reply", excusing_turns([(0, 4000)])).status() == 200
     confirmed = tower.post("{path}/confirmation", excusing_turns([(140, 150)]))
     expect confirmed.status() == 200 and confirmed.text_at("stage") == "awaiting_ruling"
@@ -1409,17 +1381,11 @@ test "an excuse that shares a second with its flight is taken, even if it excuse
   })
 }
 
-fn case_for_panel(parties: Parties) -> Text {
-  path = open_case(parties.officer)
-  _ = parties.pilot.post("{path}/reply", excusing([]))
-  _ = parties.tower.post("{path}/confirmation", excusing([]))
-  path
-}
-
 test "a case shows each party's own words, and who took each step" with scenarios {
   with_server(() => {
-    Parties { officer, pilot, tower, panel } = hire_parties()
-    path = open_case(officer)
+    parties = hire_parties()
+    Parties { officer, pilot, tower, panel } = parties
+    path = take_case(parties, add_straying(officer), :opened)
     (claimed, confirmed) =
       (excusing([span(:too_low, 0, 200)]), excusing([span(:off_corridor, 0, 200)]))
     _ = pilot.post("{path}/reply", claimed.replace("instruction", "weather"))
@@ -1456,7 +1422,8 @@ test "a case shows each party's own words, and who took each step" with scenario
 test "someone who loses their role can't see a case by repeating an old request" with scenarios {
   with_server(() => {
     parties = hire_parties()
-    (path, panel) = (case_for_panel(parties), parties.panel.with_header("idempotency-key", "k"))
+    path = take_case(parties, add_straying(parties.officer), :confirmed)
+    panel = parties.panel.with_header("idempotency-key", "k")
     expect panel.post("{path}/ruling", fine).contains("See the log.")
     _ = log_in("admin").put("/roles/{member_id("panel")}", `{"role":"resident"}`)
     expect not panel.post("{path}/ruling", fine).contains("See the log.")
@@ -1480,7 +1447,8 @@ test "when two officers supply one departure at once, it's recorded once" with s
 test "when two panel members rule at once, there's one penalty" with scenarios {
   with_server(() => {
     parties = hire_parties()
-    (path, judges) = (case_for_panel(parties), [parties.panel, hire("chair", :panel)])
+    path = take_case(parties, add_straying(parties.officer), :confirmed)
+    judges = [parties.panel, hire("chair", :panel)]
     replies =
       simulate(only: [], () => tasks.map_index(2, i => judges[i].post("{path}/ruling", fine)))
     expect replies.map(reply => reply.status()).sorted() == [200, 409]
@@ -1493,7 +1461,8 @@ test "whatever fails, an acknowledged ruling is kept, and a retry gets the same 
   set_time_limit(5m)
   with_server(() => {
     parties = hire_parties()
-    (path, panel) = (case_for_panel(parties), parties.panel.with_header("idempotency-key", "k"))
+    path = take_case(parties, add_straying(parties.officer), :confirmed)
+    panel = parties.panel.with_header("idempotency-key", "k")
     first = simulate(() => panel.post("{path}/ruling", fine))
     if first.end is :status(200) { expect parties.officer.get(path).body == first.body }
 
@@ -1509,7 +1478,7 @@ test "every resident who complained follows the case, and reads the same one pen
     (ann, bo) = (sign_up("ann").client, sign_up("bo").client)
     _ = complain(ann, second(100), point(9500, 1500))
     expect latest_status(ann) == "no_matching_flight"
-    path = "/flights/{add_flight(officer, "ABC1", straying()).text_at("id")}/case"
+    path = "/flights/{add_straying(officer)}/case"
     expect latest_status(ann) == "apparent_breach"
     _ = officer.post(path, "")
     expect latest_status(ann) == "awaiting_reply"
@@ -1531,8 +1500,9 @@ test "every resident who complained follows the case, and reads the same one pen
 
 test "a resident reads that a case was excused, and not that it was upheld" with scenarios {
   with_server(() => {
-    Parties { officer, pilot, tower, .. } = hire_parties()
-    (ann, path) = (sign_up("ann").client, open_case(officer))
+    parties = hire_parties()
+    Parties { officer, pilot, tower, .. } = parties
+    (ann, path) = (sign_up("ann").client, take_case(parties, add_straying(officer), :opened))
     _ = complain(ann, second(100), point(9500, 1500))
     everything = excusing([span(:off_corridor, 0, 200), span(:too_low, 0, 200)])
     _ = pilot.post("{path}/reply", everything)
@@ -1556,7 +1526,8 @@ test "a resident reads what the panel decided, with or without a breach" with sc
 
   with_server(() => {
     parties = hire_parties()
-    (ann, path) = (sign_up("ann").client, case_for_panel(parties))
+    ann = sign_up("ann").client
+    path = take_case(parties, add_straying(parties.officer), :confirmed)
     _ = complain(ann, second(100), point(9500, 1500))
     expect latest_status(ann) == "awaiting_ruling"
     _ = parties.panel.post("{path}/ruling", ruling)
@@ -1571,24 +1542,24 @@ fn with_staff(scene: fn()) {
   })
 }
 
+fn add_another_flight(officer: TestClient) -> Text {
+  count = officer.get("/flights").int_at("items.size")
+  id_of(add_flight(officer, "ABC{count}", straying(count)))
+}
+
 // A customer is one resident. The next tests find each route by themselves.
 fn set_up_customer(name: Str, role: Role = :resident) -> Customer {
   (resident, spare, admin) = (sign_up(name), log_in(name), log_in("admin"))
   _ = admin.put("/roles/{resident.id}", json.encode(role))
-  officer = log_in("officer")
-  (pilot, tower, panel) = (log_in("pilot"), log_in("tower"), log_in("panel"))
-  steps: List<(scenarios.TestClient, Text, Text)> = [
-    (officer, "case", ""),
-    (pilot, "case/reply", excusing([])),
-    (tower, "case/confirmation", excusing([span(:off_corridor, 0, 100)])),
-    (panel, "case/ruling", fine),
-  ]
+  (officer, pilot) = (log_in("officer"), log_in("pilot"))
+  (tower, panel) = (log_in("tower"), log_in("panel"))
 
-  // This leaves a flight at each stage, so that the search has every step open to it.
-  for taken in 0..=steps.size {
-    count = officer.get("/flights").int_at("items.size")
-    id = add_flight(officer, "ABC{count}", straying(count)).text_at("id")
-    for (party, path, body) in steps[..taken] { _ = party.post("/flights/{id}/{path}", body) }
+  // This leaves a flight with no case, and one at each stage, so that the search has every step
+  // open to it.
+  _ = add_another_flight(officer)
+  for last in CaseStep.all {
+    parties = Parties { officer, pilot, tower, panel }
+    _ = take_case(parties, add_another_flight(officer), last, [span(:off_corridor, 0, 100)])
   }
 
   filed = complain(resident.client, second(100), point(9500, 1500))
@@ -1634,7 +1605,7 @@ test "no airline, air traffic, panel or admin can tell that Ann has complained" 
   // An admin who makes themselves an officer is then part of the noise office.
   two_worlds.run(with_server, except: ["PUT /roles/:id"], worlds => {
     (parties, ann) = (hire_parties(), sign_up("ann").client)
-    _ = case_for_panel(parties)
+    _ = take_case(parties, add_straying(parties.officer), :confirmed)
     _ = worlds.secretly(
       owner: ann,
       outsiders: [parties.pilot, parties.tower, parties.panel, log_in("admin")],
@@ -1647,9 +1618,10 @@ test "nobody else can tell that Ann's complaint was settled" with scenarios {
   set_time_limit(5m)
   two_worlds.run(with_server, except: ["PUT /roles/:id"], worlds => {
     (parties, ann, bo) = (hire_parties(), sign_up("ann").client, sign_up("bo").client)
-    _ = case_for_panel(parties)
-    flight_id = add_flight(parties.officer, "ABC2", strayed_track).text_at("id")
-    (id, _) = (file(ann, 1000), file(bo, 100))
+    _ = take_case(parties, add_straying(parties.officer), :confirmed)
+    flight_id = id_of(add_flight(parties.officer, "ABC2", strayed_track))
+    id = id_of(complain(ann, second(1000)))
+    expect complain(bo, second(100)).status() == 201
     _ = worlds.secretly(
       owner: parties.officer,
       outsiders: [bo, parties.pilot, parties.tower, parties.panel, log_in("admin")],
@@ -1662,8 +1634,9 @@ test "nobody else can tell that Ann corrected her complaint" with scenarios {
   set_time_limit(5m)
   two_worlds.run(with_server, except: ["PUT /roles/:id"], worlds => {
     (parties, ann, bo) = (hire_parties(), sign_up("ann").client, sign_up("bo").client)
-    _ = case_for_panel(parties)
-    (id, _) = (file(ann, 1000), file(bo, 100))
+    _ = take_case(parties, add_straying(parties.officer), :confirmed)
+    id = id_of(complain(ann, second(1000)))
+    expect complain(bo, second(100)).status() == 201
     _ = worlds.secretly(
       owner: ann,
       outsiders: [bo, parties.pilot, parties.tower, parties.panel, log_in("admin")],
@@ -1675,9 +1648,10 @@ test "nobody else can tell that Ann corrected her complaint" with scenarios {
 test "neither a resident nor another airline can tell what an airline replied" with scenarios {
   set_time_limit(5m)
   two_worlds.run(with_server, worlds => {
-    Parties { officer, pilot, .. } = hire_parties()
+    parties = hire_parties()
+    Parties { officer, pilot, .. } = parties
     (ann, rival) = (sign_up("ann").client, hire("rival", airline("XYZ")))
-    path = "{open_case(officer)}/reply"
+    path = take_case(parties, add_straying(officer), :opened) + "/reply"
     _ = complain(ann, second(100), point(9500, 1500))
     _ = worlds.secretly_either(
       owner: pilot,

@@ -44,18 +44,27 @@ pub fn add_flight(officer: TestClient, callsign: Str, fixes: List<Fix>) -> Reply
   officer.post("/flights", body)
 }
 
-pub fn airline(code: AirlineCode) -> Role { :airline(Employer { airline: code }) }
-
-pub fn complain(resident: TestClient, at: Moment, place: Point) -> Reply {
-  resident.post("/complaints", json.object().put("at", at).put("place", place).finish())
+// Records ABC1 with the track `straying`, and returns its id.
+pub fn add_straying(officer: TestClient) -> Text {
+  id_of(add_flight(officer, "ABC1", samples.straying()))
 }
 
-// The leeway is given as JSON, so that it can be a bad one.
-pub fn complain_roughly(resident: TestClient, at: Moment, place: Point, leeway: Str) -> Reply {
-  resident.post(
-    "/complaints",
-    "\{\"at\":{json.encode(at)},\"place\":{json.encode(place)},\"give_or_take_s\":{leeway}}",
-  )
+pub fn airline(code: AirlineCode) -> Role { :airline(Employer { airline: code }) }
+
+pub const house = samples.point(4000, 2000)
+
+// A field that isn't given isn't sent.
+pub fn complain(
+  resident: TestClient,
+  at: Moment,
+  place: Point = house,
+  give_or_take_s: Int? = none,
+  description: Str? = none,
+) -> Reply {
+  var body = json.object().put("at", at).put("place", place)
+  if give_or_take_s is some(leeway) { body = body.put("give_or_take_s", leeway) }
+  if description is some(words) { body = body.put("description", words) }
+  resident.post("/complaints", body.finish())
 }
 
 pub fn complain_often(resident: TestClient, count: Int, at: Moment = samples.second(100)) {
@@ -81,20 +90,41 @@ pub fn correct_place(resident: TestClient, id: Str, place: Point) -> Reply {
 
 pub data Parties { officer: TestClient, pilot: TestClient, tower: TestClient, panel: TestClient }
 
-pub fn hire_parties() -> Parties {
+pub fn hire_parties() -> Parties { parties_with(hire("officer", :officer)) }
+
+// Hires everyone else that a case needs.
+pub fn parties_with(officer: TestClient) -> Parties {
   Parties {
-    officer: hire("officer", :officer),
+    officer,
     pilot: hire("pilot", airline("ABC")),
     tower: hire("tower", :air_traffic),
     panel: hire("panel", :panel),
   }
 }
 
-// Records a straying flight, opens its case, and returns the case's path.
-pub fn open_case(officer: TestClient) -> Text {
-  id = add_flight(officer, "ABC1", samples.straying()).text_at("id")
-  expect officer.post("/flights/{id}/case", "").status() == 201
-  "/flights/{id}/case"
+pub type CaseStep = opened | replied | confirmed | ruled
+
+// Opens the flight's case, takes its steps up to `last`, and returns its path. The airline claims
+// no excuse, and the panel's ruling is `fine`.
+pub fn take_case(
+  parties: Parties,
+  flight_id: Str,
+  last: CaseStep,
+  confirmed: [Deviation] = [],
+) -> Text {
+  path = "/flights/{flight_id}/case"
+  for step in CaseStep.all[..Int(last) + 1] {
+    reply = match step {
+      :opened => parties.officer.post(path, "")
+      :replied => parties.pilot.post("{path}/reply", excusing([]))
+      :confirmed => parties.tower.post("{path}/confirmation", excusing(confirmed))
+      :ruled => parties.panel.post("{path}/ruling", fine)
+    }
+
+    expect reply.status() == if step is :opened { 201 } else { 200 }
+  }
+
+  path
 }
 
 // The body of a reply or a confirmation.
@@ -112,3 +142,28 @@ pub fn latest_outcome(resident: TestClient) -> Text {
 pub fn latest_status(resident: TestClient) -> Text {
   resident.get("/me/complaints").text_at("items.0.outcome.status")
 }
+
+// The id of what a request has just created.
+pub fn id_of(created: Reply) -> Text {
+  expect created.status() == 201
+  created.text_at("id")
+}
+
+pub fn expect_refusal(reply: Reply, status: Int, code: Str) {
+  expect reply.status() == status and reply.text_at("error") == code
+}
+
+// The ids in a list, which for cases are their flights'. It has to fit on one page, unless the
+// scene says what to do between pages, and then the path needs a query.
+pub fn listed(reader: TestClient, path: Str, between_pages: fn() = expect_last_page) -> List<Text> {
+  field = if path.starts_with("/cases") { "flight_id" } else { "id" }
+  var found = List<Text>(), page = reader.get(path)
+  loop {
+    for i in 0..page.int_at("items.size") { found.push(page.text_at("items.{i}.{field}")) }
+    if page.json_at("next") == "null" { return found }
+    between_pages()
+    page = reader.get("{path}&from={page.text_at("next")}")
+  }
+}
+
+pub fn expect_last_page() { panic("the list should fit on one page") }
