@@ -173,10 +173,7 @@ test "a second is off course just when the fixes around it show that" (steps: St
   }
 }
 
-// Eight seconds of flight at the top rates, so that losing any one fix leaves a gap.
 type Sign = Int where -1 <= it <= 1
-data Move { east: Sign, north: Sign, climbs: Bool }
-type Moves = List<Move> where it.size <= 8
 
 // Each is on the gate's line or a meter to either side, and at its middle, at an end or past one.
 type Offset = Int where -2 <= it <= 2
@@ -198,6 +195,10 @@ test "each low fix on a gate has one finding, and a high one has none" (sighting
       == if seen.height_ft < 1000 { [some(999)] } else { [] }
   }
 }
+
+// Eight seconds of flight at the top rates, so that losing any one fix leaves a gap.
+data Move { east: Sign, north: Sign, climbs: Bool }
+type Moves = List<Move> where it.size <= 8
 
 test "losing fixes never adds to what a flight is accused of" (moves: Moves) {
   turning_back = [point(0, 0), point(23_000, 0), point(23_000, 4000), point(20_000, 4000)]
