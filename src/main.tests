@@ -5,376 +5,17 @@ import tasks
 import time
 import server/access_test { Customer }
 import server/request_search
-import server/scenarios { TestClient, anonymous, becomes_true, day, kill, start, wait }
+import server/scenarios { TestClient, anonymous, day, kill, start, wait }
 import server/two_worlds
 import ./role { Role }
-import ./samples { eastbound, fix, on_course, point, second, span, straying }
-import ./scene {
-  CaseStep, Parties, add_corridor, add_flight, add_straying, admin_settings, airline, complain,
-  complain_often, correct_place, correct_time, excusing, expect_refusal, fine, hire, hire_parties,
-  house, id_of, latest_outcome, latest_status, listed, log_in, member_id, parties_with, settle,
-  sign_up, take_case,
+import ./samples { fix, on_course, point, second, span, straying }
+import ./scenes/steps {
+  CaseStep, Pair, Parties, add_flight, add_pair, add_straying, airline, clear_track, complain,
+  correct_place, correct_time, excusing, expect_match, expect_refusal, expect_review, fine, hire,
+  hire_parties, house, id_of, latest_outcome, latest_status, listed, log_in, member_id,
+  parties_with, saying, settle, sign_up, strayed_track, take_case, with_server,
 }
 import ./track { Fix }
-
-fn with_server(scene: fn()) { scenarios.run(main, settings: admin_settings, scene) }
-
-test "only an admin gives a role" with scenarios {
-  with_server(() => {
-    (admin, ann) = (log_in("admin"), sign_up("ann"))
-    path = "/roles/{ann.id}"
-    expect anonymous().put(path, `{"role":"panel"}`).status() == 401
-    expect ann.client.put(path, `{"role":"panel"}`).status() == 403
-    expect admin.put("/roles/nobody", `{"role":"panel"}`).status() == 404
-    expect admin.put(path, `{"role":"airline"}`).status() == 400
-    expect admin.put(path, `{"role":"airline","airline":"abc"}`).status() == 400
-    expect ann.client.get("/me/role").text_at("role") == "resident"
-    expect admin.put(path, `{"role":"airline","airline":"ABC"}`).status() == 200
-    expect ann.client.get("/me/role").text_at("airline") == "ABC"
-  })
-}
-
-test "an officer records corridors, and residents read them a page at a time" with scenarios {
-  with_server(() => {
-    (officer, ann) = (hire("officer", :officer), sign_up("ann").client)
-    body = json.encode(eastbound())
-    expect ann.post("/corridors", body).status() == 403
-    expect officer.post("/corridors", body.replace("20000", "0")).status() == 400
-    expect officer.post("/corridors", body.replace("-3000", "3000")).status() == 400
-
-    (older, newer) = (add_corridor(officer), add_corridor(officer))
-    expect ann.get("/corridors/{older}").json_at("corridor") == body
-    first = ann.get("/corridors?limit=1")
-    expect first.text_at("items.0.id") == newer
-    expect ann.get("/corridors?from={first.text_at("next")}").text_at("items.0.id") == older
-  })
-}
-
-test "a supplied track is tested, and outlasts a crash" with scenarios {
-  with_server(() => {
-    officer = hire("officer", :officer)
-    strayed = add_straying(officer)
-    kept = id_of(add_flight(officer, "ABC2", on_course(600)))
-    kill()
-    start([])
-
-    found = officer.get("/flights/{strayed}")
-    expect found.text_at("findings.0.low_pass.checkpoint") == "School"
-    expect found.int_at("findings.1.first_fix.east") == 7500
-    expect officer.get("/flights/{strayed}/track").json_at("track") == json.encode(straying())
-    expect officer.get("/flights").int_at("items.size") == 2
-    for (deviated, id) in [(true, strayed), (false, kept)] {
-      listed = officer.get("/flights?deviated={deviated}")
-      expect listed.int_at("items.size") == 1 and listed.text_at("items.0.id") == id
-    }
-  })
-}
-
-test "an empty, unordered or overlong track is refused" with scenarios {
-  with_server(() => {
-    officer = hire("officer", :officer)
-    expect add_flight(officer, "ABC1", []).status() == 400
-    for next in [-1, 0, 3601] {
-      expect add_flight(officer, "ABC1", [fix(0, 0, 0, 0), fix(next, 0, 0, 0)]).status() == 400
-    }
-  })
-}
-
-test "a copy of a flight with a mistyped year isn't recorded" with scenarios {
-  with_server(() => {
-    officer = hire("officer", :officer)
-    _ = add_straying(officer)
-    mistyped = add_flight(officer, "ABC1", straying((day * 11_323).seconds()))  // In 2058.
-    expect_refusal(mistyped, 400, "in_the_future")
-  })
-}
-
-test "a track may end 2 minutes ahead of the server's clock, and no more" with scenarios {
-  with_server(() => {
-    officer = hire("officer", :officer)
-
-    // The rest of the scene has to fall within one second.
-    wait(Clock.now().round_up(1s) + 100ms - Clock.now())
-    now = (Clock.now() - second(0)).seconds()
-    early = add_flight(officer, "ABC1", [fix(now - 60, 0, 0, 0), fix(now + 121, 0, 0, 0)])
-    expect_refusal(early, 400, "in_the_future")
-    expect officer.get("/flights").int_at("items.size") == 0
-    expect add_flight(officer, "ABC1", [fix(now + 120, 0, 0, 0)]).status() == 201
-  })
-}
-
-test "a departure can be supplied again only after it's withdrawn" with scenarios {
-  with_server(() => {
-    officer = hire("officer", :officer)
-    id = add_straying(officer)
-    expect add_flight(officer, "ABC1", straying()[3..]).status() == 409
-    expect officer.delete("/flights/{id}").status() == 204
-    expect add_flight(officer, "ABC1", straying()[3..]).status() == 201
-  })
-}
-
-test "a departure can't be recorded again under another callsign" with scenarios {
-  with_server(() => {
-    officer = hire("officer", :officer)
-    _ = add_flight(officer, "ABC12", straying())
-    for fixes in [straying(), straying()[3..]] {
-      again = add_flight(officer, "ABC012", fixes)
-      expect_refusal(again, 409, "duplicate_flight")
-    }
-
-    expect add_flight(officer, "ABC13", straying(1)).status() == 201
-  })
-}
-
-test "an airline sees only its own flights" with scenarios {
-  with_server(() => {
-    id = add_straying(hire("officer", :officer))
-    (own, rival) = (hire("own", airline("ABC")), hire("rival", airline("XYZ")))
-    for path in ["/flights/{id}", "/flights/{id}/track"] {
-      expect own.get(path).status() == 200 and rival.get(path).status() == 404
-    }
-
-    expect rival.get("/flights").status() == 403
-    expect own.delete("/flights/{id}").status() == 403
-  })
-}
-
-test "a complaint is read only by its resident and by officers" with scenarios {
-  with_server(() => {
-    (ann, officer) = (sign_up("ann").client, hire("officer", :officer))
-    id = id_of(complain(ann, second(100), point(9500, 1500)))
-    expect ann.get("/me/complaints").text_at("items.0.id") == id
-    expect officer.get("/complaints").text_at("items.0.id") == id
-    for reader in [ann, officer] {
-      expect reader.get("/complaints/{id}").int_at("place.east") == 9500
-    }
-
-    others = [
-      sign_up("bo").client,
-      hire("pilot", airline("ABC")),
-      hire("tower", :air_traffic),
-      hire("panel", :panel),
-      log_in("admin"),
-    ]
-    for other in others {
-      expect other.get("/complaints/{id}").status() == 404
-      expect other.get("/complaints").status() == 403
-      expect other.get("/me/complaints").int_at("items.size") == 0
-    }
-  })
-}
-
-test "a known resident can read no more than a resident, and has the same daily limit"
-    with scenarios {
-  set_time_limit(5m)
-  with_server(() => {
-    (ann, kim) = (sign_up("ann").client, hire("kim", :known_resident))
-    expect kim.get("/me/role").text_at("role") == "known_resident"
-    parties = hire_parties()
-    flight = take_case(parties, add_straying(parties.officer), :opened).trim_suffix("/case")
-    for path in ["/flights", flight, "{flight}/track", "{flight}/case", "/cases", "/complaints"] {
-      expect kim.get(path).status() == 403
-    }
-
-    for resident in [ann, kim] { complain_often(resident, 500) }
-    expect kim.get("/complaints/{ann.get("/me/complaints").text_at("items.0.id")}").status() == 404
-    refused = complain(kim, second(100), point(0, 0))
-    expect refused.status() == 409 and refused.body == complain(ann, second(100), point(0, 0)).body
-  })
-}
-
-test "a complaint is shown as it was filed, with the fix that matched it" with scenarios {
-  with_server(() => {
-    (ann, officer) = (sign_up("ann").client, hire("officer", :officer))
-    _ = add_straying(officer)
-    id = id_of(complain(ann, second(101), point(9400, 1600), description: "Loud."))
-    shown = officer.get("/complaints/{id}")
-    expect shown.json_at("at") == json.encode(second(101))
-    expect shown.json_at("place") == json.encode(point(9400, 1600))
-    expect shown.text_at("description") == "Loud." and shown.text_at("flight.callsign") == "ABC1"
-    expect shown.json_at("flight.closest_fix") == json.encode(straying()[10])
-  })
-}
-
-test "a complaint shows who filed it, wherever it's read" with scenarios {
-  with_server(() => {
-    (ann, officer) = (sign_up("ann"), hire("officer", :officer))
-    flight = add_straying(officer)
-    filed = complain(ann.client, second(100), point(9500, 1500))
-    expect filed.text_at("resident_id") == ann.id
-    expect officer.get("/complaints/{filed.text_at("id")}").text_at("resident_id") == ann.id
-    expect ann.client.get("/me/complaints").text_at("items.0.resident_id") == ann.id
-    for path in ["/complaints", "/flights/{flight}/complaints"] {
-      expect officer.get(path).text_at("items.0.resident_id") == ann.id
-    }
-  })
-}
-
-test "a resident who leaves takes their complaints with them" with scenarios {
-  with_server(() => {
-    (ann, bo, officer) = (sign_up("ann").client, sign_up("bo").client, hire("officer", :officer))
-    _ = complain(ann, second(100), point(0, 0))
-    kept = id_of(complain(bo, second(100), point(0, 0)))
-    expect ann.delete("/me").status() == 204
-
-    // A background task deletes them, just after the reply.
-    expect becomes_true(2s, () => officer.get("/complaints").int_at("items.size") == 1)
-    expect officer.get("/complaints").text_at("items.0.id") == kept
-  })
-}
-
-test "a resident who leaves takes more than one batch with them, even after a crash"
-    with scenarios {
-  set_time_limit(5m)
-  with_server(() => {
-    (ann, officer) = (sign_up("ann").client, hire("officer", :officer))
-    for count in [500, 500, 1] {
-      complain_often(ann, count)
-      wait(25h)
-    }
-
-    expect ann.call("DELETE", "/me", `{"password":"ann secret phrase"}`).status() == 204
-    kill()
-    start([])
-    expect becomes_true(1m, () => officer.get("/complaints").int_at("items.size") == 0)
-  })
-}
-
-test "strangers share 2,000 complaints a day, and the office can work on and clear them"
-    with scenarios {
-  set_time_limit(5m)
-  with_server(() => {
-    (officer, fifth) = (hire("officer", :officer), sign_up("fifth"))
-    strangers = List.filled_by(4, number => sign_up("stranger{number}"))
-    for stranger in strangers { complain_often(stranger.client, 500) }
-    expect_no_allowance(fifth.client)
-    kill()
-    start([])
-    expect_no_allowance(fifth.client)
-    expect fifth.client.get("/me/complaints").int_at("items.size") == 0
-    expect add_flight(officer, "ABC1", straying()).status() == 201
-
-    admin = log_in("admin")
-    expect admin.put("/roles/{fifth.id}", `{"role":"known_resident"}`).status() == 200
-    complain_often(fifth.client, 1)
-
-    // The newest complaint is the fifth's, and the one before is the last stranger's.
-    flooder = officer.get("/complaints").text_at("items.1.resident_id")
-    expect officer.delete("/members/{flooder}").status() == 403
-    expect admin.delete("/members/{flooder}").status() == 204
-    expect strangers[3].client.get("/me/complaints").status() == 401
-    expect becomes_true(2s, () => not officer.get("/complaints").contains(flooder))
-
-    complain_often(sign_up("sixth").client, 500)
-    expect_no_allowance(sign_up("seventh").client)
-  })
-}
-
-test "when two strangers go for the last of the allowance at once, one gets it" with scenarios {
-  set_time_limit(5m)
-  with_server(() => {
-    for number, count in [500, 500, 500, 499] {
-      complain_often(sign_up("stranger{number}").client, count)
-    }
-
-    rivals = [sign_up("ann").client, sign_up("bo").client, hire("kim", :known_resident)]
-    statuses = tasks.map_index(3, i => complain(rivals[i], second(100), point(0, 0)).status())
-    expect statuses[..2].sorted() == [201, 429] and statuses[2] == 201
-
-    wait(23h + 55m)
-    expect_no_allowance(rivals[0])
-    wait(5m)
-    complain_often(rivals[0], 1)
-  })
-}
-
-fn expect_no_allowance(stranger: scenarios.TestClient) {
-  refused = complain(stranger, second(100), point(0, 0))
-  expect_refusal(refused, 429, "too_many_complaints")
-
-  // This is the library's default. The real wait would show when someone else complained.
-  expect refused.header("retry-after") == "1"
-}
-
-test "only the admin removes a member, and only one with no role" with scenarios {
-  with_server(() => {
-    (admin, ann) = (log_in("admin"), sign_up("ann"))
-    path = "/members/{ann.id}"
-    expect anonymous().delete(path).status() == 401 and ann.client.delete(path).status() == 403
-    expect admin.delete("/members/nobody").status() == 404
-
-    _ = (hire_parties(), hire("kim", :known_resident))
-    for name in ["kim", "officer", "pilot", "tower", "panel", "admin"] {
-      refused = admin.delete("/members/{member_id(name)}")
-      expect_refusal(refused, 409, "has_role")
-      expect log_in(name).delete(path).status() == if name == "admin" { 204 } else { 403 }
-    }
-
-    expect admin.delete(path).status() == 404
-  })
-}
-
-test "a member who's removed as they complain, or as they're given a role, leaves nothing behind"
-    with scenarios {
-  with_server(() => {
-    (admin, officer, ann) = (log_in("admin"), hire("officer", :officer), sign_up("ann"))
-    statuses = simulate(only: [], () => tasks.map_index(3, i => match i {
-      0 => admin.delete("/members/{ann.id}").status()
-      1 => admin.put("/roles/{ann.id}", `{"role":"known_resident"}`).status()
-      else => complain(ann.client, second(100), point(0, 0)).status()
-    }))
-
-    is_removed = statuses[0] == 204
-    expect statuses[..2] == if is_removed { [204, 404] } else { [409, 200] }
-    wait(2s)
-    expect officer.get("/complaints").int_at("items.size") == if is_removed { 0 } else { 1 }
-  })
-}
-
-test "a complaint can't be about the future" with scenarios {
-  with_server(() => {
-    ann = sign_up("ann").client
-    expect complain(ann, Clock.now().round_down(1ms) + 2m, point(0, 0)).status() == 201
-    expect complain(ann, Clock.now() + 3m, point(0, 0)).status() == 400
-  })
-}
-
-test "a complaint can't be about a year that RFC 3339 can't write" with scenarios {
-  with_server(() => {
-    body = `{"at":"0000-01-01T00:00:00+23:59","place":{"east":0,"north":0}}`
-    ann = sign_up("ann").client
-    expect ann.post("/complaints", body).status() == 400
-    expect ann.post("/complaints", body.replace("+23:59", "Z")).status() == 201
-  })
-}
-
-test "a track's or an excuse's year is refused just if it can't be sent back as RFC 3339"
-    with scenarios {
-  (first, last) = ("0000-01-01T00:00:00", "9999-12-31T23:59:59")
-  (from, to) = (each("{first}Z", "{first}+00:01"), each("{last}Z", "{last}-00:01"))
-  with_server(() => {
-    parties = hire_parties()
-    Parties { officer, pilot, tower, .. } = parties
-    for (callsign, at) in [("ABC2", from), ("ABC3", to)] {
-      body = json.object()
-        .put("callsign", callsign)
-        .put("airline", "ABC")
-        .put("corridor_id", add_corridor(officer))
-        .put("track", [fix(0, 0, 0, 0)][..])
-        .finish()
-      reply = officer.post("/flights", body.replace("{second(0)}", at))
-      expect reply.status() == if at == "{first}Z" { 201 } else { 400 }
-      expect reply.contains("years 0 to 9999") == not at.ends_with("Z")
-      expect reply.contains("in_the_future") == (at == "{last}Z")
-    }
-
-    path = take_case(parties, add_straying(officer), :opened)
-    body = excusing([span(:too_low, 0, 1)]).replace("{second(0)}", from).replace("{second(1)}", to)
-    status = if from.ends_with("Z") and to.ends_with("Z") { 200 } else { 400 }
-    expect pilot.post("{path}/reply", body).status() == status
-    expect tower.post("{path}/confirmation", body).status() == status
-  })
-}
 
 test "a complaint follows the nearest flight, as tracks are supplied and withdrawn" with scenarios {
   with_server(() => {
@@ -413,18 +54,6 @@ test "a complaint finds either end of the longest track" with scenarios {
   })
 }
 
-// Two departures in quick succession. Only the second strays, over the house, at second 160.
-data Pair { officer: TestClient, clear: Text, strayed: Text }
-
-const clear_track: List<Fix> = [fix(0, 3000, 0, 1000), fix(10, 4000, 0, 1000)]
-const strayed_track: List<Fix> = [fix(150, 3000, 0, 1000), fix(160, 4000, 2000, 1000)]
-
-fn add_pair() -> Pair {
-  officer = hire("officer", :officer)
-  clear = id_of(add_flight(officer, "ABC1", clear_track))
-  Pair { officer, clear, strayed: id_of(add_flight(officer, "ABC2", strayed_track)) }
-}
-
 test "a rough time gets a complaint onto the flight that was overhead" with scenarios {
   with_server(() => {
     (ann, pair) = (sign_up("ann").client, add_pair())
@@ -446,22 +75,6 @@ test "the widest span matches a flight 17 minutes away, and is in its list" with
     expect late.text_at("flight.id") == strayed
     expect complain(ann, second(1181), give_or_take_s: 900).json_at("flight") == "null"
     expect listed(officer, "/flights/{strayed}/complaints") == [late.text_at("id")]
-  })
-}
-
-test "a span is 0 to 900 whole seconds, and may reach into the future" with scenarios {
-  with_server(() => {
-    ann = sign_up("ann").client
-    body = `{"at":"2027-03-01T08:00:30Z","place":{"east":4000,"north":2000},"give_or_take_s":N}`
-    for leeway in ["901", "-1", "1.5", "null", `"60"`] {
-      expect ann.post("/complaints", body.replace("N", leeway)).status() == 400
-    }
-
-    expect ann.post("/complaints", body.replace("N", "0")).status() == 201
-
-    now = Clock.now().round_down(1ms)
-    expect complain(ann, now + 2m, give_or_take_s: 900).status() == 201
-    expect_refusal(complain(ann, now + 3m, give_or_take_s: 900), 400, "in_the_future")
   })
 }
 
@@ -491,12 +104,6 @@ test "a flight is a candidate up to 30 minutes and 5 km away" with scenarios {
       expect size == 0 or shown.text_at("items.0.id") == strayed
     }
   })
-}
-
-// Both lists are newest first.
-fn expect_review(officer: TestClient, doubtful: [Text], others: [Text]) {
-  expect listed(officer, "/complaints?needs_review=true") == doubtful
-  expect listed(officer, "/complaints?needs_review=false") == others
 }
 
 test "a complaint needs review if the widest span would match a flight that strayed"
@@ -539,11 +146,6 @@ test "a complaint is settled only on a candidate, and is then in its list" with 
     for id in [late, early] { expect settle(officer, id, strayed).status() == 200 }
     expect listed(officer, "/flights/{strayed}/complaints") == [early, late]
   })
-}
-
-fn expect_match(reader: TestClient, id: Str, flight_id: Str, matched_by: Str) {
-  shown = reader.get("/complaints/{id}")
-  expect shown.text_at("flight.id") == flight_id and shown.text_at("matched_by") == matched_by
 }
 
 const overhead_track: List<Fix> = [fix(20, 3000, 0, 500), fix(30, 4000, 2000, 500)]
@@ -715,33 +317,6 @@ test "a flight that's withdrawn as it's settled on isn't shown" with scenarios {
   })
 }
 
-test "settling uses and frees no allowance, and a settlement goes with its complaint"
-    with scenarios {
-  set_time_limit(5m)
-  with_server(() => {
-    (ann, Pair { officer, clear, strayed }) = (sign_up("ann"), add_pair())
-    filed = complain(ann.client, second(30), description: "Loud.")
-    for number, count in [500, 500, 500, 499] {
-      complain_often(sign_up("stranger{number}").client, count, second(1000))
-    }
-
-    (id, repeating) = (filed.text_at("id"), officer.with_header("idempotency-key", "k"))
-    settled = settle(repeating, id, strayed)
-    expect settled.status() == 200 and settle(repeating, id, strayed).body == settled.body
-    for field in ["at", "place", "description", "filed_at", "resident_id"] {
-      expect settled.json_at(field) == filed.json_at(field)
-    }
-
-    expect_no_allowance(sign_up("bo").client)
-    expect log_in("admin").delete("/members/{ann.id}").status() == 204
-    expect becomes_true(2s, () => officer.get("/complaints/{id}").status() == 404)
-    expect settle(repeating, id, strayed).status() == 404
-    for flight_id in [clear, strayed] {
-      expect listed(officer, "/flights/{flight_id}/complaints").is_empty()
-    }
-  })
-}
-
 test "a corrected time moves a complaint to its flight at once, and outlasts a restart"
     with scenarios {
   with_server(() => {
@@ -872,8 +447,6 @@ test "a field that a correction leaves out keeps its value" with scenarios {
     expect ann.patch("/complaints/{id}", `{"give_or_take_s":0}`).int_at("give_or_take_s") == 0
   })
 }
-
-fn saying(description: Str) -> Text { json.object().put("description", description).finish() }
 
 test "a correction is checked as a filing is, and one that's refused changes nothing"
     with scenarios {
@@ -1092,29 +665,6 @@ test "only the member who filed a complaint corrects it, whatever the body" with
     expect ann.get(path).body == filed.body
     own = id_of(complain(officer, second(30), description: "Loud."))
     expect correct_time(officer, own, second(160)).status() == 200
-  })
-}
-
-test "a correction neither uses nor frees either limit, and is taken when both are used up"
-    with scenarios {
-  set_time_limit(5m)
-  with_server(() => {
-    (ann, bo) = (sign_up("ann").client, sign_up("bo").client)
-    id = id_of(complain(ann, second(30), description: "Loud."))
-    expect correct_time(ann, id, second(40)).status() == 200
-    complain_often(ann, 499)
-    for number in 0..3 { complain_often(sign_up("stranger{number}").client, 500) }
-    expect correct_time(ann, id, second(160)).status() == 200
-    expect_no_allowance(bo)
-
-    // Once she's known, only her own limit can refuse her. Her complaint still counts for both.
-    _ = log_in("admin").put("/roles/{member_id("ann")}", `{"role":"known_resident"}`)
-    wait(23h)
-    expect correct_time(ann, id, second(-100_000)).status() == 200
-    expect complain(ann, second(100)).status() == 409
-    expect_no_allowance(bo)
-    wait(1h)
-    complain_often(ann, 500)
   })
 }
 
@@ -1428,19 +978,6 @@ test "someone who loses their role can't see a case by repeating an old request"
     _ = log_in("admin").put("/roles/{member_id("panel")}", `{"role":"resident"}`)
     expect not panel.post("{path}/ruling", fine).contains("See the log.")
     expect panel.get(path).status() == 403
-  })
-}
-
-test "when two officers supply one departure at once, it's recorded once" with scenarios {
-  (callsigns, starts) = each((["ABC1", "ABC1"], [0, 1]), (["ABC1", "ABC01"], [0, 0]))
-  with_server(() => {
-    officers = [hire("officer", :officer), hire("deputy", :officer)]
-    replies = simulate(
-      only: [],
-      () => tasks.map_index(2, i => add_flight(officers[i], callsigns[i], straying(starts[i]))),
-    )
-    expect replies.map(reply => reply.status()).sorted() == [201, 409]
-    expect officers[0].get("/flights").int_at("items.size") == 1
   })
 }
 
