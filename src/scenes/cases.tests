@@ -144,6 +144,35 @@ test "an excuse that shares a second with its flight is taken, even if it excuse
   })
 }
 
+// Takes a case to the panel, with an excuse that's wholly inside its track's gap.
+fn confirm_in_gap(parties: Parties) -> Text {
+  fixes = [fix(0, 1000, 1500, 500), fix(10, 2000, 1500, 600), fix(30, 3000, 1500, 700)]
+  flight_id = id_of(add_flight(parties.officer, "ABC6", fixes))
+  take_case(parties, flight_id, :confirmed, [span(:off_corridor, 11, 29)])
+}
+
+test "an excuse that's wholly in a gap is taken, and excuses nothing" with scenarios {
+  with_server(() => {
+    parties = hire_parties()
+    expect parties.panel.get(confirm_in_gap(parties)).json_at("unexcused")
+      == json.encode([span(:off_corridor, 0, 10), span(:off_corridor, 30, 30)])
+  })
+}
+
+test "a ruling upholds only unexcused portions, each once, and a penalty needs one" with scenarios {
+  with_server(() => {
+    parties = hire_parties()
+    (panel, path) = (parties.panel, confirm_in_gap(parties) + "/ruling")
+    expect_refusal(panel.post(path, `{"reasons":"Wide.","upheld":[2]}`), 400, "no_such_portion")
+    unfounded = panel.post(path, `{"reasons":"Wide.","upheld":[],"penalty":500}`)
+    expect_refusal(unfounded, 400, "penalty_without_breach")
+
+    ruled = panel.post(path, `{"reasons":"Wide.","upheld":[1,1],"penalty":500}`)
+    expect ruled.status() == 200 and ruled.text_at("stage") == "upheld"
+    expect ruled.json_at("ruling.upheld") == json.encode([span(:off_corridor, 30, 30)])
+  })
+}
+
 test "a case shows each party's own words, and who took each step" with scenarios {
   with_server(() => {
     parties = hire_parties()

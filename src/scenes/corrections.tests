@@ -6,8 +6,8 @@ import server/scenarios { anonymous, day, kill, start, wait }
 import /src/samples { point, second }
 import ./steps {
   Pair, Parties, add_pair, clear_track, complain, correct_place, correct_time, expect_match,
-  expect_refusal, expect_review, fine, hire, hire_parties, id_of, latest_status, listed, log_in,
-  parties_with, saying, settle, sign_up, strayed_track, take_case, with_server,
+  expect_refusal, expect_review, fine, hire, hire_parties, house, id_of, latest_status, listed,
+  log_in, member_id, parties_with, saying, settle, sign_up, strayed_track, take_case, with_server,
 }
 
 test "a corrected time moves a complaint to its flight at once, and outlasts a restart"
@@ -79,6 +79,25 @@ test "a field that a correction leaves out keeps its value" with scenarios {
     expect moved.text_at("flight.id") == clear and moved.json_at("at") == json.encode(second(30))
     expect moved.json_at("flight.closest_fix") == json.encode(clear_track[1])
     expect ann.patch("/complaints/{id}", `{"give_or_take_s":0}`).int_at("give_or_take_s") == 0
+  })
+}
+
+test "an officer settles their own complaint, and correcting it to what it says only dates it"
+    with scenarios {
+  with_server(() => {
+    Pair { officer, strayed, .. } = add_pair()
+    id = id_of(complain(officer, second(30)))
+    expect settle(officer, id, strayed).status() == 200
+    settled = officer.get("/complaints/{id}")
+    expect settled.text_at("settlements.0.member_id") == member_id("officer")
+    expect settled.json_at("corrected_at") == "null"
+
+    same = json.object().put("at", second(30)).put("place", house).finish()
+    corrected = officer.patch("/complaints/{id}", same)
+    expect corrected.status() == 200 and time.parse(corrected.text_at("corrected_at")) is not none
+    dated = `"corrected_at":` + corrected.json_at("corrected_at")
+    expect corrected.body == settled.body.replace(`"corrected_at":null`, dated)
+    expect_review(officer, [], [id])
   })
 }
 

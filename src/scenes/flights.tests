@@ -44,6 +44,26 @@ test "a supplied track is tested, and outlasts a crash" with scenarios {
   })
 }
 
+test "a flight that flies along a gate has a finding for each low fix there" with scenarios {
+  with_server(() => {
+    fixes = [
+      fix(0, 4500, 0, 500),
+      fix(5, 5000, 0, 600),
+      fix(10, 5000, 400, 700),
+      fix(15, 5000, 800, 1000),
+      fix(20, 5500, 800, 1100),
+    ]
+    shown = add_flight(hire("officer", :officer), "ABC5", fixes)
+    expect shown.int_at("findings.size") == 2
+    for i, (count, height_ft, first, last) in [(5, 600, 0, 1), (10, 700, 2, 2)] {
+      expect shown.json_at("findings.{i}.deviation") == json.encode(span(:too_low, count, count))
+      expect shown.int_at("findings.{i}.low_pass.height_ft") == height_ft
+      expect shown.json_at("findings.{i}.first_fix") == json.encode(fixes[first])
+      expect shown.json_at("findings.{i}.last_fix") == json.encode(fixes[last])
+    }
+  })
+}
+
 test "an empty, unordered or overlong track is refused" with scenarios {
   with_server(() => {
     officer = hire("officer", :officer)

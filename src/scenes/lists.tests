@@ -28,6 +28,20 @@ test "a flight's list goes by filing, so a correction between pages drops and re
   })
 }
 
+test "a flight that ends at midnight lists its complaints from either day" with scenarios {
+  with_server(() => {
+    (ann, officer) = (sign_up("ann").client, hire("officer", :officer))
+    midnight = -8 * 3600
+    fixes = [fix(midnight - 10, 3000, 0, 1000), fix(midnight, 4000, 2000, 1000)]
+    flight_id = id_of(add_flight(officer, "ABC4", fixes))
+    ids = [120, -130, 1800, 121].map(count => id_of(complain(ann, second(midnight + count))))
+    expect listed(officer, "/flights/{flight_id}/complaints") == [ids[1], ids[0]]
+
+    expect settle(officer, ids[2], flight_id).status() == 200
+    expect listed(officer, "/flights/{flight_id}/complaints") == [ids[2], ids[1], ids[0]]
+  })
+}
+
 test "paging gives each of a flight's complaints once, latest filed first, however they move" (
   seed: u64,
 ) with scenarios {
@@ -128,5 +142,19 @@ test "paging gives each case once, latest opened first, whatever is done between
     // A case that left the stage meanwhile is listed only if its page came first.
     expect found
       == opened.reversed().filter(id => found.has(id) or not (is_filtered and replied.has(id)))
+  })
+}
+
+test "each list takes a limit of 1 to 200, and a withdrawn flight has no list" with scenarios {
+  with_server(() => {
+    Pair { officer, strayed, .. } = add_pair()
+    of_flight = "/flights/{strayed}/complaints"
+    for path in ["/corridors", "/flights", "/cases", "/complaints", "/me/complaints", of_flight] {
+      expect [0, 200, 201].map(limit => officer.get("{path}?limit={limit}").status())
+        == [400, 200, 400]
+    }
+
+    expect officer.delete("/flights/{strayed}").status() == 204
+    expect officer.get(of_flight).status() == 404
   })
 }

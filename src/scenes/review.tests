@@ -4,8 +4,8 @@ import random
 import server/scenarios { day, kill, start, wait }
 import /src/samples { point, second }
 import ./steps {
-  Pair, add_pair, complain, correct_place, correct_time, expect_refusal, expect_review, house,
-  id_of, latest_status, listed, saying, settle, sign_up, with_server,
+  Pair, add_pair, complain, correct_place, correct_time, expect_match, expect_refusal,
+  expect_review, house, id_of, latest_status, listed, saying, settle, sign_up, with_server,
 }
 
 test "a complaint needs review if the widest span would match a flight that strayed"
@@ -88,6 +88,26 @@ test "a correction asks for review only while the complaint can be settled again
     corrected = correct_time(ann, id, second(160))
     expect corrected.status() == 200 and corrected.text_at("flight.id") == clear
     expect_review(officer, [], [id])
+  })
+}
+
+test "a complaint whose settled flight is withdrawn needs review, even after 20 settlements"
+    with scenarios {
+  with_server(() => {
+    (ann, Pair { officer, clear, strayed }) = (sign_up("ann").client, add_pair())
+    wait(day)
+    id = id_of(complain(ann, second(30)))
+    for _ in 0..20 { expect settle(officer, id, strayed).status() == 200 }
+    expect_review(officer, [], [id])
+
+    expect officer.delete("/flights/{strayed}").status() == 204
+    expect_match(ann, id, clear, "track")
+    expect listed(officer, "/flights/{clear}/complaints") == [id]
+    expect_review(officer, [id], [])
+
+    expect correct_time(ann, id, second(86_560)).status() == 200
+    expect latest_status(ann) == "no_matching_flight"
+    expect_review(officer, [id], [])
   })
 }
 

@@ -166,6 +166,18 @@ test "a settlement needs a flight_id, and a note of 1 to 1,000 bytes" with scena
   })
 }
 
+test "a settlement is refused for its note, then for the limit, and then for its flight"
+    with scenarios {
+  with_server(() => {
+    (ann, Pair { officer, clear, strayed }) = (sign_up("ann").client, add_pair())
+    id = id_of(complain(ann, second(1960)))
+    expect_refusal(settle(officer, id, clear), 409, "not_near")
+    for _ in 0..20 { expect settle(officer, id, strayed).status() == 200 }
+    expect_refusal(settle(officer, id, clear), 409, "too_many_settlements")
+    expect settle(officer, id, clear, note: "").status() == 400
+  })
+}
+
 test "a complaint is settled 20 times, even when officers go for the last at once" with scenarios {
   with_server(() => {
     (ann, Pair { officer, strayed, .. }) = (sign_up("ann").client, add_pair())
