@@ -4,7 +4,7 @@ part findings/release, findings/excursions, findings/gates
 import json { Json }
 import ./corridor { Checkpoint, Corridor }
 import ./deviation { Deviation, Second }
-import ./grid { Fraction, Segment }
+import ./grid { Fraction, Point, Segment }
 import ./track { Fix, Track, is_gap }
 
 // An apparent breach, and the fixes that show it.
@@ -29,13 +29,13 @@ pub spec fn are_true_to(route: Corridor, fixes: [Fix], found: [Finding]) -> Bool
   (every finding in found { avoids_gaps(fixes, finding.deviation) })
     and (every finding in found {
       is_excursion(route, fixes, finding)
-        or is_any_low_pass(route.checkpoints, fixes, finding)
-        or is_any_low_fix(route.checkpoints, fixes, finding)
+        or rests_on_crossing(route.checkpoints, fixes, finding)
+        or rests_on_gate_fix(route.checkpoints, fixes, finding)
     })
     and has_every_excursion(route, fixes, found)
-    and (every i in 0..fixes.size { has_low_fixes(route.checkpoints, fixes[i], found) })
+    and (every i in 0..fixes.size { has_low_gate_fixes(route.checkpoints, fixes[i], found) })
     and every i in 1..fixes.size {
-      has_low_passes(route.checkpoints, fixes[i - 1], fixes[i], found)
+      has_low_crossings(route.checkpoints, fixes[i - 1], fixes[i], found)
     }
 }
 
@@ -48,7 +48,7 @@ pub fn assess(route: Corridor, fixes: Track) -> List<Finding> {
     every finding in result { finding.deviation.kind is not :off_corridor }
   }
 
-  (excursions(route, fixes) + low_passes(route.checkpoints, fixes)).sorted_by(
+  (excursions(route, fixes) + gate_findings(route.checkpoints, fixes)).sorted_by(
     finding => finding.deviation.from
   )
 }

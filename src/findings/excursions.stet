@@ -12,9 +12,9 @@ spec fn strays(route: Corridor, fixes: [Fix], i: Int) -> Bool {
 
 // Whether the finding runs from one fix to another, which both stray, as do all between them.
 spec fn is_excursion(route: Corridor, fixes: [Fix], finding: Finding) -> Bool {
-  Finding { deviation: found, first_fix, last_fix, low_pass: height } = finding
+  Finding { deviation: found, first_fix, last_fix, low_pass } = finding
   found.kind is :off_corridor
-    and height is none
+    and low_pass is none
     and found.from == first_fix.at
     and found.to == last_fix.at
     and fixes.has(first_fix)

@@ -25,23 +25,24 @@ pub proof fn no_late_start_is_off_course(route: Corridor, fixes: Track, found: [
 }
 
 // Whether this fix frees the flight from its corridor, by what it shows, or by ending a gap that
-// was long enough to pass the end at 200 m/s, or to climb to the release height at 100 ft/s and
-// come down again at 50.
+// was long enough to touch or pass the end at 200 m/s, or to climb to the release height at
+// 100 ft/s and come down again at 50.
 spec fn is_release(route: Corridor, fixes: [Fix], i: Int) -> Bool {
   opaque
   later = fixes.get(i) else return false
   if route.is_clear_of(later.point(), later.height_ft) { return true }
 
   earlier = fixes.get(i - 1) else return false
-  detour = route.meters_to_end(earlier.point())
+  touching_end_m = route.meters_to_end(earlier.point())
     + route.meters_to_end(later.point())
     - 2 * route.half_width_m
-  wide_detour =
+  passing_end_m =
     route.least_meters_to_pass_end(earlier.point()) + route.least_meters_to_pass_end(later.point())
   seconds = (later.at - earlier.at).seconds()
-  may_have_climbed = route.release_height_ft is some(release)
+  had_time_to_climb = route.release_height_ft is some(release)
     and 50 * (release - earlier.height_ft) + 100 * (release - later.height_ft) <= 5000 * seconds
-  later.at - earlier.at > 15s and (min(detour, wide_detour) <= 200 * seconds or may_have_climbed)
+  later.at - earlier.at > 15s
+    and (min(touching_end_m, passing_end_m) <= 200 * seconds or had_time_to_climb)
 }
 
 // Counts the fixes from before the flight was released, or may have been released unseen.
@@ -67,11 +68,21 @@ fn may_hide_release(route: Corridor, earlier: Fix, later: Fix) -> Bool {
   if not is_gap(earlier, later) { return false }
 
   seconds = (later.at - earlier.at).seconds()
-  (from, to) = (earlier.point(), later.point())
-  wide_detour = route.least_meters_to_pass_end(from) + route.least_meters_to_pass_end(to)
-  if min(route.least_distance_via_end(from, to), wide_detour) <= top_speed * seconds { return true }
+  may_have_finished(route, earlier.point(), later.point(), seconds)
+    or may_have_climbed(route, earlier, later, seconds)
+}
 
-  // The time to climb and the time to descend are both multiplied out, so nothing is rounded.
+// There are two ways to finish the route, and either can be the shorter. Near the center line it's
+// to come within the half width of the end, which a flight does before it draws level. Far to one
+// side it's to pass the end without ever coming near it.
+fn may_have_finished(route: Corridor, from: Point, to: Point, seconds: Int) -> Bool {
+  touching_end_m = route.least_distance_via_end(from, to)
+  passing_end_m = route.least_meters_to_pass_end(from) + route.least_meters_to_pass_end(to)
+  min(touching_end_m, passing_end_m) <= top_speed * seconds
+}
+
+// The time to climb and the time to descend are both multiplied out, so nothing is rounded.
+fn may_have_climbed(route: Corridor, earlier: Fix, later: Fix, seconds: Int) -> Bool {
   release = route.release_height_ft else return false
   (up, down) = (release - earlier.height_ft, release - later.height_ft)
   up * top_descent + down * top_climb <= seconds * top_climb * top_descent
