@@ -1,5 +1,5 @@
 // Which of the recorded flights a complaint is about.
-import ./complaint { Complaint, Disturbance, most_settlements, widest_leeway_s }
+import ./complaint { Complaint, Disturbance, widest_leeway_s }
 import ./effort { Effort }
 import ./flight { Flight }
 import ./matching { Departure, Match, squared_miss, was_near }
@@ -64,10 +64,25 @@ fn nearest_flight(state: State, disturbance: Disturbance, edit effort: Effort) -
   matching.best_match(disturbance, departures)
 }
 
-// Whether an officer last said that it was none of our flights, or one that's still recorded.
-pub fn is_settled(state: State, complaint: Complaint) -> Bool {
-  latest = complaint.settlements.last() else return false
-  state.flights.has(latest.flight_id else return true)
+// What a complaint's settlements come to now. Only the latest counts.
+pub type Standing = never_settled | on_no_flight | on_flight(Str) | on_withdrawn_flight
+
+pub fn standing_of(state: State, complaint: Complaint) -> Standing {
+  latest = complaint.settlements.last() else return :never_settled
+  flight_id = latest.flight_id else return :on_no_flight
+  if state.flights.has(flight_id) { :on_flight(flight_id) } else { :on_withdrawn_flight }
+}
+
+// Whether an officer's word decides the flight. If it doesn't, the tracks do.
+pub table is_binding(standing: Standing) -> Bool {
+  :on_no_flight or :on_flight(_)         => true
+  :never_settled or :on_withdrawn_flight => false
+}
+
+// Whether it's settled on a recorded flight that isn't a candidate, which no correction may cause.
+pub fn has_left_settled_flight(state: State, complaint: Complaint) -> Bool {
+  standing_of(state, complaint) is :on_flight(flight_id)
+    and not state.has_candidate(flight_id, complaint.disturbance)
 }
 
 // Whether this is the flight that the latest settlement names, at its closest fix.
@@ -85,24 +100,29 @@ pub spec fn is_as_settled(
 }
 
 pub fn flight_for(state: State, complaint: Complaint, edit effort: Effort) -> Match? {
-  if not is_settled(state, complaint) {
-    return nearest_flight(state, complaint.disturbance, edit effort)
+  match standing_of(state, complaint) {
+    :never_settled | :on_withdrawn_flight =>
+      nearest_flight(state, complaint.disturbance, edit effort)
+    :on_no_flight => none
+    :on_flight(flight_id) => state.candidate(flight_id, complaint.disturbance)
+      else panic("a settled flight is a candidate, and no correction is allowed to undo that")
   }
-
-  flight_id = try complaint.settlements.last()?.flight_id
-  state.candidate(flight_id, complaint.disturbance)
-    else panic("a settled flight is a candidate, and no correction is allowed to undo that")
 }
 
 // Whether an officer has reason to doubt the complaint's settlement, or its automatic match.
 pub fn needs_review(state: State, complaint: Complaint, edit effort: Effort) -> Bool {
   claim if complaint.has_moved and complaint.settlements.size < 20 { result }
 
-  if complaint.has_moved and complaint.settlements.size < most_settlements { return true }
-  if is_settled(state, complaint) { return false }
-  if not complaint.settlements.is_empty() { return true }  // Its flight has been withdrawn.
+  if complaint.has_moved and complaint.can_be_settled() { return true }
+  match standing_of(state, complaint) {
+    :never_settled => is_match_doubtful(state, complaint.disturbance, edit effort)
+    :on_no_flight | :on_flight(_) => false
+    :on_withdrawn_flight => true
+  }
+}
 
-  (disturbance, reach) = (complaint.disturbance, matching.candidate_window)
+fn is_match_doubtful(state: State, disturbance: Disturbance, edit effort: Effort) -> Bool {
+  reach = matching.candidate_window
   departures = state.departures(disturbance.at - reach, disturbance.at + reach)
 
   // Searching them twice takes about as long as reading them.
@@ -129,11 +149,14 @@ pub fn rivalry_for(state: State, flight_id: Str, flight: Flight) -> Rivalry {
 
 // Whether `flight_for` would give this flight.
 pub fn Rivalry.wins(self, state: State, complaint: Complaint, edit effort: Effort) -> Bool {
-  if is_settled(state, complaint) {
-    return complaint.settlements.last()?.flight_id == @flight.flight_id
+  match standing_of(state, complaint) {
+    :never_settled | :on_withdrawn_flight => @is_best_match(complaint.disturbance, edit effort)
+    :on_no_flight => false
+    :on_flight(flight_id) => flight_id == @flight.flight_id
   }
+}
 
-  disturbance = complaint.disturbance
+fn Rivalry.is_best_match(self, disturbance: Disturbance, edit effort: Effort) -> Bool {
   effort.count_fixes(@flight.search_size(disturbance))
   if @flight.as_match(disturbance) is none { return false }
 

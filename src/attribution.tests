@@ -128,7 +128,9 @@ fn check_complaint(edit rng: random.Rng, flights: [Flown], state: State) {
   var effort = Effort()
   found = flight_for(state, complaint, edit effort)
   expect found?.flight_id == expected?.id and found?.fix == expected?.fix
-  expect is_settled(state, complaint) == not is_automatic
+  standing = standing_of(state, complaint)
+  expect is_binding(standing) == not is_automatic
+  expect (standing is :on_withdrawn_flight) == is_withdrawn
   expect needs_review(state, complaint, edit effort)
     == (has_moved or is_withdrawn or (is_automatic and model_doubts(flights, disturbance)))
   for (id, flight) in state.flights.all().to_list() {
@@ -141,7 +143,8 @@ fn check_complaint(edit rng: random.Rng, flights: [Flown], state: State) {
   is_lost = not is_automatic
     and expected is some(chosen)
     and not model_candidates(flights, corrected.disturbance).any(seen => seen.id == chosen.id)
-  expect state.is_settled_too_far(corrected) == (is_lost or is_withdrawn)
+  expect has_left_settled_flight(state, corrected) == is_lost
+  expect not state.has_candidate("withdrawn", corrected.disturbance)
 }
 
 test "a complaint's flight, candidates, list and need of review agree with the model" (seed: u64) {

@@ -28,6 +28,18 @@ pub data Complaint {
   has_moved: Bool = false,        // Its disturbance changed after its latest settlement.
 }
 
+pub fn Complaint.can_be_settled(self) -> Bool { @settlements.size < most_settlements }
+
+pub fn Complaint.with_correction(
+  self,
+  disturbance: Disturbance,
+  description: Description,
+  now: Moment,
+) -> Complaint {
+  has_moved = not @settlements.is_empty() and (@has_moved or disturbance != @disturbance)
+  Complaint { ..self, disturbance, description, corrected_at: now, has_moved }
+}
+
 pub fn Complaint.with_settlement(self, settlement: Settlement) -> Complaint {
   require @settlements.size < most_settlements
 

@@ -156,17 +156,10 @@ pub spec fn State.is_candidate(self, flight_id: Str, disturbance: Disturbance) -
     and matching.came_within_reach(disturbance, fixes)
 }
 
-// Whether the complaint's latest settlement names a flight that isn't one of its candidates.
-pub fn State.is_settled_too_far(self, complaint: Complaint) -> Bool {
-  claim result == @names_no_candidate(complaint)
+pub fn State.has_candidate(self, flight_id: Str, disturbance: Disturbance) -> Bool {
+  claim result == @is_candidate(flight_id, disturbance)
 
-  flight_id = complaint.settlements.last()?.flight_id else return false
-  @candidate(flight_id, complaint.disturbance) is none
-}
-
-pub spec fn State.names_no_candidate(self, complaint: Complaint) -> Bool {
-  complaint.settlements.last()?.flight_id is some(named)
-    and not @is_candidate(named, complaint.disturbance)
+  @candidate(flight_id, disturbance) is not none
 }
 
 // Lists the recorded flights that are the same departure as this one. Their tracks needn't start
@@ -457,7 +450,8 @@ inline fn settlement_rules(before: State, after: State, edit tx: Tx) {
     was = writer.read_complaint(earlier else return true) else return false
     complaint = writer.read_complaint(new else return true) else return false
     if complaint.settlements.size == was.settlements.size { return true }  // It's a correction.
-    not before.is_settled_too_far(complaint)
+    flight_id = complaint.settlements.last()?.flight_id else return true
+    before.has_candidate(flight_id, complaint.disturbance)
   })
 
   kept_near = tx.keeps_rule("a complaint is settled only on one of its candidates", is_near)
@@ -492,7 +486,7 @@ inline fn correction_rules(before: State, after: State, edit tx: Tx) {
     complaint = writer.read_complaint(new else return true) else return false
     if complaint.disturbance == was.disturbance { return true }
     flight_id = complaint.settlements.last()?.flight_id else return true
-    not (before.flights.has(flight_id) and before.is_settled_too_far(complaint))
+    not before.flights.has(flight_id) or before.has_candidate(flight_id, complaint.disturbance)
   })
 
   kept_near = tx.keeps_rule("a correction leaves the settled flight a candidate", stays_near)

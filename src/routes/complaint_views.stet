@@ -2,7 +2,7 @@
 import error
 import json { Json }
 import /src/access { Viewer }
-import /src/attribution { is_as_settled, is_nearest, none_was_near }
+import /src/attribution { is_as_settled, is_binding, is_nearest, none_was_near, standing_of }
 import /src/complaint { Complaint }
 import /src/effort { Effort }
 import /src/grid { Point }
@@ -107,7 +107,7 @@ pub fn view(
     filed_at,
     corrected_at,
     flight,
-    matched_by: if attribution.is_settled(state, complaint) { :officer } else { :track },
+    matched_by: if is_binding(standing_of(state, complaint)) { :officer } else { :track },
     settlements,
     outcome: outcome.for_flight(state, matched?.flight_id, now),
   }

@@ -7,9 +7,7 @@ import server/verbs { Verbs }
 import /src/access
 import /src/attribution
 import /src/case { Signature }
-import /src/complaint {
-  Complaint, Description, Disturbance, LeewaySeconds, Note, Settlement, most_settlements,
-}
+import /src/complaint { Complaint, Description, Disturbance, LeewaySeconds, Note, Settlement }
 import /src/grid { Point }
 import /src/matching
 import /src/state { database }
@@ -180,9 +178,7 @@ fn Correction.applied_to(self, complaint: Complaint, now: Moment) -> Complaint {
     give_or_take_s: @give_or_take_s else was.give_or_take_s,
   }
 
-  description = @description else complaint.description
-  has_moved = not complaint.settlements.is_empty() and (complaint.has_moved or disturbance != was)
-  Complaint { ..complaint, disturbance, description, corrected_at: now, has_moved }
+  complaint.with_correction(disturbance, @description else complaint.description, now)
 }
 
 fn correct(
@@ -199,7 +195,7 @@ fn correct(
     if correction.at is some(at) { times.refuse_if_future(at, tx.now) }
 
     corrected = correction.applied_to(complaint, tx.now)
-    if attribution.is_settled(state, corrected) and state.is_settled_too_far(corrected) {
+    if attribution.has_left_settled_flight(state, corrected) {
       fail error.conflict(
         "that's too far from the flight that an officer settled the complaint on",
         code: "not_near",
@@ -230,16 +226,16 @@ fn settle(
   database.write(request, caller, (state, tx) => {
     viewer = access.writer_for(state, tx)
     earlier = viewer.complaint_to_settle(state, id)
-    if earlier.settlements.size == most_settlements {
+    if not earlier.can_be_settled() {
       fail error.conflict("that complaint can't be settled again", code: "too_many_settlements")
+    }
+
+    if flight_id is some(named) and not state.has_candidate(named, earlier.disturbance) {
+      fail error.conflict("that flight isn't one of the complaint's candidates", code: "not_near")
     }
 
     signed = Signature { member_id: tx.user_id, at: tx.now }
     complaint = earlier.with_settlement(Settlement { signed, flight_id, note: new.note })
-    if state.is_settled_too_far(complaint) {
-      fail error.conflict("that flight isn't one of the complaint's candidates", code: "not_near")
-    }
-
     resident_id = error.found(state.complaints.get(id)).owner
     state.complaints.put(id, Private(resident_id, complaint))
     http.json_of(200, view_one(state, viewer, tx.now, id))
