@@ -1,5 +1,5 @@
 // The stored data, and the rules that every change to it follows.
-part proofs/state
+part state/indexes, state/queries, state/invariants, proofs/state
 
 import server/private_rows { Private }
 import server/saved_state { Tx }
@@ -18,56 +18,6 @@ import ./track { Fix, Track, longest_track }
 // The role in server/members of those who hand out this app's roles.
 pub const admin_role = 1
 
-pub data FlightIndexes {
-  departure: store.Index<(Text, Moment)>,
-  deviated: store.Index<Int>,
-  first_seen: store.Index<Moment>,
-}
-
-pub FlightIndexes is store.Indexes<Text, Flight> {
-  fn add_keys(edit self, _id: Text, flight: Flight) {
-    @departure.add((flight.callsign, flight.first_seen))
-    @first_seen.add(flight.first_seen)
-    @deviated.add(if flight.findings.is_empty() { 0 } else { 1 })
-  }
-}
-
-pub data CaseIndexes { opened_at: store.Index<Moment> }
-
-pub CaseIndexes is store.Indexes<Text, Case> {
-  fn add_keys(edit self, _flight_id: Text, case: Case) { @opened_at.add(case.opened.at) }
-}
-
-pub data ComplaintIndexes {
-  resident: store.Index<Text>,
-  filing: store.Index<(Text, Moment)>,
-  departure_hour: store.Index<Moment>,  // Each hour in which one of its candidates could begin.
-  allowance: store.Index<Moment>,
-}
-
-pub ComplaintIndexes is store.Indexes<Text, Private<Complaint>> {
-  fn add_keys(edit self, _id: Text, stored: Private<Complaint>) {
-    // A candidate begins from 90 minutes before the reported time to 30 minutes after it.
-    claim every first_seen: Moment {
-      reported = stored.read_for_index(@departure_hour).disturbance.at
-      if reported - 90m <= first_seen <= reported + 30m {
-        @departure_hour.has(first_seen.round_down(1h))
-      }
-    }
-
-    @resident.add(stored.owner)
-    @filing.add((stored.owner, stored.read_for_index(@filing).filed_at))
-    filed = stored.read_for_index(@allowance)
-    if filed.uses_allowance { @allowance.add(filed.filed_at) }
-
-    at = stored.read_for_index(@departure_hour).disturbance.at
-    last_hour = (at + matching.candidate_window).round_down(1h)
-    @departure_hour.add(last_hour)
-    @departure_hour.add(last_hour - 1h)
-    @departure_hour.add(last_hour - 2h)
-  }
-}
-
 pub type State {
   pub roles: store.Table<Text, Role> = store.Table(),  // By member. Residents have no row.
   pub corridors: store.Table<Text, Corridor> = store.Table(),
@@ -81,175 +31,6 @@ pub type State {
 pub State is store.Tables
 
 pub const database = saved_state.Database<State>.new()
-
-pub fn State.role_of(self, member_id: Str) -> Role { @roles.get(member_id) else :resident }
-
-pub fn State.track_of(self, flight_id: Str) -> Track {
-  @tracks.get(flight_id) else panic("each flight is saved with its track")
-}
-
-pub fn State.has_findings(self, flight_id: Str) -> Bool {
-  @flights.read(flight_id, flight => not flight.findings.is_empty())
-    else panic("a complaint only matches a recorded flight")
-}
-
-pub spec fn State.has_stored(self, departure: Departure) -> Bool {
-  @flights.row(departure.flight_id) is some(flight)
-    and flight.callsign == departure.callsign
-    and @tracks.row(departure.flight_id) is some(fixes)
-    and fixes == departure.fixes
-}
-
-pub spec fn State.was_in_the_air(self, flight_id: Str, from: Moment, to: Moment) -> Bool {
-  @flights.row(flight_id) is some(flight)
-    and flight.last_seen - flight.first_seen <= 1h
-    and flight.first_seen <= to
-    and from <= flight.last_seen
-}
-
-// Returns every flight that was in the air at some time in this range.
-pub fn State.departures(self, from: Moment, to: Moment) -> List<Departure> {
-  claim every departure in result { @has_stored(departure) }
-  claim every id: Text {
-    if @was_in_the_air(id, from, to) {
-      any departure in result { departure.flight_id == id }
-    }
-  }
-
-  var found = List<Departure>()
-  rows = @flights.all_by(it => it.first_seen).from(from - longest_track).through(to)
-  for row in rows {
-    invariant every departure in found { @has_stored(departure) }
-    invariant every wanted: Text {
-      if @was_in_the_air(wanted, from, to) {
-        (any departure in found { departure.flight_id == wanted }) or _rest.rows_left().has(wanted)
-      }
-    }
-
-    id = row.key()
-    flight = row.value()
-    if flight.last_seen >= from {
-      found.push(Departure { flight_id: id, callsign: flight.callsign, fixes: @track_of(id) })
-    }
-  }
-
-  found
-}
-
-// Returns the flight's closest fix, if it's recorded and is a candidate.
-pub fn State.candidate(self, flight_id: Str, disturbance: Disturbance) -> Match? {
-  claim (result is not none) == @is_candidate(flight_id, disturbance)
-  claim if result is some(found) {
-    found.flight_id == flight_id
-      and @tracks.row(flight_id) is some(fixes)
-      and matching.is_closest(disturbance, fixes, found.fix)
-  }
-
-  callsign = try @flights.read(flight_id, flight => copy flight.callsign)
-  Departure { flight_id, callsign, fixes: @track_of(flight_id) }.as_candidate(disturbance)
-}
-
-pub spec fn State.is_candidate(self, flight_id: Str, disturbance: Disturbance) -> Bool {
-  opaque
-  @flights.row(flight_id) is not none
-    and @tracks.row(flight_id) is some(fixes)
-    and matching.came_within_reach(disturbance, fixes)
-}
-
-pub fn State.has_candidate(self, flight_id: Str, disturbance: Disturbance) -> Bool {
-  claim result == @is_candidate(flight_id, disturbance)
-
-  @candidate(flight_id, disturbance) is not none
-}
-
-// Lists the recorded flights that are the same departure as this one. Their tracks needn't start
-// together, or one that was trimmed and supplied again could bring a second penalty.
-pub fn State.copies_of(self, flight: Flight) -> List<Text> {
-  claim every id: Text {
-    result.has(id)
-      == (@flights.row(id) is some(other)
-        and other.callsign == flight.callsign
-        and flight.first_seen - 1h <= other.first_seen <= flight.first_seen + 1h)
-  }
-
-  @flights
-    .all_by(it => it.departure)
-    .from((flight.callsign, flight.first_seen - longest_track))
-    .through((flight.callsign, flight.first_seen + longest_track))
-    .keys()
-}
-
-pub spec fn State.was_seen_with(self, flight_id: Str, fixes: [Fix]) -> Bool {
-  @tracks.row(flight_id) is some(own) and any fix in own { fixes.has(fix) }
-}
-
-// Lists the recorded flights that share a fix with this track. Two aircraft can't be in one place
-// at one time, so those are the same departure too, whatever they're called.
-pub fn State.twins_of(self, fixes: Track) -> List<Text> {
-  claim every id: Text {
-    result.has(id)
-      == (@flights.row(id) is some(other)
-        and fixes[0].at - 1h <= other.first_seen <= fixes[fixes.size - 1].at
-        and @was_seen_with(id, fixes))
-  }
-
-  // None is missed for having begun too early or too late.
-  claim every id: Text {
-    if @rests_on_tracks() and @flights.row(id) is not none and @was_seen_with(id, fixes) {
-      result.has(id)
-    }
-  } by {
-    track.is_in_order(fixes, fixes.size)
-    if @tracks.row(id) is some(own) { track.is_in_order(own, own.size) }
-  }
-
-  seen = Set.of(fixes)
-  var found = List<Text>()
-  ids = @first_seen_between(fixes[0].at - longest_track, fixes[fixes.size - 1].at)
-  for done, id in ids {
-    invariant every other: Text {
-      found.has(other) == (ids[..done].has(other) and @was_seen_with(other, fixes))
-    }
-
-    if @track_of(id).any(fix => seen.has(fix)) { found.push(id) }
-  }
-
-  found
-}
-
-fn State.first_seen_between(self, from: Moment, to: Moment) -> List<Text> {
-  claim every id: Text {
-    result.has(id) == (@flights.row(id) is some(flight) and from <= flight.first_seen <= to)
-  }
-
-  @flights.all_by(it => it.first_seen).from(from).through(to).keys()
-}
-
-// When this stored complaint was filed, if its member had no role.
-spec fn State.counts_from(self, id: Str) -> Moment? {
-  stored = try @complaints.row(id)
-  filed = try stored.read(private_rows.read_as(stored.owner))
-  if filed.uses_allowance { filed.filed_at } else { none }
-}
-
-// Lists the complaints that count against the allowance, which members with no role share.
-pub fn State.counted_complaints(self, now: Moment) -> List<Text> {
-  claim every id: Text {
-    result.has(id) == (@counts_from(id) is some(at) and at > now - 24h)
-  }
-
-  ids = @complaints.all_by(it => it.allowance).after(now - 24h).keys()
-
-  // Without this step, the proof takes a long search.
-  prove every id in ids {
-    @complaints.row(id) is some(stored)
-      and stored.read(private_rows.read_as(stored.owner)) is some(filed)
-      and filed.uses_allowance
-      and filed.filed_at > now - 24h
-  }
-
-  ids
-}
 
 // Other writers wait for a change, so one removes no more complaints than this.
 const removal_batch = 1000
@@ -638,56 +419,3 @@ fn are_new_steps_signed(signed: Signature, earlier: Case?, new: Case) -> Bool {
     and (new.confirmation == was.confirmation or new.confirmation?.signed == signed)
     and (new.ruling == was.ruling or new.ruling?.signed == signed)
 }
-
-// Each flight's findings are true to its stored track, and each case is about its flight's
-// findings.
-pub spec fn State.rests_on_tracks(self) -> Bool {
-  every id: Text {
-    (if @flights.row(id) is some(flight) {
-      @tracks.row(id) is some(fixes)
-        and @corridors.row(flight.corridor_id) is some(route)
-        and flight.is_true_to(route, fixes)
-    })
-      and if @cases.row(id) is some(case) {
-        @flights.row(id) is some(flight) and is_about(case, flight)
-      }
-  }
-}
-
-spec fn is_about(case: Case, flight: Flight) -> Bool {
-  case.airline == flight.airline
-    and case.deviations == flight.findings.map(finding => finding.deviation)
-}
-
-pub proof fn new_state_rests_on_tracks() { claim State {}.rests_on_tracks() }
-
-// No ruling holds an airline to a second inside a gap in its flight's stored track.
-pub proof fn no_gap_is_upheld(state: State, id: Text, kind: Kind, at: Second) {
-  require state.rests_on_tracks()
-  claim if state.cases.row(id) is some(case)
-      and case.ruling is some(ruled)
-      and deviation.covers(ruled.upheld, kind, at) {
-    state.tracks.row(id) is some(fixes) and every i in 1..fixes.size {
-      if fixes[i - 1].at < at < fixes[i].at { fixes[i].at - fixes[i - 1].at <= 15s }
-    }
-  }
-}
-
-// Whether these are different stored complaints, filed with no role in the 24 hours from `start`.
-spec fn State.were_filed_in_day(self, ids: [Text], start: Moment) -> Bool {
-  ids.all_distinct(id => id)
-    and every id in ids { @counts_from(id) is some(at) and at - 24h < start <= at }
-}
-
-// However many strangers sign up, at most 2,000 of their stored complaints were filed in any 24
-// hours. That holds even if the clock is set back.
-pub spec fn State.no_day_is_flooded(self) -> Bool {
-  opaque
-  every start: Moment {
-    every ids: List<Text> {
-      if @were_filed_in_day(ids, start) { ids.size <= 2000 }
-    }
-  }
-}
-
-pub proof fn new_state_is_not_flooded() { claim State {}.no_day_is_flooded() }
