@@ -11,12 +11,12 @@ pub spec fn State.rests_on_tracks(self) -> Bool {
         and flight.is_true_to(route, fixes)
     })
       and if @cases.row(id) is some(case) {
-        @flights.row(id) is some(flight) and is_about(case, flight)
+        @flights.row(id) is some(flight) and rests_on_findings(case, flight)
       }
   }
 }
 
-spec fn is_about(case: Case, flight: Flight) -> Bool {
+spec fn rests_on_findings(case: Case, flight: Flight) -> Bool {
   case.airline == flight.airline
     and case.deviations == flight.findings.map(finding => finding.deviation)
 }
