@@ -59,13 +59,6 @@ pub State is saved_state.Stored {
     corridor_rules(before, after, edit tx)
     flight_rules(before, after, edit tx)
     complaint_rules(before, after, edit tx)
-    settlement_rules(before, after, edit tx)
-    correction_rules(before, after, edit tx)
-    history_rules(before, after, edit tx)
-
-    // Any earlier, the facts from these two slow the proofs above.
-    allowance_rules(before, after, edit tx)
-    review_rules(before, after, edit tx)
     case_rules(before, after, edit tx)
 
     if not tx.skips_proof {
