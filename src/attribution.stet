@@ -1,7 +1,6 @@
 // Which of the recorded flights a complaint is about.
 import ./complaint { Complaint, Disturbance, widest_leeway_s }
 import ./effort { Effort }
-import ./flight { Flight }
 import ./matching { Departure, Match, squared_miss, was_near }
 import ./state { State }
 import ./track { Fix }
@@ -133,33 +132,4 @@ fn is_match_doubtful(state: State, disturbance: Disturbance, edit effort: Effort
   not state.has_findings(found.flight_id)
     and matching.best_match(widest, departures) is some(other)
     and state.has_findings(other.flight_id)
-}
-
-// What it takes to tell which complaints are one flight's, read once for a page of them.
-pub data Rivalry { flight: Departure, rivals: List<Departure> }
-
-pub fn rivalry_for(state: State, flight_id: Str, flight: Flight) -> Rivalry {
-  // A complaint can match two flights only if it's within reach of each.
-  apart = matching.widest_reach * 2
-  Rivalry {
-    flight: Departure { flight_id, callsign: flight.callsign, fixes: state.track_of(flight_id) },
-    rivals: state.departures(flight.first_seen - apart, flight.last_seen + apart),
-  }
-}
-
-// Whether `flight_for` would give this flight.
-pub fn Rivalry.wins(self, state: State, complaint: Complaint, edit effort: Effort) -> Bool {
-  match standing_of(state, complaint) {
-    :never_settled | :on_withdrawn_flight => @is_best_match(complaint.disturbance, edit effort)
-    :on_no_flight => false
-    :on_flight(flight_id) => flight_id == @flight.flight_id
-  }
-}
-
-fn Rivalry.is_best_match(self, disturbance: Disturbance, edit effort: Effort) -> Bool {
-  effort.count_fixes(@flight.search_size(disturbance))
-  if @flight.as_match(disturbance) is none { return false }
-
-  effort.count_fixes(@rivals.sum(rival => rival.search_size(disturbance)))
-  matching.best_match(disturbance, @rivals)?.flight_id == @flight.flight_id
 }

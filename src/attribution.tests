@@ -2,6 +2,8 @@
 import random
 import ./complaint { Settlement }
 import ./findings
+import ./flight { Flight }
+import ./flight_complaints { FlightComplaints }
 import ./samples { eastbound, fix, point, second, signed }
 
 data Flown { id: Text, callsign: Text, fixes: List<Fix>, has_strayed: Bool }
@@ -134,8 +136,9 @@ fn check_complaint(edit rng: random.Rng, flights: [Flown], state: State) {
   expect needs_review(state, complaint, edit effort)
     == (has_moved or is_withdrawn or (is_automatic and model_doubts(flights, disturbance)))
   for (id, flight) in state.flights.all().to_list() {
-    expect rivalry_for(state, id, flight).wins(state, complaint, edit effort)
-      == (expected?.id == id)
+    own = FlightComplaints(state, id, flight)
+    expect own.has(state, complaint, edit effort) == (expected?.id == id)
+    expect own.is_in_reach(complaint) or expected?.id != id
   }
 
   // A correction may not lose the flight that an officer chose.

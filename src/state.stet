@@ -13,6 +13,7 @@ import ./complaint { Complaint, Disturbance, Settlement }
 import ./corridor { Corridor }
 import ./findings
 import ./flight { Flight }
+import ./flight_complaints
 import ./matching { Departure, Match }
 import ./role { Role }
 import ./track { Fix, Track, longest_track }

@@ -8,6 +8,7 @@ import /src/access
 import /src/attribution
 import /src/case { Signature }
 import /src/complaint { Complaint, Description, Disturbance, LeewaySeconds, Note, Settlement }
+import /src/flight_complaints { FlightComplaints }
 import /src/grid { Point }
 import /src/matching
 import /src/state { database }
@@ -85,20 +86,14 @@ fn list_for_flight(
   database.read(request, state => {
     viewer = access.viewer_for(state, caller)
     viewer.permit(:list_complaints)
-    flight = viewer.flight(state, id)
-    rivalry = attribution.rivalry_for(state, id, flight)
-    reach = matching.candidate_window
-    (from, to) = (flight.first_seen - reach, flight.last_seen + reach)
-
-    // These rows go by id, so a correction can't move one past a reader's cursor.
-    hour = flight.first_seen.round_down(1h)
+    own = FlightComplaints(state, id, viewer.flight(state, id))
     paging.within_effort(
-      () => state.complaints.all_with_key(it => it.departure_hour, hour).reversed(),
-      stored => viewer.read_complaint(stored) is some(filed) and from <= filed.disturbance.at <= to,
+      () => own.rows(state),
+      stored => viewer.read_complaint(stored) is some(filed) and own.is_in_reach(filed),
       wanted,
       (complaint_id, stored, effort) => {
         complaint = try viewer.read_complaint(stored)
-        if not rivalry.wins(state, complaint, edit effort) { return none }
+        if not own.has(state, complaint, edit effort) { return none }
         view(state, viewer, now, complaint_id, stored.owner, complaint, edit effort)
       },
     )

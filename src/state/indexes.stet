@@ -43,10 +43,11 @@ pub ComplaintIndexes is store.Indexes<Text, Private<Complaint>> {
     filed = stored.read_for_index(@allowance)
     if filed.uses_allowance { @allowance.add(filed.filed_at) }
 
+    // With a loop here, a proof wouldn't know which rows a range of any of these indexes has.
     at = stored.read_for_index(@departure_hour).disturbance.at
-    last_hour = (at + matching.candidate_window).round_down(1h)
-    @departure_hour.add(last_hour)
-    @departure_hour.add(last_hour - 1h)
-    @departure_hour.add(last_hour - 2h)
+    (last, middle, first) = flight_complaints.departure_hours(at)
+    @departure_hour.add(last)
+    @departure_hour.add(middle)
+    @departure_hour.add(first)
   }
 }
