@@ -108,6 +108,12 @@ pub fn flight_for(state: State, complaint: Complaint, edit effort: Effort) -> Ma
   }
 }
 
+// The flights that were in the air within 30 minutes of the reported time, however far away.
+pub fn possible_candidates(state: State, disturbance: Disturbance) -> List<Departure> {
+  reach = matching.candidate_window
+  state.departures(disturbance.at - reach, disturbance.at + reach)
+}
+
 // Whether an officer has reason to doubt the complaint's settlement, or its automatic match.
 pub fn needs_review(state: State, complaint: Complaint, edit effort: Effort) -> Bool {
   claim if complaint.has_moved and complaint.settlements.size < 20 { result }
@@ -121,8 +127,7 @@ pub fn needs_review(state: State, complaint: Complaint, edit effort: Effort) -> 
 }
 
 fn is_match_doubtful(state: State, disturbance: Disturbance, edit effort: Effort) -> Bool {
-  reach = matching.candidate_window
-  departures = state.departures(disturbance.at - reach, disturbance.at + reach)
+  departures = possible_candidates(state, disturbance)
 
   // Searching them twice takes about as long as reading them.
   for _ in 0..2 { effort.count_tracks(departures) }

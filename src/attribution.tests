@@ -100,6 +100,7 @@ fn check_complaint(edit rng: random.Rng, flights: [Flown], state: State) {
   disturbance = random_disturbance(edit rng)
   near = model_candidates(flights, disturbance)
   offered = matching.candidates(disturbance, state.departures(second(0), second(10_000)))
+  expect matching.candidates(disturbance, possible_candidates(state, disturbance)) == offered
   expect offered.map(it => (copy it.flight_id, it.fix)) == near.map(it => (copy it.id, it.fix))
 
   var choices: List<Text?> = [none, "withdrawn"], settlements = List<Settlement>()

@@ -14,6 +14,7 @@ import server/saved_state_disk
 import ./access
 import ./routes/accounts
 import ./routes/cases
+import ./routes/complaint_lists
 import ./routes/complaints
 import ./routes/corridors
 import ./routes/flights
@@ -28,6 +29,7 @@ fn add_routes(edit router: http.Router<Text>) {
   roles.add_routes(edit router)
   corridors.add_routes(edit router)
   flights.add_routes(edit router)
+  complaint_lists.add_routes(edit router)
   complaints.add_routes(edit router)
   cases.add_routes(edit router)
   router.health("/healthz", () => true)

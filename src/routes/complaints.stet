@@ -8,96 +8,24 @@ import /src/access
 import /src/attribution
 import /src/case { Signature }
 import /src/complaint { Complaint, Description, Disturbance, LeewaySeconds, Note, Settlement }
-import /src/flight_complaints { FlightComplaints }
 import /src/grid { Point }
 import /src/matching
 import /src/state { database }
 import /src/track { Fix }
-import ./complaint_views { ComplaintView, view, view_one }
+import ./complaint_views { ComplaintView, view_one }
 import ./outcome
-import ./paging { Page, Wanted }
 import ./times { is_sendable }
 
 pub fn add_routes(edit router: http.Router<Text>) {
-  router.read("GET /me/complaints", list_own)
-  router.read("GET /complaints", list_all)
   router.read("GET /complaints/:id", show)
   router.read("GET /complaints/:id/candidates", list_candidates)
   router.write("POST /complaints/:id/settlements", settle)
-
-  router.read("GET /flights/:id/complaints", list_for_flight)
 
   // allow(mass-assignment): the resident supplies the whole place.
   router.write("POST /complaints", create)
 
   // allow(mass-assignment): the resident supplies the whole place.
   router.write("PATCH /complaints/:id", correct)
-}
-
-fn list_own(caller: SignedIn<Text>, request: Request, wanted: Wanted) -> Page<ComplaintView> {
-  now = Clock.now()
-  database.read(request, state => {
-    viewer = access.viewer_for(state, caller)
-    paging.within_effort(
-      () => state.complaints.all_with_key(it => it.resident, caller.id).reversed(),
-      _ => true,
-      wanted,
-      (id, stored, effort) => {
-        view(state, viewer, now, id, stored.owner, try viewer.read_complaint(stored), edit effort)
-      },
-    )
-  })
-}
-
-data Filter is http.Query { needs_review: Bool? }
-
-fn list_all(
-  caller: SignedIn<Text>,
-  request: Request,
-  wanted: Wanted,
-  filter: Filter,
-) -> Page<ComplaintView> {
-  now = Clock.now()
-  database.read(request, state => {
-    viewer = access.viewer_for(state, caller)
-    viewer.permit(:list_complaints)
-    paging.within_effort(
-      () => state.complaints.all().reversed(),
-      _ => true,
-      wanted,
-      (id, stored, effort) => {
-        complaint = try viewer.read_complaint(stored)
-        is_wanted = filter.needs_review is none
-          or filter.needs_review == attribution.needs_review(state, complaint, edit effort)
-        if not is_wanted { return none }
-        view(state, viewer, now, id, stored.owner, complaint, edit effort)
-      },
-    )
-  })
-}
-
-fn list_for_flight(
-  caller: SignedIn<Text>,
-  request: Request,
-  id: Str,
-  wanted: Wanted,
-) -> Page<ComplaintView> {
-  now = Clock.now()
-  database.read(request, state => {
-    viewer = access.viewer_for(state, caller)
-    viewer.permit(:list_complaints)
-    own = FlightComplaints(state, id, viewer.flight(state, id))
-    paging.within_effort(
-      () => own.rows(state),
-      stored => viewer.read_complaint(stored) is some(filed) and own.is_in_reach(filed),
-      wanted,
-      (complaint_id, stored, effort) => {
-        complaint = try viewer.read_complaint(stored)
-        if not own.has(state, complaint, edit effort) { return none }
-        view(state, viewer, now, complaint_id, stored.owner, complaint, edit effort)
-      },
-    )
-  })
 }
 
 fn show(caller: SignedIn<Text>, request: Request, id: Str) -> ComplaintView {
@@ -112,8 +40,7 @@ fn list_candidates(caller: SignedIn<Text>, request: Request, id: Str) -> Candida
   now = Clock.now()
   database.read(request, state => {
     disturbance = access.viewer_for(state, caller).complaint_to_settle(state, id).disturbance
-    reach = matching.candidate_window
-    departures = state.departures(disturbance.at - reach, disturbance.at + reach)
+    departures = attribution.possible_candidates(state, disturbance)
     items = matching.candidates(disturbance, departures).map(found => CandidateView {
       id: found.flight_id,
       callsign: found.callsign,

@@ -17,18 +17,21 @@ pub fn reply<T: Owned>(take page: store.Page<T>) -> Page<T> {
 }
 
 // Makes a page that also ends once its effort is spent, and then goes on from the last row that it
-// looked at. `rows` has to start the same walk each time. A row that isn't in scope takes no
-// effort, so it never adds a page, and telling that has to be quick.
-pub fn within_effort<V: Copy + Owned, O: store.Order<Text, V, store.InMemory>, T: Copy + Owned>(
+// spent any on. `rows` has to start the same walk each time.
+//
+// `read_row` has to be quick, and a row for which it returns none takes no effort, so it never adds
+// a page. `to_item` is given the row and what was read from it, and does the slow work.
+pub fn within_effort<V: Copy + Owned, O: store.Order<Text, V, store.InMemory>, R, T: Copy + Owned>(
   rows: fn() -> store.Iter<Text, V, store.InMemory, O>,
-  is_in_scope: fn(V) -> Bool,
   wanted: Wanted,
-  to_item: fn(Text, V, edit Effort) -> T?,
+  read_row: fn(V) -> R?,
+  to_item: fn(Text, V, R, edit Effort) -> T?,
   budget: Effort = Effort(),
 ) -> Page<T> {
-  var effort = copy budget, seen = 0, ended_early = false
+  var effort = copy budget, walked = 0, finished = 0, ended_early = false
   page = rows().page<T?>(wanted.from, wanted.limit, (id, row) => {
-    if not is_in_scope(row) { return none }
+    walked += 1
+    contents = try read_row(row)
 
     // The store only stops at a full page, so fill this one with blanks.
     if effort.is_spent() {
@@ -36,18 +39,14 @@ pub fn within_effort<V: Copy + Owned, O: store.Order<Text, V, store.InMemory>, T
       return some(none)
     }
 
-    seen += 1
+    finished = walked
     effort.count_complaint()
-    some(some(try to_item(id, row, edit effort)))
+    some(some(try to_item(id, row, contents, edit effort)))
   })
 
+  // Only the store can make a cursor, so have it end a page at the last row that was finished.
   next = if ended_early {
-    rows().page<()>(
-      wanted.from,
-      seen,
-      (_, row) => if is_in_scope(row) { () } else { none },
-      max_bytes: system.no_limit,
-    ).next
+    rows().page<()>(wanted.from, finished, (_, _) => (), max_bytes: system.no_limit).next
   } else {
     page.next
   }

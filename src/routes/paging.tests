@@ -4,10 +4,10 @@ data Row { is_wanted: Bool, cost: u16, is_in_scope: Bool = true }
 fn page_of(table: store.Table<Text, Row>, wanted: Wanted, budget: Int) -> Page<Text> {
   within_effort(
     () => table.all().reversed(),
-    row => row.is_in_scope,
     wanted,
-    (id, row, effort) => {
-      effort.count_fixes(row.cost)
+    row => if row.is_in_scope { some(row.cost) } else { none },
+    (id, row, cost, effort) => {
+      effort.count_fixes(cost)
       if row.is_wanted { copy id } else { none }
     },
     Effort(budget),
