@@ -159,12 +159,21 @@ pub fn State.counted_complaints(self, now: Moment) -> List<Text> {
 
   ids = @complaints.all_by(it => it.allowance).after(now - 24h).keys()
 
-  // Without this step, the proof takes a long search.
+  // Without these two steps, the proof takes a long search.
   prove every id in ids {
     @complaints.row(id) is some(stored)
       and stored.read(private_rows.read_as(stored.owner)) is some(filed)
       and filed.uses_allowance
       and filed.filed_at > now - 24h
+  }
+
+  prove every id: Text {
+    if @complaints.row(id) is some(stored)
+        and stored.read(private_rows.read_as(stored.owner)) is some(filed)
+        and filed.uses_allowance
+        and filed.filed_at > now - 24h {
+      ids.has(id)
+    }
   }
 
   ids
