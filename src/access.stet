@@ -112,7 +112,7 @@ pub fn Viewer.flight(self, state: State, id: Str) -> Flight {
 }
 
 // Returns none if the viewer may not see this complaint.
-pub fn Viewer.read_complaint(self, stored: Private<Complaint>) -> Complaint? {
+pub fn Viewer.read_complaint(self, stored: Private<Complaint>) -> read Complaint? {
   claim (result is not none) == (stored.owner == @id or @role is :officer)
 
   stored.read(private_rows.read_as(if @role is :officer { stored.owner } else { @id }))

@@ -6,7 +6,7 @@ part state/invariants, proofs/state
 import server/private_rows { Private }
 import server/saved_state { Tx }
 import server/store
-import ./access
+import ./access { Viewer }
 import ./case as cases { Case, Signature, Statement }
 import ./deviation { Kind, Second }
 import ./complaint { Complaint, Disturbance, Settlement }

@@ -1,5 +1,6 @@
 // How complaints may change. One is filed, may then be settled and corrected, and may be removed.
 // After the rules that several of those share, each of the first three has a function of its own.
+// Every rule is a pass over the change's rows, so what one step does to a row is a single rule.
 part of state
 
 inline fn complaint_rules(before: State, after: State, edit tx: Tx) {
@@ -18,25 +19,26 @@ inline fn complaint_rules(before: State, after: State, edit tx: Tx) {
   kept_cases = tx.keeps_rule("settling or correcting a complaint changes no case", leaves_cases)
   proved require kept_cases
 
-  settlement_rules(before, after, edit tx)
-  correction_rules(before, after, edit tx)
-  filing_rules(before, after, edit tx)
+  writer = access.writer_for(before, tx)
+  settlement_rules(before, after, writer, edit tx)
+  correction_rules(before, after, writer, edit tx)
+  filing_rules(before, after, writer, edit tx)
 }
 
-inline fn settlement_rules(before: State, after: State, edit tx: Tx) {
+inline fn settlement_rules(before: State, after: State, writer: Viewer, edit tx: Tx) {
   is_officer = before.role_of(tx.user_id) is :officer
-  by_officer = all_edits(before, after, tx, :settlement, _ => is_officer)
+  by_officer = all_edits(before, after, writer, :settlement, _ => is_officer)
   kept_officer = tx.keeps_rule("only an officer settles a complaint", by_officer)
   proved require kept_officer
 
   signed = Signature { member_id: tx.user_id, at: tx.now }
   adds_one =
-    all_edits(before, after, tx, :settlement, it => it.added_settlement()?.signed == signed)
+    all_edits(before, after, writer, :settlement, it => it.added_settlement()?.signed == signed)
   kept_history =
     tx.keeps_rule("settling adds one settlement, signed at the true time, and no more", adds_one)
   proved require kept_history
 
-  is_near = all_edits(before, after, tx, :settlement, it => {
+  is_near = all_edits(before, after, writer, :settlement, it => {
     flight_id = it.new.settlements.last()?.flight_id else return true
     before.has_candidate(flight_id, it.new.disturbance)
   })
@@ -55,31 +57,20 @@ fn Edit.added_settlement(self) -> Settlement? {
   if keeps_the_rest { added } else { none }
 }
 
-inline fn correction_rules(before: State, after: State, edit tx: Tx) {
-  by_resident = all_edits(before, after, tx, :correction, it => it.owner == tx.user_id)
+inline fn correction_rules(before: State, after: State, writer: Viewer, edit tx: Tx) {
+  by_resident = all_edits(before, after, writer, :correction, it => it.owner == tx.user_id)
   kept_words =
     tx.keeps_rule("only its resident changes a complaint's time, place or words", by_resident)
   proved require kept_words
 
-  keeps_the_rest = all_edits(before, after, tx, :correction, it => {
-    Complaint { disturbance, description, has_moved, .. } = it.new
-    it.new == Complaint { ..it.was, disturbance, description, corrected_at: tx.now, has_moved }
-  })
-
-  kept_history =
-    tx.keeps_rule("a correction bears the true time, and alters only the details", keeps_the_rest)
+  is_as_corrected = all_edits(before, after, writer, :correction, it => it.is_corrected_at(tx.now))
+  kept_history = tx.keeps_rule(
+    "a correction bears the true time, says whether the complaint has moved, and does no more",
+    is_as_corrected,
+  )
   proved require kept_history
 
-  is_marked = all_edits(before, after, tx, :correction, it => {
-    has_moved = it.was.has_moved or it.new.disturbance != it.was.disturbance
-    it.new.has_moved == (has_moved and it.was.settlements.size > 0)
-  })
-
-  kept_marks =
-    tx.keeps_rule("a complaint says whether it has moved since it was last settled", is_marked)
-  proved require kept_marks
-
-  stays_near = all_edits(before, after, tx, :correction, it => {
+  stays_near = all_edits(before, after, writer, :correction, it => {
     if it.new.disturbance == it.was.disturbance { return true }
     flight_id = it.new.settlements.last()?.flight_id else return true
     not before.flights.has(flight_id) or before.has_candidate(flight_id, it.new.disturbance)
@@ -88,7 +79,7 @@ inline fn correction_rules(before: State, after: State, edit tx: Tx) {
   kept_near = tx.keeps_rule("a correction leaves the settled flight a candidate", stays_near)
   proved require kept_near
 
-  is_alone = all_edits(before, after, tx, :correction, it => {
+  is_alone = all_edits(before, after, writer, :correction, it => {
     after.complaints.all_changes(before.complaints, (other, _, _) => other == it.id)
       and after.flights.all_changes(before.flights, (_, _, _) => false)
   })
@@ -97,21 +88,28 @@ inline fn correction_rules(before: State, after: State, edit tx: Tx) {
   proved require kept_others
 }
 
-inline fn filing_rules(before: State, after: State, edit tx: Tx) {
-  is_fresh = all_filings(before, after, tx, filed => {
-    filed.settlements.is_empty() and filed.corrected_at is none and not filed.has_moved
-  })
+// Whether it says that it was corrected now, and whether it has moved since it was last settled,
+// and otherwise differs only in its details.
+fn Edit.is_corrected_at(self, now: Moment) -> Bool {
+  Complaint { disturbance, description, .. } = @new
+  has_moved = @was.settlements.size > 0 and (@was.has_moved or disturbance != @was.disturbance)
+  @new == Complaint { ..@was, disturbance, description, corrected_at: now, has_moved }
+}
 
-  kept_fresh = tx.keeps_rule("a complaint isn't filed as settled, corrected or moved", is_fresh)
-  proved require kept_fresh
-
+inline fn filing_rules(before: State, after: State, writer: Viewer, edit tx: Tx) {
   has_no_role = before.role_of(tx.user_id) is :resident
-  is_marked = all_filings(before, after, tx, filed => {
-    filed.filed_at == tx.now and filed.uses_allowance == has_no_role
+  is_as_filed = all_filings(before, after, writer, filed => {
+    filed.filed_at == tx.now
+      and filed.uses_allowance == has_no_role
+      and filed.settlements.is_empty()
+      and filed.corrected_at is none
+      and not filed.has_moved
   })
 
-  kept_marks =
-    tx.keeps_rule("a complaint says when it was filed, and whether with no role", is_marked)
+  kept_marks = tx.keeps_rule(
+    "a new complaint says when it was filed, and whether with no role, and has no history",
+    is_as_filed,
+  )
   proved require kept_marks
 
   filed_today =
@@ -122,7 +120,7 @@ inline fn filing_rules(before: State, after: State, edit tx: Tx) {
     message: "You have filed 500 complaints in the last 24 hours.",
   )
 
-  is_within = all_filings(before, after, tx, _ => {
+  is_within = all_filings(before, after, writer, _ => {
     not has_no_role or after.counted_complaints(tx.now).size <= 2000
   })
 
@@ -143,8 +141,12 @@ inline fn filing_rules(before: State, after: State, edit tx: Tx) {
 }
 
 // Whether this holds of each complaint that the change adds. The writer has to be able to read it.
-inline fn all_filings(before: State, after: State, tx: Tx, holds: fn(Complaint) -> Bool) -> Bool {
-  writer = access.writer_for(before, tx)
+inline fn all_filings(
+  before: State,
+  after: State,
+  writer: Viewer,
+  holds: fn(Complaint) -> Bool,
+) -> Bool {
   after.complaints.all_changes(before.complaints, (_, earlier, new) => {
     if earlier is not none { return true }
     holds(writer.read_complaint(new else return true) else return false)
@@ -152,7 +154,7 @@ inline fn all_filings(before: State, after: State, tx: Tx, holds: fn(Complaint) 
 }
 
 // A stored complaint, as it was before a change and as it is after.
-data Edit { id: Str, owner: Str, was: Complaint, new: Complaint }
+data Edit { id: Str, owner: Str, was: read Complaint, new: read Complaint }
 
 // Every edit is one of these, so none escapes the rules.
 type EditKind = settlement | correction
@@ -166,11 +168,10 @@ fn Edit.kind(self) -> EditKind {
 inline fn all_edits(
   before: State,
   after: State,
-  tx: Tx,
+  writer: Viewer,
   kind: EditKind,
   holds: fn(Edit) -> Bool,
 ) -> Bool {
-  writer = access.writer_for(before, tx)
   after.complaints.all_changes(before.complaints, (id, earlier, later) => {
     (stored, replacement) = (earlier else return true, later else return true)
     was = writer.read_complaint(stored) else return false
