@@ -42,17 +42,8 @@ pub fn Complaint.with_correction(
 
 pub fn Complaint.with_settlement(self, settlement: Settlement) -> Complaint {
   require @settlements.size < most_settlements
+  claim result.settlements == @settlements + [settlement]
+  claim identical(result, Complaint { ..self, settlements: result.settlements, has_moved: false })
 
   Complaint { ..self, settlements: @settlements + [settlement], has_moved: false }
-}
-
-// As claims of `with_settlement`, these would slow the proofs of `State.rules`.
-pub proof fn settling_adds_one(earlier: Complaint, settlement: Settlement) {
-  require earlier.settlements.size < most_settlements
-  claim earlier.with_settlement(settlement).settlements == earlier.settlements + [settlement]
-  claim identical(earlier.with_settlement(settlement), Complaint {
-    ..earlier,
-    settlements: earlier.with_settlement(settlement).settlements,
-    has_moved: false,
-  })
 }

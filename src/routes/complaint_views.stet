@@ -115,7 +115,6 @@ pub fn view(
 
 // For a reply that isn't a list. Someone else's complaint gets 404, as if it didn't exist.
 pub fn view_one(state: State, viewer: Viewer, now: Moment, id: Str) -> ComplaintView {
-  // Without a claim here, the proofs of `State.rules` get lost in those of `view`.
   claim if succeeds { result.id == id }
 
   stored = error.found(state.complaints.get(id))

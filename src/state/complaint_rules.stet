@@ -1,6 +1,6 @@
 // How complaints may change. One is filed, may then be settled and corrected, and may be removed.
 // After the rules that several of those share, each of the first three has a function of its own.
-// Every rule is a pass over the change's rows, so what one step does to a row is a single rule.
+// Each rule costs a write a pass over its rows, so all that a step may do to its row is one rule.
 part of state
 
 inline fn complaint_rules(before: State, after: State, edit tx: Tx) {
