@@ -1,17 +1,40 @@
 # Off-Course Flight Cases
 
-An HTTP service for an airport's noise office. It links residents' complaints to departures, tests
-their tracks against agreed corridors, and takes apparent breaches through airline reply, air
-traffic confirmation and panel review.
+This is an HTTP service for an airport's noise office. Residents tell it when and where a plane
+disturbed them. It matches each complaint to a departure, and tests that flight's track against its
+agreed route. If the flight seems to have strayed or flown too low, an officer opens a case. The
+airline replies, air traffic control says what it had allowed, and a panel rules on the rest. Each
+resident can then read the outcome for their flight.
+
+## The words that it uses
+
+- A **track** is where a flight was seen. Each **fix** in it gives a second, a place and a height.
+- A **corridor** is an agreed route, and takes in everything within its half width of a center line.
+  A flight has to stay inside it until it's **released**, by reaching a set height or the end.
+- A **checkpoint** is a line across the route, called its **gate**, with a minimum height.
+- A **gap** is more than 15 seconds between two fixes. Nothing is known of the flight then, so a gap
+  is never evidence against it.
+- A **finding** is an apparent breach that a track shows. Its kind is `off_corridor` or `too_low`.
+- An **excuse** says that an instruction or the weather caused one kind of breach for a stretch of
+  time. The airline may claim one, but it counts only if air traffic confirms it.
+- A complaint's **span** is the time that it reports, give or take up to 15 minutes. The complaint
+  is matched to the flight that was seen nearest to it, within 5 km and 2 minutes of that span.
+- A **candidate** is any flight with a fix within 5 km and 30 minutes of what a complaint reports.
+- A **settlement** is an officer's decision that a complaint was about one of its candidates, or
+  about none of this airport's flights. It takes the place of the automatic match.
 
 ## Running it
+
+Build the server and start it. It keeps running in this terminal.
 
     stet build
     ADMIN_NAME=admin ADMIN_PASSWORD='a long password' tmp/main
 
 It listens on `HOST` and `PORT` (127.0.0.1:8080), and keeps its data in the folder `DATA` (data/).
-Anyone may join as a resident, and the admin gives out the other roles. This takes one flight from a
-complaint to a ruling:
+Anyone may join as a resident, and the admin gives out the other roles.
+
+This example takes one flight from a complaint to a ruling. Paste it into Bash in a second terminal.
+It needs curl 7.82 or later and Python 3, and a server whose data folder started out empty.
 
 ```sh
 api=127.0.0.1:8080
@@ -53,6 +76,15 @@ call $panel POST /flights/$flight/case/ruling '{"upheld": [0], "penalty": 500,
 call $ann GET /me/complaints
 ```
 
+The flight was both off course and too low over the school, and only the first was excused. So the
+last line shows Ann her complaint, matched to ABC12, with this `outcome`:
+
+```json
+{"status":"upheld","upheld":["too_low"],"reasons":"The storm explains the turn, but not the height.","penalty":500.00}
+```
+
+A resident reads the panel's reasons and penalty, but not what the airline or air traffic said.
+
 ## Routes
 
 | Route | Who | What it does |
@@ -81,20 +113,26 @@ call $ann GET /me/complaints
 
 - A role is `resident`, which is to have none, `known_resident`, `officer`, `airline`, `air_traffic`
   or `panel`. A known resident has just a resident's rights.
-- Places are whole meters on a flat grid, heights are feet above the airfield, and times are RFC
-  3339, in the years 0 to 9999 in UTC. Those in a track or an excuse are whole seconds.
-- A complaint may give `give_or_take_s`, from 0 to 900, if its time is rough. Its `matched_by` is
-  `officer` while a settlement decides its flight, and otherwise `track`.
+- Places are whole meters east and north on one flat grid, such as a national grid or a UTM zone, so
+  clients convert latitude and longitude. Heights are feet above the airfield.
+- Times are RFC 3339, in the years 0 to 9999 in UTC. Those in a track or an excuse are whole
+  seconds.
+- A complaint may give `give_or_take_s`, from 0 to 900, if its time is rough, and a `description` of
+  up to 4,000 bytes. Its `matched_by` is `officer` while a settlement decides its flight, and
+  otherwise `track`.
+- A track is refused as a second copy of a departure if a recorded flight has its callsign and began
+  within an hour of it, or shares a fix with it, at the same second, place and height.
 - A complaint's `at`, or a track's last fix, that's more than 2 minutes ahead of the server's clock
   gets 400 `in_the_future`.
 - An excuse's `cause` is `instruction` or `weather`. It covers one `kind`, `off_corridor` or
   `too_low`, and includes both `from` and `to`.
-- A reply or a confirmation gets 400 `outside_the_flight`, and changes nothing, if any of its excuses
-  shares no second with the time from the flight's first fix to its last. 409 `wrong_stage` comes
-  first. A slip that still overlaps the flight isn't caught, and the statement is then final.
+- A reply or a confirmation gets 400 `outside_the_flight`, and changes nothing, if any of its
+  excuses shares no second with the time from the flight's first fix to its last. 409 `wrong_stage`
+  comes first. A slip that still overlaps the flight isn't caught, and the statement is then final.
 - A case's `stage` is `awaiting_reply`, `awaiting_confirmation` or `awaiting_ruling`, and ends as
-  `excused`, `dismissed` or `upheld`. A complaint's `outcome.status` is that stage, or without a case
-  `no_matching_flight`, `no_deviation_found` or `apparent_breach`.
+  `excused`, `dismissed` or `upheld`. After 14 days it may go on without the airline's reply.
+- A complaint's `outcome.status` is its case's stage. Without a case, it's `no_matching_flight`,
+  `no_deviation_found` or `apparent_breach`.
 - A list has `items`, newest first, and `next`, to pass as `?from=`. `?limit=` is at most 200,
   and large items end a page sooner. So does a lot of matching, so a page of complaints may even be
   empty. A list has ended only when `next` is null.
@@ -114,22 +152,23 @@ call $ann PATCH /complaints/$mistaken '{"at": "2026-06-01T06:00:15Z"}'
   filing, a `place` is given whole, and the rest keep their values. A null, another field or none at
   all gets 400.
 - Only the member who filed it may correct it. An officer gets 403, and anyone else gets 404.
-- It's still the same complaint, and doesn't count against any limit again. `corrected_at` is the time
-  of its latest correction, or null. The old details aren't kept.
-- If an officer has settled it (below), that still stands. So a time or place that's over 30 minutes
-  or 5 km from the settled flight gets 409 `not_near`. One that was settled on no flight can be
-  corrected freely, but shows no flight until it's settled again.
+- It's still the same complaint, and can be corrected any number of times. `corrected_at` is the
+  time of its latest correction, or null. The old details aren't kept.
+- If an officer has settled it, that still stands. So a time or place that's over 30 minutes or 5 km
+  from the settled flight gets 409 `not_near`, unless that flight has been withdrawn. One that was
+  settled on no flight can be corrected freely, but shows no flight until it's settled again.
 - Changing the time, span or place of a settled complaint makes it need review until it's settled
   again, even if it's changed back. New words don't, and nor do the values that it already has.
 
 ## Reviewing doubtful complaints
 
 Residents round their times, so a complaint can land on the wrong departure. One needs review if:
-- it's unsettled and its flight has no finding, but with a `give_or_take_s` of 900 it would match one
-  that has;
+- it's unsettled and its flight has no finding, but with a `give_or_take_s` of 900 it would match
+  one that has;
 - it's unsettled and has no flight, but has a candidate;
 - the flight that it was last settled on has been withdrawn; or
-- its time, span or place has been changed since it was last settled, and it has under 20 settlements.
+- its time, span or place has been changed since it was last settled, and it has under 20
+  settlements.
 
 Going on from the first example, Ann complains with a time that's 10 minutes out. The officer goes
 through the list, looks at each complaint's candidates, and settles it:
@@ -162,8 +201,14 @@ complaint can have 20, and the next gets 409 `too_many_settlements`.
 
 Members with no role share an allowance of 2,000 complaints in any 24 hours, and the next gets 429
 `too_many_complaints`. So strangers can use it up, and shut out real residents who have no role.
-Everyone also has their own limit of 500, and the next gets 409.
+Everyone also has their own limit of 500 in 24 hours, and the next gets 409.
 
+A complaint counts against the allowance if its member had no role when they filed it, even if
+that's the admin, until it's 24 hours old or is removed. Those from before there was an allowance
+don't count. Settling or correcting a complaint neither uses nor frees either limit, and works when
+both are used up.
+
+To clear a flood:
 1. An officer reads `GET /complaints`, and notes the `resident_id` of each one that isn't genuine.
 2. The admin sends `DELETE /members/:id` for each of those ids. The member's sessions end at once,
    and all their complaints go just afterward, for good. That frees their share of the allowance.
@@ -178,137 +223,117 @@ Strangers can still store these, so watch the server's memory and disk:
 - The reply to each write that has an `idempotency-key`, on disk, for a day. That includes
   corrections, which have no limit.
 
-## A flight that's first seen late
+## Where it can go wrong
 
-A track can't show what came before it. So if its first fix is outside its corridor, and more than
-5,000 m from the center line's first point, it has no `off_corridor` finding at all. It's still
-recorded, matched to complaints and judged at checkpoints.
+**A flight that's first seen late.** A track can't show what came before it. So if its first fix is
+outside its corridor, and more than 5,000 m from the center line's first point, it has no
+`off_corridor` finding at all. It's still recorded, matched to complaints and judged at checkpoints.
 
-The rule looks only at that fix, so it can err either way. A flight that really did stray isn't found
-off course if it's first seen late, even if it then joins its corridor and leaves again. And one
-that was released before its track begins can still be found off course, if it's first seen inside
-its corridor or within 5,000 m of the start. Only the panel can put that right.
+That rule looks only at the first fix, so it can err either way. A flight that really did stray
+isn't found off course if it's first seen late, even if it then joins its corridor and leaves again.
+And one that was released before its track begins can still be found off course, if it's first seen
+inside its corridor or within 5,000 m of the start. Only the panel can put that right.
 
-## What's proved, and what isn't
+**Between fixes.** The seconds between an `off_corridor` finding's fixes count as off course, even
+if the flight crossed its corridor then. A gap can err the other way. On a route that turns back, it
+can release a flight that couldn't really have passed the end, such as one that would have needed
+256 m/s.
 
-The proofs trust the library's store and sign-in. Those about stored data cover every route,
-starting from an empty store. A flight that an earlier release saved is tested against today's
-rules only when its case is opened, and a case that's already open isn't.
+**A flight that's recorded twice.** A copy that differs at every fix, even by a meter, counts as
+another flight if it has another callsign or date. It can then get a penalty of its own.
 
-**Findings.** Proved:
-- A fix is off course exactly when it's more than the half width from every spot on the center line,
-  the flight hasn't been released from its corridor as NOTES.md describes, and it wasn't first seen
-  late. Each such fix is in an `off_corridor` finding, which has no other fixes. The seconds between
-  a finding's fixes count as off course too, even if the flight crossed its corridor then.
-- A flight first seen outside its corridor, over 5 km from its start, is never found off course.
-- A flight is found too low exactly when it reaches a checkpoint's gate between two fixes with no
-  gap, and its height there, interpolated and rounded up, is under the minimum, or when a fix is
-  exactly on the gate, ends included, and under the minimum. Each such fix has a finding at its own
-  second and height, even if it's the track's first, or the first after a gap.
-- No finding includes any time inside a gap, and the gaps that are listed are just the track's.
-- A flight isn't off course after a gap that could hide a fix that would have released it, by its
-  height or by passing the end anywhere. That's for a flight that keeps to 200 m/s, and to 100 ft/s
-  up and 50 ft/s down.
-- A gap releases a flight for passing wide of the end only if it left time to draw level with the
-  end. The route's earlier legs count too, but only roughly, so on a route that turns back a gap can
-  release a flight that couldn't really have passed the end.
-- A stored flight's findings are those of its stored track and corridor, and its case is about just
-  those. So no ruling upholds a second inside a gap of the stored track.
+**A flight's track and ruling aren't secret.** Any member, even another airline, can file or correct
+a complaint so that it matches the flight. They then read its nearest fix, its status, and the
+panel's reasons and penalty.
 
-The order of findings, and that none is listed twice, are only tested.
+**Privacy has two exceptions.** An admin can become an officer, and then read them all. Once
+the allowance runs out, its 429 shows that others have complained, though nothing more.
 
-**Cases.** Proved of every case, whatever step made it:
-- A second is unexcused exactly when a finding includes it and no excuse of that kind in air
-  traffic's answer covers it. Until that answer nothing is excused, whatever the airline says.
-- No reply or confirmation is taken with an excuse that's wholly before the flight's first fix, or
-  wholly after its last.
-- A penalty needs an upheld portion, and only an unexcused portion can be upheld.
-- No ruling comes before air traffic's answer, and that waits for the airline's reply or 14 days.
-  Each step bears the name of the member who took it, and the time by the server's clock.
-- A recorded flight gets at most one penalty: no route removes a case, changes one that has a
-  ruling, or changes or removes a flight that has a case. Nor does any record two flights with one
-  callsign that begin within an hour of each other, or two that share a fix. But a copy that differs
-  at every fix, even by a meter, counts as another flight if it has another callsign or date. It can
-  then get a penalty of its own.
-- No flight is recorded whose last fix is more than 2 minutes ahead of the server's clock.
+## What's proved
 
-It's also proved that a ruling upholds just the portions that it's given. That each route passes on
-what its request said is only tested, and so are the order and paging of the list of cases.
+The numbers are those of the rules that must always hold, in NOTES.md, and the names in parentheses
+are the functions and types in src/ that have the claims. The proofs trust the library's store and
+sign-in. Those about stored data cover every route, starting from an empty store. A flight that an
+earlier release saved is tested against today's rules only when its case is opened, and a case
+that's already open isn't.
 
-**Outcomes.** Proved of what a complaint shows, before it's written as JSON:
-- Its flight is recorded, and the fix that's shown is in that flight's track, within 5 km and 30
-  minutes of the complaint.
-- It's matched by `officer` exactly when its latest settlement names no flight, or one that's still
-  recorded. It then shows just that, with the flight's nearest such fix. That there still is such a
-  fix is checked on every read.
-- Otherwise it has a flight exactly when some stored track has a fix within 5 km, and 2 minutes of
-  its span. No such fix is nearer than the one that's shown, counting height, and time outside the
-  span at 25 m a second.
-- Its status, upheld kinds, reasons and penalty are that flight's, so a case is never shown as
-  upheld unless the panel upheld something.
+1. **One penalty.** No route removes a case, changes one that has a ruling, or changes or removes a
+   flight that has a case (`case_rules`). None records a second copy of a departure
+   (`flight_rules`).
+2. **Gaps.** A stored flight's findings are those of its stored track and corridor, its case is
+   about just those, and no ruling upholds a second inside a gap (`rests_on_tracks`,
+   `no_gap_is_upheld`). A flight that keeps to 200 m/s, and to 100 ft/s up and 50 ft/s down, isn't
+   off course after a gap that could hide its release (`no_gap_hides_a_release`).
+3. **Excuses.** A second is unexcused exactly when a finding includes it and no excuse of that kind
+   in air traffic's answer covers it. Until that answer nothing is excused (`Case`).
+4. **Penalties.** A penalty needs an upheld portion, and only an unexcused one can be upheld. No
+   ruling comes before air traffic's answer, and that waits for the airline's reply or 14 days
+   (`Case`).
+5. **Steps.** Only the right role takes a step in a case, in their own name and at the time by the
+   server's clock, and no step is rewritten (`case_rules`).
+6. **Privacy.** A stored complaint, with its settlements, is read only for its resident or an
+   officer (`Viewer.read_complaint`). That proof doesn't cover who filed it or its times, which are
+   also kept in indexes. A complaint shows who settled it only to an officer
+   (`complaint_views.view`).
+7. **Outcomes.** A complaint shows a recorded flight, at a fix within 5 km and 30 minutes, or none.
+   If its latest settlement names no flight, or one that's still recorded, it shows just that.
+   Otherwise it shows the nearest match among all stored tracks, if there is one. Its status, upheld
+   kinds, reasons and penalty are that flight's. All of that is before it's JSON
+   (`complaint_views.view`).
+8. **Late starts.** A flight that's first seen late is never off course
+   (`no_late_start_is_off_course`).
+9. **Known residents.** The access checks treat one just like a resident (`may`, `Viewer.permit`).
+10. **The allowance.** At most 2,000 stored complaints from members with no role were filed in any
+    24 hours, even if the clock is set back (`filing_rules`, `no_day_is_flooded`). Each is stored
+    with the time by the server's clock, and whether its member had a role. The allowance's check
+    never refuses anyone who has one (`Viewer.check_allowance`).
+11. **Settlements.** Only an officer settles, in their own name, at the time by the server's clock,
+    and on no flight or a candidate. That adds one settlement, and changes none of the complaint's
+    details, no earlier settlement and no case (`settlement_rules`, `complaint_rules`).
+12. **Corrections.** Only its resident corrects a complaint. That bears the time by the server's
+    clock, changes only its details, and leaves a settled flight that's still recorded a candidate.
+    It changes no other complaint, and no flight or case (`correction_rules`, `complaint_rules`).
+13. **Mistimed excuses.** No reply or confirmation is taken with an excuse that's wholly before the
+    flight's first fix, or wholly after its last (`case_rules`).
+14. **Paging.** None of this is proved.
+15. **Review.** A complaint is marked as moved from when its time, span or place changes after a
+    settlement, until its next one (`correction_rules`, `settlement_rules`). While it's marked, and
+    has under 20 settlements, it needs review (`needs_review`).
 
-Among the flights that are compared, it's proved that a tie goes by callsign, and that the candidates
-are just those within 5 km and 30 minutes, each at its nearest fix. That no flight is left out of
-those two comparisons is only tested. So are the candidates' order, the other reasons for review,
-which are in a flight's list, paging, and how long a page takes.
-
-**Settlements.** Proved:
-- Only an officer settles a complaint, in their own name and at the time by the server's clock, and
-  only on no flight or on one that's then a candidate.
-- Settling adds one settlement at the end. The complaint's words, owner and earlier settlements stay
-  as they were, and so does every case, with its penalty.
-- A complaint shows who settled it only if an officer is reading.
-
-Settlements are stored inside their complaint, so they have its readers and go when it does. That the
-request's flight and note are the ones that are saved and shown is only tested.
-
-**Corrections.** Proved:
-- A stored complaint changes only by a settlement or a correction, and only its resident changes its
-  time, span, place or words.
-- A correction bears the time by the server's clock. It keeps the complaint's owner, `filed_at` and
-  settlements, and whether it counts against the allowance.
-- It changes no other complaint, and no flight, case or penalty.
-- If the complaint was last settled on a flight that's still recorded, a correction of its time, span
-  or place leaves that flight a candidate.
-- A complaint is marked as moved exactly from when its time, span or place changes after a settlement
-  until its next settlement. One that's marked, and has under 20 settlements, needs review.
-
-That the fields which are sent are the ones that are saved, that the others keep their values, which
-refusal comes first, that a used-up limit refuses no correction, and that the review list has each
-complaint that needs review, are only tested.
-
-**The allowance.** Proved:
-- However many strangers sign up, at most 2,000 of their stored complaints were filed in any 24
-  hours, even if the clock is set back. Each complaint is stored with the time by the server's clock,
-  and with whether its member had a role then. Those from before the allowance don't count.
-- The allowance's check never refuses a known resident, or anyone else with a role.
-
-That the 2,000th complaint is taken, and that the 429 shows nothing more, are only tested.
-
-**Who may do what.** Proved:
-- Only the right role gives a role, records a corridor or a flight, or takes a step in a case, and
-  no step is rewritten. A complaint is filed or removed only in its resident's name, which is how
-  a removed member's go too. That only the admin removes another's account, and only one with no
-  role, is only tested.
-- A stored complaint is read only for its resident or an officer. That proof doesn't cover who filed
-  it or its times, which are also kept in indexes.
+These are proved too:
+- A fix is in an `off_corridor` finding exactly when it's outside a corridor that still binds the
+  flight, as NOTES.md describes. A flight is too low exactly when it's under the minimum as it
+  crosses a gate with no gap, or at a fix that's exactly on one, ends included (`assess`).
+- The gaps that are listed are just the track's (`gaps`). One releases a flight for passing wide of
+  the end only if it left time to draw level with the end (`least_meters_to_pass_end`).
+- Among the flights that are compared, a tie goes by callsign (`best_match`), and the candidates are
+  just those within 5 km and 30 minutes, each at its nearest fix (`matching.candidates`).
+- A ruling upholds just the portions that it's given (`Case.rule`).
+- Only an admin gives a role, and only an officer records a corridor or a flight, which can't end
+  more than 2 minutes ahead of the clock. A complaint is filed or removed only in its resident's
+  name, even when the admin removes them (`State.rules`).
 - The access check gives a flight or a case only to officers, air traffic, the panel and its own
-  airline, and treats a known resident just like a resident. That each route uses the check is only
-  tested.
+  airline (`Viewer.flight`, `Viewer.case`).
 
-That doesn't keep a flight's track or ruling secret. Any member, even another airline, can file or
-correct a complaint so that it matches the flight. They then read its nearest fix, its status, and
-the panel's reasons and penalty.
+## What's only checked or tested
 
-It's only tested that no response lets anyone but an officer tell that someone else has complained,
-until the allowance runs out, or that their complaint was settled or corrected. So is that none lets
-a resident or another airline tell what an airline said. An admin can become an officer.
+The server checks each rule in `State.rules` again on every change. Two of those aren't proved: the
+limit of 500 complaints a day, and that a flight still passes today's rules when its case is opened.
+It also checks that a saved case follows from its steps, that a complaint has at most 20
+settlements, and, on every read, that a settled flight is still a candidate.
 
-**Checked at run time:** each rule in `State.rules`, again, on every change; that a saved case
-follows from its steps, when it's read; that a complaint has at most 20 settlements; and two rules
-that aren't proved, which are the limit of 500 complaints a day, and that a flight still passes
-today's rules when its case is opened.
+The rest is only tested. `stet test --scripts` runs these files. All but the last are in src/.
 
-**Also only tested:** that each route accepts a valid request; the rest of what each response shows;
-that a saved case reads back; that leaving or being removed deletes a member's rows; the range of
-years; races and crashes; and the largest inputs.
+| Rules | What's only tested | Where |
+|-|-|-|
+| 2, 8 | Findings come in order, and none is listed twice. | findings.tests, findings/ |
+| 3, 4, 5, 13 | A case saves and shows what each request said, and reads back. | scenes/cases.tests, case.tests |
+| 6 | No response tells anyone but an officer of another's complaint, settlement or correction. None tells a resident or another airline what an airline said. | main.tests |
+| 6, 9 | Each route uses the access checks. Only the admin removes another member, and only one with no role. A member's rows go when they do. | main.tests, scenes/members.tests |
+| 7 | No flight is left out of a tie or of the candidates, which come nearest first. A flight's list has just its own complaints. | attribution.tests |
+| 10 | The 2,000th complaint is taken, the 429 shows nothing more, and a used-up limit refuses no correction. | scenes/allowance.tests |
+| 11, 12 | What's sent is what's saved and shown, other fields keep their values, and refusals come in order. | scenes/settlements.tests, scenes/corrections.tests |
+| 14 | Lists are in order, and paging gives each item once. | scenes/lists.tests, routes/paging.tests |
+| 15 | The review list has each complaint that needs review, for any of its reasons. | scenes/review.tests, attribution.tests |
+| All | Each route takes a valid request, refuses a year that's out of range, and shows what it should, even through races and crashes. | scenes/ |
+| All | The largest inputs work, and a page of complaints comes in time. | test/run.stet |
