@@ -246,8 +246,8 @@ another flight if it has another callsign or date. It can then get a penalty of 
 a complaint so that it matches the flight. They then read its nearest fix, its status, and the
 panel's reasons and penalty.
 
-**Privacy has two exceptions.** An admin can become an officer, and then read them all. Once
-the allowance runs out, its 429 shows that others have complained, though nothing more.
+**A complaint's privacy has limits.** An admin can become an officer, and then read every complaint.
+Once the allowance runs out, its 429 shows that others have complained, though nothing more.
 
 ## What's proved
 
@@ -258,10 +258,10 @@ earlier release saved is tested against today's rules only when its case is open
 that's already open isn't.
 
 1. **One penalty.** No route removes a case, changes one that has a ruling, or changes or removes a
-   flight that has a case (`case_rules`). None records a second copy of a departure
-   (`flight_rules`).
+   flight that has a case (`case_rules`). None records two flights with one callsign that begin
+   within an hour of each other, or two that share a fix (`flight_rules`).
 2. **Gaps.** A stored flight's findings are those of its stored track and corridor, its case is
-   about just those, and no ruling upholds a second inside a gap (`rests_on_tracks`,
+   about just those, and no finding or ruling includes a second inside a gap (`rests_on_tracks`,
    `no_gap_is_upheld`). A flight that keeps to 200 m/s, and to 100 ft/s up and 50 ft/s down, isn't
    off course after a gap that could hide its release (`no_gap_hides_a_release`).
 3. **Excuses.** A second is unexcused exactly when a finding includes it and no excuse of that kind
