@@ -24,8 +24,10 @@ fn gate_findings(checkpoints: [Checkpoint], fixes: Track) -> List<Finding> {
       }
 
       invariant i == 0 or has_low_crossings(checkpoints[..done], fixes[i - 1], fix, found)
+
+      // The same goes for fixes on a gate. The prover can find these two, but only just.
       invariant every j in 0..i { has_low_gate_fixes(checkpoints, fixes[j], found) }
-      invariant has_low_gate_fixes(checkpoints[..done], fix, found)
+      invariant has_low_gate_fixes(checkpoints[..done], fix, found)  // For this fix, so far.
 
       // A crossing that ends on the gate reports that fix too, so it mustn't get a second finding.
       if i > 0
